@@ -1,0 +1,14 @@
+import server/scenarios { anonymous }
+import ./scenes { admin, hire, with_server }
+
+with scenarios, Keys, KeyChecks = scenes.fake_keys()
+
+test "only staff hand out tokens, and a new token ends the last one" {
+  with_server(() => {
+    ann = hire("ann", "member")
+    expect anonymous().post("/accounts/2/token", "").status() == 401
+    expect ann.post("/accounts/2/token", "").status() == 403
+    expect admin().post("/accounts/2/token", "").status() == 201
+    expect ann.post("/accounts/2/token", "").status() == 401
+  })
+}
