@@ -1,6 +1,7 @@
-// Who is calling, and which rows they may reach. A statement takes each table from one of these
-// functions, and the library adds the owner's condition, so a handler can't forget it.
+// Who is calling, and which tables they may write. A statement takes each table from one of these
+// functions, so a handler can't write to one without the role that it needs.
 
+import error
 import json { Json }
 import keys
 import sql { Row }
@@ -8,18 +9,17 @@ import server/auth
 import server/http { MaybeStaff, SignedIn, Staff }
 import server/row_ids { Id }
 import server/tables
+import server/verbs { NoDatabase }
 
 // ## Callers
-// A handler's first parameter is a SignedIn, a Staff or a MaybeStaff. For another check, such as a
-// third role or a customer's own key, give a type a line for `verbs.Caller`
-// (`stet doc ROUTES.own`).
+// Everyone who is signed in may read. A handler that writes takes the caller whose job that is.
 
-// In order of rank, since the library knows a role by its number.
-pub type Role = member | staff
+// The library knows a role by its number, and takes the highest for its `Staff`.
+pub type Role = operator | sales | planner | admin
 pub Role is Json
 pub Role is Row
 
-// The first migration adds this account, which is staff.
+// The first migration adds this account, which is an admin.
 const admin_id: Str = "1"
 
 data TokenOwner is Row { id: Int, role: Role }
@@ -31,13 +31,50 @@ pub fn sign_in(request: http.SignInRequest, admin_token: keys.Key) -> auth.SignI
   }
 
   if proof is not none {
-    return auth.by_proof_lookup(proof, _ => :found(copy admin_id, Int(Role.staff)))
+    return auth.by_proof_lookup(proof, _ => :found(copy admin_id, Int(Role.admin)))
   }
 
   auth.by_hash(request.bearer(), hash => {
     owner = Accounts.whole().find_by_token<TokenOwner>("token_hash", hash) else return :unknown
     :found("{owner.id}", Int(owner.role))
   })
+}
+
+// An admin may do any job.
+fn demand_role(caller: SignedIn<Text>, role: Role) {
+  claim succeeds == (caller.role == Int(role) or caller.role == Int(Role.admin))
+
+  if caller.role != Int(role) and caller.role != Int(Role.admin) { fail error.forbidden() }
+}
+
+pub check Operator {}
+
+pub Operator is verbs.Caller<Text> {
+  checks = ["operator"]
+  fn admit(take by: SignedIn<Text>, _given: (), edit _tx: NoDatabase) -> Operator {
+    demand_role(by, :operator)
+    Operator {}
+  }
+}
+
+pub check Salesperson {}
+
+pub Salesperson is verbs.Caller<Text> {
+  checks = ["sales"]
+  fn admit(take by: SignedIn<Text>, _given: (), edit _tx: NoDatabase) -> Salesperson {
+    demand_role(by, :sales)
+    Salesperson {}
+  }
+}
+
+pub check Planner {}
+
+pub Planner is verbs.Caller<Text> {
+  checks = ["planner"]
+  fn admit(take by: SignedIn<Text>, _given: (), edit _tx: NoDatabase) -> Planner {
+    demand_role(by, :planner)
+    Planner {}
+  }
 }
 
 // ## Tables
@@ -64,4 +101,5 @@ pub fn accounts_for_staff(staff: Staff<Text>) -> sql.Writable<Accounts, sql.Ever
   Accounts.whole().for_staff(staff)
 }
 
-pub fn rooms_for_staff(_: Staff<Text>) -> sql.Writable<Rooms, sql.Everyone> { Rooms.rows() }
+pub fn rooms() -> sql.Rows<Rooms> { Rooms.rows().read_only() }
+pub fn Planner.rooms(self) -> sql.Writable<Rooms, sql.Everyone> { Rooms.rows() }

@@ -21,7 +21,7 @@ pub Migrations is db.Schema {
           name text not null,
           role text not null,
           token_hash bytea unique);
-        insert into account (name, role) values ('admin', 'staff')
+        insert into account (name, role) values ('admin', 'admin')
         """,
     ),
     db.step(
