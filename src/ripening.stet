@@ -1,0 +1,97 @@
+// What color a batch is expected to be on each day.
+import json { Json }
+import sql { Row }
+import time { DayNumber }
+
+type Tenths = Decimal(1)
+
+// The trade's color chart runs from 1 (green) to 7 (flecked with brown). 8 stands for anything
+// riper, which can't be sold.
+pub type Color = Tenths where 1.0 <= it <= 8.0
+
+// A whole color. Fruit is at stage 4 from 4.0 to 4.9.
+pub type Stage = Int where 1 <= it <= 8
+
+pub const green: Color = 1.0
+pub const overripe: Color = 8.0
+
+// Once its program is over, fruit gains half a color a day.
+const tenths_per_shelf_day = 5
+
+pub const fewest_days = 4
+pub const most_days = 8
+pub const lowest_target = 2
+pub const highest_target = 5
+
+pub type ProgramDays = Int where fewest_days <= it <= most_days
+pub type Target = Int where lowest_target <= it <= highest_target
+
+// A program takes green fruit to the target color at an even pace.
+pub data Program is Json, Row { days: ProgramDays, target_color: Target }
+
+// A color that an operator saw.
+pub data Check { day: DayNumber, color: Color }
+
+// All that decides a batch's color, once its program has started.
+pub data Course {
+  started_on: DayNumber,
+  program: Program,
+  unloaded_on: DayNumber? = none,
+  last_check: Check? = none,
+}
+
+pub fn stage_of(color: Color) -> Stage {
+  claim result * 10 <= color.units < result * 10 + 10
+
+  color.units / 10
+}
+
+// The day that the program ends, or was cut short. Until then the fruit is sealed in its room.
+pub fn Course.ready_on(self) -> Int {
+  end = @started_on + @program.days
+  min(end, @unloaded_on else end)
+}
+
+// Tenths of a color that the fruit should have gained by `day`, going by its program alone.
+fn Course.gain_by(self, day: DayNumber) -> Int {
+  days_in_program = max(min(day, @ready_on()) - @started_on, 0)
+  days_on_shelf = max(day - @ready_on(), 0)
+  gain_in_program = (@program.target_color - 1) * 10 * days_in_program / @program.days
+  gain_in_program + tenths_per_shelf_day * days_on_shelf
+}
+
+// The last thing that's known for sure. Until it's checked, fruit is taken to have started green.
+fn Course.last_seen(self) -> Check { @last_check else Check { day: @started_on, color: green } }
+
+// Fruit goes on from its last check at the program's pace, so it stays as far ahead or behind.
+pub fn Course.color_on(self, day: DayNumber) -> Color {
+  // It's never greener than it was seen to be, and on the day of a check it's just that.
+  claim if @last_check is some(seen) {
+    result >= seen.color and if day == seen.day { result == seen.color }
+  }
+
+  // Left alone, it's at its target when the program ends.
+  claim if @last_check is none and @unloaded_on is none and day == @started_on + @program.days {
+    result.units == @program.target_color * 10
+  }
+
+  seen = @last_seen()
+  gain = max(@gain_by(day) - @gain_by(seen.day), 0)
+  Tenths.units(min(seen.color.units + gain, overripe.units))
+}
+
+pub fn Course.stage_on(self, day: DayNumber) -> Stage { stage_of(@color_on(day)) }
+
+// The first day on which the fruit is expected to be overripe.
+pub fn Course.unsellable_on(self) -> DayNumber {
+  var day = @last_seen().day
+  while @color_on(day) < overripe { day += 1 }
+  day
+}
+
+pub proof fn never_gets_greener(course: Course, earlier: DayNumber, later: DayNumber) {
+  require earlier <= later
+
+  claim course.color_on(earlier) <= course.color_on(later)
+  claim course.stage_on(earlier) <= course.stage_on(later)
+}

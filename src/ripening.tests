@@ -1,0 +1,35 @@
+const six_days = Course { started_on: 0, program: Program { days: 6, target_color: 4 } }
+
+fn colors(course: Course, from: DayNumber, to: DayNumber) -> Text {
+  var shown = List<Text>()
+  for day in from..=to { shown.push(course.color_on(day).text()) }
+  shown.join(" ")
+}
+
+test "a program ripens evenly, and then the fruit gains half a color a day" {
+  slow = Course { started_on: 0, program: Program { days: 7, target_color: 3 } }
+  expect colors(slow, -1, 9) == "1.0 1.0 1.2 1.5 1.8 2.1 2.4 2.7 3.0 3.5 4.0"
+  expect colors(six_days, 12, 15) == "7.0 7.5 8.0 8.0"
+  expect six_days.unsellable_on() == 14
+}
+
+test "fruit stays as far ahead or behind as its last check found it" {
+  ahead = Course { ..six_days, last_check: Check { day: 2, color: 3.0 } }
+  expect colors(ahead, 2, 6) == "3.0 3.5 4.0 4.5 5.0" and ahead.unsellable_on() == 12
+
+  behind = Course { ..six_days, last_check: Check { day: 2, color: 1.2 } }
+  expect colors(behind, 2, 6) == "1.2 1.7 2.2 2.7 3.2" and behind.unsellable_on() == 16
+}
+
+test "unloading early ends the program, and unloading late doesn't prolong it" {
+  fast = Course { started_on: 0, program: Program { days: 4, target_color: 5 } }
+  early = Course { ..fast, unloaded_on: 2 }
+  expect colors(early, 0, 4) == "1.0 2.0 3.0 3.5 4.0" and early.ready_on() == 2
+
+  late = Course { ..fast, unloaded_on: 6 }
+  expect colors(late, 3, 7) == "4.0 5.0 5.5 6.0 6.5" and late.ready_on() == 4
+}
+
+test "a stage lasts until the next whole color" {
+  expect stage_of(3.9) == 3 and stage_of(4.0) == 4 and stage_of(overripe) == 8
+}
