@@ -87,6 +87,10 @@ Accounts is tables.OfMember {
   member_column = "id"
 }
 
+pub fn accounts_for_staff(staff: Staff<Text>) -> sql.Writable<Accounts, sql.Everyone> {
+  Accounts.whole().for_staff(staff)
+}
+
 pub type Rooms {}
 Rooms is tables.Shared { name = "room" }
 
@@ -97,9 +101,16 @@ pub Rooms is row_ids.Table {
   fn column() -> row_ids.Column { Rooms.whole().ids_in("id") }
 }
 
-pub fn accounts_for_staff(staff: Staff<Text>) -> sql.Writable<Accounts, sql.Everyone> {
-  Accounts.whole().for_staff(staff)
-}
-
 pub fn rooms() -> sql.Rows<Rooms> { Rooms.rows().read_only() }
 pub fn Planner.rooms(self) -> sql.Writable<Rooms, sql.Everyone> { Rooms.rows() }
+
+pub type Lots {}
+Lots is tables.Shared { name = "lot" }
+
+pub Lots is row_ids.Table {
+  Key = Int
+  fn column() -> row_ids.Column { Lots.whole().ids_in("id") }
+}
+
+pub fn lots() -> sql.Rows<Lots> { Lots.rows().read_only() }
+pub fn Operator.lots(self) -> sql.Writable<Lots, sql.Everyone> { Lots.rows() }

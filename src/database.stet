@@ -33,5 +33,19 @@ pub Migrations is db.Schema {
           capacity integer not null check (capacity > 0))
         """,
     ),
+    db.step(
+      "create_lot",
+      """
+        create table lot (
+          id bigserial primary key,
+          reference text not null,
+          received_on date not null,
+          green_until date not null,
+          boxes_per_pallet integer not null check (boxes_per_pallet > 0),
+          pallets integer not null,
+          pallets_left integer not null check (pallets_left between 0 and pallets));
+        create index lot_in_stock on lot (id) where pallets_left > 0
+        """,
+    ),
   ]
 }

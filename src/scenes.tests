@@ -28,3 +28,13 @@ pub fn hire(name: Str, role: Str) -> TestClient {
   id = admin().post("/accounts", body).int_at("id")
   with_token(name, admin().post("/accounts/{id}/token", "").text_at("token"))
 }
+
+// Receives a lot with 50 boxes on each pallet, and returns its id.
+pub fn add_lot(pallets: Int, green_days: Int = 21) -> Int {
+  body = json.object()
+    .put("reference", "Ecuador")
+    .put("pallets", pallets)
+    .put("boxes_per_pallet", 50)
+    .put("green_days", green_days)
+  admin().post("/lots", body.finish()).int_at("id")
+}
