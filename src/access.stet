@@ -114,3 +114,15 @@ pub Lots is row_ids.Table {
 
 pub fn lots() -> sql.Rows<Lots> { Lots.rows().read_only() }
 pub fn Operator.lots(self) -> sql.Writable<Lots, sql.Everyone> { Lots.rows() }
+
+pub type Runs {}
+Runs is tables.Shared { name = "run" }
+
+pub fn runs() -> sql.Rows<Runs> { Runs.rows().read_only() }
+pub fn Operator.runs(self) -> sql.Writable<Runs, sql.Everyone> { Runs.rows() }
+
+pub type Batches {}
+Batches is tables.Shared { name = "batch" }
+
+pub fn batches() -> sql.Rows<Batches> { Batches.rows().read_only() }
+pub fn Operator.batches(self) -> sql.Writable<Batches, sql.Everyone> { Batches.rows() }

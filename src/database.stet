@@ -1,5 +1,6 @@
 // The tables. `stet test` checks every statement in the program against them.
 import server/db
+import server/db_rules
 import server/idempotency_sql
 
 pub type Migrations {}
@@ -45,6 +46,55 @@ pub Migrations is db.Schema {
           pallets integer not null,
           pallets_left integer not null check (pallets_left between 0 and pallets));
         create index lot_in_stock on lot (id) where pallets_left > 0
+        """,
+    ),
+    db.step(
+      "create_run_and_batch",
+      """
+        create table run (
+          id bigserial primary key,
+          room_id bigint not null references room,
+          started_on date,
+          days integer,
+          target_color integer,
+          unloaded_on date,
+          check (num_nulls(started_on, days, target_color) in (0, 3)),
+          check (unloaded_on is null or started_on is not null));
+        create index run_by_room on run (room_id);
+        create unique index one_run_in_a_room on run (room_id) where unloaded_on is null;
+
+        create table batch (
+          id bigserial primary key,
+          run_id bigint not null references run,
+          lot_id bigint not null references lot,
+          pallets integer not null check (pallets > 0),
+          boxes integer not null,
+          boxes_left integer not null check (boxes_left between 0 and boxes));
+        create index batch_by_run on batch (run_id);
+        create index batch_in_stock on batch (id) where boxes_left > 0
+        """,
+    ),
+    db_rules.on_insert(
+      "loaded_before_the_start",
+      "batch",
+      """
+        exists (
+          select 1 from run join room on room.id = run.room_id
+          where run.id = new.run_id and run.started_on is null
+            and room.capacity >= (select sum(pallets) from batch where run_id = new.run_id))
+        """,
+    ),
+    db_rules.on_update(
+      "batch_never_moves_or_grows",
+      "batch",
+      "new.run_id = old.run_id and new.pallets = old.pallets and new.boxes_left <= old.boxes_left",
+    ),
+    db_rules.on_update(
+      "program_is_final",
+      "run",
+      """
+        old.started_on is null or (new.room_id, new.started_on, new.days, new.target_color)
+          = (old.room_id, old.started_on, old.days, old.target_color)
         """,
     ),
   ]

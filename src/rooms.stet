@@ -1,27 +1,175 @@
-// The routes for ripening rooms.
+// The routes for ripening rooms. A run is one use of a room: it's loaded, its program is started,
+// and it's unloaded. A batch is the pallets of one lot that were loaded together.
 import error
 import json { Json }
 import sql { Row }
-import server/db { Tx }
-import server/http { Created }
+import time { Date }
+import server/db { Page, Tx }
+import server/http { Created, SignedIn }
+import server/owned
+import server/row
 import server/row_ids { Id }
 import server/verbs { Verbs }
-import ./access { Planner, Rooms }
+import ./access { Operator, Planner, Rooms }
+import ./calendar
+import ./lots { Pallets }
+import ./ripening { Program, ProgramDays, Target }
 
-pub fn add_routes(edit router: http.Router<Text>) { router.change("POST /rooms", add_room) }
+pub fn add_routes(edit router: http.Router<Text>) {
+  router.change("POST /rooms", add_room)
+  router.read("GET /rooms", list_rooms)
+  router.change("POST /rooms/:id/load", load)
+  router.change("POST /rooms/:id/start", start_program)
+  router.change("POST /rooms/:id/unload", unload)
+}
+
+// A room, and the run that's in it, if there's one.
+pub data Room is Row {
+  id: Id<Rooms>,
+  name: Text,
+  capacity: Pallets,
+  pallets: Size,
+  run_id: Int?,
+  started_on: Date?,
+  ends_on: Date?,
+  days: ProgramDays?,
+  target_color: Target?,
+}
+
+pub fn with_runs() -> sql.Rows<Room> {
+  """
+    select room.id, room.name, room.capacity, run.id as run_id, run.started_on, run.days,
+      run.target_color, run.started_on + run.days as ends_on,
+      (select coalesce(sum(pallets), 0) from {access.batches()} where batch.run_id = run.id) as pallets
+    from {access.rooms()}
+    left join {access.runs()} on run.room_id = room.id and run.unloaded_on is null
+    """
+}
+
+fn find(edit tx: Tx, id: Int) -> Room { error.found(tx.find<Room>(with_runs(), id)) }
+
+// ## Replies
+
+type State = empty | loading | ripening | finished
+
+fn Room.state(self, today: Date) -> State {
+  if @run_id is none { return :empty }
+  end = @ends_on else return :loading
+  if today < end { :ripening } else { :finished }
+}
+
+data RoomView is Json {
+  id: Id<Rooms>,
+  name: Text,
+  capacity: Pallets,
+  pallets: Size,
+  state: State,
+  started_on: Date?,
+  ends_on: Date?,
+  days: ProgramDays?,
+  target_color: Target?,
+}
+
+fn Room.view(self) -> RoomView {
+  Room { id, name, capacity, pallets, started_on, ends_on, days, target_color, .. } = self
+  state = @state(calendar.today())
+  RoomView { id, name, capacity, pallets, state, started_on, ends_on, days, target_color }
+}
+
+fn list_rooms(_: SignedIn<Text>, paging: owned.Wanted<100>) -> Page<RoomView> {
+  page = db.page<Room>(with_runs(), "id", paging.page())
+  Page { items: page.items.map(room => room.view()), next: page.next }
+}
+
+// ## Changes
 
 type RoomName = Text where 1 <= it.char_count() <= 100
-type Capacity = Int where 1 <= it <= 1_000  // in pallets
+data NewRoom is Json { name: RoomName, capacity: Pallets }
 
-data NewRoom is Json { name: RoomName, capacity: Capacity }
-data Room is Json, Row { id: Id<Rooms>, name: Text, capacity: Capacity }
+fn add_room(planner: Planner, edit tx: Tx, new: NewRoom) -> Created<RoomView> {
+  id = tx.execute_one<Int>("""
+    insert into {planner.rooms()} (name, capacity) values ({new.name}, {new.capacity})
+    on conflict (name) do nothing returning id
+    """)
+    else fail error.conflict("Another room has that name.", code: "name_taken")
+  Created(find(edit tx, id).view())
+}
 
-fn add_room(planner: Planner, edit tx: Tx, new: NewRoom) -> Created<Room> {
-  Created(
-    tx.execute_one<Room>("""
-      insert into {planner.rooms()} (name, capacity) values ({new.name}, {new.capacity})
-      on conflict (name) do nothing returning *
-      """)
-      else fail error.conflict("Another room has that name.", code: "name_taken")
+fn sealed() -> error.Error {
+  error.conflict("The room is sealed until it's unloaded.", code: "room_sealed")
+}
+
+fn nothing_inside() -> error.Error { error.conflict("The room is empty.", code: "room_empty") }
+
+fn Room.check_takes(self, pallets: Pallets) {
+  claim succeeds == (@started_on is none and @pallets + pallets <= @capacity)
+
+  if @started_on is not none { fail sealed() }
+  if pallets > @capacity - @pallets {
+    fail error.conflict("The room has no space for that many pallets.", code: "room_full")
+  }
+}
+
+data Load is Json { lot_id: Int, pallets: Pallets }
+data Loaded is Json, Row { batch_id: Int, boxes: Int }
+
+fn load(operator: Operator, edit tx: Tx, id: Int, body: Load) -> Created<Loaded> {
+  room = find(edit tx, id)
+  room.check_takes(body.pallets)
+  lot = lots.take_pallets(operator, edit tx, body.lot_id, body.pallets)
+  run_id = room.run_id else row.required(
+    tx.execute_one<Int>("insert into {operator.runs()} (room_id) values ({id}) returning id")
   )
+
+  boxes = body.pallets * lot.boxes_per_pallet
+  Created(row.required(tx.execute_one<Loaded>("""
+    insert into {operator.batches()} (run_id, lot_id, pallets, boxes, boxes_left)
+    values ({run_id}, {lot.id}, {body.pallets}, {boxes}, {boxes})
+    returning id as batch_id, boxes
+    """)))
+}
+
+fn start_program(operator: Operator, edit tx: Tx, id: Int, program: Program) -> RoomView {
+  room = find(edit tx, id)
+  run_id = room.run_id else fail nothing_inside()
+  if room.started_on is not none { fail sealed() }
+
+  tx.must_change("""
+    update {operator.runs()}
+    set started_on = {calendar.today()}, days = {program.days}, target_color = {program.target_color}
+    where id = {run_id}
+    """)
+  find(edit tx, id).view()
+}
+
+// Unloading a room in the middle of its program ends the program.
+fn unload(operator: Operator, edit tx: Tx, id: Int) -> RoomView {
+  room = find(edit tx, id)
+  run_id = room.run_id else fail nothing_inside()
+  if room.started_on is none {
+    return_to_stock(operator, edit tx, run_id)
+  } else {
+    tx.must_change(
+      "update {operator.runs()} set unloaded_on = {calendar.today()} where id = {run_id}"
+    )
+  }
+
+  find(edit tx, id).view()
+}
+
+data Returned is Row { lot_id: Int, pallets: Pallets }
+
+// Fruit that was never started is still green, so it goes back to its lots.
+fn return_to_stock(operator: Operator, edit tx: Tx, run_id: Int) {
+  batches = tx.execute_all<Returned>(
+    "delete from {operator.batches()} where run_id = {run_id} returning lot_id, pallets"
+  )
+  for batch in batches {
+    tx.must_change("""
+      update {operator.lots()} set pallets_left = pallets_left + {batch.pallets}
+      where id = {batch.lot_id}
+      """)
+  }
+
+  tx.must_change("delete from {operator.runs()} where id = {run_id}")
 }

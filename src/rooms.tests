@@ -1,6 +1,9 @@
 import keys
+import tasks
 import server/scenarios
-import ./scenes { admin, with_server }
+import ./scenes {
+  add_lot, admin, database_refuses, load_room, pass_days, start_room, unload_room, with_server,
+}
 
 with scenarios, Keys, keys.KeyChecks = scenes.fake_keys()
 
@@ -9,5 +12,79 @@ test "a room has a name of its own, and holds at least a pallet" {
     expect admin().post("/rooms", `{"name":"A","capacity":24}`).int_at("capacity") == 24
     expect admin().post("/rooms", `{"name":"A","capacity":8}`).text_at("code") == "name_taken"
     expect admin().post("/rooms", `{"name":"B","capacity":0}`).status() == 400
+  })
+}
+
+fn first_room(field: Str) -> Text { admin().get("/rooms").text_at("items.0.{field}") }
+fn pallets_in_stock() -> Int { admin().get("/lots").int_at("items.0.pallets_left") }
+
+test "a room is loaded, sealed for its program, and unloaded" {
+  with_server(() => {
+    (room, lot) = (scenes.add_room("A", 10), add_lot(pallets: 20))
+    expect start_room(room, 5, 4).text_at("code") == "room_empty"
+    expect load_room(room, lot, 6).int_at("boxes") == 300
+    expect load_room(room, lot, 5).text_at("code") == "room_full"
+    expect first_room("state") == "loading" and pallets_in_stock() == 14
+
+    expect start_room(room, 3, 4).status() == 400
+    expect start_room(room, 5, 4).text_at("ends_on") == "2027-03-06"
+    expect start_room(room, 4, 4).text_at("code") == "room_sealed"
+    expect load_room(room, lot, 1).text_at("code") == "room_sealed"
+
+    pass_days(4)
+    expect first_room("state") == "ripening"
+    pass_days(1)
+    expect first_room("state") == "finished"
+    expect load_room(room, lot, 1).text_at("code") == "room_sealed"
+
+    expect unload_room(room).text_at("state") == "empty"
+    expect unload_room(room).text_at("code") == "room_empty"
+    expect load_room(room, lot, 10).status() == 201 and pallets_in_stock() == 4
+  })
+}
+
+test "pallets that were never started go back to their lot" {
+  with_server(() => {
+    (room, lot) = (scenes.add_room("A", 10), add_lot(pallets: 8))
+    for _ in 0..2 { expect load_room(room, lot, 3).status() == 201 }
+    expect load_room(room, lot, 3).text_at("code") == "too_few_pallets"
+    expect unload_room(room).int_at("pallets") == 0 and pallets_in_stock() == 8
+  })
+}
+
+test "loads that race each other don't overfill a room" {
+  with_server(() => {
+    (room, lot) = (scenes.add_room("A", 10), add_lot(pallets: 20))
+    statuses = tasks.map_index(4, _ => load_room(room, lot, 4).status())
+    expect statuses.sorted() == [201, 201, 409, 409] and pallets_in_stock() == 12
+  })
+}
+
+test "a load that races the start is either in the room when it starts, or refused" {
+  with_server(() => {
+    (room, lot) = (scenes.add_room("A", 10), add_lot(pallets: 20))
+    _ = load_room(room, lot, 1)
+    (loaded, started) = simulate(only: [], () => {
+      tasks.all(() => load_room(room, lot, 1), () => start_room(room, 5, 4))
+    })
+
+    expected = if loaded.status() == 201 { 2 } else { 1 }
+    expect expected == 2 or loaded.text_at("code") == "room_sealed"
+    expect started.int_at("pallets") == expected and pallets_in_stock() == 20 - expected
+  })
+}
+
+test "the database itself keeps a started room sealed" {
+  with_server(() => {
+    (room, lot) = (scenes.add_room("A", 10), add_lot(pallets: 20))
+    _ = load_room(room, lot, 1)
+    expect database_refuses("insert into batch values (default, 1, 1, 10, 500, 500)")
+    expect not database_refuses("insert into batch values (default, 1, 1, 1, 50, 50)")
+
+    _ = start_room(room, 5, 4)
+    expect database_refuses("insert into batch values (default, 1, 1, 1, 50, 50)")
+    expect database_refuses("update batch set pallets = 2")
+    expect database_refuses("insert into run (room_id) values (1)")
+    expect database_refuses("update run set started_on = null, days = null, target_color = null")
   })
 }

@@ -2,8 +2,9 @@
 // simulated network, and on a clock that starts on Monday 2027-03-01.
 import json
 import keys { FakeKeys }
+import sql
 import server/db { Schema }
-import server/scenarios { TestClient, as_user }
+import server/scenarios { Reply, TestClient, as_user }
 import server/test_db
 import ./database
 import ./main
@@ -37,4 +38,32 @@ pub fn add_lot(pallets: Int, green_days: Int = 21) -> Int {
     .put("boxes_per_pallet", 50)
     .put("green_days", green_days)
   admin().post("/lots", body.finish()).int_at("id")
+}
+
+pub fn add_room(name: Str, capacity: Int) -> Int {
+  body = json.object().put("name", name).put("capacity", capacity)
+  admin().post("/rooms", body.finish()).int_at("id")
+}
+
+pub fn load_room(room: Int, lot: Int, pallets: Int) -> Reply {
+  body = json.object().put("lot_id", lot).put("pallets", pallets)
+  admin().post("/rooms/{room}/load", body.finish())
+}
+
+pub fn start_room(room: Int, days: Int, target_color: Int) -> Reply {
+  body = json.object().put("days", days).put("target_color", target_color)
+  admin().post("/rooms/{room}/start", body.finish())
+}
+
+pub fn unload_room(room: Int) -> Reply { admin().post("/rooms/{room}/unload", "") }
+
+pub fn pass_days(days: Int) { scenarios.move_clock(24h * days) }
+
+// Sends a statement past the server, as another program or a later route might.
+pub fn database_refuses(statement: Sql) -> Bool {
+  with db.Pool = db.new_pool(), db.Db = test_db.of_scene() {
+    _ = db.execute(db.unchecked(statement)) catch _ { return true }
+  }
+
+  false
 }
