@@ -126,3 +126,9 @@ Batches is tables.Shared { name = "batch" }
 
 pub fn batches() -> sql.Rows<Batches> { Batches.rows().read_only() }
 pub fn Operator.batches(self) -> sql.Writable<Batches, sql.Everyone> { Batches.rows() }
+
+pub type Checks {}
+Checks is tables.Shared { name = "color_check" }
+
+pub fn checks() -> sql.Rows<Checks> { Checks.rows().read_only() }
+pub fn Operator.checks(self) -> sql.Writable<Checks, sql.Everyone> { Checks.rows() }

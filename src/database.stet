@@ -97,5 +97,21 @@ pub Migrations is db.Schema {
           = (old.room_id, old.started_on, old.days, old.target_color)
         """,
     ),
+    db.step(
+      "create_color_check",
+      """
+        create table color_check (
+          id bigserial primary key,
+          batch_id bigint not null references batch,
+          checked_on date not null,
+          color numeric(2, 1) not null check (color between 1 and 8));
+        create index check_by_batch on color_check (batch_id, id)
+        """,
+    ),
+    db_rules.on_insert(
+      "never_greener",
+      "color_check",
+      "new.color >= (select max(color) from color_check where batch_id = new.batch_id)",
+    ),
   ]
 }

@@ -3,7 +3,7 @@ import json { Json }
 import sql { Row }
 import time { DayNumber }
 
-type Tenths = Decimal(1)
+pub type Tenths = Decimal(1)
 
 // The trade's color chart runs from 1 (green) to 7 (flecked with brown). 8 stands for anything
 // riper, which can't be sold.

@@ -67,3 +67,15 @@ pub fn database_refuses(statement: Sql) -> Bool {
 
   false
 }
+
+// Starts a new room today, with 50 boxes on each pallet, and returns the batch's id.
+pub fn start_batch(room_name: Str, pallets: Int, days: Int, target_color: Int) -> Int {
+  room = add_room(room_name, pallets)
+  batch = load_room(room, add_lot(pallets), pallets).int_at("batch_id")
+  expect start_room(room, days, target_color).status() == 200
+  batch
+}
+
+pub fn check_color(batch: Int, color: Str) -> Reply {
+  admin().post("/batches/{batch}/checks", "\{\"color\":{color}}")
+}

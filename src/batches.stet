@@ -1,0 +1,173 @@
+// The routes for batches, and for the color checks that correct their projections.
+import error
+import json { Json }
+import sql { Row }
+import time { Date }
+import server/db { Page, Tx }
+import server/http { Created, SignedIn }
+import server/owned
+import server/row
+import server/verbs { Verbs }
+import ./access { Operator }
+import ./calendar
+import ./ripening { Check, Color, Course, Program, ProgramDays, Target }
+
+pub fn add_routes(edit router: http.Router<Text>) {
+  router.query("GET /batches", list_in_stock)
+  router.query("GET /batches/:id", show)
+  router.change("POST /batches/:id/discard", discard)
+  router.query("GET /batches/:id/checks", list_checks)
+  router.change("POST /batches/:id/checks", add_check)
+  router.change("DELETE /checks/:id", withdraw_check)
+}
+
+pub type Boxes = Int where 1 <= it <= 1_000_000
+pub type BoxesLeft = Int where 0 <= it <= 1_000_000
+
+// A batch, with its run and its last check.
+pub data Batch is Row {
+  id: Int,
+  lot_id: Int,
+  room_id: Int,
+  boxes_left: BoxesLeft,
+  green_until: Date,
+  started_on: Date?,
+  days: ProgramDays?,
+  target_color: Target?,
+  unloaded_on: Date?,
+  checked_on: Date?,
+  checked_color: Color?,
+}
+
+fn with_courses() -> sql.Rows<Batch> {
+  """
+    select batch.id, batch.lot_id, run.room_id, batch.boxes_left, lot.green_until,
+      run.started_on, run.days, run.target_color, run.unloaded_on,
+      last_check.checked_on, last_check.color as checked_color
+    from {access.batches()}
+    join {access.runs()} on run.id = batch.run_id
+    join {access.lots()} on lot.id = batch.lot_id
+    left join lateral (
+      select checked_on, color from {access.checks()}
+      where color_check.batch_id = batch.id order by color_check.id desc limit 1
+    ) last_check on true
+    """
+}
+
+pub fn in_stock() -> sql.Rows<Batch> { with_courses().where("boxes_left > 0") }
+
+pub fn find(edit tx: Tx, id: Int) -> Batch { error.found(tx.find<Batch>(with_courses(), id)) }
+
+fn Batch.last_check(self) -> Check? {
+  Check { day: (try @checked_on).day_number(), color: try @checked_color }
+}
+
+// Returns none while the batch is waiting for its room to be started.
+pub fn Batch.course(self) -> Course? {
+  Course {
+    started_on: (try @started_on).day_number(),
+    program: Program { days: try @days, target_color: try @target_color },
+    unloaded_on: @unloaded_on.map(date => date.day_number()),
+    last_check: @last_check(),
+  }
+}
+
+// ## Replies
+
+data BatchView is Json {
+  id: Int,
+  lot_id: Int,
+  room_id: Int,
+  boxes_left: BoxesLeft,
+  color: Color,  // as projected for today
+  ready_on: Date?,
+  unloaded_on: Date?,
+  unsellable_on: Date?,
+}
+
+fn Batch.view(self, today: Date) -> BatchView {
+  course = @course()
+  BatchView {
+    id: @id,
+    lot_id: @lot_id,
+    room_id: @room_id,
+    boxes_left: @boxes_left,
+    color: course.map(started => started.color_on(today.day_number())) else ripening.green,
+    ready_on: course.map(started => Date.from_day_number(started.ready_on())),
+    unloaded_on: @unloaded_on,
+    unsellable_on: course.map(started => Date.from_day_number(started.unsellable_on())),
+  }
+}
+
+fn list_in_stock(_: SignedIn<Text>, edit tx: Tx, paging: owned.Wanted<100>) -> Page<BatchView> {
+  today = calendar.today()
+  page = tx.page<Batch>(in_stock(), "id", paging.page())
+  Page { items: page.items.map(batch => batch.view(today)), next: page.next }
+}
+
+fn show(_: SignedIn<Text>, edit tx: Tx, id: Int) -> BatchView {
+  find(edit tx, id).view(calendar.today())
+}
+
+// ## Taking boxes out
+
+fn not_started() -> error.Error {
+  error.conflict("The batch's room hasn't been started.", code: "not_started")
+}
+
+pub fn take_boxes(operator: Operator, edit tx: Tx, batch: Batch, boxes: Boxes) {
+  if boxes > batch.boxes_left {
+    fail error.conflict("The batch doesn't have that many boxes left.", code: "too_few_boxes")
+  }
+
+  tx.must_change(
+    "update {operator.batches()} set boxes_left = boxes_left - {boxes} where id = {batch.id}"
+  )
+}
+
+data Discard is Json { boxes: Boxes }
+
+// A batch that's waiting has to stay whole, since its pallets may go back to their lot.
+fn discard(operator: Operator, edit tx: Tx, id: Int, body: Discard) -> BatchView {
+  batch = find(edit tx, id)
+  if batch.started_on is none { fail not_started() }
+  take_boxes(operator, edit tx, batch, body.boxes)
+  find(edit tx, id).view(calendar.today())
+}
+
+// ## Color checks
+
+data NewCheck is Json { color: Color }
+data SavedCheck is Json, Row { id: Int, checked_on: Date, color: Color }
+
+fn add_check(operator: Operator, edit tx: Tx, id: Int, new: NewCheck) -> Created<SavedCheck> {
+  batch = find(edit tx, id)
+  if batch.started_on is none { fail not_started() }
+  if batch.checked_color is some(seen) and new.color < seen {
+    fail error.conflict(
+      "An earlier check found this batch riper. If that one was wrong, withdraw it.",
+      code: "greener_than_before",
+    )
+  }
+
+  Created(row.required(tx.execute_one<SavedCheck>("""
+    insert into {operator.checks()} (batch_id, checked_on, color)
+    values ({id}, {calendar.today()}, {new.color})
+    returning *
+    """)))
+}
+
+fn list_checks(
+  _: SignedIn<Text>,
+  edit tx: Tx,
+  id: Int,
+  paging: owned.Wanted<100>,
+) -> Page<SavedCheck> {
+  batch = find(edit tx, id)
+  tx.page<SavedCheck>(access.checks().where("batch_id = {batch.id}"), "id", paging.page())
+}
+
+// Without this, a 7 that was typed for a 4 would write off the batch for good.
+fn withdraw_check(operator: Operator, edit tx: Tx, id: Int) {
+  tx.must_change("delete from {operator.checks()} where id = {id}")
+}

@@ -1,0 +1,72 @@
+import keys
+import tasks
+import server/scenarios
+import ./scenes {
+  add_lot, add_room, admin, check_color, database_refuses, load_room, pass_days, start_batch,
+  with_server,
+}
+
+with scenarios, Keys, keys.KeyChecks = scenes.fake_keys()
+
+fn color_of(batch: Int) -> Text { admin().get("/batches/{batch}").json_at("color") }
+
+test "a check moves the projection, ahead or behind" {
+  with_server(() => {
+    batch = start_batch("A", pallets: 2, days: 6, target_color: 4)
+    pass_days(2)
+    expect color_of(batch) == "2.0"
+    expect admin().get("/batches").text_at("items.0.unsellable_on") == "2027-03-15"
+
+    expect check_color(batch, "1.5").status() == 201
+    pass_days(1)
+    expect color_of(batch) == "2.0"
+
+    expect check_color(batch, "4").status() == 201
+    expect color_of(batch) == "4.0"
+    expect admin().get("/batches").text_at("items.0.unsellable_on") == "2027-03-12"
+  })
+}
+
+test "a check can't be greener than an earlier one, unless that's withdrawn" {
+  with_server(() => {
+    batch = start_batch("A", pallets: 2, days: 6, target_color: 4)
+    _ = check_color(batch, "2")
+    typo = check_color(batch, "7").int_at("id")
+    expect check_color(batch, "4").text_at("code") == "greener_than_before"
+    expect database_refuses("insert into color_check values (default, 1, '2027-03-01', 4)")
+
+    expect admin().delete("/checks/{typo}").status() == 204 and color_of(batch) == "2.0"
+    expect check_color(batch, "2").status() == 201
+    expect admin().get("/batches/{batch}/checks").int_at("items.size") == 2
+    for color in ["0.9", "8.1", "4.25"] { expect check_color(batch, color).status() == 400 }
+  })
+}
+
+test "of checks that race each other, the ripest stands" {
+  with_server(() => {
+    batch = start_batch("A", pallets: 2, days: 6, target_color: 4)
+    statuses = tasks.map_index(4, i => check_color(batch, "{5 - i}").status())
+    expect statuses.all(status => status is 201 | 409) and color_of(batch) == "5.0"
+  })
+}
+
+test "a batch is green until it's started, and can't be checked or thrown away" {
+  with_server(() => {
+    batch = load_room(add_room("A", 2), add_lot(2), 2).int_at("batch_id")
+    pass_days(3)
+    expect color_of(batch) == "1.0"
+    expect check_color(batch, "2").text_at("code") == "not_started"
+    expect admin().post("/batches/{batch}/discard", `{"boxes":1}`).text_at("code") == "not_started"
+  })
+}
+
+test "only the boxes that are left can be thrown away" {
+  with_server(() => {
+    path = "/batches/{start_batch("A", pallets: 2, days: 6, target_color: 4)}/discard"
+    expect admin().post(path, `{"boxes":60}`).int_at("boxes_left") == 40
+    expect admin().post(path, `{"boxes":41}`).text_at("code") == "too_few_boxes"
+    expect database_refuses("update batch set boxes_left = -1")
+    expect admin().post(path, `{"boxes":40}`).status() == 200
+    expect admin().get("/batches").int_at("items.size") == 0
+  })
+}
