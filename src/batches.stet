@@ -9,6 +9,7 @@ import server/owned
 import server/row
 import server/verbs { Verbs }
 import ./access { Operator }
+import ./allocation { Boxes }
 import ./calendar
 import ./ripening { Check, Color, Course, Program, ProgramDays, Target }
 
@@ -21,7 +22,6 @@ pub fn add_routes(edit router: http.Router<Text>) {
   router.change("DELETE /checks/:id", withdraw_check)
 }
 
-pub type Boxes = Int where 1 <= it <= 1_000_000
 pub type BoxesLeft = Int where 0 <= it <= 1_000_000
 
 // A batch, with its run and its last check.
