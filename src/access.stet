@@ -132,3 +132,9 @@ Checks is tables.Shared { name = "color_check" }
 
 pub fn checks() -> sql.Rows<Checks> { Checks.rows().read_only() }
 pub fn Operator.checks(self) -> sql.Writable<Checks, sql.Everyone> { Checks.rows() }
+
+pub type Orders {}
+Orders is tables.Shared { name = "sales_order" }
+
+pub fn orders() -> sql.Rows<Orders> { Orders.rows().read_only() }
+pub fn Salesperson.orders(self) -> sql.Writable<Orders, sql.Everyone> { Orders.rows() }

@@ -113,5 +113,19 @@ pub Migrations is db.Schema {
       "color_check",
       "new.color >= (select max(color) from color_check where batch_id = new.batch_id)",
     ),
+    db.step(
+      "create_sales_order",
+      """
+        create table sales_order (
+          id bigserial primary key,
+          status text not null default 'open' check (status in ('open', 'delivered', 'canceled')),
+          customer text not null,
+          delivery_on date not null,
+          boxes integer not null check (boxes > 0),
+          min_color integer not null,
+          max_color integer not null check (max_color >= min_color));
+        create index order_by_status on sales_order (status, delivery_on, id)
+        """,
+    ),
   ]
 }

@@ -15,6 +15,7 @@ import ./batches
 import ./calendar
 import ./database
 import ./lots
+import ./orders
 import ./rooms
 
 fn add_routes(edit router: http.Router<Text>) {
@@ -22,6 +23,7 @@ fn add_routes(edit router: http.Router<Text>) {
   rooms.add_routes(edit router)
   lots.add_routes(edit router)
   batches.add_routes(edit router)
+  orders.add_routes(edit router)
   router.health("/healthz", () => true)
 }
 

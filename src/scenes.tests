@@ -79,3 +79,20 @@ pub fn start_batch(room_name: Str, pallets: Int, days: Int, target_color: Int) -
 pub fn check_color(batch: Int, color: Str) -> Reply {
   admin().post("/batches/{batch}/checks", "\{\"color\":{color}}")
 }
+
+// Enters an order for that day of March.
+pub fn order_for(march: Int, min_color: Int, max_color: Int, boxes: Int) -> Reply {
+  admin().post("/orders", order_body(march, min_color, max_color, boxes))
+}
+
+pub fn order_body(march: Int, min_color: Int, max_color: Int, boxes: Int) -> Text {
+  json.object()
+    .put("customer", "Corner Market")
+    .put("delivery_on", "2027-03-{march.zero_pad(2)}")
+    .put("boxes", boxes)
+    .put("min_color", min_color)
+    .put("max_color", max_color)
+    .finish()
+}
+
+pub fn short_of(order: Int) -> Int { admin().get("/orders/{order}").int_at("short") }
