@@ -10,8 +10,8 @@ import server/row
 import server/verbs { Verbs }
 import ./access { Operator }
 import ./allocation { Boxes }
-import ./calendar
 import ./ripening { Check, Color, Course, Program, ProgramDays, Target }
+import ./stock { Move }
 
 pub fn add_routes(edit router: http.Router<Text>) {
   router.query("GET /batches", list_in_stock)
@@ -79,19 +79,21 @@ data BatchView is Json {
   lot_id: Int,
   room_id: Int,
   boxes_left: BoxesLeft,
+  assigned: Int,
   color: Color,  // as projected for today
   ready_on: Date?,
   unloaded_on: Date?,
   unsellable_on: Date?,
 }
 
-fn Batch.view(self, today: Date) -> BatchView {
+fn Batch.view(self, today: Date, assigned: Map<Int, Int>) -> BatchView {
   course = @course()
   BatchView {
     id: @id,
     lot_id: @lot_id,
     room_id: @room_id,
     boxes_left: @boxes_left,
+    assigned: assigned.get(@id) else 0,
     color: course.map(started => started.color_on(today.day_number())) else ripening.green,
     ready_on: course.map(started => Date.from_day_number(started.ready_on())),
     unloaded_on: @unloaded_on,
@@ -100,13 +102,16 @@ fn Batch.view(self, today: Date) -> BatchView {
 }
 
 fn list_in_stock(_: SignedIn<Text>, edit tx: Tx, paging: owned.Wanted<100>) -> Page<BatchView> {
-  today = calendar.today()
+  now = stock.load(edit tx)
+  assigned = now.assigned_by_batch()
   page = tx.page<Batch>(in_stock(), "id", paging.page())
-  Page { items: page.items.map(batch => batch.view(today)), next: page.next }
+  Page { items: page.items.map(batch => batch.view(now.today, assigned)), next: page.next }
 }
 
 fn show(_: SignedIn<Text>, edit tx: Tx, id: Int) -> BatchView {
-  find(edit tx, id).view(calendar.today())
+  batch = find(edit tx, id)
+  now = stock.load(edit tx)
+  batch.view(now.today, now.assigned_by_batch())
 }
 
 // ## Taking boxes out
@@ -126,21 +131,23 @@ pub fn take_boxes(operator: Operator, edit tx: Tx, batch: Batch, boxes: Boxes) {
 }
 
 data Discard is Json { boxes: Boxes }
+data Remaining is Json { boxes_left: BoxesLeft }
 
 // A batch that's waiting has to stay whole, since its pallets may go back to their lot.
-fn discard(operator: Operator, edit tx: Tx, id: Int, body: Discard) -> BatchView {
+fn discard(operator: Operator, edit tx: Tx, id: Int, body: Discard) -> Remaining {
   batch = find(edit tx, id)
   if batch.started_on is none { fail not_started() }
   take_boxes(operator, edit tx, batch, body.boxes)
-  find(edit tx, id).view(calendar.today())
+  Remaining { boxes_left: batch.boxes_left - body.boxes }
 }
 
 // ## Color checks
 
 data NewCheck is Json { color: Color }
 data SavedCheck is Json, Row { id: Int, checked_on: Date, color: Color }
+data Checked is Json { id: Int, reassigned: List<Move> }
 
-fn add_check(operator: Operator, edit tx: Tx, id: Int, new: NewCheck) -> Created<SavedCheck> {
+fn add_check(operator: Operator, edit tx: Tx, id: Int, new: NewCheck) -> Created<Checked> {
   batch = find(edit tx, id)
   if batch.started_on is none { fail not_started() }
   if batch.checked_color is some(seen) and new.color < seen {
@@ -150,11 +157,13 @@ fn add_check(operator: Operator, edit tx: Tx, id: Int, new: NewCheck) -> Created
     )
   }
 
-  Created(row.required(tx.execute_one<SavedCheck>("""
+  before = stock.load(edit tx)
+  check_id = row.required(tx.execute_one<Int>("""
     insert into {operator.checks()} (batch_id, checked_on, color)
-    values ({id}, {calendar.today()}, {new.color})
-    returning *
-    """)))
+    values ({id}, {before.today}, {new.color})
+    returning id
+    """))
+  Created(Checked { id: check_id, reassigned: stock.moves(before, stock.load(edit tx)) })
 }
 
 fn list_checks(

@@ -2,8 +2,8 @@ import keys
 import tasks
 import server/scenarios
 import ./scenes {
-  add_lot, add_room, admin, check_color, database_refuses, load_room, pass_days, start_batch,
-  with_server,
+  add_lot, add_room, admin, check_color, database_refuses, load_room, order_for, pass_days,
+  short_of, start_batch, with_server,
 }
 
 with scenarios, Keys, keys.KeyChecks = scenes.fake_keys()
@@ -68,5 +68,33 @@ test "only the boxes that are left can be thrown away" {
     expect database_refuses("update batch set boxes_left = -1")
     expect admin().post(path, `{"boxes":40}`).status() == 200
     expect admin().get("/batches").int_at("items.size") == 0
+  })
+}
+
+test "fruit that runs ahead moves to an earlier order, and the check says so" {
+  with_server(() => {
+    fast = start_batch("A", pallets: 2, days: 4, target_color: 3)
+    steady = start_batch("B", pallets: 2, days: 4, target_color: 3)
+    saturday = order_for(6, 5, 5, boxes: 80).int_at("id")
+    monday = order_for(8, 4, 4, boxes: 100).int_at("id")
+    expect short_of(saturday) == 80 and admin().get("/batches").int_at("items.0.assigned") == 100
+
+    pass_days(2)
+    expect check_color(fast, "2").json_at("reassigned") == "[]"
+    expect check_color(fast, "3.5").json_at("reassigned") == json.encode([
+      Move { order_id: saturday, batch_id: fast, boxes_before: 0, boxes_after: 80 },
+      Move { order_id: monday, batch_id: fast, boxes_before: 100, boxes_after: 0 },
+      Move { order_id: monday, batch_id: steady, boxes_before: 0, boxes_after: 100 },
+    ])
+    expect short_of(saturday) == 0 and short_of(monday) == 0
+  })
+}
+
+test "boxes that are thrown away are no longer assigned" {
+  with_server(() => {
+    batch = start_batch("A", pallets: 2, days: 4, target_color: 4)
+    order = order_for(5, 4, 4, boxes: 100).int_at("id")
+    _ = admin().post("/batches/{batch}/discard", `{"boxes":30}`)
+    expect short_of(order) == 30 and admin().get("/batches/{batch}").int_at("assigned") == 70
   })
 }

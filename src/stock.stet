@@ -1,4 +1,5 @@
 // The ripening fruit and the open orders as they are now, and which boxes go to which order.
+import json { Json }
 import time { Date }
 import server/db { Tx }
 import ./allocation { Assignment, Demand, Supply }
@@ -34,4 +35,35 @@ pub fn load(edit tx: Tx) -> Stock {
   demands = open.map(order => order.demand(today))
   assignments = allocation.assign(demands, supplies)
   Stock { today, waiting, started, supplies, open, demands, assignments }
+}
+
+// How many boxes are assigned from each batch, by its id.
+pub fn Stock.assigned_by_batch(self) -> Map<Int, Int> {
+  var assigned = Map<Int, Int>()
+  for each in @assignments {
+    assigned.get_or_insert(@started[each.supply].id, 0) += each.boxes
+  }
+
+  assigned
+}
+
+// A change in how many boxes an order has from a batch.
+pub data Move is Json { order_id: Int, batch_id: Int, boxes_before: Int, boxes_after: Int }
+
+pub fn moves(before: Stock, after: Stock) -> List<Move> {
+  (was, now) = (before.boxes_by_ids(), after.boxes_by_ids())
+  var found = List<Move>()
+  for (order_id, batch_id) in Set.of(was.keys() + now.keys()).keys().sorted() {
+    boxes_before = was.get((order_id, batch_id)) else 0
+    boxes_after = now.get((order_id, batch_id)) else 0
+    if boxes_before != boxes_after {
+      found.push(Move { order_id, batch_id, boxes_before, boxes_after })
+    }
+  }
+
+  found
+}
+
+fn Stock.boxes_by_ids(self) -> Map<(Int, Int), Int> {
+  Map.of(@assignments, each => ((@open[each.demand].id, @started[each.supply].id), Int(each.boxes)))
 }
