@@ -138,3 +138,12 @@ Orders is tables.Shared { name = "sales_order" }
 
 pub fn orders() -> sql.Rows<Orders> { Orders.rows().read_only() }
 pub fn Salesperson.orders(self) -> sql.Writable<Orders, sql.Everyone> { Orders.rows() }
+
+// An operator closes an order by delivering it.
+pub fn Operator.orders(self) -> sql.Writable<Orders, sql.Everyone> { Orders.rows() }
+
+pub type Deliveries {}
+Deliveries is tables.Shared { name = "delivery" }
+
+pub fn deliveries() -> sql.Rows<Deliveries> { Deliveries.rows().read_only() }
+pub fn Operator.deliveries(self) -> sql.Writable<Deliveries, sql.Everyone> { Deliveries.rows() }

@@ -127,5 +127,29 @@ pub Migrations is db.Schema {
         create index order_by_status on sales_order (status, delivery_on, id)
         """,
     ),
+    db.step(
+      "create_delivery",
+      """
+        create table delivery (
+          id bigserial primary key,
+          order_id bigint not null references sales_order,
+          batch_id bigint not null references batch,
+          delivered_on date not null,
+          boxes integer not null check (boxes > 0),
+          color numeric(2, 1) not null);
+        create index delivery_by_order on delivery (order_id);
+        create index delivery_by_batch on delivery (batch_id)
+        """,
+    ),
+    db_rules.on_insert(
+      "delivered_as_ordered",
+      "delivery",
+      """
+        exists (
+          select 1 from sales_order
+          where sales_order.id = new.order_id and floor(new.color) between min_color and max_color
+            and sales_order.boxes >= (select sum(boxes) from delivery where order_id = new.order_id))
+        """,
+    ),
   ]
 }

@@ -14,6 +14,7 @@ import ./accounts
 import ./batches
 import ./calendar
 import ./database
+import ./deliveries
 import ./lots
 import ./orders
 import ./rooms
@@ -24,6 +25,7 @@ fn add_routes(edit router: http.Router<Text>) {
   lots.add_routes(edit router)
   batches.add_routes(edit router)
   orders.add_routes(edit router)
+  deliveries.add_routes(edit router)
   router.health("/healthz", () => true)
 }
 

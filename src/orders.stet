@@ -65,9 +65,9 @@ pub fn find_open(edit tx: Tx, id: Int) -> Order {
 // ## Replies
 
 // Boxes from one batch, and their color on delivery.
-pub data Line is Json, Row { batch_id: Int, boxes: Boxes, color: Color }
+data Line is Json, Row { batch_id: Int, boxes: Boxes, color: Color }
 
-pub data OrderView is Json {
+data OrderView is Json {
   id: Int,
   status: Status,
   terms: format.Flat<Terms>,
@@ -92,12 +92,21 @@ fn assigned_fruit(now: Stock) -> Map<Int, List<Line>> {
   fruit
 }
 
+data DeliveredLine is Row { order_id: Int, line: Line }
+
+// An open order shows what's assigned to it, and a delivered one what it was sent.
 fn views(edit tx: Tx, orders: [Order]) -> List<OrderView> {
-  fruit = assigned_fruit(stock.load(edit tx))
+  var fruit = assigned_fruit(stock.load(edit tx))
+  ids = orders.map(order => order.id)
+  sent = tx.all<DeliveredLine>(
+    "select * from {access.deliveries()} where order_id = any({ids}) order by id"
+  )
+  for each in sent { fruit.get_or_insert(each.order_id, []).push(each.line) }
+
   orders.map(order => order.view(fruit.get(order.id) else []))
 }
 
-pub fn view_of(edit tx: Tx, id: Int) -> OrderView {
+fn view_of(edit tx: Tx, id: Int) -> OrderView {
   views(edit tx, [error.found(tx.find<Order>(access.orders(), id))])[0]
 }
 
