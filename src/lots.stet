@@ -56,6 +56,10 @@ fn list_in_stock(_: SignedIn<Text>, paging: owned.Wanted<100>) -> Page<Lot> {
   db.page<Lot>(access.lots().where("pallets_left > 0"), "id", paging.page())
 }
 
+pub fn all_in_stock(edit tx: Tx) -> List<Lot> {
+  tx.all<Lot>("select * from {access.lots()} where pallets_left > 0 order by id")
+}
+
 // Takes pallets out of the green stock, and returns the lot as it then is.
 pub fn take_pallets(operator: Operator, edit tx: Tx, id: Int, pallets: Pallets) -> Lot {
   lot = error.found(tx.find<Lot>(access.lots(), id))

@@ -17,6 +17,7 @@ import ./database
 import ./deliveries
 import ./lots
 import ./orders
+import ./outlook
 import ./rooms
 
 fn add_routes(edit router: http.Router<Text>) {
@@ -26,6 +27,7 @@ fn add_routes(edit router: http.Router<Text>) {
   batches.add_routes(edit router)
   orders.add_routes(edit router)
   deliveries.add_routes(edit router)
+  outlook.add_routes(edit router)
   router.health("/healthz", () => true)
 }
 

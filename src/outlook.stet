@@ -1,0 +1,50 @@
+// The routes that look ahead.
+import json { Json }
+import time { Date }
+import server/db { Tx }
+import server/http { SignedIn }
+import server/verbs { Verbs }
+import ./lots
+import ./projection
+import ./stock
+
+pub fn add_routes(edit router: http.Router<Text>) {
+  router.query("GET /projection", show_projection)
+}
+
+// How many days to cover, counting today.
+type Days = Int where 1 <= it <= 60
+data Horizon is http.Query { days: Days = 14 }
+
+// ## The projection
+
+// Each count is by stage.
+data ProjectedDay is Json { date: Date, boxes: Map<Text, Int>, unassigned: Map<Text, Int> }
+data Projection is Json { days: List<ProjectedDay> }
+
+const stage_names: List<Text> = ["1", "2", "3", "4", "5", "6", "7", "overripe"]
+
+fn named(counts: [Int]) -> Map<Text, Int> {
+  var by_name = Map<Text, Int>()
+  for at, name in stage_names { by_name[name] = counts[at] }
+  by_name
+}
+
+fn show_projection(_: SignedIn<Text>, edit tx: Tx, horizon: Horizon) -> Projection {
+  now = stock.load(edit tx)
+  in_lots = lots.all_in_stock(edit tx).sum(lot => lot.pallets_left * lot.boxes_per_pallet)
+  green = in_lots + now.waiting.sum(batch => Int(batch.boxes_left))
+  unassigned = projection.left_after(now.supplies, now.assignments)
+
+  Projection {
+    days: List.filled_by(horizon.days, ahead => {
+      day = now.today.day_number() + ahead
+      on_hand = projection.on_hand(day, now.demands, now.supplies, now.assignments)
+      ProjectedDay {
+        date: Date.from_day_number(day),
+        boxes: named(projection.by_stage(day, green, now.supplies, on_hand)),
+        unassigned: named(projection.by_stage(day, green, now.supplies, unassigned)),
+      }
+    }),
+  }
+}
