@@ -1,0 +1,40 @@
+fn four_days_from(day: DayNumber) -> Course {
+  Course { started_on: day, program: Program { days: 4, target_color: 4 } }
+}
+
+fn empty(capacity: Size) -> Room { Room { capacity, free_on: 0 } }
+
+fn lot(pallets: Size, green_until: DayNumber) -> Lot {
+  Lot { pallets, boxes_per_pallet: 10, green_until }
+}
+
+test "a run takes the smallest room that will do, or else the largest" {
+  schedule = Schedule.new([empty(8), empty(2), empty(4)], [lot(20, green_until: 9)])
+  expect schedule.draft(four_days_from(0), 21) is some(Run { room: 2, boxes: 30, .. })
+  expect schedule.draft(four_days_from(0), 500) is some(Run { room: 0, boxes: 80, .. })
+}
+
+test "a run takes the oldest fruit that's still green" {
+  schedule = Schedule.new([empty(8)], [lot(9, green_until: 9), lot(2, 3), lot(9, 2)])
+  expect schedule.draft(four_days_from(3), 50)?.loads
+    == some([Load { lot: 1, pallets: 2 }, Load { lot: 0, pallets: 3 }])
+  expect schedule.draft(four_days_from(10), 50) is none
+}
+
+test "a room is free up to the day that a run starts, and from the day that it ends" {
+  var schedule = Schedule.new([empty(8)], [lot(9, green_until: 20)])
+  schedule.book(schedule.draft(four_days_from(5), 10) else panic("the room is free"))
+  expect [0, 1, 2, 8, 9].filter(day => schedule.draft(four_days_from(day), 10) is not none)
+    == [0, 1, 9]
+}
+
+test "a room that's already loaded is topped up and goes first" {
+  loaded = Room { ..empty(4), waiting: Waiting { pallets: 3, boxes: 30, green_until: 6 } }
+  var schedule = Schedule.new([empty(8), loaded], [lot(9, green_until: 20)])
+  expect schedule.draft(four_days_from(7), 80)?.room == some(0)
+
+  run = schedule.draft(four_days_from(6), 80) else panic("both rooms are free")
+  expect run is Run { room: 1, boxes: 40, .. } and run.loads == [Load { lot: 0, pallets: 1 }]
+  schedule.book(run)
+  expect schedule.draft(four_days_from(0), 10)?.room == some(0)
+}
