@@ -1,0 +1,130 @@
+// Proposes which rooms to start, when, and on which program. It takes the gaps soonest first, and
+// gives each the run that fills the most. That isn't always the best plan there is, but it only
+// stops when no further run could help any gap.
+import time { DayNumber }
+import ./allocation { Assignment, Demand, Supply, Window }
+import ./ripening { Course, Program }
+import ./schedule { Run, Schedule }
+
+// What would come of the runs in `schedule`. `supplies` has the real ones, and then one for each
+// run.
+pub data Plan { schedule: Schedule, supplies: List<Supply>, assignments: List<Assignment> }
+
+// Plans for the demands up to `last_day`.
+pub fn propose(
+  today: DayNumber,
+  last_day: DayNumber,
+  demands: [Demand],
+  supplies: [Supply],
+  free: Schedule,
+) -> Plan {
+  claim allocation.is_sound(demands, result.supplies, result.assignments)
+
+  gentle = propose_in(:gentle, today, last_day, demands, supplies, free)
+  hurried = propose_in(:hurried, today, last_day, demands, supplies, free)
+  if hurried.boxes_assigned() > gentle.boxes_assigned() { hurried } else { gentle }
+}
+
+fn Plan.boxes_assigned(self) -> Int { @assignments.sum(each => Int(each.boxes)) }
+
+// How to choose among runs that fill as much as each other.
+type Style =
+  | gentle   // Fruit comes out of its room on the day, after a program of a usual length.
+  | hurried  // The room is free again as soon as it can be.
+
+const usual_days = 6
+
+fn Style.cost(self, course: Course) -> (Int, Int) {
+  match self {
+    :gentle => (-course.ready_on(), (course.program.days - usual_days).abs())
+    :hurried => (course.ready_on(), course.program.days)
+  }
+}
+
+// New fruit can free other fruit, and so move a gap to another order. So it goes round again.
+fn propose_in(
+  style: Style,
+  today: DayNumber,
+  last_day: DayNumber,
+  demands: [Demand],
+  real: [Supply],
+  take free: Schedule,
+) -> Plan {
+  claim allocation.is_sound(demands, result.supplies, result.assignments)
+
+  loop {
+    supplies = real + free.runs.map(run => run.supply())
+    assignments = allocation.assign(demands, supplies)
+    runs_before = free.runs.size
+    fill_gaps(edit free, style, today, gaps_until(last_day, demands, assignments))
+    if free.runs.size == runs_before { return Plan { schedule: free, supplies, assignments } }
+  }
+}
+
+// How many boxes each demand lacks.
+pub fn shortfalls(demands: [Demand], assignments: [Assignment]) -> List<Int> {
+  var short = demands.map(demand => Int(demand.boxes))
+  for each in assignments { short[each.demand] -= each.boxes }
+  short
+}
+
+// What all the demands with one window lack.
+data Gap { window: Window, boxes: Int }
+
+// The gaps, soonest first.
+fn gaps_until(last_day: DayNumber, demands: [Demand], assignments: [Assignment]) -> List<Gap> {
+  var lacking = Map<Window, Int>()
+  for at, short in shortfalls(demands, assignments) {
+    window = demands[at].window
+    if short > 0 and window.day <= last_day { lacking.get_or_insert(window, 0) += short }
+  }
+
+  lacking.map((window, boxes) => Gap { window, boxes }).sorted_by(gap => gap.window.day)
+}
+
+fn fill_gaps(edit free: Schedule, style: Style, today: DayNumber, take gaps: List<Gap>) {
+  for first in 0..gaps.size {
+    while gaps[first].boxes > 0 {
+      run = best_run(free, style, today, gaps[first..]) else break
+      var boxes: Int = run.boxes
+      for edit gap in gaps[first..] {
+        if not gap.window.accepts(run.course()) { continue }
+        used = min(boxes, gap.boxes)
+        gap.boxes -= used
+        boxes -= used
+      }
+
+      free.book(run)
+    }
+  }
+}
+
+data Choice { run: Run, fills: Int }
+
+// Of the runs that suit the first gap, the one that fills the most of all the gaps.
+fn best_run(free: Schedule, style: Style, today: DayNumber, gaps: [Gap]) -> Run? {
+  choices = courses_for(gaps[0].window, today).filter_map(course => {
+    wanted =
+      gaps.sum(gap => if gap.boxes > 0 and gap.window.accepts(course) { gap.boxes } else { 0 })
+    run = try free.draft(course, wanted)
+    Choice { fills: min(wanted, run.boxes), run }
+  })
+
+  (try choices.min_by(choice => (-choice.fills, style.cost(choice.run.course())))).run
+}
+
+// Every program and start day, from today on, whose fruit the window accepts.
+fn courses_for(window: Window, today: DayNumber) -> List<Course> {
+  var courses = List<Course>()
+  for days in ripening.fewest_days..=ripening.most_days {
+    for target_color in ripening.lowest_target..=ripening.highest_target {
+      for started_on in reverse today..(window.day - days + 1) {
+        course = Course { started_on, program: Program { days, target_color } }
+        if course.stage_on(window.day) > window.max_color { break }
+        if window.accepts(course) { courses.push(course) }
+      }
+    }
+  }
+
+  courses
+}

@@ -1,0 +1,135 @@
+import random
+import ./allocation { Boxes, RipeStage }
+import ./schedule { Lot, Room, Waiting }
+
+fn wanted(day: DayNumber, min_color: RipeStage, max_color: RipeStage, boxes: Boxes) -> Demand {
+  Demand { boxes, window: Window { day, min_color, max_color } }
+}
+
+// Plans on day 0, with empty rooms of these sizes and plenty of fruit, at 10 boxes a pallet.
+fn plan_for(demands: [Demand], capacities: [Size], supplies: [Supply] = []) -> List<Text> {
+  rooms = capacities.map(capacity => Room { capacity, free_on: 0 })
+  free = Schedule.new(rooms, [Lot { pallets: 100, boxes_per_pallet: 10, green_until: 30 }])
+  propose(0, 13, demands, supplies, free).schedule.runs.map(run => {
+    "{run.boxes} in room {run.room}, days {run.start_on}-{run.course().ready_on()}, to {run.program.target_color}"
+  })
+}
+
+test "with time to spare a program takes six days, and with less it's faster" {
+  expect plan_for([wanted(10, 4, 4, 25)], [5]) == ["30 in room 0, days 4-10, to 4"]
+  expect plan_for([wanted(4, 4, 4, 25)], [5]) == ["30 in room 0, days 0-4, to 4"]
+}
+
+test "nothing is proposed for an order that's too soon, too far off or already filled" {
+  expect plan_for([wanted(3, 2, 7, 10), wanted(7, 7, 7, 10), wanted(14, 4, 4, 10)], [5]) == []
+
+  course = Course { started_on: 0, program: Program { days: 6, target_color: 4 } }
+  expect plan_for([wanted(6, 4, 4, 10)], [5], [Supply { boxes: 10, course }]) == []
+}
+
+test "orders that one run can serve share it, and a large order takes several rooms" {
+  expect plan_for([wanted(6, 4, 4, 20), wanted(8, 5, 5, 20)], [5, 5])
+    == ["40 in room 0, days 0-6, to 4"]
+  expect plan_for([wanted(6, 4, 4, 70)], [2, 5])
+    == ["50 in room 1, days 0-6, to 4", "20 in room 0, days 0-6, to 4"]
+}
+
+test "when rooms are scarce, the programs are hurried to fit in another" {
+  expect plan_for([wanted(9, 4, 4, 100)], [5])
+    == ["50 in room 0, days 0-4, to 2", "50 in room 0, days 4-8, to 4"]
+}
+
+test "a plan can be carried out, and leaves no gap that one more run could help" (seed: u64) {
+  var rng = random.new(seed)
+  for _ in 0..5 { check_random_plan(edit rng) }
+}
+
+fn check_random_plan(edit rng: random.Rng) {
+  var rooms = List<Room>(), lots = List<Lot>(), demands = List<Demand>()
+  for _ in 0..rng.below(4) {
+    fruit = Waiting { pallets: 2, boxes: 15, green_until: rng.below(12) }
+    waiting = if rng.below(3) == 0 { some(fruit) } else { none }
+    rooms.push(Room { capacity: 2 + rng.below(4), free_on: rng.below(4), waiting })
+  }
+
+  for _ in 0..rng.below(4) {
+    lots.push(Lot {
+      pallets: 1 + rng.below(9),
+      boxes_per_pallet: 5 + rng.below(6),
+      green_until: rng.below(16),
+    })
+  }
+
+  for _ in 0..rng.below(7) {
+    low = 2 + rng.below(6)
+    demands.push(wanted(rng.below(21), low, low + rng.below(8 - low), 1 + rng.below(50)))
+  }
+
+  plan = propose(0, 20, demands, [], Schedule.new(rooms, lots))
+  runs = plan.schedule.runs
+  expect can_be_done(rooms, lots, runs)
+  for at, short in shortfalls(demands, plan.assignments) {
+    if short > 0 {
+      expect not could_add_run(rooms, lots, runs, demands[at].window)
+    }
+  }
+}
+
+// Walks through the days as the operators would. It's false if a room is busy or overfull, or if
+// pallets aren't there or have turned, or if a run's count of boxes is wrong.
+fn can_be_done(take rooms: List<Room>, take lots: List<Lot>, runs: [Run]) -> Bool {
+  for run in runs.sorted_by(run => run.start_on) {
+    edit room = rooms[run.room]
+    var pallets = 0, boxes = 0
+    if room.waiting.take() is some(fruit) {
+      if fruit.green_until < run.start_on { return false }
+      pallets = fruit.pallets
+      boxes = fruit.boxes
+    }
+
+    for load in run.loads {
+      edit lot = lots[load.lot]
+      if load.pallets == 0 or load.pallets > lot.pallets { return false }
+      if lot.green_until < run.start_on { return false }
+      lot.pallets -= load.pallets
+      pallets += load.pallets
+      boxes += load.pallets * lot.boxes_per_pallet
+    }
+
+    if run.start_on < room.free_on or pallets > room.capacity { return false }
+    if boxes == 0 or boxes != run.boxes { return false }
+    room.free_on = run.start_on + run.program.days
+  }
+
+  true
+}
+
+// Tries every room, day and program, with one pallet of any lot or just what's waiting.
+fn could_add_run(rooms: [Room], lots: [Lot], runs: [Run], window: Window) -> Bool {
+  for start_on in 0..window.day {
+    for days in 4..=8 {
+      for target_color in 2..=5 {
+        program = Program { days, target_color }
+        if not window.accepts(Course { started_on: start_on, program }) { continue }
+        for at, room in rooms {
+          as_loaded = Run {
+            room: at,
+            start_on,
+            program,
+            loads: [],
+            boxes: room.waiting?.boxes else 0,
+          }
+
+          if can_be_done(rooms, lots, runs + [as_loaded]) { return true }
+          for lot, stocked in lots {
+            loads: List<schedule.Load> = [schedule.Load { lot, pallets: 1 }]
+            extra = Run { room: at, start_on, program, loads, boxes: stocked.boxes_per_pallet }
+            if can_be_done(rooms, lots, runs + [extra]) { return true }
+          }
+        }
+      }
+    }
+  }
+
+  false
+}
