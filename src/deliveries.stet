@@ -9,14 +9,15 @@ import ./allocation { Boxes, Window }
 import ./batches { Batch }
 import ./calendar
 import ./orders { Order }
-import ./ripening { Course }
+import ./ripening { Color, Course }
 
 pub fn add_routes(edit router: http.Router<Text>) {
   router.change("POST /orders/:id/deliver", deliver)
 }
 
 // The operator says what was picked, since the assignment may have changed while they picked it.
-data Pick is Json { batch_id: Int, boxes: Boxes }
+// `color` is ignored. It's allowed so that an order's `fruit` can be sent back as it is.
+data Pick is Json { batch_id: Int, boxes: Boxes, color: Color? = none }
 type Picks = List<Pick> where not it.is_empty(), "can't be empty"
 data Delivery is Json { fruit: Picks }
 

@@ -5,11 +5,14 @@ import server/db { Tx }
 import server/http { SignedIn }
 import server/verbs { Verbs }
 import ./lots
+import ./plan_report { Report, Warehouse }
 import ./projection
+import ./rooms
 import ./stock
 
 pub fn add_routes(edit router: http.Router<Text>) {
   router.query("GET /projection", show_projection)
+  router.read("GET /plan", show_plan)
 }
 
 // How many days to cover, counting today.
@@ -47,4 +50,17 @@ fn show_projection(_: SignedIn<Text>, edit tx: Tx, horizon: Horizon) -> Projecti
       }
     }),
   }
+}
+
+// ## The plan
+
+// The search may be long, so it holds neither a connection nor the core.
+fn show_plan(_: SignedIn<Text>, request: http.Request, horizon: Horizon) -> Report {
+  warehouse = db.snapshot(tx => Warehouse {
+    now: stock.load(edit tx),
+    rooms: rooms.all_rooms(edit tx),
+    lots: lots.all_in_stock(edit tx),
+  })
+
+  request.compute(() => warehouse.report(horizon.days))
 }

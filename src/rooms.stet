@@ -36,7 +36,7 @@ pub data Room is Row {
   target_color: Target?,
 }
 
-pub fn with_runs() -> sql.Rows<Room> {
+fn with_runs() -> sql.Rows<Room> {
   """
     select room.id, room.name, room.capacity, run.id as run_id, run.started_on, run.days,
       run.target_color, run.started_on + run.days as ends_on,
@@ -47,6 +47,10 @@ pub fn with_runs() -> sql.Rows<Room> {
 }
 
 fn find(edit tx: Tx, id: Int) -> Room { error.found(tx.find<Room>(with_runs(), id)) }
+
+pub fn all_rooms(edit tx: Tx) -> List<Room> {
+  tx.all<Room>("select * from {with_runs()} order by id")
+}
 
 // ## Replies
 
@@ -110,7 +114,7 @@ fn Room.check_takes(self, pallets: Pallets) {
   }
 }
 
-data Load is Json { lot_id: Int, pallets: Pallets }
+pub data Load is Json { lot_id: Int, pallets: Pallets }
 data Loaded is Json, Row { batch_id: Int, boxes: Int }
 
 fn load(operator: Operator, edit tx: Tx, id: Int, body: Load) -> Created<Loaded> {

@@ -1,0 +1,155 @@
+// The planner's report: the runs to start, the orders that are short, and the fruit that will
+// spoil.
+import format
+import json { Json }
+import time { Date, DayNumber }
+import ./batches { Batch }
+import ./lots { Lot }
+import ./orders { Terms }
+import ./planning { Plan }
+import ./projection
+import ./ripening { Program }
+import ./rooms { Room }
+import ./schedule { Schedule }
+import ./stock { Stock }
+
+pub data Report is Json { proposals: List<Proposal>, gaps: List<Gap>, at_risk: List<Risk> }
+
+// `program` and each of `loads` are the bodies that start and load the room.
+pub data Proposal {
+  room_id: Int,
+  start_on: Date,
+  ready_on: Date,
+  program: Program,
+  loads: List<rooms.Load>,
+  boxes: Int,
+  spare_boxes: Int,
+  order_ids: List<Int>,
+}
+
+pub data Gap { order_id: Int, terms: format.Flat<Terms>, short: Int, short_after_plan: Int }
+
+// Fruit that no order takes, even if the proposals are followed.
+pub data Risk { reason: Reason, lot_id: Int, batch_id: Int?, boxes: Int, unsellable_on: Date }
+pub type Reason = overripe | green_too_long
+
+// The warehouse at one moment.
+pub data Warehouse { now: Stock, rooms: List<Room>, lots: List<Lot> }
+
+// Covers `days` days, counting today.
+pub fn Warehouse.report(self, days: Int) -> Report {
+  today = @now.today.day_number()
+  last_day = today + days - 1
+  plan = planning.propose(today, last_day, @now.demands, @now.supplies, @free_schedule())
+  unassigned = projection.left_after(plan.supplies, plan.assignments)
+  risks = @overripe_risks(unassigned) + @green_risks(plan.schedule)
+  Report {
+    proposals: @proposals(plan, unassigned).sorted_by(each => (each.start_on, each.room_id)),
+    gaps: @gaps(plan, last_day).sorted_by(gap => gap.terms.value.delivery_on),
+    at_risk: risks
+      .filter(risk => risk.unsellable_on.day_number() <= last_day)
+      .sorted_by(risk => risk.unsellable_on),
+  }
+}
+
+fn Warehouse.waiting_in(self, room: Room) -> List<Batch> {
+  @now.waiting.filter(batch => batch.room_id == room.id.value)
+}
+
+fn Warehouse.free_schedule(self) -> Schedule {
+  free_rooms = @rooms.map(room => {
+    inside = @waiting_in(room)
+    waiting = inside.map(batch => batch.green_until.day_number()).min().map(green_until => {
+      boxes = inside.sum(batch => Int(batch.boxes_left))
+      schedule.Waiting { pallets: room.pallets, boxes, green_until }
+    })
+
+    free_on = (room.ends_on else @now.today).day_number()
+    schedule.Room { capacity: room.capacity, free_on, waiting }
+  })
+
+  Schedule.new(free_rooms, @lots.map(lot => schedule.Lot {
+    pallets: lot.pallets_left,
+    boxes_per_pallet: lot.boxes_per_pallet,
+    green_until: lot.green_until.day_number(),
+  }))
+}
+
+fn Warehouse.proposals(self, plan: Plan, unassigned: [Int]) -> List<Proposal> {
+  var served = List.filled(plan.supplies.size, List<Int>())
+  for each in plan.assignments { served[each.supply].push(@now.open[each.demand].id) }
+
+  var proposals = List<Proposal>()
+  for at, run in plan.schedule.runs {
+    supply = @now.supplies.size + at
+    proposals.push(Proposal {
+      room_id: @rooms[run.room].id.value,
+      start_on: Date.from_day_number(run.start_on),
+      ready_on: Date.from_day_number(run.course().ready_on()),
+      program: run.program,
+      loads: run.loads.map(load => rooms.Load {
+        lot_id: @lots[load.lot].id.value,
+        pallets: load.pallets,
+      }),
+      boxes: run.boxes,
+      spare_boxes: unassigned[supply],
+      order_ids: served[supply].sorted(),
+    })
+  }
+
+  proposals
+}
+
+fn Warehouse.gaps(self, plan: Plan, last_day: DayNumber) -> List<Gap> {
+  before = planning.shortfalls(@now.demands, @now.assignments)
+  after = planning.shortfalls(@now.demands, plan.assignments)
+  var gaps = List<Gap>()
+  for at, order in @now.open {
+    if before[at] == 0 or @now.demands[at].window.day > last_day { continue }
+    terms = format.Flat(order.terms)
+    gaps.push(Gap { order_id: order.id, terms, short: before[at], short_after_plan: after[at] })
+  }
+
+  gaps
+}
+
+fn Warehouse.overripe_risks(self, unassigned: [Int]) -> List<Risk> {
+  var risks = List<Risk>()
+  for at, batch in @now.started {
+    if unassigned[at] == 0 { continue }
+    risks.push(Risk {
+      reason: :overripe,
+      lot_id: batch.lot_id,
+      batch_id: batch.id,
+      boxes: unassigned[at],
+      unsellable_on: Date.from_day_number(@now.supplies[at].course.unsellable_on()),
+    })
+  }
+
+  risks
+}
+
+// Green fruit that no run uses, whether it's in its lot or waiting in a room.
+fn Warehouse.green_risks(self, planned: Schedule) -> List<Risk> {
+  var risks = List<Risk>()
+  for at, lot in @lots {
+    boxes = planned.lots[at].pallets * lot.boxes_per_pallet
+    if boxes > 0 {
+      risks.push(green_risk(lot.id.value, none, boxes, lot.green_until))
+    }
+  }
+
+  for at, room in @rooms {
+    if planned.rooms[at].waiting is none { continue }
+    for batch in @waiting_in(room) {
+      risks.push(green_risk(batch.lot_id, batch.id, batch.boxes_left, batch.green_until))
+    }
+  }
+
+  risks
+}
+
+fn green_risk(lot_id: Int, batch_id: Int?, boxes: Int, green_until: Date) -> Risk {
+  unsellable_on = Date.from_day_number(green_until.day_number() + 1)
+  Risk { reason: :green_too_long, lot_id, batch_id, boxes, unsellable_on }
+}

@@ -1,0 +1,106 @@
+import keys
+import server/scenarios
+import ./scenes {
+  add_lot, add_room, admin, check_color, load_room, order_for, pass_days, short_of, start_batch,
+  unload_room, with_server,
+}
+
+with scenarios, Keys, keys.KeyChecks = scenes.fake_keys()
+
+fn current_plan(days: Int = 14) -> Report {
+  json.decode<Report>(admin().get("/plan?days={days}").body) catch e { panic("{e}") }
+}
+
+test "following the proposals each day fills the orders" {
+  with_server(() => {
+    _ = [add_room("A", 4), add_room("B", 2), add_lot(pallets: 3), add_lot(pallets: 20)]
+    ids = [(5, 4, 4, 280), (9, 3, 4, 90), (11, 5, 6, 200)].map(((day, low, high, boxes)) => {
+      order_for(day, low, high, boxes).int_at("id")
+    })
+
+    expect current_plan().gaps.map(gap => (gap.short, gap.short_after_plan))
+      == [(280, 0), (90, 0), (200, 0)]
+
+    for march in 1..=7 {
+      for proposal in current_plan().proposals.filter(each => each.start_on.day == march) {
+        carry_out(proposal)
+      }
+
+      // Orders are delivered on their day, which for the first is Friday.
+      if march == 5 { deliver_as_assigned(ids[0]) }
+      pass_days(1)
+    }
+
+    expect ids.all(id => short_of(id) == 0)
+    expect current_plan().proposals.is_empty() and current_plan().gaps.is_empty()
+  })
+}
+
+fn carry_out(proposal: Proposal) {
+  path = "/rooms/{proposal.room_id}"
+  _ = unload_room(proposal.room_id)
+  for load in proposal.loads {
+    expect admin().post("{path}/load", json.encode(load)).status() == 201
+  }
+
+  expect admin().post("{path}/start", json.encode(proposal.program)).status() == 200
+}
+
+fn deliver_as_assigned(order: Int) {
+  for room in [1, 2] {
+    if admin().get("/rooms").text_at("items.{room - 1}.state") == "finished" {
+      _ = unload_room(room)
+    }
+  }
+
+  fruit = admin().get("/orders/{order}").json_at("fruit")
+  expect admin().post("/orders/{order}/deliver", "\{\"fruit\":{fruit}}").status() == 204
+}
+
+test "a busy room is proposed from the day that its program ends" {
+  with_server(() => {
+    _ = start_batch("A", pallets: 2, days: 5, target_color: 5)
+    lot = add_lot(pallets: 5)
+    _ = order_for(9, 3, 3, boxes: 40)
+    later = order_for(10, 3, 3, boxes: 40).int_at("id")
+
+    expect admin().get("/plan").json_at("proposals")
+      == """
+        [\{"room_id":1,"start_on":"2027-03-06","ready_on":"2027-03-10",
+        "program":\{"days":4,"target_color":3},"loads":[\{"lot_id":{lot},"pallets":1}],
+        "boxes":50,"spare_boxes":10,"order_ids":[{later}]}]
+        """.replace("\n", "")
+    expect current_plan().gaps.map(gap => gap.short_after_plan) == [40, 0]
+    expect current_plan(days: 9).gaps.size == 1 and current_plan(days: 9).proposals.is_empty()
+  })
+}
+
+fn risks(days: Int) -> List<Text> {
+  current_plan(days).at_risk.map(risk => {
+    "{risk.boxes} of lot {risk.lot_id} {risk.reason.name} on {risk.unsellable_on}"
+  })
+}
+
+test "fruit that nobody takes is at risk, and sooner if it runs ahead" {
+  with_server(() => {
+    batch = start_batch("A", pallets: 2, days: 4, target_color: 4)
+    _ = order_for(5, 4, 7, boxes: 70)
+    expect risks(days: 12) == [] and risks(days: 13) == ["30 of lot 1 overripe on 2027-03-13"]
+
+    pass_days(2)
+    _ = check_color(batch, "4.5")
+    expect risks(days: 14) == ["30 of lot 1 overripe on 2027-03-09"]
+  })
+}
+
+test "green fruit is at risk unless a proposal starts it in time" {
+  with_server(() => {
+    _ = load_room(add_room("A", 2), add_lot(pallets: 3, green_days: 2), 1)
+    expect risks(days: 14)
+      == ["100 of lot 1 green_too_long on 2027-03-04", "50 of lot 1 green_too_long on 2027-03-04"]
+
+    _ = order_for(12, 4, 4, boxes: 100)
+    expect risks(days: 14) == ["50 of lot 1 green_too_long on 2027-03-04"]
+    expect current_plan().proposals.map(each => (each.start_on.day, each.boxes)) == [(3, 100)]
+  })
+}
