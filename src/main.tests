@@ -1,3 +1,4 @@
+import keys
 import server/scenarios { anonymous }
 import ./scenes { admin, hire, with_server }
 
@@ -23,5 +24,47 @@ test "a planner adds rooms until their token is taken back, and other roles can'
     expect pia.post("/rooms", `{"name":"A","capacity":1}`).status() == 201
     expect admin().delete("/accounts/2/token").status() == 204
     expect pia.post("/rooms", `{"name":"B","capacity":1}`).status() == 401
+  })
+}
+
+// Every route, and the role that may use it besides an admin. "any" is whoever is signed in.
+const routes: List<(Text, Text, Text)> = [
+  ("POST", "/accounts", "admin"),
+  ("POST", "/accounts/9/token", "admin"),
+  ("DELETE", "/accounts/9/token", "admin"),
+  ("POST", "/rooms", "planner"),
+  ("POST", "/lots", "operator"),
+  ("POST", "/lots/9/discard", "operator"),
+  ("POST", "/rooms/9/load", "operator"),
+  ("POST", "/rooms/9/start", "operator"),
+  ("POST", "/rooms/9/unload", "operator"),
+  ("POST", "/batches/9/checks", "operator"),
+  ("POST", "/batches/9/discard", "operator"),
+  ("DELETE", "/checks/9", "operator"),
+  ("POST", "/orders/9/deliver", "operator"),
+  ("POST", "/orders", "sales"),
+  ("PATCH", "/orders/9", "sales"),
+  ("POST", "/orders/9/cancel", "sales"),
+  ("GET", "/rooms", "any"),
+  ("GET", "/lots", "any"),
+  ("GET", "/batches", "any"),
+  ("GET", "/batches/9", "any"),
+  ("GET", "/batches/9/checks", "any"),
+  ("GET", "/orders", "any"),
+  ("GET", "/orders/9", "any"),
+  ("GET", "/projection", "any"),
+  ("GET", "/plan", "any"),
+]
+
+test "each role does its own job, everyone reads, and strangers get nothing" {
+  with_server(() => {
+    staff = ["operator", "sales", "planner"].map(role => (Text(role), hire(role, role)))
+    for (method, path, allowed) in routes {
+      expect anonymous().call(method, path, "").status() == 401
+      for (role, client) in staff {
+        is_refused = client.call(method, path, "").status() is 401 | 403
+        expect is_refused == (allowed != role and allowed != "any")
+      }
+    }
   })
 }
