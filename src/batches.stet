@@ -10,15 +10,16 @@ import server/row
 import server/verbs { Verbs }
 import ./access { Operator }
 import ./allocation { Boxes }
+import ./calendar
 import ./ripening { Check, Color, Course, Program, ProgramDays, Target }
-import ./stock { Move }
+import ./stock { Move, Stock }
 
 pub fn add_routes(edit router: http.Router<Text>) {
   router.query("GET /batches", list_in_stock)
   router.query("GET /batches/:id", show)
   router.change("POST /batches/:id/discard", discard)
   router.query("GET /batches/:id/checks", list_checks)
-  router.change("POST /batches/:id/checks", add_check)
+  router.change_then("POST /batches/:id/checks", add_check, show_reassigned)
   router.change("DELETE /checks/:id", withdraw_check)
 }
 
@@ -147,7 +148,15 @@ data NewCheck is Json { color: Color }
 data SavedCheck is Json, Row { id: Int, checked_on: Date, color: Color }
 data Checked is Json { id: Int, reassigned: List<Move> }
 
-fn add_check(operator: Operator, edit tx: Tx, id: Int, new: NewCheck) -> Created<Checked> {
+// A new check, and the one that stood before it.
+data Added is Json { id: Int, batch_id: Int, previous_on: Date?, previous_color: Color? }
+
+fn add_check(
+  operator: Operator,
+  edit tx: Tx,
+  id: Int,
+  new: NewCheck,
+) -> http.Noted<db.NoNote, Added> {
   batch = find(edit tx, id)
   if batch.started_on is none { fail not_started() }
   if batch.checked_color is some(seen) and new.color < seen {
@@ -157,13 +166,26 @@ fn add_check(operator: Operator, edit tx: Tx, id: Int, new: NewCheck) -> Created
     )
   }
 
-  before = stock.load(edit tx)
   check_id = row.required(tx.execute_one<Int>("""
     insert into {operator.checks()} (batch_id, checked_on, color)
-    values ({id}, {before.today}, {new.color})
+    values ({id}, {calendar.today()}, {new.color})
     returning id
     """))
-  Created(Checked { id: check_id, reassigned: stock.moves(before, stock.load(edit tx)) })
+  (previous_on, previous_color) = (batch.checked_on, batch.checked_color)
+  http.Noted { note: (), reply: Added { id: check_id, batch_id: id, previous_on, previous_color } }
+}
+
+// Compares the assignments with what they'd be without the check. It's done once the check is
+// saved, since a transaction that read every order and batch would conflict with every other.
+fn show_reassigned(_: Operator, edit tx: Tx, added: Added) -> Created<Checked>? {
+  now = stock.load(edit tx)
+  unchecked = now.started.map(batch => {
+    if batch.id != added.batch_id { return batch }
+    Batch { ..batch, checked_on: added.previous_on, checked_color: added.previous_color }
+  })
+
+  before = Stock.of(now.today, unchecked, now.open)
+  Created(Checked { id: added.id, reassigned: stock.moves(before, now) })
 }
 
 fn list_checks(

@@ -42,7 +42,9 @@ pub fn main() {
   }
 
   time_zone = calendar.zone_from_settings()
-  http_config = http.Config { max_body: 65_536, staff_role: Int(Role.admin) }
+
+  // Most reads work out every assignment, which in a large warehouse can pass the usual CPU limit.
+  http_config = http.Config { max_body: 65_536, staff_role: Int(Role.admin), cpu: 5s }
 
   // Check the settings first, since a migration can't be undone.
   http_config.validate(host)

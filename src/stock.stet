@@ -20,9 +20,14 @@ pub data Stock {
 }
 
 pub fn load(edit tx: Tx) -> Stock {
-  today = calendar.today()
+  in_stock = tx.all<Batch>("select * from {batches.in_stock()} order by id")
+  open = tx.all<Order>("select * from {access.orders()} where status = 'open' order by id")
+  Stock.of(calendar.today(), in_stock, open)
+}
+
+pub fn Stock.of(today: Date, in_stock: [Batch], take open: List<Order>) -> Stock {
   var waiting = List<Batch>(), started = List<Batch>(), supplies = List<Supply>()
-  for batch in tx.all<Batch>("select * from {batches.in_stock()} order by id") {
+  for batch in in_stock {
     if batch.course() is some(course) {
       supplies.push(Supply { boxes: batch.boxes_left, course })
       started.push(batch)
@@ -31,7 +36,6 @@ pub fn load(edit tx: Tx) -> Stock {
     }
   }
 
-  open = tx.all<Order>("select * from {access.orders()} where status = 'open' order by id")
   demands = open.map(order => order.demand(today))
   assignments = allocation.assign(demands, supplies)
   Stock { today, waiting, started, supplies, open, demands, assignments }
