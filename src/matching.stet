@@ -3,16 +3,18 @@
 // stocks are known by their positions.
 
 pub type Matching {
-  choices: List<List<Size>>,      // For each group, the stocks that it accepts, best first.
-  free: List<Int>,                // For each stock, what no group holds.
+  choices: List<List<Size>>,  // For each group, the stocks that it accepts, best first.
+  free: List<Int>,  // For each stock, what no group holds.
   holders: List<Map<Size, Int>>,  // For each stock, how much each group holds, if that's any.
-  is_stuck: List<Bool>,           // For each group, whether it's known that it can get no more.
+  used_up: List<Size>,  // For each group, how many of its first choices are known to have run out.
+  is_stuck: List<Bool>,  // For each group, whether it's known that it can get no more.
 }
 
 pub fn Matching.new(take choices: List<List<Size>>, take stocks: List<Int>) -> Matching {
   holders = List.filled(stocks.size, Map<Size, Int>())
   is_stuck = List.filled(choices.size, false)
-  Matching { choices, free: stocks, holders, is_stuck }
+  used_up = List.filled(choices.size, Size(0))
+  Matching { choices, free: stocks, holders, used_up, is_stuck }
 }
 
 pub data Share { stock: Size, amount: Int }
@@ -36,25 +38,36 @@ pub fn Matching.request(edit self, group: Size, wanted: Int) -> Int {
 // group before it, so only the last ends up with more.
 data Link { group: Size, stock: Size }
 
+// The group's best choice that has any left.
+fn Matching.best_free(edit self, group: Size) -> Size? {
+  loop {
+    stock = try @choices[group].get(@used_up[group])
+    if @free[stock] > 0 { return stock }
+    @used_up[group] += 1
+  }
+}
+
 // A breadth-first search, so that as few groups as possible are disturbed. If there's no chain,
 // every group that it reached is stuck for good, since stocks never become free again.
 fn Matching.find_chain(edit self, group: Size) -> List<Link>? {
-  var reached: List<Size> = [group], gives_to = Map<Size, Link>(), searched = Set<Size>(), next = 0
+  if @best_free(group) is some(stock) { return [Link { group, stock }] }
+
+  var reached: List<Size> = [group], gives_to = Map<Size, Link>(), next = 0
+  var is_searched = List.filled(@free.size, false)
   while next < reached.size {
     taker = reached[next]
     next += 1
-    if @choices[taker].first_where(stock => @free[stock] > 0) is some(stock) {
-      var chain: List<Link> = [Link { group: taker, stock }]
-      while gives_to.get(chain[chain.size - 1].group) is some(link) { chain.push(link) }
-      return chain
-    }
-
-    for stock in @choices[taker] {
-      if not searched.add(stock) { continue }
-      for holder, _ in @holders[stock] {
+    for stock in copy @choices[taker] {
+      if replace(edit is_searched[stock], true) { continue }
+      for holder in @holders[stock].keys() {
         if holder == group or @is_stuck[holder] or gives_to.has(holder) { continue }
         gives_to[holder] = Link { group: taker, stock }
         reached.push(holder)
+
+        free = @best_free(holder) else continue
+        var chain: List<Link> = [Link { group: holder, stock: free }]
+        while gives_to.get(chain[chain.size - 1].group) is some(link) { chain.push(link) }
+        return chain
       }
     }
   }
