@@ -1,0 +1,122 @@
+#!/usr/bin/env python3
+# Runs the built server for a warehouse that's far larger than a real one, with several clients at
+# once, and checks its answers against each other. It prints how long each kind of request takes.
+import collections, concurrent.futures, datetime, http.client, json, os, random, subprocess, time
+
+ROOMS, BATCHES_PER_ROOM, ORDERS = 100, 10, 1000
+TOKEN = "a token for the large warehouse"
+rng = random.Random(1)
+
+
+def call(method, path, body=None):
+    connection = http.client.HTTPConnection("127.0.0.1", int(os.environ["PORT"]), timeout=60)
+    headers = {"authorization": f"Bearer {TOKEN}", "content-type": "application/json"}
+    connection.request(method, path, body and json.dumps(body), headers)
+    reply = connection.getresponse()
+    text = reply.read()
+    connection.close()
+    assert reply.status < 300, (method, path, reply.status, text)
+    return json.loads(text) if text else None
+
+
+def timed(label, work):
+    began = time.monotonic()
+    result = work()
+    print(f"{label}: {time.monotonic() - began:.2f} s", flush=True)
+    return result
+
+
+def together(work, items):
+    with concurrent.futures.ThreadPoolExecutor(8) as pool:
+        return list(pool.map(work, items))
+
+
+def every_item(path):
+    page = call("GET", path)
+    items = page["items"]
+    while page.get("next"):
+        page = call("GET", f"{path}?after={page['next']}")
+        items += page["items"]
+    return items
+
+
+def wait_for_server():
+    for _ in range(600):
+        try:
+            return call("GET", "/rooms")
+        except OSError:
+            time.sleep(0.1)
+    raise SystemExit("the server didn't start")
+
+
+def start_room(number):
+    room = call("POST", "/rooms", {"name": f"Room {number}", "capacity": 24})["id"]
+    lot = {"reference": f"Lot {number}", "pallets": 200, "boxes_per_pallet": 48, "green_days": 60}
+    lot = call("POST", "/lots", lot)["id"]
+    for _ in range(BATCHES_PER_ROOM):
+        call("POST", f"/rooms/{room}/load", {"lot_id": lot, "pallets": 2})
+    call("POST", f"/rooms/{room}/start", {"days": 4 + number % 5, "target_color": 2 + number % 4})
+
+
+def random_order(today):
+    low = rng.randint(2, 7)
+    return {
+        "customer": "Corner Market",
+        "delivery_on": str(today + datetime.timedelta(rng.randint(2, 59))),
+        "boxes": rng.randint(1, 1200),
+        "min_color": low,
+        "max_color": rng.randint(low, 7),
+    }
+
+
+def check_assignments():
+    orders, batches = every_item("/orders"), every_item("/batches")
+    assert len(orders) == ORDERS and len(batches) == ROOMS * BATCHES_PER_ROOM
+    taken = collections.Counter()
+    for order in orders:
+        assert 0 <= order["short"] == order["boxes"] - sum(line["boxes"] for line in order["fruit"])
+        for line in order["fruit"]:
+            assert order["min_color"] <= int(line["color"]) <= order["max_color"]
+            taken[line["batch_id"]] += line["boxes"]
+    assert taken
+    for batch in batches:
+        assert taken[batch["id"]] == batch["assigned"] <= batch["boxes_left"]
+
+
+def check_plan():
+    plan = timed("a plan for 60 days", lambda: call("GET", "/plan?days=60"))
+    filled = sum(gap["short"] - gap["short_after_plan"] for gap in plan["gaps"])
+    print(f"{len(plan['proposals'])} proposals fill {filled} boxes")
+    assert filled > 0
+    free_on = {room["id"]: room["ends_on"] for room in every_item("/rooms")}
+    for proposal in plan["proposals"]:
+        assert proposal["start_on"] >= free_on[proposal["room_id"]]
+        assert sum(load["pallets"] for load in proposal["loads"]) <= 24
+        free_on[proposal["room_id"]] = proposal["ready_on"]
+
+
+def run():
+    wait_for_server()
+    timed("starting the rooms", lambda: together(start_room, range(ROOMS)))
+    today = datetime.date.fromisoformat(call("GET", "/projection")["days"][0]["date"])
+    orders = [random_order(today) for _ in range(ORDERS)]
+    timed("entering the orders", lambda: together(lambda o: call("POST", "/orders", o), orders))
+    timed("40 color checks", lambda: together(
+        lambda batch: call("POST", f"/batches/{batch}/checks", {"color": 2.5}),
+        [batch["id"] for batch in call("GET", "/batches?limit=40")["items"]]))
+    timed("one order", lambda: call("GET", "/orders?limit=1"))
+    projection = timed("a projection for 60 days", lambda: call("GET", "/projection?days=60"))
+    assert sum(projection["days"][0]["boxes"].values()) == ROOMS * 200 * 48
+    check_assignments()
+    check_plan()
+
+
+# The zone is one where it's about noon, so that the date doesn't change during the run.
+hours_behind = datetime.datetime.now(datetime.timezone.utc).hour - 12
+settings = {"ADMIN_TOKEN": TOKEN, "TIME_ZONE": f"Etc/GMT{hours_behind:+d}"}
+server = subprocess.Popen([os.environ["PROGRAM"]], env={**os.environ, **settings})
+try:
+    run()
+finally:
+    server.terminate()
+    server.wait()
