@@ -98,3 +98,13 @@ test "boxes that are thrown away are no longer assigned" {
     expect short_of(order) == 30 and admin().get("/batches/{batch}").int_at("assigned") == 70
   })
 }
+
+test "fruit that's ripe early can be assigned once its room is unloaded" {
+  with_server(() => {
+    batch = start_batch("A", pallets: 2, days: 8, target_color: 4)
+    order = order_for(6, 4, 4, boxes: 100).int_at("id")
+    pass_days(4)
+    expect check_color(batch, "4").status() == 201 and short_of(order) == 100
+    expect scenes.unload_room(1).status() == 200 and short_of(order) == 0
+  })
+}

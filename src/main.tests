@@ -1,4 +1,6 @@
 import keys
+import server/access_test { Customer }
+import server/request_search
 import server/scenarios { anonymous }
 import ./scenes { admin, hire, with_server }
 
@@ -67,4 +69,25 @@ test "each role does its own job, everyone reads, and strangers get nothing" {
       }
     }
   })
+}
+
+// Takes one batch from green to delivered, so that the search has a request to copy for each route.
+fn set_up_warehouse(name: Str) -> Customer {
+  (room, lot) = (scenes.add_room(name, 3), scenes.add_lot(pallets: 6))
+  batch = scenes.load_room(room, lot, 2).int_at("batch_id")
+  _ = scenes.start_room(room, 4, 4)
+  _ = scenes.check_color(batch, "4")
+  _ = scenes.unload_room(room)
+  order = scenes.order_for(1, 4, 5, boxes: 10).int_at("id")
+  _ = admin().post("/orders/{order}/deliver", "\{\"fruit\":[\{\"batch_id\":{batch},\"boxes\":5}]}")
+  _ = scenes.load_room(room, lot, 1)
+  for march in [1, 8] { _ = scenes.order_for(march, 4, 5, boxes: 80) }
+  Customer { people: [admin()] }
+}
+
+test "no sequence of requests breaks one of the database's rules, or gets a 500" (
+  seed: request_search.Seed,
+) {
+  set_time_limit(5m)
+  request_search.run(with_server, seed, set_up_warehouse)
 }
