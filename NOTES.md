@@ -12,3 +12,19 @@
 4. No more boxes are assigned or delivered than the batch has, or than the order asks for.
 5. An order doesn't go short while fruit could be moved around to fill it, at no cost to an order ahead of it.
 6. A proposal can be carried out: its room is free and large enough, and its pallets are in stock and still green.
+
+## Other rules
+- Everything is recorded as of today. If a start is entered late, a color check puts the projection right.
+- A check shifts the projection, and doesn't change its pace. One that's greener than an earlier check is refused until that one is withdrawn.
+- A room is sealed from its start until it's unloaded, even after its program has ended. It can be unloaded and started again on the same day.
+- Fruit can be assigned from the day that its program ends. Unloading early ends the program, and is the way to use fruit that's ripe before then.
+- Unloading a room that wasn't started returns its pallets to their lots. Until it's started, a batch can't be checked, discarded or assigned.
+- An order takes the fruit that will spoil soonest, unless that has to make way for another order.
+- An order is accepted even if there's no fruit for it. Its day can't be in the past.
+- An order that's still open after its day counts as due today, and needs fruit that's the right color today.
+- A delivery is recorded on the order's day or later, and closes the order even if it's short. It may take any unloaded fruit of the right color, whichever order that was assigned to.
+- The projection counts assigned boxes up to and including their delivery day. It leaves out proposals, and counts fruit that hasn't been started as stage 1, however old.
+- Green fruit that's past its `green_until` is never proposed, and is listed as at risk. An operator may still load it.
+- A proposal loads whole pallets, of the fruit that will turn soonest, and prefers a room that's already loaded. Fruit comes out as near its delivery day as it can, on a program as near six days as it can, unless finishing early fills more boxes.
+- Fruit is at risk if no order takes it, even after the proposals, and it's unsellable within the plan's days.
+- A room or a lot has at most 1,000 pallets, a pallet 1,000 boxes, and an order 1,000,000 boxes. A lot keeps for at most 365 days.
