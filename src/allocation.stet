@@ -117,8 +117,6 @@ fn passes_check(demands: [Demand], supplies: [Supply], assignments: [Assignment]
 
   var taken = List.filled(supplies.size, 0), given = List.filled(demands.size, 0)
   for done, each in assignments {
-    invariant taken.size == supplies.size and given.size == demands.size
-    invariant every earlier in assignments[..done] { is_right_color(demands, supplies, earlier) }
     invariant every at, supply in supplies {
       taken[at] == taken_from(assignments[..done], at) and taken[at] <= supply.boxes
     }

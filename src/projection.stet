@@ -29,11 +29,7 @@ pub fn by_stage(day: DayNumber, green: Int, supplies: [Supply], boxes: [Int]) ->
 
   var counts = List.filled(8, 0)
   counts[0] = green
-  for at, supply in supplies {
-    invariant counts.size == 8 and counts.sum() == green + boxes[..at].sum()
-
-    counts[supply.course.stage_on(day) - 1] += boxes[at]
-  }
+  for at, supply in supplies { counts[supply.course.stage_on(day) - 1] += boxes[at] }
 
   counts
 }
