@@ -48,6 +48,13 @@ pub fn stage_of(color: Color) -> Stage {
 
 // The day that the program ends, or was cut short. Until then the fruit is sealed in its room.
 pub fn Course.ready_on(self) -> Int {
+  // Fruit is out of its program on a day just if its days are up, or it's been unloaded by then.
+  claim every day: Int {
+    (result <= day)
+      == (@started_on + @program.days <= day
+        or (@unloaded_on is some(unloaded) and unloaded <= day))
+  }
+
   end = @started_on + @program.days
   min(end, @unloaded_on else end)
 }
