@@ -89,5 +89,5 @@ test "no sequence of requests breaks one of the database's rules, or gets a 500"
   seed: request_search.Seed,
 ) {
   set_time_limit(5m)
-  request_search.run(with_server, seed, set_up_warehouse)
+  request_search.run(with_server, seed, set_up_warehouse, requests: 250)
 }
