@@ -2,8 +2,8 @@ import keys
 import tasks
 import server/scenarios
 import ./scenes {
-  add_lot, add_room, admin, check_color, database_refuses, load_room, order_for, pass_days,
-  short_of, start_batch, with_server,
+  add_lot, add_room, admin, check_color, refusal_of, load_room, order_for, pass_days, short_of,
+  start_batch, with_server,
 }
 
 with scenarios, Keys, keys.KeyChecks = scenes.fake_keys()
@@ -33,7 +33,8 @@ test "a check can't be greener than an earlier one, unless that's withdrawn" {
     _ = check_color(batch, "2")
     typo = check_color(batch, "7").int_at("id")
     expect check_color(batch, "4").text_at("code") == "greener_than_before"
-    expect database_refuses("insert into color_check values (default, 1, '2027-03-01', 4)")
+    expect refusal_of(["insert into color_check values (default, 1, '2027-03-01', 4)"])
+      == "never_greener"
 
     expect admin().delete("/checks/{typo}").status() == 204 and color_of(batch) == "2.0"
     expect check_color(batch, "2").status() == 201
@@ -65,7 +66,7 @@ test "only the boxes that are left can be thrown away" {
     path = "/batches/{start_batch("A", pallets: 2, days: 6, target_color: 4)}/discard"
     expect admin().post(path, `{"boxes":60}`).int_at("boxes_left") == 40
     expect admin().post(path, `{"boxes":41}`).text_at("code") == "too_few_boxes"
-    expect database_refuses("update batch set boxes_left = -1")
+    expect refusal_of(["update batch set boxes_left = -1"]) == "batch_check"
     expect admin().post(path, `{"boxes":40}`).status() == 200
     expect admin().get("/batches").int_at("items.size") == 0
   })

@@ -2,7 +2,7 @@ import keys
 import tasks
 import server/scenarios { Reply }
 import ./scenes {
-  admin, database_refuses, order_for, pass_days, short_of, start_batch, unload_room, with_server,
+  admin, refusal_of, order_for, pass_days, short_of, start_batch, unload_room, with_server,
 }
 
 with scenarios, Keys, keys.KeyChecks = scenes.fake_keys()
@@ -31,7 +31,8 @@ test "a delivery takes unloaded fruit on the day, and closes the order even if i
     shown = admin().get("/orders/{order}")
     expect shown.text_at("status") == "delivered" and shown.int_at("short") == 5
     expect shown.json_at("fruit") == `[{"batch_id":1,"boxes":75,"color":4.0}]`
-    expect database_refuses("insert into delivery values (default, 1, 1, '2027-03-05', 6, 4)")
+    expect refusal_of(["insert into delivery values (default, 1, 1, '2027-03-05', 6, 4)"])
+      == "delivered_as_ordered"
   })
 }
 
@@ -50,7 +51,8 @@ test "a delivery with one bad pick takes nothing" {
     // A late delivery goes by today's colors.
     pass_days(2)
     expect send(order, [(right, 10)]).text_at("code") == "wrong_color"
-    expect database_refuses("insert into delivery values (default, 1, 1, '2027-03-07', 10, 5)")
+    expect refusal_of(["insert into delivery values (default, 1, 1, '2027-03-07', 10, 5)"])
+      == "delivered_as_ordered"
     expect send(order, [(too_green, 10)]).status() == 204
   })
 }

@@ -2,7 +2,7 @@ import keys
 import tasks
 import server/scenarios
 import ./scenes {
-  add_lot, admin, database_refuses, load_room, pass_days, start_room, unload_room, with_server,
+  add_lot, admin, refusal_of, load_room, pass_days, start_room, unload_room, with_server,
 }
 
 with scenarios, Keys, keys.KeyChecks = scenes.fake_keys()
@@ -78,13 +78,16 @@ test "the database itself keeps a started room sealed" {
   with_server(() => {
     (room, lot) = (scenes.add_room("A", 10), add_lot(pallets: 20))
     _ = load_room(room, lot, 1)
-    expect database_refuses("insert into batch values (default, 1, 1, 10, 500, 500)")
-    expect not database_refuses("insert into batch values (default, 1, 1, 1, 50, 50)")
+    expect refusal_of(["insert into batch values (default, 1, 1, 10, 500, 500)"])
+      == "loaded_before_the_start"
+    expect refusal_of(["insert into batch values (default, 1, 1, 1, 50, 50)"]) is none
 
     _ = start_room(room, 5, 4)
-    expect database_refuses("insert into batch values (default, 1, 1, 1, 50, 50)")
-    expect database_refuses("update batch set pallets = 2")
-    expect database_refuses("insert into run (room_id) values (1)")
-    expect database_refuses("update run set started_on = null, days = null, target_color = null")
+    expect refusal_of(["insert into batch values (default, 1, 1, 1, 50, 50)"])
+      == "loaded_before_the_start"
+    expect refusal_of(["update batch set pallets = 2"]) == "batch_never_moves_or_grows"
+    expect refusal_of(["insert into run (room_id) values (1)"]) == "one_run_in_a_room"
+    expect refusal_of(["update run set started_on = null, days = null, target_color = null"])
+      == "program_is_final"
   })
 }

@@ -59,13 +59,20 @@ pub fn unload_room(room: Int) -> Reply { admin().post("/rooms/{room}/unload", ""
 
 pub fn pass_days(days: Int) { scenarios.move_clock(24h * days) }
 
-// Sends a statement past the server, as another program or a later route might.
-pub fn database_refuses(statement: Sql) -> Bool {
+// Sends statements past the server in one transaction, as another program or a later route might.
+// Returns the rule or the constraint that refused them, or none if they were saved.
+pub fn refusal_of(statements: [Sql]) -> Text? {
   with db.Pool = db.new_pool(), db.Db = test_db.of_scene() {
-    _ = db.execute(db.unchecked(statement)) catch _ { return true }
+    db.transaction(tx => {
+      for statement in statements { tx.execute(db.unchecked(statement)) }
+    }) catch e {
+      if e.cause is :constraint(name) | :duplicate(name) { return name }
+      reason = "{e.detail()}"
+      return copy (reason.strip_prefix("it broke the rule ") else panic("no rule refused it: {e}"))
+    }
   }
 
-  false
+  none
 }
 
 // Starts a new room today, with 50 boxes on each pallet, and returns the batch's id.
