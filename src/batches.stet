@@ -121,6 +121,7 @@ fn not_started() -> error.Error {
   error.conflict("The batch's room hasn't been started.", code: "not_started")
 }
 
+// The database refuses the change unless the caller also records where the boxes went.
 pub fn take_boxes(operator: Operator, edit tx: Tx, batch: Batch, boxes: Boxes) {
   if boxes > batch.boxes_left {
     fail error.conflict("The batch doesn't have that many boxes left.", code: "too_few_boxes")
@@ -139,6 +140,9 @@ fn discard(operator: Operator, edit tx: Tx, id: Int, body: Discard) -> Remaining
   batch = find(edit tx, id)
   if batch.started_on is none { fail not_started() }
   take_boxes(operator, edit tx, batch, body.boxes)
+  tx.must_change("""
+    update {operator.batches()} set boxes_discarded = boxes_discarded + {body.boxes} where id = {id}
+    """)
   Remaining { boxes_left: batch.boxes_left - body.boxes }
 }
 

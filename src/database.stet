@@ -151,5 +151,42 @@ pub Migrations is db.Schema {
             and sales_order.boxes >= (select sum(boxes) from delivery where order_id = new.order_id))
         """,
     ),
+
+    // Every box of a batch is here, delivered or discarded. Without a count of the discards, a
+    // delivery could claim boxes that had been thrown away. An older build doesn't keep that count.
+    db.step(
+      "count_discarded_boxes",
+      """
+        alter table batch
+          add column boxes_discarded integer not null default 0 check (boxes_discarded >= 0);
+        update batch set boxes_discarded = boxes - boxes_left
+          - (select coalesce(sum(boxes), 0) from delivery where batch_id = batch.id)
+        """,
+    ).block_rollback(),
+    db_rules.always(
+      "every_box_is_accounted_for",
+      "batch",
+      """
+        boxes = boxes_left + boxes_discarded
+          + (select coalesce(sum(boxes), 0) from delivery where batch_id = batch.id)
+        """,
+    ),
+    db_rules.on_update(
+      "batch_keeps_its_record",
+      "batch",
+      """
+        (new.lot_id, new.boxes) = (old.lot_id, old.boxes)
+          and new.boxes_discarded >= old.boxes_discarded
+        """,
+    ),
+    db_rules.on_insert(
+      "delivered_after_unloading",
+      "delivery",
+      """
+        exists (
+          select 1 from batch join run on run.id = batch.run_id
+          where batch.id = new.batch_id and run.unloaded_on is not null)
+        """,
+    ),
   ]
 }

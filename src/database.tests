@@ -1,0 +1,87 @@
+// These send statements past the server, to see what the database refuses by itself.
+import keys
+import sql
+import server/scenarios
+import server/test_db
+import ./main
+import ./scenes { admin, order_for, pass_days, refusal_of, start_batch, unload_room, with_server }
+
+with scenarios, Keys, keys.KeyChecks = scenes.fake_keys()
+
+// Batch 1 has 100 boxes, which are at color 4 in their sealed room. Order 1 wants 400 today.
+fn with_ripe_batch(scene: fn()) {
+  with_server(() => {
+    _ = start_batch("A", pallets: 2, days: 4, target_color: 4)
+    _ = order_for(5, 4, 4, boxes: 400)
+    pass_days(4)
+    scene()
+  })
+}
+
+const close_order: Sql = "update sales_order set status = 'delivered'"
+
+fn delivery_of(boxes: Int) -> Sql {
+  "insert into delivery values (default, 1, 1, '2027-03-05', {boxes}, 4)"
+}
+
+fn leave_boxes(boxes: Int) -> Sql { "update batch set boxes_left = {boxes}" }
+
+test "a delivery's boxes have to come out of its batch" {
+  with_ripe_batch(() => {
+    _ = unload_room(1)
+    expect admin().post("/batches/1/discard", `{"boxes":30}`).status() == 200
+
+    unbalanced: List<List<Sql>> = [
+      [delivery_of(400)],
+      [delivery_of(400), leave_boxes(0)],
+      [delivery_of(71), leave_boxes(0)],
+      [delivery_of(30)],  // as many as were thrown away
+      [delivery_of(10), leave_boxes(0)],
+    ]
+
+    for statements in unbalanced {
+      expect refusal_of(statements + [close_order]) == "every_box_is_accounted_for"
+    }
+
+    expect refusal_of([delivery_of(30), close_order, "update batch set boxes_discarded = 0"])
+      == "batch_keeps_its_record"
+    expect refusal_of(["update batch set boxes = 500, boxes_discarded = 430"])
+      == "batch_keeps_its_record"
+    expect refusal_of([delivery_of(70), leave_boxes(0), close_order]) is none
+  })
+}
+
+test "nothing is delivered from a sealed room" {
+  with_ripe_batch(() => {
+    statements = [delivery_of(10), leave_boxes(90), close_order]
+    expect refusal_of(statements) == "delivered_after_unloading"
+    _ = unload_room(1)
+    expect refusal_of(statements) is none
+  })
+}
+
+const first_release_steps = 14
+
+// What the first release would have saved. Of 10 pallets, 4 were loaded and 1 was discarded. Of
+// their 200 boxes, 60 were delivered and 15 were discarded.
+const first_release_rows: List<Sql> = [
+  "insert into room values (1, 'A', 4)",
+  "insert into lot values (1, 'Ecuador', '2027-02-20', '2027-03-13', 50, 10, 5)",
+  "insert into run (id, room_id) values (1, 1)",
+  "insert into batch values (1, 1, 1, 4, 200, 125)",
+  "update run set started_on = '2027-02-24', days = 4, target_color = 4, unloaded_on = '2027-02-28'",
+  "insert into sales_order values (1, 'delivered', 'Corner Market', '2027-02-28', 60, 4, 4)",
+  "insert into delivery values (1, 1, 1, '2027-02-28', 60, 4)",
+]
+
+test "an upgrade works out what was discarded before it" {
+  test_db.run(
+    main.main,
+    Migrations.steps[..first_release_steps],
+    inserts: first_release_rows,
+    () => {
+      expect admin().post("/batches/1/discard", `{"boxes":5}`).int_at("boxes_left") == 120
+      expect test_db.rows("select boxes_discarded from batch")[0][0] == "20"
+    },
+  )
+}
