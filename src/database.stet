@@ -188,5 +188,49 @@ pub Migrations is db.Schema {
           where batch.id = new.batch_id and run.unloaded_on is not null)
         """,
     ),
+
+    // In the same way, every pallet of a lot is here, in a batch or discarded.
+    db.step("index_batch_by_lot", "create index batch_by_lot on batch (lot_id)"),
+    db.step(
+      "count_discarded_pallets",
+      """
+        alter table lot
+          add column pallets_discarded integer not null default 0 check (pallets_discarded >= 0);
+        update lot set pallets_discarded = pallets - pallets_left
+          - (select coalesce(sum(pallets), 0) from batch where lot_id = lot.id)
+        """,
+    ).block_rollback(),
+    db_rules.always(
+      "every_pallet_is_accounted_for",
+      "lot",
+      """
+        pallets = pallets_left + pallets_discarded
+          + (select coalesce(sum(pallets), 0) from batch where lot_id = lot.id)
+        """,
+    ),
+    db_rules.on_update(
+      "lot_keeps_its_record",
+      "lot",
+      """
+        (new.pallets, new.boxes_per_pallet) = (old.pallets, old.boxes_per_pallet)
+          and new.pallets_discarded >= old.pallets_discarded
+        """,
+    ),
+    db_rules.on_insert(
+      "boxes_come_from_pallets",
+      "batch",
+      "new.boxes = new.pallets * (select boxes_per_pallet from lot where id = new.lot_id)",
+    ),
+
+    // Only whole, green pallets go back to their lot.
+    db_rules.on_delete(
+      "returned_before_the_start",
+      "batch",
+      """
+        old.boxes_left = old.boxes
+          and not exists (select 1 from run where id = old.run_id and started_on is not null)
+        """,
+    ),
+    db_rules.on_delete("started_run_is_kept", "run", "old.started_on is null"),
   ]
 }

@@ -4,7 +4,10 @@ import sql
 import server/scenarios
 import server/test_db
 import ./main
-import ./scenes { admin, order_for, pass_days, refusal_of, start_batch, unload_room, with_server }
+import ./scenes {
+  add_lot, add_room, admin, load_room, order_for, pass_days, refusal_of, start_batch, start_room,
+  unload_room, with_server,
+}
 
 with scenarios, Keys, keys.KeyChecks = scenes.fake_keys()
 
@@ -60,6 +63,51 @@ test "nothing is delivered from a sealed room" {
   })
 }
 
+// Lot 1 had 10 pallets. Two are waiting in room 1 as batch 1, and three were discarded.
+fn with_loaded_room(scene: fn()) {
+  with_server(() => {
+    _ = load_room(add_room("A", 4), add_lot(pallets: 10), 2)
+    expect admin().post("/lots/1/discard", `{"pallets":3}`).int_at("pallets_left") == 5
+    scene()
+  })
+}
+
+fn leave_pallets(pallets: Int) -> Sql { "update lot set pallets_left = {pallets}" }
+
+test "a pallet is in its lot or in a batch, and never both or neither" {
+  with_loaded_room(() => {
+    expect refusal_of([leave_pallets(6)]) == "every_pallet_is_accounted_for"
+    expect refusal_of(["delete from batch"]) == "every_pallet_is_accounted_for"
+    expect refusal_of(["insert into batch values (default, 1, 1, 1, 50, 50)"])
+      == "every_pallet_is_accounted_for"
+
+    expect refusal_of([leave_pallets(6), "update lot set pallets = 11"]) == "lot_keeps_its_record"
+    expect refusal_of([leave_pallets(6), "update lot set pallets_discarded = 2"])
+      == "lot_keeps_its_record"
+    expect refusal_of(["delete from batch", leave_pallets(7)]) is none
+  })
+}
+
+test "a batch has the boxes that were on its pallets" {
+  with_loaded_room(() => {
+    expect refusal_of(["insert into batch values (default, 1, 1, 1, 51, 51)", leave_pallets(4)])
+      == "boxes_come_from_pallets"
+    expect refusal_of(["update lot set boxes_per_pallet = 60"]) == "lot_keeps_its_record"
+  })
+}
+
+test "pallets can't go back to their lot once they're started, or have lost boxes" {
+  with_loaded_room(() => {
+    put_back: List<Sql> = ["delete from batch", leave_pallets(7)]
+    lose_a_box: List<Sql> = ["update batch set boxes_left = 99, boxes_discarded = 1"]
+    expect refusal_of(lose_a_box + put_back) == "returned_before_the_start"
+
+    _ = start_room(1, 4, 4)
+    expect refusal_of(put_back) == "returned_before_the_start"
+    expect refusal_of(put_back + ["delete from run"]) == "started_run_is_kept"
+  })
+}
+
 const first_release_steps = 14
 
 // What the first release would have saved. Of 10 pallets, 4 were loaded and 1 was discarded. Of
@@ -82,6 +130,8 @@ test "an upgrade works out what was discarded before it" {
     () => {
       expect admin().post("/batches/1/discard", `{"boxes":5}`).int_at("boxes_left") == 120
       expect test_db.rows("select boxes_discarded from batch")[0][0] == "20"
+      expect admin().post("/lots/1/discard", `{"pallets":2}`).int_at("pallets_left") == 3
+      expect test_db.rows("select pallets_discarded from lot")[0][0] == "3"
     },
   )
 }

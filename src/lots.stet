@@ -60,7 +60,8 @@ pub fn all_in_stock(edit tx: Tx) -> List<Lot> {
   tx.all<Lot>("select * from {access.lots()} where pallets_left > 0 order by id")
 }
 
-// Takes pallets out of the green stock, and returns the lot as it then is.
+// Takes pallets out of the green stock, and returns the lot as it then is. The database refuses the
+// change unless the caller also records where they went.
 pub fn take_pallets(operator: Operator, edit tx: Tx, id: Int, pallets: Pallets) -> Lot {
   lot = error.found(tx.find<Lot>(access.lots(), id))
   if pallets > lot.pallets_left {
@@ -75,5 +76,10 @@ pub fn take_pallets(operator: Operator, edit tx: Tx, id: Int, pallets: Pallets) 
 data Discard is Json { pallets: Pallets }
 
 fn discard(operator: Operator, edit tx: Tx, id: Int, body: Discard) -> Lot {
-  take_pallets(operator, edit tx, id, body.pallets)
+  lot = take_pallets(operator, edit tx, id, body.pallets)
+  tx.must_change("""
+    update {operator.lots()} set pallets_discarded = pallets_discarded + {body.pallets}
+    where id = {id}
+    """)
+  lot
 }

@@ -74,18 +74,25 @@ test "a load that races the start is either in the room when it starts, or refus
   })
 }
 
+// Loads batch 1's room from lot 1, past the server.
+fn refusal_of_load(pallets: Int) -> Text? {
+  refusal_of([
+    "insert into batch values (default, 1, 1, {pallets}, {pallets * 50}, {pallets * 50})",
+    "update lot set pallets_left = pallets_left - {pallets}",
+  ])
+}
+
 test "the database itself keeps a started room sealed" {
   with_server(() => {
     (room, lot) = (scenes.add_room("A", 10), add_lot(pallets: 20))
     _ = load_room(room, lot, 1)
-    expect refusal_of(["insert into batch values (default, 1, 1, 10, 500, 500)"])
-      == "loaded_before_the_start"
-    expect refusal_of(["insert into batch values (default, 1, 1, 1, 50, 50)"]) is none
+    expect refusal_of_load(10) == "loaded_before_the_start"
+    expect refusal_of_load(1) is none
 
     _ = start_room(room, 5, 4)
-    expect refusal_of(["insert into batch values (default, 1, 1, 1, 50, 50)"])
-      == "loaded_before_the_start"
-    expect refusal_of(["update batch set pallets = 2"]) == "batch_never_moves_or_grows"
+    expect refusal_of_load(1) == "loaded_before_the_start"
+    expect refusal_of(["update batch set pallets = 2", "update lot set pallets_left = 16"])
+      == "batch_never_moves_or_grows"
     expect refusal_of(["insert into run (room_id) values (1)"]) == "one_run_in_a_room"
     expect refusal_of(["update run set started_on = null, days = null, target_color = null"])
       == "program_is_final"
