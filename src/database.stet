@@ -232,5 +232,35 @@ pub Migrations is db.Schema {
         """,
     ),
     db_rules.on_delete("started_run_is_kept", "run", "old.started_on is null"),
+
+    // The rules on new rows only hold for good if what they looked at can't change afterward.
+    db_rules.on_update(
+      "unloading_is_final",
+      "run",
+      "old.unloaded_on is null or new.unloaded_on = old.unloaded_on",
+    ),
+    db_rules.on_update("run_stays_in_its_room", "run", "new.room_id = old.room_id"),
+    db_rules.on_update(
+      "room_holds_its_load",
+      "room",
+      """
+        new.capacity >= (
+          select coalesce(sum(batch.pallets), 0) from batch join run on run.id = batch.run_id
+          where run.room_id = new.id and run.unloaded_on is null)
+        """,
+    ),
+    db_rules.on_update("check_is_never_edited", "color_check", "false"),
+    db_rules.on_update("closed_order_is_final", "sales_order", "old.status = 'open'"),
+    db_rules.on_insert(
+      "delivery_closes_a_due_order",
+      "delivery",
+      """
+        exists (
+          select 1 from sales_order
+          where id = new.order_id and status = 'delivered' and delivery_on <= new.delivered_on)
+        """,
+    ),
+    db_rules.on_update("delivery_is_never_edited", "delivery", "false"),
+    db_rules.on_delete("delivery_is_kept", "delivery", "false"),
   ]
 }

@@ -63,6 +63,41 @@ test "nothing is delivered from a sealed room" {
   })
 }
 
+test "an unloaded run isn't sealed again" {
+  with_ripe_batch(() => {
+    _ = unload_room(1)
+    expect refusal_of(["update run set unloaded_on = null"]) == "unloading_is_final"
+    expect refusal_of(["update run set unloaded_on = unloaded_on + 1"]) == "unloading_is_final"
+  })
+}
+
+test "a check can't be edited to be greener than an earlier one" {
+  with_ripe_batch(() => {
+    for color in ["4", "5"] { expect scenes.check_color(1, color).status() == 201 }
+    expect refusal_of(["update color_check set color = 3 where id = 2"]) == "check_is_never_edited"
+  })
+}
+
+test "a delivery closes its order, and then neither can change" {
+  with_ripe_batch(() => {
+    _ = unload_room(1)
+    send: List<Sql> = [delivery_of(60), leave_boxes(40)]
+    expect refusal_of(send) == "delivery_closes_a_due_order"
+    expect refusal_of(send + ["update sales_order set delivery_on = '2027-03-06'", close_order])
+      == "delivery_closes_a_due_order"
+    expect refusal_of(send + [close_order]) is none
+
+    changes: List<Sql> = ["boxes = 59", "min_color = 6, max_color = 7", "status = 'open'"]
+    for change in changes {
+      expect refusal_of(["update sales_order set {change}"]) == "closed_order_is_final"
+    }
+
+    expect refusal_of(["update delivery set color = 7"]) == "delivery_is_never_edited"
+    expect refusal_of(["delete from delivery", "update batch set boxes_discarded = 60"])
+      == "delivery_is_kept"
+  })
+}
+
 // Lot 1 had 10 pallets. Two are waiting in room 1 as batch 1, and three were discarded.
 fn with_loaded_room(scene: fn()) {
   with_server(() => {
@@ -105,6 +140,15 @@ test "pallets can't go back to their lot once they're started, or have lost boxe
     _ = start_room(1, 4, 4)
     expect refusal_of(put_back) == "returned_before_the_start"
     expect refusal_of(put_back + ["delete from run"]) == "started_run_is_kept"
+  })
+}
+
+test "a load can't end up in a room that's too small for it" {
+  with_loaded_room(() => {
+    _ = add_room("B", 1)
+    expect refusal_of(["update run set room_id = 2"]) == "run_stays_in_its_room"
+    expect refusal_of(["update room set capacity = 1"]) == "room_holds_its_load"
+    expect refusal_of(["update room set capacity = 2"]) is none
   })
 }
 
