@@ -2,7 +2,7 @@
 import error
 import json { Json }
 import sql { Row }
-import time { Date }
+import time { Date, DayNumber }
 import server/db { Page, Tx }
 import server/http { Created, SignedIn }
 import server/owned
@@ -63,8 +63,29 @@ fn Batch.last_check(self) -> Check? {
   Check { day: (try @checked_on).day_number(), color: try @checked_color }
 }
 
+spec fn is_same_day(day: DayNumber?, saved: Date?) -> Bool {
+  if saved is some(date) { day == date.day_number() } else { day is none }
+}
+
 // Returns none while the batch is waiting for its room to be started.
 pub fn Batch.course(self) -> Course? {
+  claim (result is none) == (@started_on is none or @days is none or @target_color is none)
+
+  // The course has the batch's saved start, program, unloading and last check.
+  claim if result is some(course) {
+    is_same_day(course.started_on, @started_on)
+      and @days == course.program.days
+      and @target_color == course.program.target_color
+      and is_same_day(course.unloaded_on, @unloaded_on)
+  }
+
+  claim if result is some(course) {
+    match course.last_check {
+      some(seen) => is_same_day(seen.day, @checked_on) and @checked_color == seen.color
+      none => @checked_on is none or @checked_color is none
+    }
+  }
+
   Course {
     started_on: (try @started_on).day_number(),
     program: Program { days: try @days, target_color: try @target_color },

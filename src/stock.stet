@@ -8,15 +8,32 @@ import ./calendar
 import ./orders { Order }
 import ./access
 
-// `supplies` is in step with `started`, and `demands` with `open`.
-pub data Stock {
-  today: Date,
-  waiting: List<Batch>,  // loaded, in a room that hasn't been started
-  started: List<Batch>,
-  supplies: List<Supply>,
-  open: List<Order>,
-  demands: List<Demand>,
-  assignments: List<Assignment>,
+pub type Stock {
+  pub readonly today: Date,
+  pub readonly waiting: List<Batch>,  // loaded, in a room that hasn't been started
+  pub readonly started: List<Batch>,
+  pub readonly supplies: List<Supply>,
+  pub readonly open: List<Order>,
+  pub readonly demands: List<Demand>,
+  pub readonly assignments: List<Assignment>,
+}
+  // Each supply is the started batch at its position, and each demand is the open order at its own.
+  claim @supplies.size == @started.size and @demands.size == @open.size
+  claim every at, batch in @started { is_supply_of(@supplies[at], batch) }
+  claim every at, order in @open { @demands[at] == order.demand(@today) }
+
+  // No batch or order is there twice, so each id has one position.
+  claim every j in 0..@started.size {
+    every i in 0..j { @started[i].id < @started[j].id }
+  }
+  claim every j in 0..@open.size {
+    every i in 0..j { @open[i].id < @open[j].id }
+  }
+
+  claim allocation.is_sound(@demands, @supplies, @assignments)
+
+spec fn is_supply_of(supply: Supply, batch: Batch) -> Bool {
+  supply.boxes == batch.boxes_left and batch.course() == supply.course
 }
 
 pub fn load(edit tx: Tx) -> Stock {
@@ -26,6 +43,14 @@ pub fn load(edit tx: Tx) -> Stock {
 }
 
 pub fn Stock.of(today: Date, in_stock: [Batch], take open: List<Order>) -> Stock {
+  require every at in 1..in_stock.size { in_stock[at - 1].id < in_stock[at].id }
+  require every at in 1..open.size { open[at - 1].id < open[at].id }
+
+  // Nothing is left out.
+  claim result.today == today and result.open == open
+  claim result.started == in_stock.filter(batch => batch.course() is not none)
+  claim result.waiting == in_stock.filter(batch => batch.course() is none)
+
   var waiting = List<Batch>(), started = List<Batch>(), supplies = List<Supply>()
   for batch in in_stock {
     if batch.course() is some(course) {
