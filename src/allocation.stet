@@ -92,11 +92,11 @@ fn deal(take shares: List<matching.Share>, grants: [Grant]) -> List<Assignment> 
 
 // ## The rules, which every answer of the search is checked against
 
-spec fn taken_from(assignments: [Assignment], supply: Int) -> Int {
+pub spec fn taken_from(assignments: [Assignment], supply: Int) -> Int {
   assignments.sum(each => if each.supply == supply { each.boxes } else { 0 })
 }
 
-spec fn given_to(assignments: [Assignment], demand: Int) -> Int {
+pub spec fn given_to(assignments: [Assignment], demand: Int) -> Int {
   assignments.sum(each => if each.demand == demand { each.boxes } else { 0 })
 }
 

@@ -109,6 +109,11 @@ data BatchView is Json {
 }
 
 fn Batch.view(self, today: Date, assigned: Map<Int, Int>) -> BatchView {
+  claim result.id == @id and result.boxes_left == @boxes_left
+  claim result.assigned == (assigned.get(@id) else 0)
+  claim result.color
+    == if @course() is some(course) { course.color_on(today.day_number()) } else { ripening.green }
+
   course = @course()
   BatchView {
     id: @id,
@@ -125,7 +130,7 @@ fn Batch.view(self, today: Date, assigned: Map<Int, Int>) -> BatchView {
 
 fn list_in_stock(_: SignedIn<Text>, edit tx: Tx, paging: owned.Wanted<100>) -> Page<BatchView> {
   now = stock.load(edit tx)
-  assigned = now.assigned_by_batch()
+  assigned = stock.boxes_by_batch(now.shares())
   page = tx.page<Batch>(in_stock(), "id", paging.page())
   Page { items: page.items.map(batch => batch.view(now.today, assigned)), next: page.next }
 }
@@ -133,7 +138,7 @@ fn list_in_stock(_: SignedIn<Text>, edit tx: Tx, paging: owned.Wanted<100>) -> P
 fn show(_: SignedIn<Text>, edit tx: Tx, id: Int) -> BatchView {
   batch = find(edit tx, id)
   now = stock.load(edit tx)
-  batch.view(now.today, now.assigned_by_batch())
+  batch.view(now.today, stock.boxes_by_batch(now.shares()))
 }
 
 // ## Taking boxes out
@@ -210,7 +215,7 @@ fn show_reassigned(_: Operator, edit tx: Tx, added: Added) -> Created<Checked>? 
   })
 
   before = Stock.of(now.today, unchecked, now.open)
-  Created(Checked { id: added.id, reassigned: stock.moves(before, now) })
+  Created(Checked { id: added.id, reassigned: stock.moves(before.shares(), now.shares()) })
 }
 
 fn list_checks(

@@ -12,8 +12,7 @@ import server/verbs { Verbs }
 import ./access { Salesperson }
 import ./allocation { Boxes, Demand, RipeStage, Window }
 import ./calendar
-import ./ripening { Color }
-import ./stock { Stock }
+import ./stock { Line, Share }
 
 // A change replies after it's saved, since the reply depends on every order and batch, and a
 // transaction that read them all would conflict with every other.
@@ -64,9 +63,6 @@ pub fn find_open(edit tx: Tx, id: Int) -> Order {
 
 // ## Replies
 
-// Boxes from one batch, and their color on delivery.
-data Line is Json, Row { batch_id: Int, boxes: Boxes, color: Color }
-
 data OrderView is Json {
   id: Int,
   status: Status,
@@ -80,30 +76,30 @@ fn Order.view(self, take fruit: List<Line>) -> OrderView {
   OrderView { id: @id, status: @status, terms: format.Flat(@terms), fruit, short }
 }
 
-// The fruit that's assigned to each open order, by its id.
-fn assigned_fruit(now: Stock) -> Map<Int, List<Line>> {
-  var fruit = Map<Int, List<Line>>()
-  for each in now.assignments {
-    color = now.supplies[each.supply].course.color_on(now.demands[each.demand].window.day)
-    line = Line { batch_id: now.started[each.supply].id, boxes: each.boxes, color }
-    fruit.get_or_insert(now.open[each.demand].id, []).push(line)
+fn views_with(orders: [Order], shares: [Share]) -> List<OrderView> {
+  // Each order shows its own shares, all of them, and what they leave it short of.
+  claim result.size == orders.size
+  claim every at, order in orders {
+    result[at].id == order.id and result[at].fruit == stock.lines_for(shares, order.id)
   }
 
-  fruit
-}
+  claim every at, order in orders {
+    if order.status != :canceled {
+      result[at].short == order.terms.boxes - stock.boxes_for(shares, order.id)
+    }
+  }
 
-data DeliveredLine is Row { order_id: Int, line: Line }
+  fruit = stock.lines_by_order(shares)
+  orders.map(order => order.view(fruit.get(order.id) else []))
+}
 
 // An open order shows what's assigned to it, and a delivered one what it was sent.
 fn views(edit tx: Tx, orders: [Order]) -> List<OrderView> {
-  var fruit = assigned_fruit(stock.load(edit tx))
+  assigned = stock.load(edit tx).shares()
   ids = orders.map(order => order.id)
-  sent = tx.all<DeliveredLine>(
-    "select * from {access.deliveries()} where order_id = any({ids}) order by id"
-  )
-  for each in sent { fruit.get_or_insert(each.order_id, []).push(each.line) }
-
-  orders.map(order => order.view(fruit.get(order.id) else []))
+  sent =
+    tx.all<Share>("select * from {access.deliveries()} where order_id = any({ids}) order by id")
+  views_with(orders, assigned + sent)
 }
 
 fn view_of(edit tx: Tx, id: Int) -> OrderView {
