@@ -35,18 +35,15 @@ fn named(counts: [Int]) -> Map<Text, Int> {
 
 fn show_projection(_: SignedIn<Text>, edit tx: Tx, horizon: Horizon) -> Projection {
   now = stock.load(edit tx)
-  in_lots = lots.all_in_stock(edit tx).sum(lot => lot.pallets_left * lot.boxes_per_pallet)
-  green = in_lots + now.waiting.sum(batch => Int(batch.boxes_left))
-  unassigned = projection.left_after(now.supplies, now.assignments)
-
+  in_stock = lots.all_in_stock(edit tx)
   Projection {
     days: List.filled_by(horizon.days, ahead => {
       day = now.today.day_number() + ahead
-      on_hand = projection.on_hand(day, now.demands, now.supplies, now.assignments)
+      counts = projection.counts_on(day, now, in_stock)
       ProjectedDay {
         date: Date.from_day_number(day),
-        boxes: named(projection.by_stage(day, green, now.supplies, on_hand)),
-        unassigned: named(projection.by_stage(day, green, now.supplies, unassigned)),
+        boxes: named(counts.boxes),
+        unassigned: named(counts.unassigned),
       }
     }),
   }
