@@ -1,6 +1,7 @@
 // The route that records what a customer was sent.
 import error
 import json { Json }
+import time { Date }
 import server/db { Tx }
 import server/http
 import server/verbs { Verbs }
@@ -10,6 +11,7 @@ import ./batches { Batch }
 import ./calendar
 import ./orders { Order }
 import ./ripening { Color, Course }
+import ./stock
 
 pub fn add_routes(edit router: http.Router<Text>) {
   router.change("POST /orders/:id/deliver", deliver)
@@ -36,14 +38,31 @@ fn deliver(operator: Operator, edit tx: Tx, id: Int, delivery: Delivery) {
   for pick in delivery.fruit {
     batch = batches.find(edit tx, pick.batch_id)
     course = check_deliverable(batch, window)
-    batches.take_boxes(operator, edit tx, batch, pick.boxes)
-    tx.execute("""
-      insert into {operator.deliveries()} (order_id, batch_id, delivered_on, boxes, color)
-      values ({id}, {batch.id}, {today}, {pick.boxes}, {course.color_on(window.day)})
-      """)
+    record(operator, edit tx, order, today, batch, pick.boxes, course.color_on(window.day))
   }
 
   tx.save(operator.orders(), order, Order { ..copy order, status: :delivered })
+}
+
+// The database can't work out a projection, so it has to believe the color that it's given here.
+fn record(
+  operator: Operator,
+  edit tx: Tx,
+  order: Order,
+  today: Date,
+  batch: Batch,
+  boxes: Boxes,
+  color: Color,
+) {
+  proved require order.status == :open
+  proved require order.terms.delivery_on.day_number() <= today.day_number()
+  proved require batch.unloaded_on is not none and stock.suits(batch, order, today, color)
+
+  batches.take_boxes(operator, edit tx, batch, boxes)
+  tx.execute("""
+    insert into {operator.deliveries()} (order_id, batch_id, delivered_on, boxes, color)
+    values ({order.id}, {batch.id}, {today}, {boxes}, {color})
+    """)
 }
 
 // Returns the batch's course, if it may be delivered in this window.

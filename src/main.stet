@@ -20,6 +20,10 @@ import ./orders
 import ./outlook
 import ./rooms
 
+// No route can save a delivery except through the function whose callers have to prove that it
+// fits.
+claim never uses access.Operator.deliveries except [deliveries.record]
+
 fn add_routes(edit router: http.Router<Text>) {
   accounts.add_routes(edit router)
   rooms.add_routes(edit router)

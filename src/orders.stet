@@ -53,6 +53,8 @@ pub fn Order.demand(self, today: Date) -> Demand {
 }
 
 pub fn find_open(edit tx: Tx, id: Int) -> Order {
+  claim if succeeds { result.status == :open }
+
   order = error.found(tx.find<Order>(access.orders(), id))
   if order.status != :open {
     fail error.conflict("The order isn't open.", code: "order_closed")

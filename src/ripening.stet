@@ -91,6 +91,11 @@ pub fn Course.stage_on(self, day: DayNumber) -> Stage { stage_of(@color_on(day))
 
 // The first day on which the fruit is expected to be overripe.
 pub fn Course.unsellable_on(self) -> DayNumber {
+  claim @color_on(result) == overripe
+  claim every day: DayNumber {
+    if @last_seen().day <= day < result { @color_on(day) < overripe }
+  }
+
   var day = @last_seen().day
   while @color_on(day) < overripe { day += 1 }
   day
@@ -101,4 +106,20 @@ pub proof fn never_gets_greener(course: Course, earlier: DayNumber, later: DayNu
 
   claim course.color_on(earlier) <= course.color_on(later)
   claim course.stage_on(earlier) <= course.stage_on(later)
+}
+
+// Once its program and its last check are behind it, fruit gains half a color a day.
+pub proof fn ripens_on_the_shelf(course: Course, day: DayNumber, next: DayNumber) {
+  require next == day + 1 and course.ready_on() <= day and course.last_seen().day <= day
+
+  claim course.color_on(next).units == min(course.color_on(day).units + 5, 80)
+}
+
+// While it's in its program, fruit stays as far ahead or behind as its last check found it.
+pub proof fn check_shifts_the_course(course: Course, seen: Check, day: DayNumber) {
+  require course.last_check is none and course.started_on <= seen.day <= day <= course.ready_on()
+
+  spec ahead = seen.color.units - course.color_on(seen.day).units
+  claim Course { ..course, last_check: seen }.color_on(day).units
+    == min(course.color_on(day).units + ahead, 80)
 }
