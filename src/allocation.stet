@@ -33,20 +33,26 @@ pub fn Window.accepts(self, course: Course) -> Bool {
   course.ready_on() <= @day and @min_color <= course.stage_on(@day) <= @max_color
 }
 
-// Serves the demands by their day, and then in the order given. Each gets all that it can without
-// one before it getting less, and takes the fruit that will spoil soonest.
-pub fn assign(demands: [Demand], supplies: [Supply]) -> List<Assignment> {
+// Serves the demands by their day, and then in the order given, except that those with a window in
+// `put_last` wait for all the others. Each gets all that it can without one before it getting less,
+// and takes the fruit that will spoil soonest.
+pub fn assign(
+  demands: [Demand],
+  supplies: [Supply],
+  put_last: Set<Window> = Set(),
+) -> List<Assignment> {
   claim is_sound(demands, supplies, result)
 
-  assignments = search(demands, supplies)
+  assignments = search(demands, supplies, put_last)
   if not passes_check(demands, supplies, assignments) { panic("an assignment broke a rule") }
   assignments
 }
 
-fn search(demands: [Demand], supplies: [Supply]) -> List<Assignment> {
+fn search(demands: [Demand], supplies: [Supply], put_last: Set<Window>) -> List<Assignment> {
   spoils_on = supplies.map(supply => supply.course.unsellable_on())
   ripest_first = positions(supplies.size).sorted_by(at => spoils_on[at])
-  soonest_first = positions(demands.size).sorted_by(at => demands[at].window.day)
+  ranks = demands.map(demand => (put_last.has(demand.window), demand.window.day))
+  in_turn = positions(demands.size).sorted_by(at => ranks[at])
 
   // Demands with the same window accept the same fruit, so they're matched as one group.
   var groups = Map<Window, Size>(), choices = List<List<Size>>()
@@ -58,7 +64,7 @@ fn search(demands: [Demand], supplies: [Supply]) -> List<Assignment> {
 
   var grants = List.filled(choices.size, List<Grant>())
   var matched = Matching.new(choices, supplies.map(supply => Int(supply.boxes)))
-  for at in soonest_first {
+  for at in in_turn {
     group = groups.get(demands[at].window) else panic("every window has a group")
     grants[group].push(Grant { demand: at, boxes: matched.request(group, demands[at].boxes) })
   }

@@ -75,6 +75,24 @@ test "a busy room is proposed from the day that its program ends" {
   })
 }
 
+test "a proposal for one order frees its fruit for another, which no run could reach in time" {
+  with_server(() => {
+    _ = start_batch("A", pallets: 2, days: 5, target_color: 5)
+    _ = [add_room("B", 2), add_lot(pallets: 2)]
+    pass_days(2)
+    any_color = order_for(9, 4, 7, boxes: 100).int_at("id")
+    flecked = order_for(10, 7, 7, boxes: 100).int_at("id")
+
+    plan = current_plan()
+    expect plan.gaps.map(gap => (gap.order_id, gap.short, gap.short_after_plan))
+      == [(flecked, 100, 0)]
+    expect plan.proposals.map(each => each.order_ids) == [[any_color]]
+
+    carry_out(plan.proposals[0])
+    expect short_of(any_color) == 0 and short_of(flecked) == 0
+  })
+}
+
 fn risks(days: Int) -> List<Text> {
   current_plan(days).at_risk.map(risk => {
     "{risk.boxes} of lot {risk.lot_id} {risk.reason.name} on {risk.unsellable_on}"

@@ -56,7 +56,12 @@ fn propose_in(
     supplies = real + free.runs.map(run => run.supply())
     assignments = allocation.assign(demands, supplies)
     runs_before = free.runs.size
-    fill_gaps(edit free, style, today, gaps_until(last_day, demands, assignments))
+    gaps = gaps_until(last_day, demands, assignments)
+    fill_gaps(edit free, style, today, gaps)
+    if free.runs.size == runs_before and not gaps.is_empty() {
+      fill_gaps(edit free, style, today, gaps_in_reach(free, today, last_day, demands, supplies))
+    }
+
     if free.runs.size == runs_before { return Plan { schedule: free, supplies, assignments } }
   }
 }
@@ -80,6 +85,26 @@ fn gaps_until(last_day: DayNumber, demands: [Demand], assignments: [Assignment])
   }
 
   lacking.map((window, boxes) => Gap { window, boxes }).sorted_by(gap => gap.window.day)
+}
+
+// A gap that no run can reach may still be filled by fruit that another order holds, if a run can
+// take over that order. So this moves all the shortage that it can to the windows that a run can
+// reach, by serving those last, and returns the gaps that they then have.
+fn gaps_in_reach(
+  free: Schedule,
+  today: DayNumber,
+  last_day: DayNumber,
+  demands: [Demand],
+  supplies: [Supply],
+) -> List<Gap> {
+  due = demands.filter(demand => demand.window.day <= last_day)
+  var in_reach = Set.of(due.map(demand => demand.window))
+  in_reach.retain(window => {
+    courses_for(window, today).any(course => free.draft(course, 1) is not none)
+  })
+
+  gaps_until(last_day, due, allocation.assign(due, supplies, put_last: in_reach))
+    .filter(gap => in_reach.has(gap.window))
 }
 
 fn fill_gaps(edit free: Schedule, style: Style, today: DayNumber, take gaps: List<Gap>) {

@@ -39,9 +39,16 @@ test "when rooms are scarce, the programs are hurried to fit in another" {
     == ["50 in room 0, days 0-4, to 2", "50 in room 0, days 4-8, to 4"]
 }
 
+test "a run takes over an order, to free its fruit for one that no run could reach" {
+  // This is at 7 on day 7, and nothing that's started now can be.
+  course = Course { started_on: -2, program: Program { days: 5, target_color: 5 } }
+  expect plan_for([wanted(6, 4, 7, 30), wanted(7, 7, 7, 20)], [5], [Supply { boxes: 30, course }])
+    == ["20 in room 0, days 0-6, to 4"]
+}
+
 test "a plan can be carried out, and leaves no gap that one more run could help" (seed: u64) {
   var rng = random.new(seed)
-  for _ in 0..5 { check_random_plan(edit rng) }
+  for _ in 0..20 { check_random_plan(edit rng) }
 }
 
 fn check_random_plan(edit rng: random.Rng) {
@@ -65,14 +72,50 @@ fn check_random_plan(edit rng: random.Rng) {
     demands.push(wanted(rng.below(21), low, low + rng.below(8 - low), 1 + rng.below(50)))
   }
 
-  plan = propose(0, 20, demands, [], Schedule.new(rooms, lots))
+  var ripening_now = List<Supply>()
+  for _ in 0..rng.below(5) { ripening_now.push(random_supply(edit rng)) }
+
+  last_day = if rng.below(3) == 0 { rng.below(21) } else { 20 }
+  check_plan(last_day, demands, ripening_now, rooms, lots)
+}
+
+// Fruit that was started by day 0. It may have been unloaded, or found to be ahead or behind.
+fn random_supply(edit rng: random.Rng) -> Supply {
+  age = rng.below(9)
+  program = Program { days: 4 + rng.below(5), target_color: 2 + rng.below(4) }
+  var course = Course { started_on: -age, program }
+  if rng.below(3) == 0 { course.unloaded_on = -rng.below(age + 1) }
+  if rng.below(3) == 0 {
+    color = ripening.Tenths.units(10 + rng.below(50))
+    course.last_check = ripening.Check { day: -rng.below(age + 1), color }
+  }
+
+  Supply { boxes: 1 + rng.below(60), course }
+}
+
+fn check_plan(last_day: DayNumber, demands: [Demand], real: [Supply], rooms: [Room], lots: [Lot]) {
+  plan = propose(0, last_day, demands, real, Schedule.new(rooms, lots))
   runs = plan.schedule.runs
   expect can_be_done(rooms, lots, runs)
-  for at, short in shortfalls(demands, plan.assignments) {
-    if short > 0 {
-      expect not could_add_run(rooms, lots, runs, demands[at].window)
-    }
+  expect plan.supplies == real + runs.map(run => run.supply())
+
+  // No order is the worse for the plan.
+  before = shortfalls(demands, allocation.assign(demands, real))
+  after = shortfalls(demands, plan.assignments)
+  for at in 0..demands.size { expect after[at] <= before[at] }
+
+  // A run can help an order directly, or by freeing the fruit that another order holds.
+  due = demands.filter(demand => demand.window.day <= last_day)
+  short = total_short(due, plan.supplies)
+  if short == 0 { return }
+  for course in possible_courses(rooms, lots, runs) {
+    if not due.any(demand => demand.window.accepts(course)) { continue }
+    expect total_short(due, plan.supplies + [Supply { boxes: 1, course }]) == short
   }
+}
+
+fn total_short(demands: [Demand], supplies: [Supply]) -> Int {
+  shortfalls(demands, allocation.assign(demands, supplies)).sum()
 }
 
 // Walks through the days as the operators would. It's false if a room is busy or overfull, or if
@@ -104,30 +147,31 @@ fn can_be_done(take rooms: List<Room>, take lots: List<Lot>, runs: [Run]) -> Boo
   true
 }
 
-// Tries every room, day and program, with one pallet of any lot or just what's waiting.
-fn could_add_run(rooms: [Room], lots: [Lot], runs: [Run], window: Window) -> Bool {
-  for start_on in 0..window.day {
+// Every day and program on which one more run could be done.
+fn possible_courses(rooms: [Room], lots: [Lot], runs: [Run]) -> List<Course> {
+  var courses = List<Course>()
+  for started_on in 0..20 {
     for days in 4..=8 {
       for target_color in 2..=5 {
-        program = Program { days, target_color }
-        if not window.accepts(Course { started_on: start_on, program }) { continue }
-        for at, room in rooms {
-          as_loaded = Run {
-            room: at,
-            start_on,
-            program,
-            loads: [],
-            boxes: room.waiting?.boxes else 0,
-          }
-
-          if can_be_done(rooms, lots, runs + [as_loaded]) { return true }
-          for lot, stocked in lots {
-            loads: List<schedule.Load> = [schedule.Load { lot, pallets: 1 }]
-            extra = Run { room: at, start_on, program, loads, boxes: stocked.boxes_per_pallet }
-            if can_be_done(rooms, lots, runs + [extra]) { return true }
-          }
-        }
+        course = Course { started_on, program: Program { days, target_color } }
+        if could_add_run(rooms, lots, runs, course) { courses.push(course) }
       }
+    }
+  }
+
+  courses
+}
+
+// Tries every room, with one pallet of any lot or just what's waiting.
+fn could_add_run(rooms: [Room], lots: [Lot], runs: [Run], course: Course) -> Bool {
+  (start_on, program) = (course.started_on, course.program)
+  for at, room in rooms {
+    as_loaded = Run { room: at, start_on, program, loads: [], boxes: room.waiting?.boxes else 0 }
+    if can_be_done(rooms, lots, runs + [as_loaded]) { return true }
+    for lot, stocked in lots {
+      loads: List<schedule.Load> = [schedule.Load { lot, pallets: 1 }]
+      extra = Run { room: at, start_on, program, loads, boxes: stocked.boxes_per_pallet }
+      if can_be_done(rooms, lots, runs + [extra]) { return true }
     }
   }
 
