@@ -3,12 +3,13 @@
 import format
 import json { Json }
 import time { Date, DayNumber }
+import ./allocation
 import ./batches { Batch }
 import ./lots { Lot }
 import ./orders { Terms }
 import ./planning { Plan }
 import ./projection
-import ./ripening { Program }
+import ./ripening { Course, Program }
 import ./rooms { Room }
 import ./schedule { Schedule }
 import ./stock { Stock }
@@ -25,6 +26,10 @@ pub data Proposal {
   boxes: Int,
   spare_boxes: Int,
   order_ids: List<Int>,
+}
+
+spec fn Proposal.course(self) -> Course {
+  Course { started_on: @start_on.day_number(), program: @program }
 }
 
 pub data Gap { order_id: Int, terms: format.Flat<Terms>, short: Int, short_after_plan: Int }
@@ -75,12 +80,42 @@ fn Warehouse.free_schedule(self) -> Schedule {
   }))
 }
 
-fn Warehouse.proposals(self, plan: Plan, unassigned: [Int]) -> List<Proposal> {
+spec fn would_take(now: Stock, order_id: Int, course: Course) -> Bool {
+  any at, order in now.open {
+    order.id == order_id and now.demands[at].window.accepts(course)
+  }
+}
+
+// The ids of the orders that each of the plan's supplies goes to.
+fn Warehouse.served_by_supply(self, plan: Plan) -> List<List<Int>> {
+  proved require allocation.is_sound(@now.demands, plan.supplies, plan.assignments)
+
+  claim result.size == plan.supplies.size
+  claim every at, supply in plan.supplies {
+    every id in result[at] { would_take(@now, id, supply.course) }
+  }
+
   var served = List.filled(plan.supplies.size, List<Int>())
   for each in plan.assignments { served[each.supply].push(@now.open[each.demand].id) }
+  served
+}
 
+fn Warehouse.proposals(self, plan: Plan, unassigned: [Int]) -> List<Proposal> {
+  proved require plan.adds_runs_to(@now.supplies)
+  proved require allocation.is_sound(@now.demands, plan.supplies, plan.assignments)
+
+  // A proposal only names open orders that its fruit would suit.
+  claim every proposal in result {
+    every id in proposal.order_ids { would_take(@now, id, proposal.course()) }
+  }
+
+  served = @served_by_supply(plan)
   var proposals = List<Proposal>()
   for at, run in plan.schedule.runs {
+    invariant every proposal in proposals {
+      every id in proposal.order_ids { would_take(@now, id, proposal.course()) }
+    }
+
     supply = @now.supplies.size + at
     proposals.push(Proposal {
       room_id: @rooms[run.room].id.value,
@@ -100,7 +135,29 @@ fn Warehouse.proposals(self, plan: Plan, unassigned: [Int]) -> List<Proposal> {
   proposals
 }
 
+spec fn Warehouse.is_gap(self, at: Int, last_day: DayNumber) -> Bool {
+  @now.demands.get(at) is some(demand)
+    and demand.window.day <= last_day
+    and allocation.given_to(@now.assignments, at) < demand.boxes
+}
+
 fn Warehouse.gaps(self, plan: Plan, last_day: DayNumber) -> List<Gap> {
+  // The gaps are just the orders that are due by then and short now, each with its own figures.
+  claim every gap in result {
+    any at, order in @now.open {
+      gap.order_id == order.id
+        and @is_gap(at, last_day)
+        and gap.short == order.terms.boxes - allocation.given_to(@now.assignments, at)
+        and gap.short_after_plan == order.terms.boxes - allocation.given_to(plan.assignments, at)
+    }
+  }
+
+  claim every at, order in @now.open {
+    if @is_gap(at, last_day) {
+      any gap in result { gap.order_id == order.id }
+    }
+  }
+
   before = planning.shortfalls(@now.demands, @now.assignments)
   after = planning.shortfalls(@now.demands, plan.assignments)
   var gaps = List<Gap>()
@@ -114,6 +171,23 @@ fn Warehouse.gaps(self, plan: Plan, last_day: DayNumber) -> List<Gap> {
 }
 
 fn Warehouse.overripe_risks(self, unassigned: [Int]) -> List<Risk> {
+  require unassigned.size >= @now.started.size
+
+  // There's one for each batch with boxes that no order takes, and it has that batch's figures.
+  claim every risk in result {
+    any at, batch in @now.started {
+      risk.batch_id == batch.id
+        and risk.boxes == unassigned[at]
+        and risk.unsellable_on.day_number() == @now.supplies[at].course.unsellable_on()
+    }
+  }
+
+  claim every at, batch in @now.started {
+    if unassigned[at] != 0 {
+      any risk in result { risk.batch_id == batch.id }
+    }
+  }
+
   var risks = List<Risk>()
   for at, batch in @now.started {
     if unassigned[at] == 0 { continue }

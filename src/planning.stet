@@ -6,9 +6,18 @@ import ./allocation { Assignment, Demand, Supply, Window }
 import ./ripening { Course, Program }
 import ./schedule { Run, Schedule }
 
-// What would come of the runs in `schedule`. `supplies` has the real ones, and then one for each
-// run.
+// What would come of the runs in `schedule`.
 pub data Plan { schedule: Schedule, supplies: List<Supply>, assignments: List<Assignment> }
+
+// Whether the plan's supplies are the real ones, and then one for each run.
+pub spec fn Plan.adds_runs_to(self, real: [Supply]) -> Bool {
+  @supplies.size == real.size + @schedule.runs.size
+    and (every at, supply in real { @supplies[at] == supply })
+    and every at, run in @schedule.runs {
+      @supplies[real.size + at].boxes == run.boxes
+        and @supplies[real.size + at].course == run.course()
+    }
+}
 
 // Plans for the demands up to `last_day`.
 pub fn propose(
@@ -19,6 +28,7 @@ pub fn propose(
   free: Schedule,
 ) -> Plan {
   claim allocation.is_sound(demands, result.supplies, result.assignments)
+  claim result.adds_runs_to(supplies)
 
   gentle = propose_in(:gentle, today, last_day, demands, supplies, free)
   hurried = propose_in(:hurried, today, last_day, demands, supplies, free)
@@ -51,6 +61,7 @@ fn propose_in(
   take free: Schedule,
 ) -> Plan {
   claim allocation.is_sound(demands, result.supplies, result.assignments)
+  claim result.adds_runs_to(real)
 
   loop {
     supplies = real + free.runs.map(run => run.supply())
@@ -68,6 +79,11 @@ fn propose_in(
 
 // How many boxes each demand lacks.
 pub fn shortfalls(demands: [Demand], assignments: [Assignment]) -> List<Int> {
+  claim result.size == demands.size
+  claim every at, demand in demands {
+    result[at] == demand.boxes - allocation.given_to(assignments, at)
+  }
+
   var short = demands.map(demand => Int(demand.boxes))
   for each in assignments { short[each.demand] -= each.boxes }
   short
@@ -108,6 +124,8 @@ fn gaps_in_reach(
 }
 
 fn fill_gaps(edit free: Schedule, style: Style, today: DayNumber, take gaps: List<Gap>) {
+  claim (old free).runs.is_prefix_of(free.runs)
+
   for first in 0..gaps.size {
     while gaps[first].boxes > 0 {
       run = best_run(free, style, today, gaps[first..]) else break
