@@ -93,6 +93,15 @@ test "a proposal for one order frees its fruit for another, which no run could r
   })
 }
 
+test "a room that's already loaded is only topped up to its capacity" {
+  with_server(() => {
+    _ = load_room(add_room("A", 4), add_lot(pallets: 9), 3)
+    _ = order_for(5, 4, 4, boxes: 400)
+    proposal = current_plan().proposals[0]
+    expect proposal.loads == [rooms.Load { lot_id: 1, pallets: 1 }] and proposal.boxes == 200
+  })
+}
+
 fn risks(days: Int) -> List<Text> {
   current_plan(days).at_risk.map(risk => {
     "{risk.boxes} of lot {risk.lot_id} {risk.reason.name} on {risk.unsellable_on}"

@@ -4,6 +4,7 @@
 import keys
 import random { Rng }
 import server/scenarios { Reply }
+import ./plan_report { Report }
 import ./scenes { admin, with_server }
 
 with scenarios, Keys, keys.KeyChecks = scenes.fake_keys()
@@ -51,6 +52,7 @@ fn Wish.takes(self, fruit: Fruit, today: Int) -> Bool {
 const room_count = 3
 const capacity = 4
 const boxes_per_pallet = 50
+const green_until = 10
 
 // It has one lot, and keeps only the orders that are open.
 data Model { today: Int = 1, pallets: Int = 24, fruit: List<Fruit> = [], wishes: List<Wish> = [] }
@@ -262,16 +264,44 @@ fn Model.counts(self, day: Int, without: [Leaving]) -> Text {
   json.encode(counts)
 }
 
+// Checks that every proposal could be carried out, and carries out today's.
+fn Model.follow_plan(edit self) {
+  plan = json.decode<Report>(admin().get("/plan").body) catch e { panic("{e}") }
+  var pallets = @pallets, free_on = Map<Int, Int>()
+  for proposal in plan.proposals {
+    (room, day) = (proposal.room_id, proposal.start_on.day)
+    inside = @fruit.filter(fruit => fruit.is_in(room))
+    expect @today <= day <= green_until and day >= (free_on.get(room) else day)
+    expect inside.all(fruit => fruit.started is none or fruit.is_ready(day))
+
+    waiting = inside.filter(fruit => fruit.started is none and not free_on.has(room))
+    added = proposal.loads.sum(load => Int(load.pallets))
+    boxes = waiting.sum(fruit => fruit.boxes) + added * boxes_per_pallet
+    expect added <= pallets and proposal.boxes == boxes and boxes <= capacity * boxes_per_pallet
+    pallets -= added
+    free_on[room] = day + proposal.program.days
+  }
+
+  for proposal in plan.proposals.filter(each => each.start_on.day == @today) {
+    if @is_sealed(proposal.room_id) { @unload(proposal.room_id) }
+    for load in proposal.loads { @load(proposal.room_id, load.pallets) }
+    @start(proposal.room_id, proposal.program.days, proposal.program.target_color)
+    expect @fruit.filter(fruit => fruit.is_in(proposal.room_id)).sum(fruit => fruit.boxes)
+      == proposal.boxes
+  }
+}
+
 test "the server agrees with a plain model of the warehouse" (seed: u64) {
   set_time_limit(2m)
   with_server(() => {
     var rng = random.new(seed), model = Model {}
-    _ = scenes.add_lot(model.pallets)
+    _ = scenes.add_lot(model.pallets, green_days: green_until - model.today)
     for room in 1..=room_count { _ = scenes.add_room("Room {room}", capacity) }
 
     for _ in 0..14 {
       for _ in 0..5 { model.act(edit rng) }
       model.try_a_delivery(edit rng)
+      if rng.below(2) == 0 { model.follow_plan() }
 
       leaving = model.compare_orders()
       model.compare_batches(leaving)
