@@ -69,3 +69,22 @@ test "deliveries that race each other can't send the same boxes, or fill an orde
     expect boxes_left(batch) == 30
   })
 }
+
+test "a delivery and a discard that race each other can't take the same boxes" {
+  with_server(() => {
+    batch = start_batch("A", pallets: 2, days: 4, target_color: 4)
+    order = order_for(5, 4, 4, boxes: 60).int_at("id")
+    pass_days(4)
+    _ = unload_room(1)
+
+    (sent, discarded) = simulate(
+      only: [],
+      () => tasks.all(
+        () => send(order, [(batch, 60)]).status(),
+        () => admin().post("/batches/{batch}/discard", `{"boxes":70}`).status(),
+      ),
+    )
+
+    expect [(204, 409, 40), (409, 200, 30)].has((sent, discarded, boxes_left(batch)))
+  })
+}

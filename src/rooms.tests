@@ -74,6 +74,19 @@ test "a load that races the start is either in the room when it starts, or refus
   })
 }
 
+test "loads and a discard that race each other can't take the same pallets" {
+  with_server(() => {
+    (ids, lot) = (["A", "B"].map(name => scenes.add_room(name, 10)), add_lot(pallets: 9))
+    replies = tasks.map_index(3, i => {
+      if i < 2 { return load_room(ids[i], lot, 4) }
+      admin().post("/lots/{lot}/discard", `{"pallets":4}`)
+    })
+
+    expect replies.count(reply => reply.status() < 300) == 2 and pallets_in_stock() == 1
+    expect replies.count(reply => reply.status() == 409) == 1
+  })
+}
+
 // Loads batch 1's room from lot 1, past the server.
 fn refusal_of_load(pallets: Int) -> Text? {
   refusal_of([
