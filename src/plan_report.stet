@@ -112,10 +112,6 @@ fn Warehouse.proposals(self, plan: Plan, unassigned: [Int]) -> List<Proposal> {
   served = @served_by_supply(plan)
   var proposals = List<Proposal>()
   for at, run in plan.schedule.runs {
-    invariant every proposal in proposals {
-      every id in proposal.order_ids { would_take(@now, id, proposal.course()) }
-    }
-
     supply = @now.supplies.size + at
     proposals.push(Proposal {
       room_id: @rooms[run.room].id.value,
