@@ -115,8 +115,11 @@ fn gaps_in_reach(
 ) -> List<Gap> {
   due = demands.filter(demand => demand.window.day <= last_day)
   var in_reach = Set.of(due.map(demand => demand.window))
+  var can_draft = Map<Course, Bool>()  // Many windows accept the same course.
   in_reach.retain(window => {
-    courses_for(window, today).any(course => free.draft(course, 1) is not none)
+    courses_for(window, today).any(course => {
+      can_draft.get_or_insert_by(course, () => free.draft(course, 1) is not none)
+    })
   })
 
   gaps_until(last_day, due, allocation.assign(due, supplies, put_last: in_reach))
