@@ -47,7 +47,9 @@ pub fn Warehouse.report(self, days: Int) -> Report {
   last_day = today + days - 1
   plan = planning.propose(today, last_day, @now.demands, @now.supplies, @free_schedule())
   unassigned = projection.left_after(plan.supplies, plan.assignments)
-  risks = @overripe_risks(unassigned) + @green_risks(plan.schedule)
+  risks = @overripe_risks(unassigned)
+    + @spare_risks(plan.schedule, unassigned)
+    + @green_risks(plan.schedule)
   Report {
     proposals: @proposals(plan, unassigned).sorted_by(each => (each.start_on, each.room_id)),
     gaps: @gaps(plan, last_day).sorted_by(gap => gap.terms.value.delivery_on),
@@ -197,6 +199,43 @@ fn Warehouse.overripe_risks(self, unassigned: [Int]) -> List<Risk> {
   }
 
   risks
+}
+
+// Fruit that a proposal would ripen and no order would take. It's counted against what goes into
+// the room last, since orders take from the earlier batches first.
+fn Warehouse.spare_risks(self, planned: Schedule, unassigned: [Int]) -> List<Risk> {
+  var risks = List<Risk>()
+  for at, run in planned.runs {
+    var spare = unassigned[@now.supplies.size + at]
+    if spare == 0 { continue }
+    unsellable_on = Date.from_day_number(run.course().unsellable_on())
+    for part in @parts_of(run).reversed() {
+      if spare == 0 { break }
+      boxes = min(spare, part.boxes)
+      spare -= boxes
+      Part { lot_id, batch_id, .. } = part
+      risks.push(Risk { reason: :overripe, lot_id, batch_id, boxes, unsellable_on })
+    }
+  }
+
+  risks
+}
+
+// Boxes of one lot in a proposed run. They have a batch if they're in the room already.
+data Part { lot_id: Int, batch_id: Int?, boxes: Int }
+
+// In the order that they go into the room.
+fn Warehouse.parts_of(self, run: schedule.Run) -> List<Part> {
+  loaded = run.loads.map(load => {
+    lot = @lots[load.lot]
+    Part { lot_id: lot.id.value, batch_id: none, boxes: load.pallets * lot.boxes_per_pallet }
+  })
+
+  // Only a room's first run has the fruit that was waiting in it.
+  if loaded.sum(part => part.boxes) == run.boxes { return loaded }
+  @waiting_in(@rooms[run.room])
+      .map(batch => Part { lot_id: batch.lot_id, batch_id: batch.id, boxes: batch.boxes_left })
+    + loaded
 }
 
 // Green fruit that no run uses, whether it's in its lot or waiting in a room.

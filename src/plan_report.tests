@@ -38,7 +38,7 @@ test "following the proposals each day fills the orders" {
 
 fn carry_out(proposal: Proposal) {
   path = "/rooms/{proposal.room_id}"
-  _ = unload_room(proposal.room_id)
+  unload_if_finished(proposal.room_id)
   for load in proposal.loads {
     expect admin().post("{path}/load", json.encode(load)).status() == 201
   }
@@ -46,12 +46,12 @@ fn carry_out(proposal: Proposal) {
   expect admin().post("{path}/start", json.encode(proposal.program)).status() == 200
 }
 
+fn unload_if_finished(room: Int) {
+  if admin().get("/rooms").text_at("items.{room - 1}.state") == "finished" { _ = unload_room(room) }
+}
+
 fn deliver_as_assigned(order: Int) {
-  for room in [1, 2] {
-    if admin().get("/rooms").text_at("items.{room - 1}.state") == "finished" {
-      _ = unload_room(room)
-    }
-  }
+  for room in [1, 2] { unload_if_finished(room) }
 
   fruit = admin().get("/orders/{order}").json_at("fruit")
   expect admin().post("/orders/{order}/deliver", "\{\"fruit\":{fruit}}").status() == 204
@@ -129,5 +129,22 @@ test "green fruit is at risk unless a proposal starts it in time" {
     _ = order_for(12, 4, 4, boxes: 100)
     expect risks(days: 14) == ["50 of lot 1 green_too_long on 2027-03-04"]
     expect current_plan().proposals.map(each => (each.start_on.day, each.boxes)) == [(3, 100)]
+  })
+}
+
+test "fruit that a proposal would ripen for no order is at risk" {
+  with_server(() => {
+    _ = load_room(add_room("A", 4), add_lot(pallets: 3), 3)
+    _ = [add_room("B", 4), add_lot(pallets: 4)]
+    order = order_for(5, 4, 4, boxes: 10).int_at("id")
+    expect risks(days: 12) == [] and risks(days: 13) == ["140 of lot 1 overripe on 2027-03-13"]
+    expect current_plan().at_risk.map(risk => risk.batch_id) == [some(1)]
+
+    // Now it's only what is left of the last pallet.
+    _ = admin().patch("/orders/{order}", `{"boxes":170}`)
+    expect risks(days: 13) == ["30 of lot 2 overripe on 2027-03-13"]
+
+    carry_out(current_plan().proposals[0])
+    expect risks(days: 13) == ["30 of lot 2 overripe on 2027-03-13"]
   })
 }

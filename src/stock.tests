@@ -264,6 +264,15 @@ fn Model.counts(self, day: Int, without: [Leaving]) -> Text {
   json.encode(counts)
 }
 
+// Within 60 days all of the fruit would spoil, so every box is either at risk or meant for an
+// order.
+fn Model.compare_risks(self) {
+  plan = json.decode<Report>(admin().get("/plan?days=60").body) catch e { panic("{e}") }
+  ordered = @wishes.sum(wish => wish.boxes) - plan.gaps.sum(gap => gap.short_after_plan)
+  expect plan.at_risk.sum(risk => risk.boxes) + ordered
+    == @pallets * boxes_per_pallet + @fruit.sum(fruit => fruit.boxes)
+}
+
 // Checks that every proposal could be carried out, and carries out today's.
 fn Model.follow_plan(edit self) {
   plan = json.decode<Report>(admin().get("/plan").body) catch e { panic("{e}") }
@@ -306,6 +315,7 @@ test "the server agrees with a plain model of the warehouse" (seed: u64) {
       leaving = model.compare_orders()
       model.compare_batches(leaving)
       model.compare_projection(leaving)
+      model.compare_risks()
       scenes.pass_days(1)
       model.today += 1
     }
