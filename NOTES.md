@@ -12,6 +12,9 @@
 4. No more boxes are assigned or delivered than the batch has, or than the order asks for.
 5. An order doesn't go short while fruit could be moved around to fill it, at no cost to an order ahead of it.
 6. A proposal can be carried out: its room is free and large enough, and its pallets are in stock and still green.
+7. A plan leaves no gap that one more run could help, and no order gets fewer boxes because of it.
+8. Every pallet and every box is in just one place: in stock, in a batch, delivered or discarded.
+9. A program, an unloading, a discard, a delivery and a closed order are final.
 
 ## Other rules
 - Everything is recorded as of today. If a start is entered late, a color check puts the projection right.
@@ -26,5 +29,6 @@
 - The projection counts assigned boxes up to and including their delivery day. It leaves out proposals, and counts fruit that hasn't been started as stage 1, however old.
 - Green fruit that's past its `green_until` is never proposed, and is listed as at risk. An operator may still load it.
 - A proposal loads whole pallets, of the fruit that will turn soonest, and prefers a room that's already loaded. Fruit comes out as near its delivery day as it can, on a program as near six days as it can, unless finishing early fills more boxes.
-- Fruit is at risk if no order takes it, even after the proposals, and it's unsellable within the plan's days.
+- A proposal may be for an order that already has fruit, to free that fruit for an order that no run could reach in time.
+- Fruit is at risk if no order takes it, even after the proposals, and it's unsellable within the plan's days. That includes a proposal's spare boxes, which are counted against the last pallets to go into its room.
 - A room or a lot has at most 1,000 pallets, a pallet 1,000 boxes, and an order 1,000,000 boxes. A lot keeps for at most 365 days.
