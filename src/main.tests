@@ -1,7 +1,8 @@
 import keys
+import tasks
 import server/access_test { Customer }
 import server/request_search
-import server/scenarios { anonymous }
+import server/scenarios { Reply, anonymous, wait }
 import ./scenes { admin, hire, with_server }
 
 with scenarios, Keys, KeyChecks = scenes.fake_keys()
@@ -26,6 +27,23 @@ test "a planner adds rooms until their token is taken back, and other roles can'
     expect pia.post("/rooms", `{"name":"A","capacity":1}`).status() == 201
     expect admin().delete("/accounts/2/token").status() == 204
     expect pia.post("/rooms", `{"name":"B","capacity":1}`).status() == 401
+  })
+}
+
+// Makes a call that takes a while to arrive, and takes back the account's token meanwhile.
+fn revoked_during(account: Int, slow_call: fn() -> Reply) -> Reply {
+  (reply, _) = tasks.all(slow_call, () => {
+    wait(100ms)
+    expect admin().delete("/accounts/{account}/token").status() == 204
+  })
+
+  reply
+}
+
+test "an admin whose token is taken back can't get a new one by a request that was under way" {
+  with_server(() => {
+    eve = hire("eve", "admin").with_slow_body(500ms)
+    expect revoked_during(2, () => eve.post("/accounts/2/token", "\{}")).status() == 401
   })
 }
 
