@@ -2,7 +2,7 @@ import keys
 import tasks
 import server/access_test { Customer }
 import server/request_search
-import server/scenarios { Reply, anonymous, wait }
+import server/scenarios { Reply, TestClient, anonymous, wait }
 import ./scenes { admin, hire, with_server }
 
 with scenarios, Keys, KeyChecks = scenes.fake_keys()
@@ -30,20 +30,23 @@ test "a planner adds rooms until their token is taken back, and other roles can'
   })
 }
 
-// Makes a call that takes a while to arrive, and takes back the account's token meanwhile.
-fn revoked_during(account: Int, slow_call: fn() -> Reply) -> Reply {
-  (reply, _) = tasks.all(slow_call, () => {
-    wait(100ms)
-    expect admin().delete("/accounts/{account}/token").status() == 204
-  })
+// Makes a call that takes a while to arrive, while an admin takes back or replaces a token.
+fn slow_call(client: TestClient, method: Str, path: Str, meanwhile: fn() -> Reply) -> Reply {
+  (reply, _) = tasks.all(
+    () => client.with_slow_body(500ms).call(method, path, "\{}"),
+    () => {
+      wait(100ms)
+      expect meanwhile().status() is 201 | 204
+    },
+  )
 
   reply
 }
 
 test "an admin whose token is taken back can't get a new one by a request that was under way" {
   with_server(() => {
-    eve = hire("eve", "admin").with_slow_body(500ms)
-    expect revoked_during(2, () => eve.post("/accounts/2/token", "\{}")).status() == 401
+    (eve, path) = (hire("eve", "admin"), "/accounts/2/token")
+    expect slow_call(eve, "POST", path, meanwhile: () => admin().delete(path)).status() == 401
   })
 }
 
@@ -84,6 +87,22 @@ test "each role does its own job, everyone reads, and strangers get nothing" {
       for (role, client) in staff {
         is_refused = client.call(method, path, "").status() is 401 | 403
         expect is_refused == (allowed != role and allowed != "any")
+      }
+    }
+  })
+}
+
+test "no write goes ahead once its token has been taken back or replaced" {
+  with_server(() => {
+    var account = 1
+    for (method, path, role) in routes.filter(route => route.0 != "GET") {
+      for ending in ["DELETE", "POST"] {
+        account += 1
+        reply = slow_call(hire(role, role), method, path, meanwhile: () => {
+          admin().call(ending, "/accounts/{account}/token", "")
+        })
+
+        expect reply.status() == 401
       }
     }
   })
