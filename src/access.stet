@@ -6,10 +6,11 @@ import json { Json }
 import keys
 import sql { Row }
 import server/auth
-import server/http { MaybeStaff, SignedIn, Staff }
+import server/db { Tx }
+import server/http { SignedIn, Staff }
 import server/row_ids { Id }
 import server/tables
-import server/verbs { NoDatabase }
+import server/verbs
 
 // ## Callers
 // Everyone who is signed in may read. A handler that writes takes the caller whose job that is.
@@ -20,28 +21,45 @@ pub Role is Json
 pub Role is Row
 
 // The first migration adds this account, which is an admin.
-const admin_id: Str = "1"
+const admin_id = 1
+
+// Who signed in, and with which stored token. There's none if they used the admin's setting.
+pub type Login { account_id: Int, token_hash: [u8; 32]? }
+
+fn Login.account(self) -> Text { "{@account_id}" }
 
 data TokenOwner is Row { id: Int, role: Role }
 
 // The admin's token is a setting. Every other is stored, as its hash.
-pub fn sign_in(request: http.SignInRequest, admin_token: keys.Key) -> auth.SignIn<Text> {
+pub fn sign_in(request: http.SignInRequest, admin_token: keys.Key) -> auth.SignIn<Login> {
   proof = auth.verify_key("ADMIN_TOKEN", request.bearer(), admin_token) catch e {
     return auth.key_unavailable(e)
   }
 
   if proof is not none {
-    return auth.by_proof_lookup(proof, _ => :found(copy admin_id, Int(Role.admin)))
+    login = Login { account_id: admin_id, token_hash: none }
+    return auth.by_proof_lookup_with_id(proof, _ => :found(login, Int(Role.admin)), Login.account)
   }
 
-  auth.by_hash(request.bearer(), hash => {
+  auth.by_hash_with_id(request.bearer(), hash => {
     owner = Accounts.whole().find_by_token<TokenOwner>("token_hash", hash) else return :unknown
-    :found("{owner.id}", Int(owner.role))
-  })
+    :found(Login { account_id: owner.id, token_hash: hash }, Int(owner.role))
+  }, Login.account)
+}
+
+// A request signs in before its body has arrived, and its token may be taken back in between. So a
+// write looks at the token again, in its own transaction.
+fn admit_writer(edit tx: Tx, caller: SignedIn<Login>, role: Role) {
+  demand_role(caller, role)
+  hash = caller.id.token_hash else return
+  own_account = Accounts.readable(caller.owner())
+  if tx.one<Int>("select id from {own_account} where token_hash = {hash}") is none {
+    fail error.new(401, code: "token_revoked")
+  }
 }
 
 // An admin may do any job.
-fn demand_role(caller: SignedIn<Text>, role: Role) {
+fn demand_role(caller: SignedIn<Login>, role: Role) {
   claim succeeds == (caller.role == Int(role) or caller.role == Int(Role.admin))
 
   if caller.role != Int(role) and caller.role != Int(Role.admin) { fail error.forbidden() }
@@ -49,31 +67,41 @@ fn demand_role(caller: SignedIn<Text>, role: Role) {
 
 pub check Operator {}
 
-pub Operator is verbs.Caller<Text> {
+pub Operator is verbs.Caller<Login> {
   checks = ["operator"]
-  fn admit(take by: SignedIn<Text>, _given: (), edit _tx: NoDatabase) -> Operator {
-    demand_role(by, :operator)
+  fn admit(take by: SignedIn<Login>, _given: (), edit tx: Tx) -> Operator {
+    admit_writer(edit tx, by, :operator)
     Operator {}
   }
 }
 
 pub check Salesperson {}
 
-pub Salesperson is verbs.Caller<Text> {
+pub Salesperson is verbs.Caller<Login> {
   checks = ["sales"]
-  fn admit(take by: SignedIn<Text>, _given: (), edit _tx: NoDatabase) -> Salesperson {
-    demand_role(by, :sales)
+  fn admit(take by: SignedIn<Login>, _given: (), edit tx: Tx) -> Salesperson {
+    admit_writer(edit tx, by, :sales)
     Salesperson {}
   }
 }
 
 pub check Planner {}
 
-pub Planner is verbs.Caller<Text> {
+pub Planner is verbs.Caller<Login> {
   checks = ["planner"]
-  fn admit(take by: SignedIn<Text>, _given: (), edit _tx: NoDatabase) -> Planner {
-    demand_role(by, :planner)
+  fn admit(take by: SignedIn<Login>, _given: (), edit tx: Tx) -> Planner {
+    admit_writer(edit tx, by, :planner)
     Planner {}
+  }
+}
+
+pub check Admin { staff: Staff<Login> }
+
+pub Admin is verbs.Caller<Login> {
+  checks = ["admin"]
+  fn admit(take by: Staff<Login>, _given: (), edit tx: Tx) -> Admin {
+    admit_writer(edit tx, http.caller_of_staff(by), :admin)
+    Admin { staff: by }
   }
 }
 
@@ -87,8 +115,8 @@ Accounts is tables.OfMember {
   member_column = "id"
 }
 
-pub fn accounts_for_staff(staff: Staff<Text>) -> sql.Writable<Accounts, sql.Everyone> {
-  Accounts.whole().for_staff(staff)
+pub fn Admin.accounts(self) -> sql.Writable<Accounts, sql.Everyone> {
+  Accounts.whole().for_staff(@staff)
 }
 
 pub type Rooms {}

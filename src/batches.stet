@@ -8,13 +8,13 @@ import server/http { Created, SignedIn }
 import server/owned
 import server/row
 import server/verbs { Verbs }
-import ./access { Operator }
+import ./access { Login, Operator }
 import ./allocation { Boxes }
 import ./calendar
 import ./ripening { Check, Color, Course, Program, ProgramDays, Target }
 import ./stock { Move, Stock }
 
-pub fn add_routes(edit router: http.Router<Text>) {
+pub fn add_routes(edit router: http.Router<Login>) {
   router.query("GET /batches", list_in_stock)
   router.query("GET /batches/:id", show)
   router.change("POST /batches/:id/discard", discard)
@@ -128,14 +128,14 @@ fn Batch.view(self, today: Date, assigned: Map<Int, Int>) -> BatchView {
   }
 }
 
-fn list_in_stock(_: SignedIn<Text>, edit tx: Tx, paging: owned.Wanted<100>) -> Page<BatchView> {
+fn list_in_stock(_: SignedIn<Login>, edit tx: Tx, paging: owned.Wanted<100>) -> Page<BatchView> {
   now = stock.load(edit tx)
   assigned = stock.boxes_by_batch(now.shares())
   page = tx.page<Batch>(in_stock(), "id", paging.page())
   Page { items: page.items.map(batch => batch.view(now.today, assigned)), next: page.next }
 }
 
-fn show(_: SignedIn<Text>, edit tx: Tx, id: Int) -> BatchView {
+fn show(_: SignedIn<Login>, edit tx: Tx, id: Int) -> BatchView {
   batch = find(edit tx, id)
   now = stock.load(edit tx)
   batch.view(now.today, stock.boxes_by_batch(now.shares()))
@@ -219,7 +219,7 @@ fn show_reassigned(_: Operator, edit tx: Tx, added: Added) -> Created<Checked>? 
 }
 
 fn list_checks(
-  _: SignedIn<Text>,
+  _: SignedIn<Login>,
   edit tx: Tx,
   id: Int,
   paging: owned.Wanted<100>,

@@ -5,7 +5,7 @@ import time { Date }
 import server/db { Tx }
 import server/http
 import server/verbs { Verbs }
-import ./access { Operator }
+import ./access { Login, Operator }
 import ./allocation { Boxes, Window }
 import ./batches { Batch }
 import ./calendar
@@ -13,7 +13,7 @@ import ./orders { Order }
 import ./ripening { Color, Course }
 import ./stock
 
-pub fn add_routes(edit router: http.Router<Text>) {
+pub fn add_routes(edit router: http.Router<Login>) {
   router.change("POST /orders/:id/deliver", deliver)
 }
 

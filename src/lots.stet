@@ -9,10 +9,10 @@ import server/owned
 import server/row
 import server/row_ids { Id }
 import server/verbs { Verbs }
-import ./access { Lots, Operator }
+import ./access { Login, Lots, Operator }
 import ./calendar
 
-pub fn add_routes(edit router: http.Router<Text>) {
+pub fn add_routes(edit router: http.Router<Login>) {
   router.change("POST /lots", receive)
   router.read("GET /lots", list_in_stock)
   router.change("POST /lots/:id/discard", discard)
@@ -52,7 +52,7 @@ fn receive(operator: Operator, edit tx: Tx, new: NewLot) -> Created<Lot> {
     """)))
 }
 
-fn list_in_stock(_: SignedIn<Text>, paging: owned.Wanted<100>) -> Page<Lot> {
+fn list_in_stock(_: SignedIn<Login>, paging: owned.Wanted<100>) -> Page<Lot> {
   db.page<Lot>(access.lots().where("pallets_left > 0"), "id", paging.page())
 }
 

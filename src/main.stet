@@ -9,7 +9,7 @@ import system
 import server/config
 import server/db { Db, Tx }
 import server/http
-import ./access { Role }
+import ./access { Login, Role }
 import ./accounts
 import ./batches
 import ./calendar
@@ -24,7 +24,7 @@ import ./rooms
 // fits.
 claim never uses access.Operator.deliveries except [deliveries.record]
 
-fn add_routes(edit router: http.Router<Text>) {
+fn add_routes(edit router: http.Router<Login>) {
   accounts.add_routes(edit router)
   rooms.add_routes(edit router)
   lots.add_routes(edit router)

@@ -9,14 +9,14 @@ import server/http { Created, SignedIn }
 import server/owned
 import server/row
 import server/verbs { Verbs }
-import ./access { Salesperson }
+import ./access { Login, Salesperson }
 import ./allocation { Boxes, Demand, RipeStage, Window }
 import ./calendar
 import ./stock { Line, Share }
 
 // A change replies after it's saved, since the reply depends on every order and batch, and a
 // transaction that read them all would conflict with every other.
-pub fn add_routes(edit router: http.Router<Text>) {
+pub fn add_routes(edit router: http.Router<Login>) {
   router.query("GET /orders", list_orders)
   router.query("GET /orders/:id", show)
   router.change_then("POST /orders", enter, show_entered)
@@ -108,7 +108,7 @@ fn view_of(edit tx: Tx, id: Int) -> OrderView {
   views(edit tx, [error.found(tx.find<Order>(access.orders(), id))])[0]
 }
 
-fn show(_: SignedIn<Text>, edit tx: Tx, id: Int) -> OrderView { view_of(edit tx, id) }
+fn show(_: SignedIn<Login>, edit tx: Tx, id: Int) -> OrderView { view_of(edit tx, id) }
 
 fn show_entered(_: Salesperson, edit tx: Tx, id: Int) -> Created<OrderView>? {
   Created(view_of(edit tx, id))
@@ -119,7 +119,7 @@ fn show_amended(_: Salesperson, edit tx: Tx, id: Int) -> OrderView? { view_of(ed
 data Filter is http.Query { status: Status = :open, delivery_on: Date? = none }
 
 fn list_orders(
-  _: SignedIn<Text>,
+  _: SignedIn<Login>,
   edit tx: Tx,
   filter: Filter,
   paging: owned.Wanted<100>,

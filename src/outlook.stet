@@ -4,13 +4,14 @@ import time { Date }
 import server/db { Tx }
 import server/http { SignedIn }
 import server/verbs { Verbs }
+import ./access { Login }
 import ./lots
 import ./plan_report { Report, Warehouse }
 import ./projection
 import ./rooms
 import ./stock
 
-pub fn add_routes(edit router: http.Router<Text>) {
+pub fn add_routes(edit router: http.Router<Login>) {
   router.query("GET /projection", show_projection)
   router.read("GET /plan", show_plan)
 }
@@ -33,7 +34,7 @@ fn named(counts: [Int]) -> Map<Text, Int> {
   by_name
 }
 
-fn show_projection(_: SignedIn<Text>, edit tx: Tx, horizon: Horizon) -> Projection {
+fn show_projection(_: SignedIn<Login>, edit tx: Tx, horizon: Horizon) -> Projection {
   now = stock.load(edit tx)
   in_stock = lots.all_in_stock(edit tx)
   Projection {
@@ -52,7 +53,7 @@ fn show_projection(_: SignedIn<Text>, edit tx: Tx, horizon: Horizon) -> Projecti
 // ## The plan
 
 // The search may be long, so it holds neither a connection nor the core.
-fn show_plan(_: SignedIn<Text>, request: http.Request, horizon: Horizon) -> Report {
+fn show_plan(_: SignedIn<Login>, request: http.Request, horizon: Horizon) -> Report {
   warehouse = db.snapshot(tx => Warehouse {
     now: stock.load(edit tx),
     rooms: rooms.all_rooms(edit tx),

@@ -10,12 +10,12 @@ import server/owned
 import server/row
 import server/row_ids { Id }
 import server/verbs { Verbs }
-import ./access { Operator, Planner, Rooms }
+import ./access { Login, Operator, Planner, Rooms }
 import ./calendar
 import ./lots { Pallets }
 import ./ripening { Program, ProgramDays, Target }
 
-pub fn add_routes(edit router: http.Router<Text>) {
+pub fn add_routes(edit router: http.Router<Login>) {
   router.change("POST /rooms", add_room)
   router.read("GET /rooms", list_rooms)
   router.change("POST /rooms/:id/load", load)
@@ -80,7 +80,7 @@ fn Room.view(self) -> RoomView {
   RoomView { id, name, capacity, pallets, state, started_on, ends_on, days, target_color }
 }
 
-fn list_rooms(_: SignedIn<Text>, paging: owned.Wanted<100>) -> Page<RoomView> {
+fn list_rooms(_: SignedIn<Login>, paging: owned.Wanted<100>) -> Page<RoomView> {
   page = db.page<Room>(with_runs(), "id", paging.page())
   Page { items: page.items.map(room => room.view()), next: page.next }
 }
