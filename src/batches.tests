@@ -91,6 +91,17 @@ test "fruit that runs ahead moves to an earlier order, and the check says so" {
   })
 }
 
+test "a check that's sent again isn't blamed for what a later check reassigned" {
+  with_server(() => {
+    batch = start_batch("A", pallets: 2, days: 6, target_color: 4)
+    _ = order_for(7, 4, 4, boxes: 100)
+    (client, path) = (admin().with_header("idempotency-key", "k"), "/batches/{batch}/checks")
+    expect client.post(path, `{"color":1}`).json_at("reassigned") == "[]"
+    expect check_color(batch, "3.5").int_at("reassigned.0.boxes_after") == 0
+    expect client.post(path, `{"color":1}`).json_at("reassigned") == "[]"
+  })
+}
+
 test "boxes that are thrown away are no longer assigned" {
   with_server(() => {
     batch = start_batch("A", pallets: 2, days: 4, target_color: 4)
