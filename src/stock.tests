@@ -3,7 +3,7 @@
 // pass them on. The model follows NOTES.md, and calls none of the server's code.
 import keys
 import random { Rng }
-import server/scenarios { Reply }
+import server/scenarios { Reply, TestClient }
 import ./plan_report { Report }
 import ./scenes { admin, with_server }
 
@@ -103,11 +103,54 @@ fn Model.unload(edit self, room: Int) {
   }
 }
 
-fn Fruit.check(edit self, today: Int, color: Int) {
-  reply = scenes.check_color(@id, "{color / 10}.{color % 10}")
-  if is_accepted(reply, @started is not none and @checks.all(seen => seen.color <= color)) {
-    @checks.push(Seen { id: reply.int_at("id"), day: today, color })
+// The boxes that each open order has from each batch, by their ids.
+fn holdings() -> Map<(Int, Int), Int> {
+  shown = admin().get("/orders")
+  var held = Map<(Int, Int), Int>()
+  for at in 0..shown.int_at("items.size") {
+    for line in 0..shown.int_at("items.{at}.fruit.size") {
+      path = "items.{at}.fruit.{line}"
+      ids = (shown.int_at("items.{at}.id"), shown.int_at("{path}.batch_id"))
+      held[ids] = shown.int_at("{path}.boxes")
+    }
   }
+
+  held
+}
+
+// A check's reply has to list just what changed in the orders.
+fn expect_moves(reply: Reply, before: Map<(Int, Int), Int>, after: Map<(Int, Int), Int>) {
+  var held = copy before
+  for at in 0..reply.int_at("reassigned.size") {
+    path = "reassigned.{at}"
+    ids = (reply.int_at("{path}.order_id"), reply.int_at("{path}.batch_id"))
+    (was, now) = (reply.int_at("{path}.boxes_before"), reply.int_at("{path}.boxes_after"))
+    expect was == (held.get(ids) else 0) and now != was
+    held[ids] = now
+  }
+
+  held.retain((_, boxes) => boxes > 0)
+  expect held == after
+}
+
+// Makes checks in a row, and then sends them all again, as if their replies had been lost.
+fn Fruit.check(edit self, edit rng: Rng, today: Int) {
+  var sent = List<(TestClient, Text, Text)>()
+  path = "/batches/{@id}/checks"
+  for _ in 0..=rng.below(2) {
+    color = (@color(today) - 10 + rng.below(26)).clamp(10, 80)
+    client = admin().with_header("idempotency-key", "{rng.below(1 << 50)}")
+    body = "\{\"color\":{color / 10}.{color % 10}}"
+    before = holdings()
+    reply = client.post(path, body)
+    if is_accepted(reply, @started is not none and @checks.all(seen => seen.color <= color)) {
+      @checks.push(Seen { id: reply.int_at("id"), day: today, color })
+      expect_moves(reply, before, after: holdings())
+      sent.push((client, body, reply.body))
+    }
+  }
+
+  for (client, body, first_reply) in sent { expect client.post(path, body).body == first_reply }
 }
 
 fn Fruit.withdraw_check(edit self, edit rng: Rng) {
@@ -174,7 +217,7 @@ fn Model.inspect_a_batch(edit self, edit rng: Rng) {
   match rng.below(5) {
     0 => fruit.discard(if rng.below(3) == 0 { max(fruit.boxes, 1) } else { 1 + rng.below(60) })
     1 => fruit.withdraw_check(edit rng)
-    else => fruit.check(today, (fruit.color(today) - 10 + rng.below(26)).clamp(10, 80))
+    else => fruit.check(edit rng, today)
   }
 }
 
