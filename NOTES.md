@@ -20,6 +20,7 @@
 ## Other rules
 - Everything is recorded as of today. If a start is entered late, a color check puts the projection right.
 - A check shifts the projection, and doesn't change its pace. One that's greener than an earlier check is refused until that one is withdrawn.
+- A check's `reassigned` compares that check with the one before it, for the orders and the other fruit as they are when the reply is made. A repeat of a check that has been withdrawn gets 409 `already_done`.
 - A room is sealed from its start until it's unloaded, even after its program has ended. It can be unloaded and started again on the same day.
 - Fruit can be assigned from the day that its program ends. Unloading early ends the program, and is the way to use fruit that's ripe before then.
 - Unloading a room that wasn't started returns its pallets to their lots. Until it's started, a batch can't be checked, discarded or assigned.

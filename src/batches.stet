@@ -12,7 +12,7 @@ import ./access { Login, Operator }
 import ./allocation { Boxes }
 import ./calendar
 import ./ripening { Check, Color, Course, Program, ProgramDays, Target }
-import ./stock { Move, Stock }
+import ./stock { Move, Share, Stock }
 
 pub fn add_routes(edit router: http.Router<Login>) {
   router.query("GET /batches", list_in_stock)
@@ -205,17 +205,25 @@ fn add_check(
   http.Noted { note: (), reply: Added { id: check_id, batch_id: id, previous_on, previous_color } }
 }
 
-// Compares the assignments with what they'd be without the check. It's done once the check is
-// saved, since a transaction that read every order and batch would conflict with every other.
+// Compares the assignments under this check with those under the one before it. That's done once
+// it's saved, since a transaction that read every order and batch would conflict with every other.
+// By then it may have been withdrawn, or no longer be the batch's last.
 fn show_reassigned(_: Operator, edit tx: Tx, added: Added) -> Created<Checked>? {
+  saved = try tx.find<SavedCheck>(access.checks(), added.id)
   now = stock.load(edit tx)
-  unchecked = now.started.map(batch => {
-    if batch.id != added.batch_id { return batch }
-    Batch { ..batch, checked_on: added.previous_on, checked_color: added.previous_color }
+  before = shares_if_checked(now, added.batch_id, added.previous_on, added.previous_color)
+  after = shares_if_checked(now, added.batch_id, saved.checked_on, saved.color)
+  Created(Checked { id: added.id, reassigned: stock.moves(before, after) })
+}
+
+// What would be assigned if this were the batch's last check.
+fn shares_if_checked(now: Stock, id: Int, checked_on: Date?, checked_color: Color?) -> List<Share> {
+  started = now.started.map(batch => {
+    if batch.id == id { Batch { ..batch, checked_on, checked_color } } else { batch }
   })
 
-  before = Stock.of(now.today, unchecked, now.open)
-  Created(Checked { id: added.id, reassigned: stock.moves(before.shares(), now.shares()) })
+  if started == now.started { return now.shares() }
+  Stock.of(now.today, started, now.open).shares()
 }
 
 fn list_checks(

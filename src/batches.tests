@@ -99,6 +99,11 @@ test "a check that's sent again isn't blamed for what a later check reassigned" 
     expect client.post(path, `{"color":1}`).json_at("reassigned") == "[]"
     expect check_color(batch, "3.5").int_at("reassigned.0.boxes_after") == 0
     expect client.post(path, `{"color":1}`).json_at("reassigned") == "[]"
+
+    // Once it's been withdrawn, it's neither shown nor made again.
+    expect admin().delete("/checks/1").status() == 204
+    expect client.post(path, `{"color":1}`).text_at("code") == "already_done"
+    expect admin().get(path).int_at("items.size") == 1
   })
 }
 
