@@ -93,6 +93,27 @@ test "a proposal for one order frees its fruit for another, which no run could r
   })
 }
 
+test "a room isn't proposed if another proposal's spare boxes would do its job" {
+  with_server(() => {
+    _ = start_batch("A", pallets: 8, days: 5, target_color: 5)
+    lot = add_lot(pallets: 20)
+    _ = [load_room(add_room("B", 10), lot, 10).status(), add_room("C", 10)]
+    pass_days(2)
+
+    // B has to be started for the first. Its other boxes suit the second, which frees A's for the
+    // third.
+    _ = [order_for(7, 4, 4, boxes: 50), order_for(9, 4, 7, 400), order_for(11, 7, 7, 400)]
+    plan = current_plan()
+    expect plan.gaps.all(gap => gap.short_after_plan == 0)
+    expect plan.proposals.map(each => (each.room_id, each.boxes, each.spare_boxes))
+      == [(2, 500, 50)]
+
+    // If they only do part of it, just the rest is ripened.
+    _ = admin().patch("/orders/3", `{"boxes":500}`)
+    expect current_plan().proposals.map(each => (each.room_id, each.boxes)) == [(2, 500), (3, 100)]
+  })
+}
+
 test "a room that's already loaded is only topped up to its capacity" {
   with_server(() => {
     _ = load_room(add_room("A", 4), add_lot(pallets: 9), 3)
