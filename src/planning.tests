@@ -46,7 +46,9 @@ test "a run takes over an order, to free its fruit for one that no run could rea
     == ["20 in room 0, days 0-6, to 4"]
 }
 
-test "a plan can be carried out, and leaves no gap that one more run could help" (seed: u64) {
+test "a plan can be carried out, wastes no pallet, and leaves no gap that a run could help" (
+  seed: u64,
+) {
   var rng = random.new(seed)
   for _ in 0..20 { check_random_plan(edit rng) }
 }
@@ -104,14 +106,40 @@ fn check_plan(last_day: DayNumber, demands: [Demand], real: [Supply], rooms: [Ro
   after = shortfalls(demands, plan.assignments)
   for at in 0..demands.size { expect after[at] <= before[at] }
 
-  // A run can help an order directly, or by freeing the fruit that another order holds.
+  // If the operators could do any less, an order would be the worse for it.
   due = demands.filter(demand => demand.window.day <= last_day)
   short = total_short(due, plan.supplies)
+  for fewer in lesser_plans(lots, runs) {
+    if not can_be_done(rooms, lots, fewer) { continue }
+    expect total_short(due, real + fewer.map(run => run.supply())) > short
+  }
+
+  // A run can help an order directly, or by freeing the fruit that another order holds.
   if short == 0 { return }
   for course in possible_courses(rooms, lots, runs) {
     if not due.any(demand => demand.window.accepts(course)) { continue }
     expect total_short(due, plan.supplies + [Supply { boxes: 1, course }]) == short
   }
+}
+
+// The runs with one of them left out, or with one of them short of its last pallet.
+fn lesser_plans(lots: [Lot], runs: [Run]) -> List<List<Run>> {
+  var plans = List<List<Run>>()
+  for at, run in runs {
+    others = runs[..at] + runs[at + 1..]
+    plans.push(others)
+
+    var lighter = copy run
+    last = lighter.loads.pop() else continue
+    if last.pallets > 1 {
+      lighter.loads.push(schedule.Load { ..last, pallets: last.pallets - 1 })
+    }
+
+    lighter.boxes -= lots[last.lot].boxes_per_pallet
+    plans.push(others + [lighter])
+  }
+
+  plans
 }
 
 fn total_short(demands: [Demand], supplies: [Supply]) -> Int {
