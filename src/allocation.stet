@@ -49,8 +49,28 @@ pub fn assign(
 }
 
 fn search(demands: [Demand], supplies: [Supply], put_last: Set<Window>) -> List<Assignment> {
-  spoils_on = supplies.map(supply => supply.course.unsellable_on())
-  ripest_first = positions(supplies.size).sorted_by(at => spoils_on[at])
+  courses = supplies.map(supply => supply.course)
+  (matched, grants) =
+    match_up(demands, courses, supplies.map(supply => Int(supply.boxes)), put_last)
+  var assignments = List<Assignment>()
+  for group, granted in grants { assignments.append(deal(matched.shares_of(group), granted)) }
+  assignments
+}
+
+// Gives each demand as many boxes as `assign` would, from a stock for each of these courses.
+pub fn matching_of(demands: [Demand], boxes: Map<Course, Int>) -> Matching {
+  match_up(demands, boxes.keys(), boxes.values(), put_last: Set()).0
+}
+
+// Each stock has a course and a count of boxes. This also returns each group's grants.
+fn match_up(
+  demands: [Demand],
+  courses: [Course],
+  boxes: [Int],
+  put_last: Set<Window>,
+) -> (Matching, List<List<Grant>>) {
+  spoils_on = courses.map(course => course.unsellable_on())
+  ripest_first = positions(courses.size).sorted_by(at => spoils_on[at])
   ranks = demands.map(demand => (put_last.has(demand.window), demand.window.day))
   in_turn = positions(demands.size).sorted_by(at => ranks[at])
 
@@ -59,19 +79,17 @@ fn search(demands: [Demand], supplies: [Supply], put_last: Set<Window>) -> List<
   for demand in demands {
     if groups.has(demand.window) { continue }
     groups[demand.window] = choices.size
-    choices.push(ripest_first.filter(at => demand.window.accepts(supplies[at].course)))
+    choices.push(ripest_first.filter(at => demand.window.accepts(courses[at])))
   }
 
   var grants = List.filled(choices.size, List<Grant>())
-  var matched = Matching.new(choices, supplies.map(supply => Int(supply.boxes)))
+  var matched = Matching.new(choices, boxes)
   for at in in_turn {
     group = groups.get(demands[at].window) else panic("every window has a group")
     grants[group].push(Grant { demand: at, boxes: matched.request(group, demands[at].boxes) })
   }
 
-  var assignments = List<Assignment>()
-  for group, granted in grants { assignments.append(deal(matched.shares_of(group), granted)) }
-  assignments
+  (matched, grants)
 }
 
 fn positions(count: Size) -> List<Size> { List.filled_by(count, at => at) }

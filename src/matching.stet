@@ -3,18 +3,24 @@
 // stocks are known by their positions.
 
 pub type Matching {
-  choices: List<List<Size>>,  // For each group, the stocks that it accepts, best first.
+  choices: List<Frozen<List<Size>>>,  // For each group, the stocks that it accepts, best first.
   free: List<Int>,  // For each stock, what no group holds.
   holders: List<Map<Size, Int>>,  // For each stock, how much each group holds, if that's any.
   used_up: List<Size>,  // For each group, how many of its first choices are known to have run out.
   is_stuck: List<Bool>,  // For each group, whether it's known that it can get no more.
 }
 
-pub fn Matching.new(take choices: List<List<Size>>, take stocks: List<Int>) -> Matching {
+pub fn Matching.new(choices: [List<Size>], take stocks: List<Int>) -> Matching {
   holders = List.filled(stocks.size, Map<Size, Int>())
   is_stuck = List.filled(choices.size, false)
   used_up = List.filled(choices.size, Size(0))
-  Matching { choices, free: stocks, holders, used_up, is_stuck }
+  Matching {
+    choices: choices.map(each => Frozen.of(each)),
+    free: stocks,
+    holders,
+    used_up,
+    is_stuck,
+  }
 }
 
 pub data Share { stock: Size, amount: Int }
@@ -32,6 +38,22 @@ pub fn Matching.request(edit self, group: Size, wanted: Int) -> Int {
   }
 
   given
+}
+
+// Takes away as much of a stock as there's any way to, up to `most`, and returns how much that was.
+// Every group keeps as much as it had, since this is a request by one that accepts nothing else.
+pub fn Matching.withdraw(edit self, stock: Size, most: Int) -> Int {
+  only_that: List<Size> = [stock]
+  @choices.push(Frozen.of(only_that))
+  @used_up.push(0)
+  @is_stuck.push(false)
+  @request(@choices.size - 1, most)
+}
+
+// What `withdraw` would return.
+pub fn Matching.can_spare(self, stock: Size, most: Int) -> Int {
+  var trial = copy self
+  trial.withdraw(stock, most)
 }
 
 // In a chain, the first group takes a stock that's free. Each later one takes its stock from the
@@ -107,4 +129,13 @@ test "earlier groups move to other stocks to make way, and keep as much as they 
   expect matching.shares_of(0) == [Share { stock: 0, amount: 2 }, Share { stock: 1, amount: 3 }]
   expect matching.shares_of(1) == [Share { stock: 1, amount: 2 }, Share { stock: 2, amount: 3 }]
   expect matching.shares_of(2) == [Share { stock: 0, amount: 3 }]
+}
+
+test "a stock can be withdrawn as far as its holders can move to others" {
+  var matching = Matching.new([[0, 1], [2, 1]], [5, 3, 5])
+  expect matching.request(0, 4) == 4 and matching.request(1, 5) == 5
+  expect matching.can_spare(0, 5) == 4 and matching.can_spare(2, 5) == 3
+
+  expect matching.withdraw(2, 2) == 2 and matching.can_spare(0, 5) == 2
+  expect matching.shares_of(1) == [Share { stock: 2, amount: 3 }, Share { stock: 1, amount: 2 }]
 }

@@ -1,6 +1,6 @@
 // Proposes which rooms to start, when, and on which program. It takes the gaps soonest first, and
 // gives each the run that fills the most. That isn't always the best plan there is, but it only
-// stops when no further run could help any gap.
+// stops when no further run could help any gap, and it keeps no run that it could do without.
 import time { DayNumber }
 import ./allocation { Assignment, Demand, Supply, Window }
 import ./ripening { Course, Program }
@@ -51,18 +51,21 @@ fn Style.cost(self, course: Course) -> (Int, Int) {
   }
 }
 
-// New fruit can free other fruit, and so move a gap to another order. So it goes round again.
+// New fruit can free other fruit, and so move a gap to another order. So it goes round again, until
+// a round fills no more boxes.
 fn propose_in(
   style: Style,
   today: DayNumber,
   last_day: DayNumber,
   demands: [Demand],
   real: [Supply],
-  take free: Schedule,
+  unbooked: Schedule,
 ) -> Plan {
   claim allocation.is_sound(demands, result.supplies, result.assignments)
   claim result.adds_runs_to(real)
 
+  due = demands.filter(demand => demand.window.day <= last_day)
+  var free = copy unbooked
   loop {
     supplies = real + free.runs.map(run => run.supply())
     assignments = allocation.assign(demands, supplies)
@@ -70,11 +73,44 @@ fn propose_in(
     gaps = gaps_until(last_day, demands, assignments)
     fill_gaps(edit free, style, today, gaps)
     if free.runs.size == runs_before and not gaps.is_empty() {
-      fill_gaps(edit free, style, today, gaps_in_reach(free, today, last_day, demands, supplies))
+      fill_gaps(edit free, style, today, gaps_in_reach(free, today, last_day, due, supplies))
     }
 
     if free.runs.size == runs_before { return Plan { schedule: free, supplies, assignments } }
+
+    needed = needed_runs(free, due, real)
+    free = copy unbooked
+    for run in needed { free.book(run) }
   }
+}
+
+// One run's spare boxes can do another's job. So this cuts back each run, from the last that was
+// booked, as far as it can without any demand getting less.
+fn needed_runs(planned: Schedule, due: [Demand], real: [Supply]) -> List<Run> {
+  // Fruit on one course is all alike, and it's much faster to match it as one stock.
+  var boxes = Map<Course, Int>()
+  for supply in real + planned.runs.map(run => run.supply()) {
+    boxes.get_or_insert(supply.course, 0) += supply.boxes
+  }
+
+  courses = boxes.keys()
+  var matched = allocation.matching_of(due, boxes), needed = List<Run>()
+  for run in reverse planned.runs {
+    stock = courses.find(run.course()) else panic("every run was counted")
+    spare = matched.can_spare(stock, run.boxes)
+    lighter = planned.lighten(run, spare)
+
+    // Fruit that's waiting in a room has to go through it before any other can.
+    is_in_the_way = lighter.boxes > 0 and needed.any(later => later.room == run.room)
+    if spare == run.boxes and not is_in_the_way {
+      _ = matched.withdraw(stock, run.boxes)
+    } else {
+      _ = matched.withdraw(stock, run.boxes - lighter.boxes)
+      needed.push(lighter)
+    }
+  }
+
+  needed.reversed()
 }
 
 // How many boxes each demand lacks.
@@ -110,10 +146,9 @@ fn gaps_in_reach(
   free: Schedule,
   today: DayNumber,
   last_day: DayNumber,
-  demands: [Demand],
+  due: [Demand],
   supplies: [Supply],
 ) -> List<Gap> {
-  due = demands.filter(demand => demand.window.day <= last_day)
   var in_reach = Set.of(due.map(demand => demand.window))
   var can_draft = Map<Course, Bool>()  // Many windows accept the same course.
   in_reach.retain(window => {

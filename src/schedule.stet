@@ -80,7 +80,23 @@ pub fn Schedule.draft(self, course: Course, boxes: Int) -> Run? {
   Run { room: at, start_on: course.started_on, program: course.program, loads, boxes: total }
 }
 
-// `run` has to have been drafted since the last booking.
+// The run without as many of its last pallets as `spare` boxes cover.
+pub fn Schedule.lighten(self, take run: Run, take spare: Int) -> Run {
+  while run.loads.pop() is some(load) {
+    boxes_per_pallet = @lots[load.lot].boxes_per_pallet
+    fewer = min(load.pallets, spare / boxes_per_pallet)
+    spare -= fewer * boxes_per_pallet
+    run.boxes -= fewer * boxes_per_pallet
+    if fewer < load.pallets {
+      run.loads.push(Load { ..load, pallets: load.pallets - fewer })
+      break
+    }
+  }
+
+  run
+}
+
+// `run` has to fit the schedule as it is now, as one that has just been drafted does.
 pub fn Schedule.book(edit self, take run: Run) {
   for load in run.loads { @lots[load.lot].pallets -= load.pallets }
   @oldest_first = @oldest_first.filter(at => @lots[at].pallets > 0)
