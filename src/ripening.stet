@@ -108,6 +108,16 @@ pub proof fn never_gets_greener(course: Course, earlier: DayNumber, later: DayNu
   claim course.stage_on(earlier) <= course.stage_on(later)
 }
 
+// Until it's checked, fruit is as far from green to its target as its program has run, to within a
+// tenth. That's so even if the program is cut short afterward.
+pub proof fn ripens_evenly(course: Course, day: DayNumber) {
+  require course.last_check is none and course.started_on <= day <= course.ready_on()
+
+  spec gained = course.color_on(day).units - 10
+  spec share = (course.program.target_color * 10 - 10) * (day - course.started_on)
+  claim gained * course.program.days <= share < (gained + 1) * course.program.days
+}
+
 // Once its program and its last check are behind it, fruit gains half a color a day.
 pub proof fn ripens_on_the_shelf(course: Course, day: DayNumber, next: DayNumber) {
   require next == day + 1 and course.ready_on() <= day and course.last_seen().day <= day
