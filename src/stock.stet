@@ -171,9 +171,27 @@ pub fn moves(before: [Share], after: [Share]) -> List<Move> {
       and move.boxes_before != move.boxes_after
   }
 
+  // No change is left out.
+  claim every ids: (Int, Int) {
+    if boxes_between(before, ids.0, ids.1) != boxes_between(after, ids.0, ids.1) {
+      any move in result { move.order_id == ids.0 and move.batch_id == ids.1 }
+    }
+  }
+
   (was, now) = (boxes_by_ids(before), boxes_by_ids(after))
+  pairs = Set.of(was.keys() + now.keys()).keys().sorted()
+  prove every ids: (Int, Int) {
+    if was.has(ids) or now.has(ids) { pairs.has(ids) }
+  }
+
   var found = List<Move>()
-  for (order_id, batch_id) in Set.of(was.keys() + now.keys()).keys().sorted() {
+  for at, (order_id, batch_id) in pairs {
+    invariant every ids in pairs[..at] {
+      if (was.get(ids) else 0) != (now.get(ids) else 0) {
+        any move in found { move.order_id == ids.0 and move.batch_id == ids.1 }
+      }
+    }
+
     boxes_before = was.get((order_id, batch_id)) else 0
     boxes_after = now.get((order_id, batch_id)) else 0
     if boxes_before != boxes_after {
