@@ -108,6 +108,14 @@ test "no write goes ahead once its token has been taken back or replaced" {
   })
 }
 
+test "/healthz says that the server is up, even if its database isn't" {
+  with_server(() => {
+    scenarios.set_peer("sql", :down)
+    expect admin().get("/rooms").status() == 503
+    expect anonymous().get("/healthz").status() == 200
+  })
+}
+
 // Takes one batch from green to delivered, so that the search has a request to copy for each route.
 fn set_up_warehouse(name: Str) -> Customer {
   (room, lot) = (scenes.add_room(name, 3), scenes.add_lot(pallets: 6))
