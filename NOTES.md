@@ -11,6 +11,7 @@
 8. Every pallet and every box is in just one place: in stock, in a batch, delivered or discarded.
 9. A program, an unloading, a discard, a delivery and a closed order are final.
 10. A write is refused if its token was taken back or replaced before its transaction began.
+11. Only an admin can list the accounts, and the list never shows a token or anything made from one.
 
 ## Other rules
 - Everything is recorded as of today. If a start is entered late, a color check puts the projection right.

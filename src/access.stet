@@ -13,7 +13,8 @@ import server/tables
 import server/verbs
 
 // ## Callers
-// Everyone who is signed in may read. A handler that writes takes the caller whose job that is.
+// Everyone who is signed in may read all but the accounts. A handler that writes takes the caller
+// whose job that is.
 
 // The library knows a role by its number, and takes the highest for its `Staff`.
 pub type Role = operator | sales | planner | admin

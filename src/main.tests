@@ -53,6 +53,7 @@ test "an admin whose token is taken back can't get a new one by a request that w
 // Every route, and the role that may use it besides an admin. "any" is whoever is signed in.
 const routes: List<(Text, Text, Text)> = [
   ("POST", "/accounts", "admin"),
+  ("GET", "/accounts", "admin"),
   ("POST", "/accounts/9/token", "admin"),
   ("DELETE", "/accounts/9/token", "admin"),
   ("POST", "/rooms", "planner"),
