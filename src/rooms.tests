@@ -1,8 +1,10 @@
+import json
 import keys
 import tasks
 import server/scenarios
 import ./scenes {
-  add_lot, admin, refusal_of, load_room, pass_days, start_room, unload_room, with_server,
+  add_lot, admin, check_color, refusal_of, load_room, pass_days, short_of, start_room, unload_room,
+  with_server,
 }
 
 with scenarios, Keys, keys.KeyChecks = scenes.fake_keys()
@@ -49,6 +51,85 @@ test "pallets that were never started go back to their lot" {
     for _ in 0..2 { expect load_room(room, lot, 3).status() == 201 }
     expect load_room(room, lot, 3).text_at("code") == "too_few_pallets"
     expect unload_room(room).int_at("pallets") == 0 and pallets_in_stock() == 8
+  })
+}
+
+// Room 1 was started today on the wrong program, with all of lot 1 as batches 1 and 2. Order 1 is
+// due in six days.
+fn with_mistaken_start(scene: fn()) {
+  with_server(() => {
+    (room, lot) = (scenes.add_room("A", 24), add_lot(pallets: 20, boxes_per_pallet: 48))
+    _ = scenes.order_for(7, 4, 4, boxes: 900)
+    for _ in 0..2 { expect load_room(room, lot, 10).status() == 201 }
+    expect start_room(room, 8, 2).status() == 200
+    scene()
+  })
+}
+
+fn of_each_batch(field: Str) -> List<Text> {
+  shown = admin().get("/batches")
+  List.filled_by(shown.int_at("items.size"), at => shown.json_at("items.{at}.{field}"))
+}
+
+fn has_green_stock() -> Bool { admin().get("/lots").int_at("items.size") > 0 }
+
+fn expect_start_taken_back() {
+  expect first_room("state") == "empty" and pallets_in_stock() == 20
+  expect of_each_batch("id") == [] and short_of(1) == 900
+
+  projection = admin().get("/projection")
+  for day in 0..14 { expect projection.int_at("days.{day}.boxes.1") == 960 }
+
+  plan = admin().get("/plan")
+  expect plan.int_at("proposals.size") == 1 and plan.int_at("gaps.0.short_after_plan") == 0
+  expect plan.json_at("proposals.0.loads") == `[{"lot_id":1,"pallets":19}]`
+  expect load_room(1, 1, 19).status() == 201 and start_room(1, 6, 4).status() == 200
+  expect short_of(1) == 0
+}
+
+test "unloading a room on the day that it was started takes the start back" {
+  with_mistaken_start(() => {
+    expect unload_room(1).text_at("state") == "empty"
+    expect_start_taken_back()
+  })
+}
+
+test "a check that was withdrawn doesn't keep a start from being taken back" {
+  with_mistaken_start(() => {
+    expect admin().delete("/checks/{check_color(1, "3.0").int_at("id")}").status() == 204
+    expect unload_room(1).status() == 200
+    expect_start_taken_back()
+  })
+}
+
+test "one check keeps the whole room's start, even if it's withdrawn after the unloading" {
+  with_mistaken_start(() => {
+    check = check_color(1, "3.0").int_at("id")
+    expect unload_room(1).text_at("state") == "empty"
+    expect of_each_batch("color") == ["3.0", "1.0"] and not has_green_stock()
+
+    expect admin().delete("/checks/{check}").status() == 204
+    expect unload_room(1).text_at("code") == "room_empty"
+    expect of_each_batch("id") == ["1", "2"] and not has_green_stock()
+  })
+}
+
+test "a discard keeps the whole room's start, even if it leaves nothing of its batch" {
+  with_mistaken_start(() => {
+    (boxes, left): (Int, List<Text>) = each((1, ["479", "480"]), (480, ["480"]))
+    _ = admin().post("/batches/1/discard", json.object().put("boxes", boxes).finish())
+    expect unload_room(1).text_at("state") == "empty"
+    expect of_each_batch("boxes_left") == left and not has_green_stock()
+  })
+}
+
+test "fruit that has been in a started room overnight goes on ripening" {
+  with_mistaken_start(() => {
+    scenarios.move_clock(15h)  // to just after midnight
+    expect unload_room(1).text_at("state") == "empty"
+    expect of_each_batch("color") == ["1.1", "1.1"] and not has_green_stock()
+    pass_days(1)
+    expect of_each_batch("color") == ["1.6", "1.6"]
   })
 }
 

@@ -30,12 +30,12 @@ pub fn hire(name: Str, role: Str) -> TestClient {
   with_token(name, admin().post("/accounts/{id}/token", "").text_at("token"))
 }
 
-// Receives a lot with 50 boxes on each pallet, and returns its id.
-pub fn add_lot(pallets: Int, green_days: Int = 21) -> Int {
+// Receives a lot, and returns its id.
+pub fn add_lot(pallets: Int, green_days: Int = 21, boxes_per_pallet: Int = 50) -> Int {
   body = json.object()
     .put("reference", "Ecuador")
     .put("pallets", pallets)
-    .put("boxes_per_pallet", 50)
+    .put("boxes_per_pallet", boxes_per_pallet)
     .put("green_days", green_days)
   admin().post("/lots", body.finish()).int_at("id")
 }
