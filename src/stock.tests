@@ -20,6 +20,13 @@ data Fruit {
   started: Started? = none,
   unloaded_on: Int? = none,
   checks: List<Seen> = [],
+  has_discards: Bool = false,
+}
+
+// It hasn't been in a started room overnight, and nobody has recorded anything about it.
+fn Fruit.is_as_it_came(self, today: Int) -> Bool {
+  started = @started else return true
+  started.day == today and @checks.is_empty() and not @has_discards
 }
 
 fn Fruit.is_ready(self, day: Int) -> Bool {
@@ -55,7 +62,7 @@ const boxes_per_pallet = 50
 const green_until = 10
 
 // It has one lot, and keeps only the orders that are open.
-data Model { today: Int = 1, pallets: Int = 24, fruit: List<Fruit> = [], wishes: List<Wish> = [] }
+data Model { today: Int = 1, pallets: Int = 30, fruit: List<Fruit> = [], wishes: List<Wish> = [] }
 
 // ## What the staff do. Each is accepted just if the model allows it.
 
@@ -90,14 +97,13 @@ fn Model.start(edit self, room: Int, days: Int, target: Int) {
 }
 
 fn Model.unload(edit self, room: Int) {
-  if not is_accepted(scenes.unload_room(room), @fruit.any(fruit => fruit.is_in(room))) { return }
-  if not @is_sealed(room) {
-    @pallets += @fruit.filter(fruit => fruit.is_in(room)).sum(fruit => fruit.boxes)
-      / boxes_per_pallet
+  (today, inside) = (@today, @fruit.filter(fruit => fruit.is_in(room)))
+  if not is_accepted(scenes.unload_room(room), not inside.is_empty()) { return }
+  if inside.all(fruit => fruit.is_as_it_came(today)) {
+    @pallets += inside.sum(fruit => fruit.boxes) / boxes_per_pallet
     @fruit.retain(fruit => not fruit.is_in(room))
   }
 
-  today = @today
   for edit fruit in @fruit {
     if fruit.is_in(room) { fruit.unloaded_on = today }
   }
@@ -161,7 +167,9 @@ fn Fruit.withdraw_check(edit self, edit rng: Rng) {
 
 fn Fruit.discard(edit self, boxes: Int) {
   reply = admin().post("/batches/{@id}/discard", json.object().put("boxes", boxes).finish())
-  if is_accepted(reply, @started is not none and boxes <= @boxes) { @boxes -= boxes }
+  if not is_accepted(reply, @started is not none and boxes <= @boxes) { return }
+  @boxes -= boxes
+  @has_discards = true
 }
 
 // Enters an order, or changes the one at `amended`.
@@ -193,14 +201,26 @@ fn Model.deliver(edit self, order: Int, batch: Int, boxes: Int) {
 
 fn Model.act(edit self, edit rng: Rng) {
   room = 1 + rng.below(room_count)
-  match rng.below(10) {
+  match rng.below(11) {
     0 | 1 => @load(room, 1 + rng.below(3))
     2 | 3 => @start(room, 4 + rng.below(5), 2 + rng.below(4))
     4 => @unload(room)
     5 | 6 => @order(edit rng)
     7 => @change_an_order(edit rng)
-    else => @inspect_a_batch(edit rng)
+    8 => @start_and_unload(edit rng, room)
+    else => @inspect_a_batch(edit rng, among: _ => true)
   }
+}
+
+// By chance alone, a room would seldom be started, inspected and unloaded on one day.
+fn Model.start_and_unload(edit self, edit rng: Rng, room: Int) {
+  for _ in 0..2 { @load(room, 1) }
+  @start(room, 4 + rng.below(5), 2 + rng.below(4))
+  for _ in 0..rng.below(3) {
+    @inspect_a_batch(edit rng, among: fruit => fruit.is_in(room))
+  }
+
+  @unload(room)
 }
 
 fn Model.change_an_order(edit self, edit rng: Rng) {
@@ -210,9 +230,10 @@ fn Model.change_an_order(edit self, edit rng: Rng) {
   expect admin().post("/orders/{@wishes.remove(at).id}/cancel", "").status() == 204
 }
 
-fn Model.inspect_a_batch(edit self, edit rng: Rng) {
-  if @fruit.is_empty() { return }
-  (today, at) = (@today, rng.below(@fruit.size))
+fn Model.inspect_a_batch(edit self, edit rng: Rng, among: fn(Fruit) -> Bool) {
+  choices = List.filled_by(@fruit.size, at => at).filter(at => among(@fruit[at]))
+  if choices.is_empty() { return }
+  (today, at) = (@today, choices[rng.below(choices.size)])
   edit fruit = @fruit[at]
   match rng.below(5) {
     0 => fruit.discard(if rng.below(3) == 0 { max(fruit.boxes, 1) } else { 1 + rng.below(60) })
@@ -282,6 +303,12 @@ fn Model.compare_batches(self, leaving: [Leaving]) {
     expect shown.int_at("items.{at}.assigned") == fruit.assigned(leaving)
     expect tenths(shown, "items.{at}.color") == fruit.color(@today)
   }
+}
+
+fn Model.compare_lot(self) {
+  shown = admin().get("/lots")
+  expect shown.int_at("items.size") == min(@pallets, 1)
+  if @pallets > 0 { expect shown.int_at("items.0.pallets_left") == @pallets }
 }
 
 fn Model.compare_projection(self, leaving: [Leaving]) {
@@ -357,6 +384,7 @@ test "the server agrees with a plain model of the warehouse" (seed: u64) {
 
       leaving = model.compare_orders()
       model.compare_batches(leaving)
+      model.compare_lot()
       model.compare_projection(leaving)
       model.compare_risks()
       scenes.pass_days(1)
