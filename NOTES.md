@@ -9,12 +9,14 @@
 6. A proposal can be carried out: its room is free and large enough, and its pallets are in stock and still green.
 7. A plan leaves no gap that one more run could help, and no order gets fewer boxes because of it. Nor could it leave out a proposal, or a proposal's last pallet, without an order getting fewer.
 8. Every pallet and every box is in just one place: in stock, in a batch, delivered or discarded.
-9. A program, an unloading, a discard, a delivery and a closed order are final.
+9. A program, an unloading, a discard, a delivery and a closed order are final. The only exception is a start that's taken back, by unloading its room on the same day.
 10. A write is refused if its token was taken back or replaced before its transaction began.
 11. Only an admin can list the accounts, and the list never shows a token or anything made from one.
+12. Fruit that has a check, or has been in a started room overnight, never goes back to green stock.
 
 ## Other rules
 - Everything is recorded as of today. If a start is entered late, a color check puts the projection right.
+- A start that's taken back leaves no record, and its batches' ids aren't used again.
 - A program takes 4 to 8 days to bring green fruit evenly to a color of 2 to 5, and after it fruit gains half a color a day. The figures are all in src/ripening.stet.
 - A check that finds fruit behind its projection is believed. So a batch that showed 3.5 yesterday can show 1.0 today.
 - A check shifts the projection, and doesn't change its pace. One that's greener than an earlier check is refused until that one is withdrawn.

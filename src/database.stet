@@ -262,5 +262,16 @@ pub Migrations is db.Schema {
     ),
     db_rules.on_update("delivery_is_never_edited", "delivery", "false"),
     db_rules.on_delete("delivery_is_kept", "delivery", "false"),
+
+    // A start is taken back by deleting its run. The database doesn't know the warehouse's date, so
+    // that's written in the row first. A run can't go before all of its batches, and a batch can't
+    // go if it has a check or has lost boxes.
+    db.step("date_a_start_taken_back", "alter table run add column taken_back_on date"),
+    db_rules.on_delete(
+      "start_is_taken_back_on_its_day",
+      "run",
+      "old.started_on is null or (old.taken_back_on = old.started_on and old.unloaded_on is null)",
+    ),
+    db_rules.drop("started_run_is_kept"),
   ]
 }

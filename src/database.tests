@@ -139,7 +139,39 @@ test "pallets can't go back to their lot once they're started, or have lost boxe
 
     _ = start_room(1, 4, 4)
     expect refusal_of(put_back) == "returned_before_the_start"
-    expect refusal_of(put_back + ["delete from run"]) == "started_run_is_kept"
+    expect refusal_of(put_back + ["delete from run"]) == "start_is_taken_back_on_its_day"
+  })
+}
+
+// Takes back the start of `with_loaded_room`'s run, as of that day of March.
+fn take_back(march: Int) -> List<Sql> {
+  [
+    "update run set taken_back_on = make_date(2027, 3, {march}::int)",
+    "delete from batch",
+    leave_pallets(7),
+    "delete from run",
+  ]
+}
+
+test "a start is only taken back on its own day, and before its room is unloaded" {
+  with_loaded_room(() => {
+    _ = start_room(1, 4, 4)
+    expect refusal_of(take_back(2)) == "start_is_taken_back_on_its_day"
+    unload: List<Sql> = ["update run set unloaded_on = started_on"]
+    expect refusal_of(unload + take_back(1)) == "start_is_taken_back_on_its_day"
+    expect refusal_of(take_back(1)[..3]) == "returned_before_the_start"
+    expect refusal_of(take_back(1)) is none
+  })
+}
+
+test "a start isn't taken back if its fruit has a check, or has lost boxes" {
+  with_loaded_room(() => {
+    _ = start_room(1, 4, 4)
+    check = scenes.check_color(1, "1").int_at("id")
+    expect refusal_of(take_back(1)) == "color_check_batch_id_fkey"
+
+    _ = [admin().delete("/checks/{check}"), admin().post("/batches/1/discard", `{"boxes":1}`)]
+    expect refusal_of(take_back(1)) == "returned_before_the_start"
   })
 }
 

@@ -146,24 +146,39 @@ fn start_program(operator: Operator, edit tx: Tx, id: Int, program: Program) -> 
   find(edit tx, id).view()
 }
 
-// Unloading a room in the middle of its program ends the program.
+// Unloading a room in the middle of its program ends the program. On the day of the start it takes
+// the start back instead, unless something has been recorded about the fruit.
 fn unload(operator: Operator, edit tx: Tx, id: Int) -> RoomView {
   room = find(edit tx, id)
   run_id = room.run_id else fail nothing_inside()
+  today = calendar.today()
   if room.started_on is none {
     return_to_stock(operator, edit tx, run_id)
+  } else if room.started_on == today and not has_check_or_discard(edit tx, run_id) {
+    // The database only lets a started run be deleted if it's told the day.
+    tx.must_change("update {operator.runs()} set taken_back_on = {today} where id = {run_id}")
+    return_to_stock(operator, edit tx, run_id)
   } else {
-    tx.must_change(
-      "update {operator.runs()} set unloaded_on = {calendar.today()} where id = {run_id}"
-    )
+    tx.must_change("update {operator.runs()} set unloaded_on = {today} where id = {run_id}")
   }
 
   find(edit tx, id).view()
 }
 
+fn has_check_or_discard(edit tx: Tx, run_id: Int) -> Bool {
+  tx.one<Int>("""
+    select id from {access.batches()}
+    where run_id = {run_id} and (
+      boxes_discarded > 0
+      or exists (select 1 from {access.checks()} where color_check.batch_id = batch.id))
+    limit 1
+    """)
+    is not none
+}
+
 data Returned is Row { lot_id: Int, pallets: Pallets }
 
-// Fruit that was never started is still green, so it goes back to its lots.
+// Puts a run's pallets back in their lots, as if they had never been loaded.
 fn return_to_stock(operator: Operator, edit tx: Tx, run_id: Int) {
   batches = tx.execute_all<Returned>(
     "delete from {operator.batches()} where run_id = {run_id} returning lot_id, pallets"

@@ -133,6 +133,44 @@ test "fruit that has been in a started room overnight goes on ripening" {
   })
 }
 
+test "a start that's taken back returns each lot's pallets, whatever the room held before" {
+  with_server(() => {
+    _ = [
+      check_color(scenes.start_batch("A", pallets: 5, days: 4, target_color: 4), "2"),
+      unload_room(1),
+    ]
+    for pallets in [2, 3] { _ = load_room(1, add_lot(pallets: 4 + pallets), pallets) }
+    _ = [start_room(1, 4, 4), unload_room(1)]
+
+    lots = admin().get("/lots")
+    expect [0, 1].map(at => lots.int_at("items.{at}.pallets_left")) == [6, 7]
+    expect of_each_batch("id") == ["1"]
+  })
+}
+
+test "a check or a discard that races the unloading either keeps the start, or finds no batch" {
+  with_mistaken_start(() => {
+    (path, body) = each(("/batches/2/checks", `{"color":3}`), ("/batches/2/discard", `{"boxes":1}`))
+    (recorded, unloaded) = simulate(only: [], () => {
+      tasks.all(() => admin().post(path, body).status(), () => unload_room(1).status())
+    })
+
+    expect unloaded == 200
+    if recorded == 404 {
+      expect of_each_batch("id") == [] and pallets_in_stock() == 20
+    } else {
+      expect recorded is 200 | 201 and of_each_batch("id") == ["1", "2"] and not has_green_stock()
+    }
+  })
+}
+
+test "unloadings that race each other return the pallets once" {
+  with_mistaken_start(() => {
+    expect tasks.map_index(3, _ => unload_room(1).status()).sorted() == [200, 409, 409]
+    expect pallets_in_stock() == 20
+  })
+}
+
 test "loads that race each other don't overfill a room" {
   with_server(() => {
     (room, lot) = (scenes.add_room("A", 10), add_lot(pallets: 20))

@@ -66,7 +66,7 @@ pub fn refusal_of(statements: [Sql]) -> Text? {
     db.transaction(tx => {
       for statement in statements { tx.execute(db.unchecked(statement)) }
     }) catch e {
-      if e.cause is :constraint(name) | :duplicate(name) { return name }
+      if e.cause is :constraint(name) | :duplicate(name) | :foreign_key(name) { return name }
       reason = "{e.detail()}"
       return copy (reason.strip_prefix("it broke the rule ") else panic("no rule refused it: {e}"))
     }
