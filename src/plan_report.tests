@@ -123,6 +123,32 @@ test "a room that's already loaded is only topped up to its capacity" {
   })
 }
 
+// Plans for one room and 100 pallets of 48. Each order is its day of March, its colors and its
+// boxes.
+fn plan_one_room(capacity: Int, wanted: [(Int, Int, Int, Int)]) -> Report {
+  _ = [add_room("A", capacity), add_lot(pallets: 100, boxes_per_pallet: 48)]
+  for (day, low, high, boxes) in wanted { _ = order_for(day, low, high, boxes) }
+  current_plan()
+}
+
+fn Proposal.pallets(self) -> Int { @loads.sum(load => Int(load.pallets)) }
+
+test "no order is left short while a room that could fill it is nearly empty" {
+  with_server(() => {
+    plan = plan_one_room(20, [(10, 4, 6, 768), (13, 4, 6, 576), (11, 2, 4, 624), (13, 6, 7, 192)])
+    expect plan.gaps.map(gap => gap.short_after_plan) == [0, 0, 0, 0]
+    expect plan.proposals.map(each => each.pallets()) == [20, 20, 5]
+  })
+}
+
+test "a room is filled up if that frees other fruit for an order that's short" {
+  with_server(() => {
+    plan = plan_one_room(10, [(10, 3, 3, 384), (10, 5, 6, 576), (9, 3, 5, 144)])
+    expect plan.proposals.map(each => each.pallets()) == [10, 10]
+    expect plan.gaps.sum(gap => gap.short_after_plan) == 144
+  })
+}
+
 fn risks(days: Int) -> List<Text> {
   current_plan(days).at_risk.map(risk => {
     "{risk.boxes} of lot {risk.lot_id} {risk.reason.name} on {risk.unsellable_on}"
