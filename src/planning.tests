@@ -46,11 +46,12 @@ test "a run takes over an order, to free its fruit for one that no run could rea
     == ["20 in room 0, days 0-6, to 4"]
 }
 
-test "a plan can be carried out, wastes no pallet, and leaves no gap that a run could help" (
+test "a plan can be carried out, wastes no pallet, and leaves no gap that a run or a pallet could help" (
   seed: u64,
 ) {
   var rng = random.new(seed)
   for _ in 0..20 { check_random_plan(edit rng) }
+  for _ in 0..20 { check_busy_plan(edit rng) }
 }
 
 fn check_random_plan(edit rng: random.Rng) {
@@ -79,6 +80,34 @@ fn check_random_plan(edit rng: random.Rng) {
 
   last_day = if rng.below(3) == 0 { rng.below(21) } else { 20 }
   check_plan(last_day, demands, ripening_now, rooms, lots)
+}
+
+// Orders that are due close together compete for one or two large rooms. So a gap often moves to a
+// run that's already booked, when there's no time left for another.
+fn check_busy_plan(edit rng: random.Rng) {
+  var rooms = List<Room>(), lots = List<Lot>(), demands = List<Demand>()
+  for _ in 0..=rng.below(2) {
+    fruit = Waiting { pallets: 2, boxes: 15, green_until: 4 + rng.below(8) }
+    waiting = if rng.below(4) == 0 { some(fruit) } else { none }
+    rooms.push(Room { capacity: 4 + rng.below(12), free_on: rng.below(3), waiting })
+  }
+
+  for _ in 0..2 + rng.below(4) {
+    lots.push(Lot {
+      pallets: 1 + rng.below(25),
+      boxes_per_pallet: 1 + rng.below(15),
+      green_until: rng.below(16),
+    })
+  }
+
+  for _ in 0..4 + rng.below(8) {
+    low = 2 + rng.below(6)
+    demands.push(wanted(7 + rng.below(7), low, low + rng.below(8 - low), 1 + rng.below(70)))
+  }
+
+  var ripening_now = List<Supply>()
+  for _ in 0..rng.below(3) { ripening_now.push(random_supply(edit rng)) }
+  check_plan(11 + rng.below(4), demands, ripening_now, rooms, lots)
 }
 
 // Fruit that was started by day 0. It may have been unloaded, or found to be ahead or behind.
@@ -114,8 +143,14 @@ fn check_plan(last_day: DayNumber, demands: [Demand], real: [Supply], rooms: [Ro
     expect total_short(due, real + fewer.map(run => run.supply())) > short
   }
 
-  // A run can help an order directly, or by freeing the fruit that another order holds.
+  // A pallet or a run can help an order directly, or by freeing the fruit that another order holds.
   if short == 0 { return }
+  gaps = shortfalls(due, allocation.assign(due, plan.supplies))
+  for more in fuller_plans(lots, runs) {
+    if not can_be_done(rooms, lots, more) { continue }
+    expect shortfalls(due, allocation.assign(due, real + more.map(run => run.supply()))) == gaps
+  }
+
   for course in possible_courses(rooms, lots, runs) {
     if not due.any(demand => demand.window.accepts(course)) { continue }
     expect total_short(due, plan.supplies + [Supply { boxes: 1, course }]) == short
@@ -137,6 +172,21 @@ fn lesser_plans(lots: [Lot], runs: [Run]) -> List<List<Run>> {
 
     lighter.boxes -= lots[last.lot].boxes_per_pallet
     plans.push(others + [lighter])
+  }
+
+  plans
+}
+
+// The runs with one more pallet, of any lot, in any one of them.
+fn fuller_plans(lots: [Lot], runs: [Run]) -> List<List<Run>> {
+  var plans = List<List<Run>>()
+  for at in 0..runs.size {
+    for lot, stocked in lots {
+      var fuller = copy runs
+      fuller[at].loads.push(schedule.Load { lot, pallets: 1 })
+      fuller[at].boxes += stocked.boxes_per_pallet
+      plans.push(fuller)
+    }
   }
 
   plans
