@@ -7,7 +7,7 @@
 4. No more boxes are assigned or delivered than the batch has, or than the order asks for.
 5. An order doesn't go short while fruit could be moved around to fill it, at no cost to an order ahead of it.
 6. A proposal can be carried out: its room is free and large enough, and its pallets are in stock and still green.
-7. A plan leaves no gap that one more run could help, and no order gets fewer boxes because of it. Nor could it leave out a proposal, or a proposal's last pallet, without an order getting fewer.
+7. A plan leaves no gap that one more run could help, or one more pallet in a proposal whose room has space, if one that's green on its start day is left in stock. That includes helping by freeing other fruit. No order gets fewer boxes because of a plan. Nor could it leave out a proposal, or a proposal's last pallet, without an order getting fewer.
 8. Every pallet and every box is in just one place: in stock, in a batch, delivered or discarded.
 9. A program, an unloading, a discard, a delivery and a closed order are final. The only exception is a start that's taken back, by unloading its room on the same day.
 10. A write is refused if its token was taken back or replaced before its transaction began.

@@ -62,6 +62,22 @@ pub fn matching_of(demands: [Demand], boxes: Map<Course, Int>) -> Matching {
   match_up(demands, boxes.keys(), boxes.values(), put_last: Set()).0
 }
 
+// The same from the fruit's side: each course is a group, which has asked for demands to fill with
+// its boxes. So a further request says how many more boxes on that course would be of use.
+pub fn outlets_of(demands: [Demand], boxes: Map<Course, Int>) -> Matching {
+  var wanted = Map<Window, Int>()
+  for demand in demands { wanted.get_or_insert(demand.window, 0) += demand.boxes }
+
+  windows = wanted.keys()
+  choices = boxes.map((course, _) => {
+    positions(windows.size).filter(at => windows[at].accepts(course))
+  })
+
+  var matched = Matching.new(choices, wanted.values())
+  for group, count in boxes.values() { _ = matched.request(group, count) }
+  matched
+}
+
 // Each stock has a course and a count of boxes. This also returns each group's grants.
 fn match_up(
   demands: [Demand],

@@ -1,6 +1,7 @@
 // Proposes which rooms to start, when, and on which program. It takes the gaps soonest first, and
 // gives each the run that fills the most. That isn't always the best plan there is, but it only
-// stops when no further run could help any gap, and it keeps no run that it could do without.
+// stops when no further run or pallet could help any gap, and it keeps no run that it could do
+// without.
 import time { DayNumber }
 import ./allocation { Assignment, Demand, Supply, Window }
 import ./ripening { Course, Program }
@@ -76,7 +77,10 @@ fn propose_in(
       fill_gaps(edit free, style, today, gaps_in_reach(free, today, last_day, due, supplies))
     }
 
-    if free.runs.size == runs_before { return Plan { schedule: free, supplies, assignments } }
+    if free.runs.size == runs_before {
+      fuller = if gaps.is_empty() { none } else { topped_up(free, due, supplies) }
+      free = fuller else return Plan { schedule: free, supplies, assignments }
+    }
 
     needed = needed_runs(free, due, real)
     free = copy unbooked
@@ -84,15 +88,32 @@ fn propose_in(
   }
 }
 
+// A run is sized for the gaps that there are when it's booked, and others can come within its reach
+// later. So this adds the pallets that would be of use to each, or returns none if there are none.
+fn topped_up(planned: Schedule, due: [Demand], supplies: [Supply]) -> Schedule? {
+  boxes = boxes_by_course(supplies)
+  courses = boxes.keys()
+  var outlets = allocation.outlets_of(due, boxes), fuller = copy planned
+  for at, run in planned.runs {
+    group = courses.find(run.course()) else panic("every run was counted")
+    useful = outlets.request(group, fuller.could_add(at))
+    if useful > 0 { fuller.top_up(at, useful) }
+  }
+
+  if fuller.runs == planned.runs { none } else { fuller }
+}
+
+// Fruit on one course is all alike, and it's much faster to match it as one stock.
+fn boxes_by_course(supplies: [Supply]) -> Map<Course, Int> {
+  var boxes = Map<Course, Int>()
+  for supply in supplies { boxes.get_or_insert(supply.course, 0) += supply.boxes }
+  boxes
+}
+
 // One run's spare boxes can do another's job. So this cuts back each run, from the last that was
 // booked, as far as it can without any demand getting less.
 fn needed_runs(planned: Schedule, due: [Demand], real: [Supply]) -> List<Run> {
-  // Fruit on one course is all alike, and it's much faster to match it as one stock.
-  var boxes = Map<Course, Int>()
-  for supply in real + planned.runs.map(run => run.supply()) {
-    boxes.get_or_insert(supply.course, 0) += supply.boxes
-  }
-
+  boxes = boxes_by_course(real + planned.runs.map(run => run.supply()))
   courses = boxes.keys()
   var matched = allocation.matching_of(due, boxes), needed = List<Run>()
   for run in reverse planned.runs {

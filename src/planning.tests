@@ -46,7 +46,7 @@ test "a run takes over an order, to free its fruit for one that no run could rea
     == ["20 in room 0, days 0-6, to 4"]
 }
 
-test "a plan can be carried out, wastes no pallet, and leaves no gap that a run or a pallet could help" (
+test "a plan can be carried out, wastes no pallet, and leaves no gap that a run or pallet helps" (
   seed: u64,
 ) {
   var rng = random.new(seed)

@@ -11,6 +11,8 @@ pub data Room { capacity: Size, free_on: DayNumber, waiting: Waiting? = none }
 pub data Lot { pallets: Size, boxes_per_pallet: Size, green_until: DayNumber }
 pub data Load { lot: Size, pallets: Size }
 
+fn pallets_in(loads: [Load]) -> Int { loads.sum(load => load.pallets) }
+
 // `boxes` counts those that were waiting in the room, as well as the loads.
 pub data Run { room: Size, start_on: DayNumber, program: Program, loads: List<Load>, boxes: Size }
 
@@ -23,6 +25,7 @@ pub type Schedule {
   pub readonly lots: List<Lot>,  // with the pallets that no run has taken
   oldest_first: List<Size>,      // the lots that have pallets left
   booked: List<List<Course>>,    // for each room
+  space: List<Size> = [],        // for each run, how many more pallets its room would hold
 }
 
 pub fn Schedule.new(rooms: [Room], lots: [Lot]) -> Schedule {
@@ -60,12 +63,16 @@ fn Schedule.pick(self, start_on: DayNumber, boxes: Int, most_pallets: Int) -> Li
   loads
 }
 
+fn Schedule.boxes_in(self, loads: [Load]) -> Int {
+  loads.sum(load => load.pallets * @lots[load.lot].boxes_per_pallet)
+}
+
 // Drafts a run on this course for up to `boxes`, or returns none if there's no room or no fruit for
 // it. It takes a room that's already loaded, then the smallest that will do, and then the largest.
 pub fn Schedule.draft(self, course: Course, boxes: Int) -> Run? {
   free = List.filled_by(@rooms.size, at => at).filter(at => @can_run(at, course))
   largest = try free.map(at => @rooms[at].capacity).max()
-  needed = @pick(course.started_on, boxes, largest).sum(load => load.pallets)
+  needed = pallets_in(@pick(course.started_on, boxes, largest))
   at = try free.min_by(at => {
     room = @rooms[at]
     (room.waiting is none, max(needed - room.capacity, 0), room.capacity)
@@ -75,7 +82,7 @@ pub fn Schedule.draft(self, course: Course, boxes: Int) -> Run? {
   (pallets_inside, boxes_inside) =
     room.waiting.map(fruit => (fruit.pallets, fruit.boxes)) else (0, 0)
   loads = @pick(course.started_on, boxes - boxes_inside, room.capacity - pallets_inside)
-  total = boxes_inside + loads.sum(load => load.pallets * @lots[load.lot].boxes_per_pallet)
+  total = boxes_inside + @boxes_in(loads)
   if total == 0 { return none }
   Run { room: at, start_on: course.started_on, program: course.program, loads, boxes: total }
 }
@@ -96,14 +103,45 @@ pub fn Schedule.lighten(self, take run: Run, take spare: Int) -> Run {
   run
 }
 
+fn Schedule.take_pallets(edit self, loads: [Load]) {
+  for load in loads { @lots[load.lot].pallets -= load.pallets }
+  @oldest_first = @oldest_first.filter(at => @lots[at].pallets > 0)
+}
+
 // `run` has to fit the schedule as it is now, as one that has just been drafted does.
 pub fn Schedule.book(edit self, take run: Run) {
-  for load in run.loads { @lots[load.lot].pallets -= load.pallets }
-  @oldest_first = @oldest_first.filter(at => @lots[at].pallets > 0)
+  @take_pallets(run.loads)
   @booked[run.room].push(run.course())
 
-  // Nothing can go ahead of the fruit that was already in the room.
   edit room = @rooms[run.room]
+  @space.push(room.capacity - (room.waiting?.pallets else 0) - pallets_in(run.loads))
+
+  // Nothing can go ahead of the fruit that was already in the room.
   if room.waiting.take() is not none { room.free_on = run.course().ready_on() }
   @runs.push(run)
+}
+
+// The most boxes that `top_up` could add to a run that's booked.
+pub fn Schedule.could_add(self, at: Size) -> Int {
+  @boxes_in(@pick(@runs[at].start_on, Int.max_value(), @space[at]))
+}
+
+// Adds whole pallets for up to `boxes` to a run that's booked. Its loads stay one for each lot, and
+// oldest first.
+pub fn Schedule.top_up(edit self, at: Size, boxes: Int) {
+  added = @pick(@runs[at].start_on, boxes, @space[at])
+  @take_pallets(added)
+  @space[at] -= pallets_in(added)
+  @runs[at].boxes += @boxes_in(added)
+
+  edit loads = @runs[at].loads
+  for load in added {
+    if loads.find_where(other => other.lot == load.lot) is some(same) {
+      loads[same].pallets += load.pallets
+    } else {
+      loads.push(load)
+    }
+  }
+
+  loads.sort_by(load => @lots[load.lot].green_until)
 }

@@ -38,3 +38,16 @@ test "a room that's already loaded is topped up and goes first" {
   schedule.book(run)
   expect schedule.draft(four_days_from(0), 10)?.room == some(0)
 }
+
+test "a booked run is topped up with the oldest green fruit, as far as its room has space" {
+  loaded = Room { ..empty(8), waiting: Waiting { pallets: 1, boxes: 10, green_until: 6 } }
+  var schedule = Schedule.new([loaded], [lot(9, green_until: 9), lot(2, 5), lot(9, 2)])
+  loads: List<Load> = [Load { lot: 0, pallets: 2 }]
+  schedule.book(Run { room: 0, start_on: 3, program: four_days_from(3).program, loads, boxes: 30 })
+  expect schedule.could_add(0) == 50
+
+  schedule.top_up(0, 21)
+  expect schedule.runs[0].loads == [Load { lot: 1, pallets: 2 }, Load { lot: 0, pallets: 3 }]
+  expect schedule.runs[0].boxes == 60 and schedule.could_add(0) == 20
+  expect schedule.lots.map(each => each.pallets) == [6, 0, 9]
+}
