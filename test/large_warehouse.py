@@ -95,6 +95,17 @@ def check_plan():
         free_on[proposal["room_id"]] = proposal["ready_on"]
 
 
+def check_largest_start_taken_back():
+    room = call("POST", "/rooms", {"name": "Largest", "capacity": 1000})["id"]
+    lot = call("POST", "/lots", {"reference": "Largest", "pallets": 1000, "boxes_per_pallet": 1000})
+    before = every_item("/lots"), every_item("/batches")
+    for _ in range(1000):
+        call("POST", f"/rooms/{room}/load", {"lot_id": lot["id"], "pallets": 1})
+    call("POST", f"/rooms/{room}/start", {"days": 8, "target_color": 2})
+    timed("taking back a start of 1,000 batches", lambda: call("POST", f"/rooms/{room}/unload"))
+    assert (every_item("/lots"), every_item("/batches")) == before
+
+
 def run():
     wait_for_server()
     timed("starting the rooms", lambda: together(start_room, range(ROOMS)))
@@ -109,6 +120,7 @@ def run():
     assert sum(projection["days"][0]["boxes"].values()) == ROOMS * 200 * 48
     check_assignments()
     check_plan()
+    check_largest_start_taken_back()
 
 
 # The zone is one where it's about noon, so that the date doesn't change during the run.
