@@ -16,7 +16,7 @@
 
 ## Other rules
 - Everything is recorded as of today. If a start is entered late, a color check puts the projection right.
-- A start that's taken back leaves no record, and its batches' ids aren't used again.
+- Once a start is taken back, its batches' ids give 404. Loading the pallets again makes new batches.
 - A program takes 4 to 8 days to bring green fruit evenly to a color of 2 to 5, and after it fruit gains half a color a day. The figures are all in src/ripening.stet.
 - A check that finds fruit behind its projection is believed. So a batch that showed 3.5 yesterday can show 1.0 today.
 - A check shifts the projection, and doesn't change its pace. One that's greener than an earlier check is refused until that one is withdrawn.
