@@ -1,23 +1,30 @@
 # Notes
 
+## Open questions
+- **If a day's second change of pace leaves `days` out, does it keep the end day that the first one set?** It does, since the ticket says that the end day "stays as it is". To go back to the earlier end, send its `days`.
+- **May a plan propose a run for an order that's due after its days, if a change would take that order's fruit?** It does, since the gap couldn't be shrunk otherwise. But once the change is made, that order is simply short, so the run is only proposed again by a plan whose days reach it.
+
 ## What must always hold
 1. Projected fruit never gets greener from one day to the next, or than a check found it.
-2. Nothing is added to a room in the middle of its program.
+2. Nothing is added to a room in the middle of its program, and its fruit isn't assigned for any day before that ends, wherever the end is moved to.
 3. An order gets only boxes that are expected to be within its color range on delivery.
 4. No more boxes are assigned or delivered than the batch has, or than the order asks for.
 5. An order doesn't go short while fruit could be moved around to fill it, at no cost to an order ahead of it.
-6. A proposal can be carried out: its room is free and large enough, and its pallets are in stock and still green.
-7. A plan leaves no gap that one more run could help, or one more pallet in a proposal whose room has space, if one that's green on its start day is left in stock. That includes helping by freeing other fruit. No order gets fewer boxes because of a plan. Nor could it leave out a proposal, or a proposal's last pallet, without an order getting fewer.
+6. A proposal can be carried out, once the plan's changes of pace are made: its room is free and large enough, and its pallets are in stock and still green. Each of those changes would be accepted today.
+7. A plan leaves no gap that one more run could help, or one more pallet in a proposal whose room has space, if one that's green on its start day is left in stock. That includes helping by freeing other fruit. No order gets fewer boxes because of a plan, even one that's due after its days. Nor could it leave out a proposal, or a proposal's last pallet, without an order getting fewer.
 8. Every pallet and every box is in just one place: in stock, in a batch, delivered or discarded.
-9. A program, an unloading, a discard, a delivery and a closed order are final. The only exception is a start that's taken back, by unloading its room on the same day.
+9. What a program has already done is final, and so are an earlier day's change of pace, an unloading, a discard, a delivery and a closed order. The only exception is a start that's taken back, by unloading its room on the same day.
 10. A write is refused if its token was taken back or replaced before its transaction began.
 11. Only an admin can list the accounts, and the list never shows a token or anything made from one.
 12. Fruit that has a check, or has been in a started room overnight, never goes back to green stock.
+13. A change of pace never alters a batch's color today or on an earlier day.
+14. A plan leaves no gap that changing one more room would shrink at no cost to another order, alone or with one more run. It proposes no run that changing one more room would make needless, at no cost to any order. With more than 30 rooms ripening, it may stop looking early.
+15. A plan has at most one change for a room, and none to spare: without it, an order would get fewer boxes or a proposal couldn't be carried out. Of changes that do equally well, it takes one that keeps the end day.
 
 ## Other rules
 - Everything is recorded as of today. If a start is entered late, a color check puts the projection right.
 - Once a start is taken back, its batches' ids give 404. Loading the pallets again makes new batches.
-- A program takes 4 to 8 days to bring green fruit evenly to a color of 2 to 5, and after it fruit gains half a color a day. The figures are all in src/ripening.stet.
+- A program takes 4 to 8 days to bring green fruit evenly to a color of 2 to 5, unless its pace is changed, and after it fruit gains half a color a day. The figures are all in src/ripening.stet.
 - A check that finds fruit behind its projection is believed. So a batch that showed 3.5 yesterday can show 1.0 today.
 - A check shifts the projection, and doesn't change its pace. One that's greener than an earlier check is refused until that one is withdrawn.
 - A check's `reassigned` compares that check with the one before it, for the orders and the other fruit as they are when the reply is made. A repeat of a check that has been withdrawn gets 409 `already_done`.
@@ -33,7 +40,7 @@
 - Fruit that's past its `green_until` counts as green and may be loaded, and a check puts its color right. It's never proposed, and is listed as at risk.
 - In choosing which rooms to start, a plan may go by the total of boxes, and so leave an earlier order shorter to fill a later one.
 - A plan never unloads a room that hasn't been started. Fruit that's waiting there goes first, so if that will have turned by the day that the room is needed, the room isn't used until someone unloads it.
-- A plan only proposes runs for the orders that are due within its days, even if a later order's room would have to start by then.
+- A plan only proposes runs and changes for the orders that are due within its days, even if a later order's room would have to start by then. The exception is a run that replaces what a change takes from a later order.
 - A proposal loads whole pallets, of the fruit that will turn soonest, and prefers a room that's already loaded. Fruit comes out as near its delivery day as it can, on a program as near six days as it can, unless finishing early fills more boxes.
 - A proposal may be for an order that already has fruit, to free that fruit for an order that no run could reach in time.
 - Fruit is at risk if no order takes it, even after the proposals, and it's unsellable within the plan's days. That includes a proposal's spare boxes, which are counted against the last pallets to go into its room.
