@@ -29,13 +29,23 @@ pub type Target = Int where lowest_target <= it <= highest_target
 // A program takes green fruit to the target color at an even pace.
 pub data Program is Json, Row { days: ProgramDays, target_color: Target }
 
+// The color that's gained in a day.
+pub type Pace = Tenths where 0.1 <= it <= 1.0
+
+// A day of a program, which starts on day 0.
+pub type ProgramDay = Int where 0 <= it < most_days
+
+// From its color on `day`, the fruit gains `pace` a day, and the program takes `days` in all.
+pub data PaceChange is Json { day: ProgramDay, pace: Pace, days: ProgramDays }
+
 // A color that an operator saw.
 pub data Check { day: DayNumber, color: Color }
 
 // All that decides a batch's color, once its program has started.
 pub data Course {
   started_on: DayNumber,
-  program: Program,
+  program: Program,                // as it was started
+  changes: List<PaceChange> = [],  // oldest first
   unloaded_on: DayNumber? = none,
   last_check: Check? = none,
 }
@@ -46,25 +56,56 @@ pub fn stage_of(color: Color) -> Stage {
   color.units / 10
 }
 
+pub fn Course.with_change(self, change: PaceChange) -> Course {
+  Course { ..copy self, changes: @changes + [change] }
+}
+
+// How long the program takes, as it now stands.
+fn Course.days(self) -> ProgramDays {
+  claim result == if @changes.is_empty() { @program.days } else { @changes[@changes.size - 1].days }
+
+  @changes.last()?.days else @program.days
+}
+
 // The day that the program ends, or was cut short. Until then the fruit is sealed in its room.
 pub fn Course.ready_on(self) -> Int {
   // Fruit is out of its program on a day just if its days are up, or it's been unloaded by then.
   claim every day: Int {
     (result <= day)
-      == (@started_on + @program.days <= day
-        or (@unloaded_on is some(unloaded) and unloaded <= day))
+      == (@started_on + @days() <= day or (@unloaded_on is some(unloaded) and unloaded <= day))
   }
 
-  end = @started_on + @program.days
+  end = @started_on + @days()
   min(end, @unloaded_on else end)
+}
+
+// What the first `days` of a program gain, in tenths. Each change takes over from its day.
+spec fn gain_of(program: Program, changes: [PaceChange], days: Int) -> Int {
+  last = changes.last() else return (program.target_color - 1) * 10 * days / program.days
+  before = gain_of(program, changes[..changes.size - 1], min(days, last.day))
+  before + last.pace.units * max(days - last.day, 0)
+}
+
+fn Course.gain_in_first(self, days: Int) -> Int {
+  claim result == gain_of(@program, @changes, days)
+
+  var gain = 0, days_left = days
+  for at, change in reverse @changes {
+    invariant gain + gain_of(@program, @changes[..at], days_left)
+      == gain_of(@program, @changes, days)
+
+    gain += change.pace.units * max(days_left - change.day, 0)
+    days_left = min(days_left, change.day)
+  }
+
+  gain + (@program.target_color - 1) * 10 * days_left / @program.days
 }
 
 // Tenths of a color that the fruit should have gained by `day`, going by its program alone.
 fn Course.gain_by(self, day: DayNumber) -> Int {
   days_in_program = max(min(day, @ready_on()) - @started_on, 0)
   days_on_shelf = max(day - @ready_on(), 0)
-  gain_in_program = (@program.target_color - 1) * 10 * days_in_program / @program.days
-  gain_in_program + tenths_per_shelf_day * days_on_shelf
+  @gain_in_first(days_in_program) + tenths_per_shelf_day * days_on_shelf
 }
 
 // The last thing that's known for sure. Until it's checked, fruit is taken to have started green.
@@ -78,8 +119,8 @@ pub fn Course.color_on(self, day: DayNumber) -> Color {
   }
 
   // Left alone, it's at its target when the program ends.
-  claim if @last_check is none and @unloaded_on is none and day == @started_on + @program.days {
-    result.units == @program.target_color * 10
+  claim if @last_check is none and @changes.is_empty() and @unloaded_on is none {
+    if day == @started_on + @program.days { result.units == @program.target_color * 10 }
   }
 
   seen = @last_seen()
@@ -108,10 +149,11 @@ pub proof fn never_gets_greener(course: Course, earlier: DayNumber, later: DayNu
   claim course.stage_on(earlier) <= course.stage_on(later)
 }
 
-// Until it's checked, fruit is as far from green to its target as its program has run, to within a
-// tenth. That's so even if the program is cut short afterward.
+// Until it's checked or its pace is changed, fruit is as far from green to its target as its
+// program has run, to within a tenth. That's so even if the program is cut short afterward.
 pub proof fn ripens_evenly(course: Course, day: DayNumber) {
-  require course.last_check is none and course.started_on <= day <= course.ready_on()
+  require course.last_check is none and course.changes.is_empty()
+  require course.started_on <= day <= course.ready_on()
 
   spec gained = course.color_on(day).units - 10
   spec share = (course.program.target_color * 10 - 10) * (day - course.started_on)

@@ -33,3 +33,23 @@ test "unloading early ends the program, and unloading late doesn't prolong it" {
 test "a stage lasts until the next whole color" {
   expect stage_of(3.9) == 3 and stage_of(4.0) == 4 and stage_of(overripe) == 8
 }
+
+test "a change of pace goes on from that day's color, and may move the end" {
+  cooled = six_days.with_change(PaceChange { day: 2, pace: 0.3, days: 8 })
+  expect colors(cooled, 0, 9) == "1.0 1.5 2.0 2.3 2.6 2.9 3.2 3.5 3.8 4.3"
+  expect cooled.ready_on() == 8 and cooled.unsellable_on() == 17
+
+  unloaded = Course { ..copy cooled, unloaded_on: 3 }
+  expect colors(unloaded, 2, 4) == "2.0 2.3 2.8" and unloaded.ready_on() == 3
+}
+
+test "each change takes over from the one before it, and a check only shifts them" {
+  course = Course { started_on: 0, program: Program { days: 7, target_color: 4 } }
+    .with_change(PaceChange { day: 3, pace: 0.9, days: 7 })
+    .with_change(PaceChange { day: 3, pace: 0.2, days: 7 })
+    .with_change(PaceChange { day: 5, pace: 1.0, days: 7 })
+  expect colors(course, 3, 8) == "2.2 2.4 2.6 3.6 4.6 5.1"
+
+  ahead = Course { ..copy course, last_check: Check { day: 3, color: 3.0 } }
+  expect colors(ahead, 3, 8) == "3.0 3.2 3.4 4.4 5.4 5.9"
+}
