@@ -150,6 +150,12 @@ Runs is tables.Shared { name = "run" }
 pub fn runs() -> sql.Rows<Runs> { Runs.rows().read_only() }
 pub fn Operator.runs(self) -> sql.Writable<Runs, sql.Everyone> { Runs.rows() }
 
+pub type PaceChanges {}
+PaceChanges is tables.Shared { name = "pace_change" }
+
+pub fn pace_changes() -> sql.Rows<PaceChanges> { PaceChanges.rows().read_only() }
+pub fn Operator.pace_changes(self) -> sql.Writable<PaceChanges, sql.Everyone> { PaceChanges.rows() }
+
 pub type Batches {}
 Batches is tables.Shared { name = "batch" }
 

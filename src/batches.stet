@@ -11,7 +11,7 @@ import server/verbs { Verbs }
 import ./access { Login, Operator }
 import ./allocation { Boxes }
 import ./calendar
-import ./ripening { Check, Color, Course, Program, ProgramDays, Target }
+import ./ripening { Check, Color, Course, PaceChange, Program, ProgramDays, Target }
 import ./stock { Move, Share, Stock }
 
 pub fn add_routes(edit router: http.Router<Login>) {
@@ -25,7 +25,7 @@ pub fn add_routes(edit router: http.Router<Login>) {
 
 pub type BoxesLeft = Int where 0 <= it <= 1_000_000
 
-// A batch, with its run and its last check.
+// A batch, with its run, its changes of pace and its last check.
 pub data Batch is Row {
   id: Int,
   lot_id: Int,
@@ -35,6 +35,7 @@ pub data Batch is Row {
   started_on: Date?,
   days: ProgramDays?,
   target_color: Target?,
+  changes: json.AsText<List<PaceChange>>,
   unloaded_on: Date?,
   checked_on: Date?,
   checked_color: Color?,
@@ -44,7 +45,16 @@ fn with_courses() -> sql.Rows<Batch> {
   """
     select batch.id, batch.lot_id, run.room_id, batch.boxes_left, lot.green_until,
       run.started_on, run.days, run.target_color, run.unloaded_on,
-      last_check.checked_on, last_check.color as checked_color
+      last_check.checked_on, last_check.color as checked_color,
+      coalesce((
+        select json_agg(
+          json_build_object(
+            'day', pace_change.changed_on - run.started_on,
+            'pace', pace_change.pace,
+            'days', pace_change.days)
+          order by pace_change.changed_on)
+        from {access.pace_changes()} where pace_change.run_id = run.id
+      ), '[]') as changes
     from {access.batches()}
     join {access.runs()} on run.id = batch.run_id
     join {access.lots()} on lot.id = batch.lot_id
@@ -71,11 +81,12 @@ spec fn is_same_day(day: DayNumber?, saved: Date?) -> Bool {
 pub fn Batch.course(self) -> Course? {
   claim (result is none) == (@started_on is none or @days is none or @target_color is none)
 
-  // The course has the batch's saved start, program, unloading and last check.
+  // The course has the batch's saved start, program, changes, unloading and last check.
   claim if result is some(course) {
     is_same_day(course.started_on, @started_on)
       and @days == course.program.days
       and @target_color == course.program.target_color
+      and course.changes == @changes.value
       and is_same_day(course.unloaded_on, @unloaded_on)
   }
 
@@ -89,6 +100,7 @@ pub fn Batch.course(self) -> Course? {
   Course {
     started_on: (try @started_on).day_number(),
     program: Program { days: try @days, target_color: try @target_color },
+    changes: @changes.value,
     unloaded_on: @unloaded_on.map(date => date.day_number()),
     last_check: @last_check(),
   }

@@ -273,5 +273,62 @@ pub Migrations is db.Schema {
       "old.started_on is null or (old.taken_back_on = old.started_on and old.unloaded_on is null)",
     ),
     db_rules.drop("started_run_is_kept"),
+
+    // A run keeps the program that it was started with, since that still gives the colors up to its
+    // first change. An older build would ignore the changes, and promise fruit that's sealed in.
+    db.step(
+      "create_pace_change",
+      """
+        create table pace_change (
+          run_id bigint not null references run on delete cascade,
+          changed_on date not null,
+          pace numeric(2, 1) not null check (pace between 0.1 and 1),
+          days integer not null check (days between 4 and 8),
+          primary key (run_id, changed_on))
+        """,
+    ).block_rollback(),
+    db_rules.always(
+      "pace_is_changed_before_the_end",
+      "pace_change",
+      """
+        exists (
+          select 1 from run
+          where run.id = pace_change.run_id
+            and pace_change.changed_on < run.started_on + least(pace_change.days, coalesce(
+              (select earlier.days from pace_change earlier
+                where earlier.run_id = pace_change.run_id
+                  and earlier.changed_on < pace_change.changed_on
+                order by earlier.changed_on desc limit 1),
+              run.days)))
+        """,
+    ),
+
+    // A route only breaks this if the date has gone back, as it can when TIME_ZONE is changed.
+    db_rules.on_insert(
+      "pace_is_changed_in_order",
+      "pace_change",
+      """
+        exists (
+          select 1 from run
+          where id = new.run_id and started_on <= new.changed_on and unloaded_on is null)
+          and new.changed_on = (select max(changed_on) from pace_change where run_id = new.run_id)
+        """,
+      message: "The room has a record from a later day.",
+    ),
+    db_rules.on_update(
+      "earlier_pace_change_is_final",
+      "pace_change",
+      """
+        (new.run_id, new.changed_on) = (old.run_id, old.changed_on)
+          and exists (select 1 from run where id = new.run_id and unloaded_on is null)
+          and new.changed_on = (select max(changed_on) from pace_change where run_id = new.run_id)
+        """,
+      message: "The room has a record from a later day.",
+    ),
+    db_rules.on_delete(
+      "pace_change_only_goes_with_its_run",
+      "pace_change",
+      "not exists (select 1 from run where id = old.run_id)",
+    ),
   ]
 }

@@ -184,6 +184,46 @@ test "a load can't end up in a room that's too small for it" {
   })
 }
 
+const out_of_order: Str = "The room has a record from a later day."
+
+// Changes run 1's pace, as of that day of March.
+fn pace_change(march: Int, days: Int) -> Sql {
+  "insert into pace_change values (1, make_date(2027, 3, {march}::int), 0.3, {days})"
+}
+
+test "a pace is only changed in the middle of its program, and in order of day" {
+  with_loaded_room(() => {
+    expect refusal_of([pace_change(1, 8)]) is not none
+    pass_days(1)
+    _ = start_room(1, 5, 4)
+    expect refusal_of([pace_change(1, 8)]) == out_of_order
+    expect refusal_of([pace_change(7, 8)]) == "pace_is_changed_before_the_end"
+    expect refusal_of([pace_change(6, 4)]) == "pace_is_changed_before_the_end"
+    expect refusal_of([pace_change(6, 8)]) is none
+    expect refusal_of([pace_change(5, 8)]) == out_of_order
+    expect refusal_of([pace_change(8, 8)]) is none
+
+    expect scenes.set_pace(1, "0.5").status() == 409
+    expect refusal_of(["update run set unloaded_on = '2027-03-09'", pace_change(9, 8)])
+      == out_of_order
+  })
+}
+
+test "a change of pace is final once there's a later one, or its room is unloaded" {
+  with_loaded_room(() => {
+    _ = [start_room(1, 6, 4), scenes.set_pace(1, "0.1")]
+    pass_days(1)
+    _ = scenes.set_pace(1, "0.2")
+    expect refusal_of(["update pace_change set pace = 1 where pace = 0.1"]) == out_of_order
+    expect refusal_of(["update pace_change set changed_on = '2027-03-03' where pace = 0.2"])
+      == out_of_order
+    expect refusal_of(["delete from pace_change"]) == "pace_change_only_goes_with_its_run"
+
+    _ = unload_room(1)
+    expect refusal_of(["update pace_change set pace = 1 where pace = 0.2"]) == out_of_order
+  })
+}
+
 const first_release_steps = 14
 
 // What the first release would have saved. Of 10 pallets, 4 were loaded and 1 was discarded. Of

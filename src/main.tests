@@ -61,6 +61,7 @@ const routes: List<(Text, Text, Text)> = [
   ("POST", "/lots/9/discard", "operator"),
   ("POST", "/rooms/9/load", "operator"),
   ("POST", "/rooms/9/start", "operator"),
+  ("POST", "/rooms/9/pace", "operator"),
   ("POST", "/rooms/9/unload", "operator"),
   ("POST", "/batches/9/checks", "operator"),
   ("POST", "/batches/9/discard", "operator"),
@@ -122,6 +123,7 @@ fn set_up_warehouse(name: Str) -> Customer {
   (room, lot) = (scenes.add_room(name, 3), scenes.add_lot(pallets: 6))
   batch = scenes.load_room(room, lot, 2).int_at("batch_id")
   _ = scenes.start_room(room, 4, 4)
+  _ = scenes.set_pace(room, "0.5", days: 5)
   _ = scenes.check_color(batch, "4")
   _ = scenes.unload_room(room)
   order = scenes.order_for(1, 4, 5, boxes: 10).int_at("id")

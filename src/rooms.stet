@@ -13,17 +13,19 @@ import server/verbs { Verbs }
 import ./access { Login, Operator, Planner, Rooms }
 import ./calendar
 import ./lots { Pallets }
-import ./ripening { Program, ProgramDays, Target }
+import ./ripening { Pace, Program, ProgramDays, Target }
 
 pub fn add_routes(edit router: http.Router<Login>) {
   router.change("POST /rooms", add_room)
   router.read("GET /rooms", list_rooms)
   router.change("POST /rooms/:id/load", load)
   router.change("POST /rooms/:id/start", start_program)
+  router.change("POST /rooms/:id/pace", change_pace)
   router.change("POST /rooms/:id/unload", unload)
 }
 
-// A room, and the run that's in it, if there's one.
+// A room, and the run that's in it, if there's one. `ends_on`, `days` and `pace` follow the run's
+// last change of pace.
 pub data Room is Row {
   id: Id<Rooms>,
   name: Text,
@@ -34,15 +36,21 @@ pub data Room is Row {
   ends_on: Date?,
   days: ProgramDays?,
   target_color: Target?,
+  pace: Pace?,
 }
 
 fn with_runs() -> sql.Rows<Room> {
   """
-    select room.id, room.name, room.capacity, run.id as run_id, run.started_on, run.days,
-      run.target_color, run.started_on + run.days as ends_on,
+    select room.id, room.name, room.capacity, run.id as run_id, run.started_on, run.target_color,
+      last_change.pace, coalesce(last_change.days, run.days) as days,
+      run.started_on + coalesce(last_change.days, run.days) as ends_on,
       (select coalesce(sum(pallets), 0) from {access.batches()} where batch.run_id = run.id) as pallets
     from {access.rooms()}
     left join {access.runs()} on run.room_id = room.id and run.unloaded_on is null
+    left join lateral (
+      select pace, days from {access.pace_changes()}
+      where pace_change.run_id = run.id order by pace_change.changed_on desc limit 1
+    ) last_change on true
     """
 }
 
@@ -72,12 +80,13 @@ data RoomView is Json {
   ends_on: Date?,
   days: ProgramDays?,
   target_color: Target?,
+  pace: Pace?,
 }
 
 fn Room.view(self) -> RoomView {
-  Room { id, name, capacity, pallets, started_on, ends_on, days, target_color, .. } = self
+  Room { id, name, capacity, pallets, started_on, ends_on, days, target_color, pace, .. } = self
   state = @state(calendar.today())
-  RoomView { id, name, capacity, pallets, state, started_on, ends_on, days, target_color }
+  RoomView { id, name, capacity, pallets, state, started_on, ends_on, days, target_color, pace }
 }
 
 fn list_rooms(_: SignedIn<Login>, paging: owned.Wanted<100>) -> Page<RoomView> {
@@ -142,6 +151,38 @@ fn start_program(operator: Operator, edit tx: Tx, id: Int, program: Program) -> 
     update {operator.runs()}
     set started_on = {calendar.today()}, days = {program.days}, target_color = {program.target_color}
     where id = {run_id}
+    """)
+  find(edit tx, id).view()
+}
+
+fn not_ripening() -> error.Error {
+  error.conflict("The room isn't in the middle of a program.", code: "not_ripening")
+}
+
+// Returns how long the program will take. It stays as it is unless `wanted` says otherwise.
+pub fn Room.check_change(self, today: Date, wanted: ProgramDays?) -> ProgramDays {
+  if @state(today) != :ripening { fail not_ripening() }
+  started_on = @started_on else fail not_ripening()
+  days = wanted else @days else fail not_ripening()
+  if started_on.day_number() + days <= today.day_number() {
+    fail error.conflict("The program would end today or earlier.", code: "ends_too_soon")
+  }
+
+  days
+}
+
+data NewPace is Json { pace: Pace, days: ProgramDays? = none }
+
+// A second change on one day replaces the first.
+fn change_pace(operator: Operator, edit tx: Tx, id: Int, new: NewPace) -> RoomView {
+  room = find(edit tx, id)
+  run_id = room.run_id else fail not_ripening()
+  today = calendar.today()
+  days = room.check_change(today, new.days)
+  tx.execute("""
+    insert into {operator.pace_changes()} (run_id, changed_on, pace, days)
+    values ({run_id}, {today}, {new.pace}, {days})
+    on conflict (run_id, changed_on) do update set pace = excluded.pace, days = excluded.days
     """)
   find(edit tx, id).view()
 }

@@ -3,8 +3,8 @@ import keys
 import tasks
 import server/scenarios
 import ./scenes {
-  add_lot, admin, check_color, refusal_of, load_room, pass_days, short_of, start_room, unload_room,
-  with_server,
+  add_lot, admin, set_pace, check_color, start_full_room, refusal_of, load_room, pass_days,
+  short_of, start_room, unload_room, with_server,
 }
 
 with scenarios, Keys, keys.KeyChecks = scenes.fake_keys()
@@ -228,5 +228,156 @@ test "the database itself keeps a started room sealed" {
     expect refusal_of(["insert into run (room_id) values (1)"]) == "one_run_in_a_room"
     expect refusal_of(["update run set started_on = null, days = null, target_color = null"])
       == "program_is_final"
+  })
+}
+
+// ## Changes of pace. Day 0 is March 1.
+
+// The stages that the projection has fruit at, on each of its first days.
+fn projected_stages(days: Int) -> List<Int> {
+  shown = admin().get("/projection?days={days}")
+  var stages = List<Int>()
+  for day in 0..days {
+    for stage in 1..=7 {
+      if shown.int_at("days.{day}.boxes.{stage}") > 0 { stages.push(stage) }
+    }
+  }
+
+  stages
+}
+
+test "a room is cooled and kept longer, and its fruit and orders follow" {
+  with_server(() => {
+    start_full_room()
+    expect scenes.order_for(8, 3, 4, boxes: 100).json_at("fruit.0.color") == "4.5"
+    pass_days(2)
+    changed = set_pace(1, "0.3", days: 8)
+    expect changed.status() == 200 and changed.body == admin().get("/rooms").json_at("items.0")
+    expect ["ends_on", "days", "pace", "target_color"].map(field => changed.json_at(field))
+      == [`"2027-03-09"`, "8", "0.3", "4"]
+    expect of_each_batch("color") == ["2.0", "2.0"] and short_of(1) == 100
+    expect of_each_batch("ready_on") == [`"2027-03-09"`, `"2027-03-09"`]
+    expect of_each_batch("unsellable_on") == [`"2027-03-18"`, `"2027-03-18"`]
+    expect projected_stages(8) == [2, 2, 2, 2, 3, 3, 3, 4]
+
+    for (days, color, state) in [
+      (1, "2.3", "ripening"),
+      (3, "3.2", "ripening"),
+      (2, "3.8", "finished"),
+      (1, "4.3", "finished"),
+    ] {
+      pass_days(days)
+      expect of_each_batch("color") == [color, color] and first_room("state") == state
+      expect load_room(1, 1, 1).text_at("code") == "room_sealed"
+    }
+  })
+}
+
+test "a day's last change stands, and a check shifts its batch without changing the pace" {
+  with_server(() => {
+    start_full_room(days: 7)
+    pass_days(3)
+    check = check_color(2, "3.0").int_at("id")
+    for pace in ["0.9", "0.2"] { expect set_pace(1, pace).json_at("pace") == pace }
+
+    is_withdrawn = each(false, true)
+    first = ["2.2", "2.4", "2.6", "3.6", "4.6", "5.1"]
+    second = ["3.0", "3.2", "3.4", "4.4", "5.4", "5.9"]
+    for at, color in first {
+      if at == 2 {
+        expect set_pace(1, "1.0").int_at("days") == 7
+        if is_withdrawn { expect admin().delete("/checks/{check}").status() == 204 }
+      }
+
+      expect of_each_batch("color")
+        == [color, if is_withdrawn and at >= 2 { color } else { second[at] }]
+      pass_days(1)
+    }
+  })
+}
+
+test "a change without days keeps the end that the last one set" {
+  with_server(() => {
+    start_full_room()
+    expect set_pace(1, "0.3", days: 8).int_at("days") == 8
+    pass_days(each(0, 7))
+    expect set_pace(1, "0.4").int_at("days") == 8
+  })
+}
+
+// All that a change of pace could alter.
+fn rooms_and_batches() -> List<Text> { ["/rooms", "/batches"].map(path => admin().get(path).body) }
+
+fn expect_refused(room: Int, pace: Str, days: Int?, status: Int, code: Str? = none) {
+  before = rooms_and_batches()
+  reply = set_pace(room, pace, days)
+  expect reply.status() == status and rooms_and_batches() == before
+  if code is some(name) { expect reply.text_at("code") == name }
+}
+
+test "a change is refused if its values are bad, or its room isn't ripening" {
+  with_server(() => {
+    start_full_room()
+    _ = [scenes.add_room("Empty", 1), scenes.add_room("Loading", 1)]
+    _ = load_room(3, add_lot(pallets: 1), 1)
+    pass_days(4)
+    expect_refused(1, "0.5", 4, 409, "ends_too_soon")
+    for pace in ["0", "1.1", "0.25", "null"] { expect_refused(1, pace, none, 400) }
+    for days in [3, 9] { expect_refused(1, "0.5", days, 400) }
+    for room in [2, 3] { expect_refused(room, "0.5", 8, 409, "not_ripening") }
+    expect_refused(4, "0.5", none, 404)
+
+    before = rooms_and_batches()
+    for role in ["sales", "planner"] {
+      expect scenes.hire(role, role).post("/rooms/1/pace", `{"pace":0.3}`).status() == 403
+    }
+
+    expect rooms_and_batches() == before
+    pass_days(2)
+    for days in [none, some(4), some(8)] { expect_refused(1, "0.5", days, 409, "not_ripening") }
+  })
+}
+
+test "a change goes with a start that's taken back, and unloading still ends a program" {
+  with_server(() => {
+    start_full_room()
+    expect set_pace(1, "1.0").status() == 200
+    expect unload_room(1).status() == 200 and pallets_in_stock() == 20
+
+    for _ in 0..2 { _ = load_room(1, 1, 10) }
+    expect not start_room(1, 6, 4).contains("pace")
+    expect scenes.order_for(7, 4, 4, boxes: 1).json_at("fruit.0.color") == "4.0"
+
+    pass_days(2)
+    expect set_pace(1, "0.3").status() == 200
+    pass_days(1)
+    expect not unload_room(1).contains("pace") and of_each_batch("color") == ["2.3", "2.3"]
+    pass_days(1)
+    expect of_each_batch("color") == ["2.8", "2.8"]
+  })
+}
+
+test "of changes that race each other, one stands whole" {
+  with_server(() => {
+    start_full_room()
+    statuses = tasks.map_index(3, i => set_pace(1, "0.{4 + i}", days: 4 + i).status())
+    expect statuses == [200, 200, 200]
+    expect admin().get("/rooms").json_at("items.0.pace") == "0.{first_room("days")}"
+  })
+}
+
+test "a change that races the unloading either comes first, or is refused" {
+  with_server(() => {
+    start_full_room()
+    days = each(0, 2)
+    pass_days(days)
+    (changed, unloaded) = simulate(only: [], () => {
+      tasks.all(() => set_pace(1, "1.0", days: 8), () => unload_room(1))
+    })
+
+    expect unloaded.status() == 200 and not admin().get("/rooms").contains("pace")
+    expect changed.status() == 200 or changed.text_at("code") == "not_ripening"
+    pass_days(1)
+    expect of_each_batch("color").join(" ") == if days == 0 { "" } else { "2.5 2.5" }
   })
 }

@@ -55,18 +55,32 @@ pub fn start_room(room: Int, days: Int, target_color: Int) -> Reply {
   admin().post("/rooms/{room}/start", body.finish())
 }
 
+pub fn set_pace(room: Int, pace: Str, days: Int? = none) -> Reply {
+  length: Text = if days is some(count) { ",\"days\":{count}" } else { "" }
+  admin().post("/rooms/{room}/pace", "\{\"pace\":{pace}{length}}")
+}
+
+// Starts a new room of 20 today, to color 4, with two batches of 10 pallets of 48 from a new lot.
+pub fn start_full_room(days: Int = 6, lot_pallets: Int = 20) {
+  (room, lot) = (add_room("A", 20), add_lot(lot_pallets, boxes_per_pallet: 48))
+  for _ in 0..2 { expect load_room(room, lot, 10).status() == 201 }
+  expect start_room(room, days, 4).status() == 200
+}
+
 pub fn unload_room(room: Int) -> Reply { admin().post("/rooms/{room}/unload", "") }
 
 pub fn pass_days(days: Int) { scenarios.move_clock(24h * days) }
 
 // Sends statements past the server in one transaction, as another program or a later route might.
-// Returns the rule or the constraint that refused them, or none if they were saved.
+// Returns the rule or the constraint that refused them, or none if they were saved. A rule that
+// has a message is known by that.
 pub fn refusal_of(statements: [Sql]) -> Text? {
   with db.Pool = db.new_pool(), db.Db = test_db.of_scene() {
     db.transaction(tx => {
       for statement in statements { tx.execute(db.unchecked(statement)) }
     }) catch e {
       if e.cause is :constraint(name) | :duplicate(name) | :foreign_key(name) { return name }
+      if e.status == 409 { return "{e}" }
       reason = "{e.detail()}"
       return copy (reason.strip_prefix("it broke the rule ") else panic("no rule refused it: {e}"))
     }
