@@ -18,6 +18,8 @@ data Fruit {
   room: Int,
   boxes: Int,
   started: Started? = none,
+  paces: Map<Int, Int> = Map(),  // what's gained on each day of the program since it was changed
+  moved_end: Int? = none,
   unloaded_on: Int? = none,
   checks: List<Seen> = [],
   has_discards: Bool = false,
@@ -31,7 +33,8 @@ fn Fruit.is_as_it_came(self, today: Int) -> Bool {
 
 fn Fruit.is_ready(self, day: Int) -> Bool {
   started = @started else return false
-  day >= started.day + started.days or (@unloaded_on is some(unloaded) and day >= unloaded)
+  day >= (@moved_end else (started.day + started.days))
+    or (@unloaded_on is some(unloaded) and day >= unloaded)
 }
 
 // Goes on from the last check one day at a time.
@@ -43,7 +46,7 @@ fn Fruit.color(self, day: Int) -> Int {
   for past in seen.day..day {
     done = past - started.day
     in_program = rise * (done + 1) / started.days - rise * done / started.days
-    color += if @is_ready(past) { 5 } else { in_program }
+    color += if @is_ready(past) { 5 } else { @paces.get(past) else in_program }
   }
 
   min(color, 80)
@@ -93,6 +96,24 @@ fn Model.start(edit self, room: Int, days: Int, target: Int) {
   started = Started { day: @today, days, target }
   for edit fruit in @fruit {
     if fruit.is_in(room) { fruit.started = started }
+  }
+}
+
+fn Model.set_pace(edit self, room: Int, pace: Int, days: Int?) {
+  today = @today
+  reply = scenes.set_pace(room, "{pace / 10}.{pace % 10}", days)
+  inside = @fruit.first_where(fruit => fruit.is_in(room) and not fruit.is_ready(today))
+  started = inside?.started
+  if started is none { expect reply.text_at("code") == "not_ripening" }
+  Started { day: first_day, days: first_length, .. } = started else return
+  end = days.map(count => first_day + count) else inside?.moved_end else (first_day + first_length)
+  if not is_accepted(reply, end > today) { return }
+
+  expect reply.text_at("ends_on") == "2027-03-{end.zero_pad(2)}" and tenths(reply, "pace") == pace
+  for edit fruit in @fruit {
+    if not fruit.is_in(room) { continue }
+    fruit.moved_end = end
+    for day in today..end { fruit.paces[day] = pace }
   }
 }
 
@@ -201,14 +222,22 @@ fn Model.deliver(edit self, order: Int, batch: Int, boxes: Int) {
 
 fn Model.act(edit self, edit rng: Rng) {
   room = 1 + rng.below(room_count)
-  match rng.below(11) {
+  match rng.below(13) {
     0 | 1 => @load(room, 1 + rng.below(3))
     2 | 3 => @start(room, 4 + rng.below(5), 2 + rng.below(4))
     4 => @unload(room)
     5 | 6 => @order(edit rng)
     7 => @change_an_order(edit rng)
     8 => @start_and_unload(edit rng, room)
+    9 | 10 => @change_a_pace(edit rng, room)
     else => @inspect_a_batch(edit rng, among: _ => true)
+  }
+}
+
+fn Model.change_a_pace(edit self, edit rng: Rng, room: Int) {
+  for _ in 0..=rng.below(2) {
+    days = if rng.below(2) == 0 { some(4 + rng.below(5)) } else { none }
+    @set_pace(room, 1 + rng.below(10), days)
   }
 }
 
@@ -216,6 +245,7 @@ fn Model.act(edit self, edit rng: Rng) {
 fn Model.start_and_unload(edit self, edit rng: Rng, room: Int) {
   for _ in 0..2 { @load(room, 1) }
   @start(room, 4 + rng.below(5), 2 + rng.below(4))
+  if rng.below(3) == 0 { @change_a_pace(edit rng, room) }
   for _ in 0..rng.below(3) {
     @inspect_a_batch(edit rng, among: fruit => fruit.is_in(room))
   }
@@ -378,7 +408,7 @@ test "the server agrees with a plain model of the warehouse" (seed: u64) {
     for room in 1..=room_count { _ = scenes.add_room("Room {room}", capacity) }
 
     for _ in 0..14 {
-      for _ in 0..5 { model.act(edit rng) }
+      for _ in 0..6 { model.act(edit rng) }
       model.try_a_delivery(edit rng)
       if rng.below(2) == 0 { model.follow_plan() }
 
