@@ -57,13 +57,8 @@ fn search(demands: [Demand], supplies: [Supply], put_last: Set<Window>) -> List<
   assignments
 }
 
-// Gives each demand as many boxes as `assign` would, from a stock for each of these courses.
-pub fn matching_of(demands: [Demand], boxes: Map<Course, Int>) -> Matching {
-  match_up(demands, boxes.keys(), boxes.values(), put_last: Set()).0
-}
-
-// The same from the fruit's side: each course is a group, which has asked for demands to fill with
-// its boxes. So a further request says how many more boxes on that course would be of use.
+// A matching from the fruit's side: each course is a group, which has asked for demands to fill
+// with its boxes. So a further request says how many more boxes on that course would be of use.
 pub fn outlets_of(demands: [Demand], boxes: Map<Course, Int>) -> Matching {
   var wanted = Map<Window, Int>()
   for demand in demands { wanted.get_or_insert(demand.window, 0) += demand.boxes }

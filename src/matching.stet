@@ -40,22 +40,6 @@ pub fn Matching.request(edit self, group: Size, wanted: Int) -> Int {
   given
 }
 
-// Takes away as much of a stock as there's any way to, up to `most`, and returns how much that was.
-// Every group keeps as much as it had, since this is a request by one that accepts nothing else.
-pub fn Matching.withdraw(edit self, stock: Size, most: Int) -> Int {
-  only_that: List<Size> = [stock]
-  @choices.push(Frozen.of(only_that))
-  @used_up.push(0)
-  @is_stuck.push(false)
-  @request(@choices.size - 1, most)
-}
-
-// What `withdraw` would return.
-pub fn Matching.can_spare(self, stock: Size, most: Int) -> Int {
-  var trial = copy self
-  trial.withdraw(stock, most)
-}
-
 // In a chain, the first group takes a stock that's free. Each later one takes its stock from the
 // group before it, so only the last ends up with more.
 data Link { group: Size, stock: Size }
@@ -129,13 +113,4 @@ test "earlier groups move to other stocks to make way, and keep as much as they 
   expect matching.shares_of(0) == [Share { stock: 0, amount: 2 }, Share { stock: 1, amount: 3 }]
   expect matching.shares_of(1) == [Share { stock: 1, amount: 2 }, Share { stock: 2, amount: 3 }]
   expect matching.shares_of(2) == [Share { stock: 0, amount: 3 }]
-}
-
-test "a stock can be withdrawn as far as its holders can move to others" {
-  var matching = Matching.new([[0, 1], [2, 1]], [5, 3, 5])
-  expect matching.request(0, 4) == 4 and matching.request(1, 5) == 5
-  expect matching.can_spare(0, 5) == 4 and matching.can_spare(2, 5) == 3
-
-  expect matching.withdraw(2, 2) == 2 and matching.can_spare(0, 5) == 2
-  expect matching.shares_of(1) == [Share { stock: 2, amount: 3 }, Share { stock: 1, amount: 2 }]
 }

@@ -4,6 +4,7 @@
 // without.
 import time { DayNumber }
 import ./allocation { Assignment, Demand, Supply, Window }
+import ./coverage { Coverage }
 import ./ripening { Course, Program }
 import ./schedule { Run, Schedule }
 
@@ -31,8 +32,13 @@ pub fn propose(
   claim allocation.is_sound(demands, result.supplies, result.assignments)
   claim result.adds_runs_to(supplies)
 
-  gentle = propose_in(:gentle, today, last_day, demands, supplies, free)
-  hurried = propose_in(:hurried, today, last_day, demands, supplies, free)
+  due = demands.filter(demand => demand.window.day <= last_day)
+  courses = supplies.map(supply => supply.course) + run_courses(today, last_day)
+  var covered = Coverage.new(today, due, courses)
+  for supply in supplies { covered.add(covered.kind_of(supply.course), supply.boxes) }
+
+  gentle = propose_in(:gentle, today, last_day, demands, supplies, covered, free)
+  hurried = propose_in(:hurried, today, last_day, demands, supplies, covered, free)
   if hurried.boxes_assigned() > gentle.boxes_assigned() { hurried } else { gentle }
 }
 
@@ -60,6 +66,7 @@ fn propose_in(
   last_day: DayNumber,
   demands: [Demand],
   real: [Supply],
+  without_runs: Coverage,
   unbooked: Schedule,
 ) -> Plan {
   claim allocation.is_sound(demands, result.supplies, result.assignments)
@@ -82,7 +89,7 @@ fn propose_in(
       free = fuller else return Plan { schedule: free, supplies, assignments }
     }
 
-    needed = needed_runs(free, due, real)
+    needed = needed_runs(free, copy without_runs, last_day)
     free = copy unbooked
     for run in needed { free.book(run) }
   }
@@ -112,21 +119,22 @@ fn boxes_by_course(supplies: [Supply]) -> Map<Course, Int> {
 
 // One run's spare boxes can do another's job. So this cuts back each run, from the last that was
 // booked, as far as it can without any demand getting less.
-fn needed_runs(planned: Schedule, due: [Demand], real: [Supply]) -> List<Run> {
-  boxes = boxes_by_course(real + planned.runs.map(run => run.supply()))
-  courses = boxes.keys()
-  var matched = allocation.matching_of(due, boxes), needed = List<Run>()
+fn needed_runs(planned: Schedule, take covered: Coverage, last_day: DayNumber) -> List<Run> {
+  for run in planned.runs { covered.add(covered.kind_of(run.course()), run.boxes) }
+  covered.promise_until(last_day)
+
+  var needed = List<Run>()
   for run in reverse planned.runs {
-    stock = courses.find(run.course()) else panic("every run was counted")
-    spare = matched.can_spare(stock, run.boxes)
+    kind = covered.kind_of(run.course())
+    spare = covered.can_spare(kind, run.boxes)
     lighter = planned.lighten(run, spare)
 
     // Fruit that's waiting in a room has to go through it before any other can.
     is_in_the_way = lighter.boxes > 0 and needed.any(later => later.room == run.room)
     if spare == run.boxes and not is_in_the_way {
-      _ = matched.withdraw(stock, run.boxes)
+      _ = covered.withdraw(kind, run.boxes)
     } else {
-      _ = matched.withdraw(stock, run.boxes - lighter.boxes)
+      _ = covered.withdraw(kind, run.boxes - lighter.boxes)
       needed.push(lighter)
     }
   }
@@ -224,6 +232,20 @@ fn courses_for(window: Window, today: DayNumber) -> List<Course> {
         course = Course { started_on, program: Program { days, target_color } }
         if course.stage_on(window.day) > window.max_color { break }
         if window.accepts(course) { courses.push(course) }
+      }
+    }
+  }
+
+  courses
+}
+
+// Every program and start day, from today on, whose fruit is out by `last_day`.
+fn run_courses(today: DayNumber, last_day: DayNumber) -> List<Course> {
+  var courses = List<Course>()
+  for days in ripening.fewest_days..=ripening.most_days {
+    for target_color in ripening.lowest_target..=ripening.highest_target {
+      for started_on in today..(last_day - days + 1) {
+        courses.push(Course { started_on, program: Program { days, target_color } })
       }
     }
   }

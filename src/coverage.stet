@@ -1,0 +1,244 @@
+// How many boxes the demands would get, kept up to date as fruit is added and taken away. It gives
+// each as many as `allocation.assign` does, but a plan has to try thousands of changes, and can't
+// start afresh for each.
+//
+// Windows and kinds of fruit are the nodes of a graph, with the windows first. A window is paired
+// with the kinds that it has boxes from.
+import bitset { BitSet }
+import time { DayNumber }
+import ./allocation { Demand, Window }
+import ./ripening { Course, Stage }
+
+type Node = Size
+
+// Fruit of one kind is at the same stages on the same days, so it suits the same windows.
+pub type Kind = Node
+
+// The stages on each day that fruit could be sold, from `first_day` on.
+data ShelfLife { first_day: Int, stages: List<Stage> }
+
+fn shelf_life(course: Course, today: DayNumber) -> ShelfLife {
+  first_day = max(course.ready_on(), today)
+  var stages = List<Stage>()
+  for day in first_day..course.unsellable_on() { stages.push(course.stage_on(day)) }
+  ShelfLife { first_day, stages }
+}
+
+// A demand's turn among them all, and the boxes that its window has once it's filled.
+data Place { turn: Size, filled_at: Int }
+
+type Graph {
+  today: DayNumber,
+  windows: List<Window>,
+  queues: List<List<Place>>,  // for each window
+  kinds: Map<ShelfLife, Kind>,
+  neighbors: List<BitSet>,  // for each node, those that it could be paired with
+}
+
+fn Graph.new(today: DayNumber, demands: [Demand], courses: [Course]) -> Graph {
+  var queues = Map<Window, List<Place>>()
+  for turn, demand in demands.sorted_by(demand => demand.window.day) {
+    edit queue = queues.get_or_insert(demand.window, [])
+    queue.push(Place { turn, filled_at: (queue.last()?.filled_at else 0) + demand.boxes })
+  }
+
+  windows = queues.keys()
+  var kinds = Map<ShelfLife, Kind>(), neighbors = List.filled(windows.size, BitSet.new())
+  for course in courses {
+    kind = neighbors.size
+    if kinds.get_or_insert(shelf_life(course, today), kind) != kind { continue }
+    neighbors.push(BitSet.new())
+    for at, window in windows {
+      if not window.accepts(course) { continue }
+      neighbors[at].add(kind)
+      neighbors[kind].add(at)
+    }
+  }
+
+  Graph { today, windows, queues: queues.values(), kinds, neighbors }
+}
+
+data Pair { other: Node, boxes: Int }
+
+pub type Coverage {
+  graph: Frozen<Graph>,
+  pairs: List<Frozen<List<Pair>>>,  // for each node
+  total: List<Int>,  // for each node, the boxes that it wants or that there are of it
+  paired: List<Int>,  // for each node, how many of those are in its pairs
+  promised: List<Int>,  // for each window, the boxes that it has to keep
+}
+
+// It starts with no fruit, and can be given any that's on one of these courses.
+pub fn Coverage.new(today: DayNumber, demands: [Demand], courses: [Course]) -> Coverage {
+  graph = Graph.new(today, demands, courses)
+  nodes = graph.neighbors.size
+  var total = graph.queues.map(queue => queue[queue.size - 1].filled_at)
+  total.grow_to(nodes, 0)
+  Coverage {
+    pairs: List.filled(nodes, Frozen.of(List<Pair>())),
+    total,
+    paired: List.filled(nodes, 0),
+    promised: List.filled(graph.windows.size, 0),
+    graph: Frozen.of(graph),
+  }
+}
+
+pub fn Coverage.kind_of(self, course: Course) -> Kind {
+  @graph.kinds.get(shelf_life(course, @graph.today)) else panic("every course was listed")
+}
+
+// Promises each demand up to that day what it gets now.
+pub fn Coverage.promise_until(edit self, last_day: DayNumber) {
+  for at, window in @graph.windows {
+    if window.day <= last_day { @promised[at] = @paired[at] }
+  }
+}
+
+// ## Adding and taking away
+
+// Each box goes to the first demand in turn that can be got to, or else is left over.
+pub fn Coverage.add(edit self, kind: Kind, boxes: Int) {
+  @total[kind] += boxes
+  while @unpaired(kind) > 0 {
+    reach = @search([kind])
+    while @unpaired(kind) > 0 {
+      window = @first_short(reach.taken) else return
+      space = @space_along(reach, window)
+      if space == 0 { break }
+      owed = @place_of(window, @paired[window]).filled_at - @paired[window]
+      @pass_along(reach, window, min(min(space, owed), @unpaired(kind)))
+    }
+  }
+}
+
+// Takes away up to `most` boxes, as far as no promise is broken, and returns how many that was.
+pub fn Coverage.withdraw(edit self, kind: Kind, most: Int) -> Int {
+  var taken = min(most, @unpaired(kind))
+  @total[kind] -= taken
+  while taken < most {
+    reach = @search(@pairs[kind].value.map(pair => pair.other), giving_up: kind)
+    while taken < most {
+      // Each box is made up from fruit that's left over, or else the last demand in turn loses it.
+      end = reach.taken.iter().first_where(other => @unpaired(other) > 0)
+        else @last_served(reach.takers)
+        else panic("there are that many boxes")
+      space = @space_along(reach, end)
+      if space == 0 { break }
+      boxes = min(min(space, most - taken), @could_give(end))
+      if boxes <= 0 { return taken }
+      @pass_along(reach, end, boxes)
+      @total[kind] -= boxes
+      taken += boxes
+    }
+  }
+
+  taken
+}
+
+// What `withdraw` would return.
+pub fn Coverage.can_spare(self, kind: Kind, most: Int) -> Int {
+  var trial = copy self
+  trial.withdraw(kind, most)
+}
+
+// The boxes that a kind has left over, or that a window's last demand has and wasn't promised.
+fn Coverage.could_give(self, node: Node) -> Int {
+  if node >= @graph.windows.size { return @unpaired(node) }
+  ahead = @graph.queues[node].last_where(place => place.filled_at < @paired[node])
+  @paired[node] - max(ahead?.filled_at else 0, @promised[node])
+}
+
+fn Coverage.unpaired(self, node: Node) -> Int { @total[node] - @paired[node] }
+
+// The demand that a window's next box goes to, once it has that many.
+fn Coverage.place_of(self, window: Node, boxes: Int) -> Place {
+  queue = @graph.queues[window]
+  queue[queue.partition_point(place => place.filled_at <= boxes)]
+}
+
+// Windows are in order of day, and an earlier day's turns all come first.
+fn Coverage.first_short(self, windows: BitSet) -> Node? {
+  var first: Node? = none, first_turn = 0
+  for window in windows.iter() {
+    if first is some(found) and @graph.windows[found].day < @graph.windows[window].day { break }
+    if @unpaired(window) == 0 { continue }
+    turn = @place_of(window, @paired[window]).turn
+    if first is none or turn < first_turn { (first, first_turn) = (window, turn) }
+  }
+
+  first
+}
+
+fn Coverage.last_served(self, windows: [Node]) -> Node? {
+  served = windows.filter(window => @paired[window] > 0)
+  served.max_by(window => @place_of(window, @paired[window] - 1).turn)
+}
+
+// ## Chains
+// A search starts from windows that want fruit, or from fruit that wants windows. A node on that
+// side can take any of its neighbors, whose partners then have to take another in turn.
+
+data Reach { takers: List<Node>, taken: BitSet, came_from: List<Node?> }
+
+// It's breadth-first, so chains are as short as they can be.
+fn Coverage.search(self, take takers: List<Node>, giving_up: Node? = none) -> Reach {
+  var came_from = List.filled<Node?>(@total.size, none), taken = BitSet.new()
+  var is_taker = BitSet.of(takers), next = 0
+  if giving_up is some(node) { taken.add(node) }
+  for taker in takers { came_from[taker] = giving_up }
+
+  while next < takers.size {
+    taker = takers[next]
+    next += 1
+    if taken.has_all(@graph.neighbors[taker]) { continue }
+    var fresh = copy @graph.neighbors[taker]
+    fresh.remove_all(taken)
+    taken.add_all(fresh)
+    for node in fresh.iter() {
+      came_from[node] = taker
+      for pair in @pairs[node].value {
+        if not is_taker.add(pair.other) { continue }
+        came_from[pair.other] = node
+        takers.push(pair.other)
+      }
+    }
+  }
+
+  Reach { takers, taken, came_from }
+}
+
+// The most that the chain to `end` can still carry. Passing boxes along a chain never brings more
+// nodes within reach, so a search serves until the chain that's wanted has no space.
+fn Coverage.space_along(self, reach: Reach, end: Node) -> Int {
+  var space = Int.max_value(), node = end
+  while reach.came_from[node] is some(previous) {
+    if not reach.taken.has(node) {
+      space =
+        min(space, @pairs[node].value.first_where(pair => pair.other == previous)?.boxes else 0)
+    }
+
+    node = previous
+  }
+
+  space
+}
+
+fn Coverage.pass_along(edit self, reach: Reach, end: Node, boxes: Int) {
+  var node = end
+  while reach.came_from[node] is some(previous) {
+    change = if reach.taken.has(node) { boxes } else { -boxes }
+    @adjust(node, previous, change)
+    @adjust(previous, node, change)
+    node = previous
+  }
+}
+
+fn Coverage.adjust(edit self, node: Node, other: Node, change: Int) {
+  @paired[node] += change
+  @pairs[node].edit_value(pairs => {
+    at = pairs.find_where(pair => pair.other == other)
+      else return pairs.push(Pair { other, boxes: change })
+    pairs[at].boxes += change
+    if pairs[at].boxes == 0 { _ = pairs.swap_remove(at) }
+  })
+}
