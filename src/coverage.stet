@@ -14,6 +14,8 @@ type Node = Size
 // Fruit of one kind is at the same stages on the same days, so it suits the same windows.
 pub type Kind = Node
 
+pub data Fruit { kind: Kind, boxes: Int }
+
 // The stages on each day that fruit could be sold, from `first_day` on.
 data ShelfLife { first_day: Int, stages: List<Stage> }
 
@@ -83,21 +85,53 @@ pub fn Coverage.new(today: DayNumber, demands: [Demand], courses: [Course]) -> C
   }
 }
 
-pub fn Coverage.kind_of(self, course: Course) -> Kind {
-  @graph.kinds.get(shelf_life(course, @graph.today)) else panic("every course was listed")
+pub fn Coverage.fruit_of(self, course: Course, boxes: Int) -> Fruit {
+  kind = @graph.kinds.get(shelf_life(course, @graph.today)) else panic("every course was listed")
+  Fruit { kind, boxes }
+}
+
+fn Coverage.windows_until(self, last_day: DayNumber) -> List<Node> {
+  List.filled_by(@graph.windows.partition_point(window => window.day <= last_day), at => at)
 }
 
 // Promises each demand up to that day what it gets now.
 pub fn Coverage.promise_until(edit self, last_day: DayNumber) {
-  for at, window in @graph.windows {
-    if window.day <= last_day { @promised[at] = @paired[at] }
+  for window in @windows_until(last_day) { @promised[window] = @paired[window] }
+}
+
+// A window's demands are filled in turn, so if it has as many boxes, so has each of them.
+pub fn Coverage.keeps_promises(self) -> Bool {
+  for window, boxes in @promised {
+    if @paired[window] < boxes { return false }
   }
+
+  true
+}
+
+// How many more boxes the demands up to that day get than they were promised.
+pub fn Coverage.gain_until(self, last_day: DayNumber) -> Int {
+  @windows_until(last_day).sum(window => @paired[window] - @promised[window])
+}
+
+// Some windows lack that many boxes between them, and only fruit of these kinds can get to them,
+// directly or by freeing other fruit.
+pub data Bottleneck { kinds: BitSet, lacking: Int }
+
+pub fn Bottleneck.share_of(self, fruit: [Fruit]) -> Int {
+  fruit.sum(each => if @kinds.has(each.kind) { each.boxes } else { 0 })
+}
+
+// The demands up to that day can gain no more than is added to this bottleneck's share.
+pub fn Coverage.gaps_until(self, last_day: DayNumber) -> Bottleneck {
+  short = @windows_until(last_day).filter(window => @unpaired(window) > 0)
+  Bottleneck { lacking: short.sum(window => @unpaired(window)), kinds: @search(short).taken }
 }
 
 // ## Adding and taking away
 
 // Each box goes to the first demand in turn that can be got to, or else is left over.
-pub fn Coverage.add(edit self, kind: Kind, boxes: Int) {
+pub fn Coverage.add(edit self, fruit: Fruit) {
+  Fruit { kind, boxes } = fruit
   @total[kind] += boxes
   while @unpaired(kind) > 0 {
     reach = @search([kind])
@@ -111,8 +145,17 @@ pub fn Coverage.add(edit self, kind: Kind, boxes: Int) {
   }
 }
 
-// Takes away up to `most` boxes, as far as no promise is broken, and returns how many that was.
-pub fn Coverage.withdraw(edit self, kind: Kind, most: Int) -> Int {
+// This may break promises.
+pub fn Coverage.exchange(edit self, removed: [Fruit], added: [Fruit]) {
+  for fruit in added { @add(fruit) }
+  for fruit in removed { _ = @take_away(fruit, keeps_promises: false) }
+}
+
+// Takes away as much of the fruit as breaks no promise, and returns how many boxes that was.
+pub fn Coverage.withdraw(edit self, fruit: Fruit) -> Int { @take_away(fruit, keeps_promises: true) }
+
+fn Coverage.take_away(edit self, fruit: Fruit, keeps_promises: Bool) -> Int {
+  Fruit { kind, boxes: most } = fruit
   var taken = min(most, @unpaired(kind))
   @total[kind] -= taken
   while taken < most {
@@ -124,7 +167,7 @@ pub fn Coverage.withdraw(edit self, kind: Kind, most: Int) -> Int {
         else panic("there are that many boxes")
       space = @space_along(reach, end)
       if space == 0 { break }
-      boxes = min(min(space, most - taken), @could_give(end))
+      boxes = min(min(space, most - taken), @could_give(end, keeps_promises))
       if boxes <= 0 { return taken }
       @pass_along(reach, end, boxes)
       @total[kind] -= boxes
@@ -136,16 +179,16 @@ pub fn Coverage.withdraw(edit self, kind: Kind, most: Int) -> Int {
 }
 
 // What `withdraw` would return.
-pub fn Coverage.can_spare(self, kind: Kind, most: Int) -> Int {
+pub fn Coverage.can_spare(self, fruit: Fruit) -> Int {
   var trial = copy self
-  trial.withdraw(kind, most)
+  trial.withdraw(fruit)
 }
 
-// The boxes that a kind has left over, or that a window's last demand has and wasn't promised.
-fn Coverage.could_give(self, node: Node) -> Int {
+// The boxes that a kind has left over, or that a window's last demand has and may lose.
+fn Coverage.could_give(self, node: Node, keeps_promises: Bool) -> Int {
   if node >= @graph.windows.size { return @unpaired(node) }
   ahead = @graph.queues[node].last_where(place => place.filled_at < @paired[node])
-  @paired[node] - max(ahead?.filled_at else 0, @promised[node])
+  @paired[node] - max(ahead?.filled_at else 0, if keeps_promises { @promised[node] } else { 0 })
 }
 
 fn Coverage.unpaired(self, node: Node) -> Int { @total[node] - @paired[node] }

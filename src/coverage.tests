@@ -27,6 +27,8 @@ fn Coverage.as_assigned(self, demands: [Demand], courses: [Course], boxes: [Int]
   })
 }
 
+fn Coverage.boxes_by_window(self) -> List<Int> { @paired[..@promised.size] }
+
 fn is_at_least(boxes: [Int], promised: [Int]) -> Bool {
   List.filled_by(boxes.size, at => boxes[at] >= promised[at]).all(is_kept => is_kept)
 }
@@ -41,15 +43,14 @@ test "each window gets what `assign` would give it, and only what it can spare i
   var covered = Coverage.new(0, demands, courses), boxes = List.filled(courses.size, 0)
   for step in 0..40 {
     at = rng.below(courses.size)
-    kind = covered.kind_of(courses[at])
     if step == 25 { covered.promise_until(rng.below(9)) }
     if rng.below(2) == 0 {
       added = rng.below(40)
-      covered.add(kind, added)
+      covered.add(covered.fruit_of(courses[at], added))
       boxes[at] += added
     } else {
       most = rng.below(boxes[at] + 1)
-      taken = covered.withdraw(kind, most)
+      taken = covered.withdraw(covered.fruit_of(courses[at], most))
       boxes[at] -= taken
 
       var fewer = copy boxes
@@ -59,6 +60,32 @@ test "each window gets what `assign` would give it, and only what it can spare i
     }
 
     assigned = covered.as_assigned(demands, courses, boxes)
-    expect covered.paired[..assigned.size] == assigned and is_at_least(assigned, covered.promised)
+    expect covered.boxes_by_window() == assigned and is_at_least(assigned, covered.promised)
+  }
+}
+
+test "an exchange gives what `assign` would, and gains no more than it brings to the gaps" (
+  seed: u64,
+) {
+  var rng = random.new(seed), demands = List<Demand>(), courses = List<Course>()
+  for _ in 0..rng.below(25) { demands.push(random_demand(edit rng)) }
+  for _ in 0..8 { courses.push(random_course(edit rng)) }
+
+  var covered = Coverage.new(0, demands, courses), boxes = List.filled(courses.size, 0)
+  for _ in 0..40 {
+    (from, to, last_day) = (rng.below(courses.size), rng.below(courses.size), rng.below(9))
+    removed = covered.fruit_of(courses[from], rng.below(boxes[from] + 1))
+    added = covered.fruit_of(courses[to], rng.below(30))
+    covered.promise_until(9)
+    gaps = covered.gaps_until(last_day)
+    covered.exchange([removed], [added])
+    boxes[from] -= removed.boxes
+    boxes[to] += added.boxes
+
+    assigned = covered.as_assigned(demands, courses, boxes)
+    expect covered.boxes_by_window() == assigned
+    expect covered.keeps_promises() == is_at_least(assigned, covered.promised)
+    brought = gaps.share_of([added]) - gaps.share_of([removed])
+    expect covered.gain_until(last_day) <= min(brought, gaps.lacking)
   }
 }

@@ -1,20 +1,29 @@
-// The planner's report: the runs to start, the orders that are short, and the fruit that will
-// spoil.
+// The planner's report: the paces to change, the runs to start, the orders that are short, and the
+// fruit that will spoil.
 import format
 import json { Json }
 import time { Date, DayNumber }
-import ./allocation
+import ./allocation { Supply }
 import ./batches { Batch }
 import ./lots { Lot }
 import ./orders { Terms }
+import ./pacing { Programs }
 import ./planning { Plan }
 import ./projection
-import ./ripening { Course, Program }
+import ./ripening { Course, Pace, Program, ProgramDays }
 import ./rooms { Room }
 import ./schedule { Schedule }
 import ./stock { Stock }
 
-pub data Report is Json { proposals: List<Proposal>, gaps: List<Gap>, at_risk: List<Risk> }
+pub data Report is Json {
+  pace_changes: List<Change>,
+  proposals: List<Proposal>,
+  gaps: List<Gap>,
+  at_risk: List<Risk>,
+}
+
+// A change that's to be made today. The rest of the report assumes that it has been.
+pub data Change { room_id: Int, pace: Pace, days: ProgramDays }
 
 // `program` and each of `loads` are the bodies that start and load the room.
 pub data Proposal {
@@ -45,18 +54,41 @@ pub data Warehouse { now: Stock, rooms: List<Room>, lots: List<Lot> }
 pub fn Warehouse.report(self, days: Int) -> Report {
   today = @now.today.day_number()
   last_day = today + days - 1
-  plan = planning.propose(today, last_day, @now.demands, @now.supplies, @free_schedule())
+  plan =
+    planning.propose(today, last_day, @now.demands, @now.supplies, @programs(), @free_schedule())
   unassigned = projection.left_after(plan.supplies, plan.assignments)
-  risks = @overripe_risks(unassigned)
+  risks = @overripe_risks(plan.supplies, unassigned)
     + @spare_risks(plan.schedule, unassigned)
     + @green_risks(plan.schedule)
   Report {
+    pace_changes: @pace_changes(plan),
     proposals: @proposals(plan, unassigned).sorted_by(each => (each.start_on, each.room_id)),
     gaps: @gaps(plan, last_day).sorted_by(gap => gap.terms.value.delivery_on),
     at_risk: risks
       .filter(risk => risk.unsellable_on.day_number() <= last_day)
       .sorted_by(risk => risk.unsellable_on),
   }
+}
+
+fn Warehouse.programs(self) -> Programs {
+  var positions = Map<Int, Size>()
+  for at, room in @rooms { positions[room.id.value] = at }
+  Programs {
+    running: @rooms.map(room => room.running(@now.today)),
+    room_of: @now.started.map(batch => {
+      if batch.unloaded_on is none { positions.get(batch.room_id) } else { none }
+    }),
+  }
+}
+
+fn Warehouse.pace_changes(self, plan: Plan) -> List<Change> {
+  var changes = List<Change>()
+  for at, room in @rooms {
+    change = plan.changes[at] else continue
+    changes.push(Change { room_id: room.id.value, pace: change.pace, days: change.days })
+  }
+
+  changes
 }
 
 fn Warehouse.waiting_in(self, room: Room) -> List<Batch> {
@@ -168,15 +200,15 @@ fn Warehouse.gaps(self, plan: Plan, last_day: DayNumber) -> List<Gap> {
   gaps
 }
 
-fn Warehouse.overripe_risks(self, unassigned: [Int]) -> List<Risk> {
-  require unassigned.size >= @now.started.size
+fn Warehouse.overripe_risks(self, supplies: [Supply], unassigned: [Int]) -> List<Risk> {
+  require supplies.size >= @now.started.size and unassigned.size >= @now.started.size
 
   // There's one for each batch with boxes that no order takes, and it has that batch's figures.
   claim every risk in result {
     any at, batch in @now.started {
       risk.batch_id == batch.id
         and risk.boxes == unassigned[at]
-        and risk.unsellable_on.day_number() == @now.supplies[at].course.unsellable_on()
+        and risk.unsellable_on.day_number() == supplies[at].course.unsellable_on()
     }
   }
 
@@ -194,7 +226,7 @@ fn Warehouse.overripe_risks(self, unassigned: [Int]) -> List<Risk> {
       lot_id: batch.lot_id,
       batch_id: batch.id,
       boxes: unassigned[at],
-      unsellable_on: Date.from_day_number(@now.supplies[at].course.unsellable_on()),
+      unsellable_on: Date.from_day_number(supplies[at].course.unsellable_on()),
     })
   }
 

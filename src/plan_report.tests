@@ -2,7 +2,7 @@ import keys
 import server/scenarios
 import ./scenes {
   add_lot, add_room, admin, check_color, load_room, order_for, pass_days, short_of, start_batch,
-  unload_room, with_server,
+  start_full_room, unload_room, with_server,
 }
 
 with scenarios, Keys, keys.KeyChecks = scenes.fake_keys()
@@ -46,6 +46,10 @@ fn carry_out(proposal: Proposal) {
   expect admin().post("{path}/start", json.encode(proposal.program)).status() == 200
 }
 
+fn make(change: Change) {
+  expect scenes.set_pace(change.room_id, change.pace.text(), change.days).status() == 200
+}
+
 fn unload_if_finished(room: Int) {
   if admin().get("/rooms").text_at("items.{room - 1}.state") == "finished" { _ = unload_room(room) }
 }
@@ -63,6 +67,7 @@ test "a busy room is proposed from the day that its program ends" {
     lot = add_lot(pallets: 5)
     _ = order_for(9, 3, 3, boxes: 40)
     later = order_for(10, 3, 3, boxes: 40).int_at("id")
+    pass_days(4)  // Until then, a change of pace could fill both.
 
     expect admin().get("/plan").json_at("proposals")
       == """
@@ -71,7 +76,7 @@ test "a busy room is proposed from the day that its program ends" {
         "boxes":50,"spare_boxes":10,"order_ids":[{later}]}]
         """.replace("\n", "")
     expect current_plan().gaps.map(gap => gap.short_after_plan) == [40, 0]
-    expect current_plan(days: 9).gaps.size == 1 and current_plan(days: 9).proposals.is_empty()
+    expect current_plan(days: 5).gaps.size == 1 and current_plan(days: 5).proposals.is_empty()
   })
 }
 
@@ -193,5 +198,65 @@ test "fruit that a proposal would ripen for no order is at risk" {
 
     carry_out(current_plan().proposals[0])
     expect risks(days: 13) == ["30 of lot 2 overripe on 2027-03-13"]
+  })
+}
+
+// ## Changes of pace. Day 0 is March 1.
+
+fn check_both(color: Str) {
+  for batch in [1, 2] { expect check_color(batch, color).status() == 201 }
+}
+
+fn Report.gap_sizes(self) -> List<(Int, Int)> {
+  @gaps.map(gap => (gap.short, gap.short_after_plan))
+}
+
+// Order 1 wants all of room 1 at 4 on day 6. It's day 3, and the fruit has been found behind.
+fn with_fruit_behind(scene: fn()) {
+  with_server(() => {
+    start_full_room()
+    _ = order_for(7, 4, 4, boxes: 960)
+    pass_days(3)
+    check_both("2.0")
+    scene()
+  })
+}
+
+test "a room is warmed if its fruit would be too green, and only the plan assumes that it is" {
+  with_fruit_behind(() => {
+    plan = current_plan()
+    expect admin().get("/plan").json_at("pace_changes") == `[{"room_id":1,"pace":0.7,"days":6}]`
+    expect plan.gap_sizes() == [(960, 0)] and plan.at_risk == [] and plan.proposals == []
+    expect short_of(1) == 960 and not admin().get("/rooms").contains("pace")
+
+    make(plan.pace_changes[0])
+    expect short_of(1) == 0 and current_plan().pace_changes == []
+  })
+}
+
+test "fruit that a change leaves over is at risk on the day that the change gives it" {
+  with_fruit_behind(() => {
+    _ = admin().patch("/orders/1", `{"boxes":900}`)
+    expect risks(days: 14) == ["60 of lot 1 overripe on 2027-03-15"]
+  })
+}
+
+test "no room is changed at the cost of a later order, even one after the plan's days" {
+  with_fruit_behind(() => {
+    expect order_for(10, 4, 5, boxes: 960).int_at("short") == 0
+    plan = current_plan(days: each(4, 14))
+    expect plan.pace_changes == [] and plan.gap_sizes() == [(960, 960)]
+  })
+}
+
+test "a change leaves alone the fruit that came out of its room earlier" {
+  with_server(() => {
+    _ = start_batch("A", pallets: 1, days: 4, target_color: 4)
+    pass_days(4)
+    _ = [unload_room(1), load_room(1, add_lot(pallets: 1), 1), scenes.start_room(1, 8, 2)]
+    _ = [order_for(9, 6, 6, boxes: 50), order_for(9, 4, 4, boxes: 50)]
+    plan = current_plan()
+    expect plan.pace_changes == [Change { room_id: 1, pace: 0.8, days: 4 }]
+    expect plan.gap_sizes() == [(50, 0)]
   })
 }

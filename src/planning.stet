@@ -1,15 +1,22 @@
 // Proposes which rooms to start, when, and on which program. It takes the gaps soonest first, and
 // gives each the run that fills the most. That isn't always the best plan there is, but it only
 // stops when no further run or pallet could help any gap, and it keeps no run that it could do
-// without.
+// without. Then src/pacing looks for rooms to warm or cool, and the two take turns until neither
+// can do better.
 import time { DayNumber }
 import ./allocation { Assignment, Demand, Supply, Window }
-import ./coverage { Coverage }
-import ./ripening { Course, Program }
+import ./coverage { Fruit }
+import ./pacing { Pacing, Programs }
+import ./ripening { Course, PaceChange, Program }
 import ./schedule { Run, Schedule }
 
-// What would come of the runs in `schedule`.
-pub data Plan { schedule: Schedule, supplies: List<Supply>, assignments: List<Assignment> }
+// What would come of the runs in `schedule`, once each room's change, if it has one, is made.
+pub data Plan {
+  changes: List<PaceChange?>,
+  schedule: Schedule,
+  supplies: List<Supply>,
+  assignments: List<Assignment>,
+}
 
 // Whether the plan's supplies are the real ones, and then one for each run.
 pub spec fn Plan.adds_runs_to(self, real: [Supply]) -> Bool {
@@ -27,19 +34,26 @@ pub fn propose(
   last_day: DayNumber,
   demands: [Demand],
   supplies: [Supply],
+  programs: Programs,
   free: Schedule,
 ) -> Plan {
   claim allocation.is_sound(demands, result.supplies, result.assignments)
-  claim result.adds_runs_to(supplies)
+  claim result.adds_runs_to(programs.applied(result.changes, supplies))
 
-  due = demands.filter(demand => demand.window.day <= last_day)
-  courses = supplies.map(supply => supply.course) + run_courses(today, last_day)
-  var covered = Coverage.new(today, due, courses)
-  for supply in supplies { covered.add(covered.kind_of(supply.course), supply.boxes) }
+  var paced = Pacing.new(today, last_day, demands, supplies, programs, free)
+  unchanged = programs.applied(paced.changes, supplies)
+  gentle = propose_in(:gentle, today, last_day, demands, unchanged, paced, [])
+  hurried = propose_in(:hurried, today, last_day, demands, unchanged, paced, [])
+  style: Style = if hurried.boxes_assigned() > gentle.boxes_assigned() { :hurried } else { :gentle }
 
-  gentle = propose_in(:gentle, today, last_day, demands, supplies, covered, free)
-  hurried = propose_in(:hurried, today, last_day, demands, supplies, covered, free)
-  if hurried.boxes_assigned() > gentle.boxes_assigned() { hurried } else { gentle }
+  // Starting from the runs means that a change can't crowd out a run that would have filled more.
+  var plan = if style == :hurried { hurried } else { gentle }
+  while paced.improve(plan.schedule.runs) {
+    changed = programs.applied(paced.changes, supplies)
+    plan = propose_in(style, today, last_day, demands, changed, paced, plan.schedule.runs)
+  }
+
+  plan
 }
 
 fn Plan.boxes_assigned(self) -> Int { @assignments.sum(each => Int(each.boxes)) }
@@ -66,15 +80,16 @@ fn propose_in(
   last_day: DayNumber,
   demands: [Demand],
   real: [Supply],
-  without_runs: Coverage,
-  unbooked: Schedule,
+  paced: Pacing,
+  first_runs: [Run],
 ) -> Plan {
   claim allocation.is_sound(demands, result.supplies, result.assignments)
-  claim result.adds_runs_to(real)
+  claim result.adds_runs_to(real) and result.changes == paced.changes
 
   due = demands.filter(demand => demand.window.day <= last_day)
-  var free = copy unbooked
+  var free = paced.unbooked.with_runs(first_runs)
   loop {
+    free = paced.unbooked.with_runs(needed_runs(free, paced))
     supplies = real + free.runs.map(run => run.supply())
     assignments = allocation.assign(demands, supplies)
     runs_before = free.runs.size
@@ -86,12 +101,9 @@ fn propose_in(
 
     if free.runs.size == runs_before {
       fuller = if gaps.is_empty() { none } else { topped_up(free, due, supplies) }
-      free = fuller else return Plan { schedule: free, supplies, assignments }
+      free = fuller
+        else return Plan { changes: paced.changes, schedule: free, supplies, assignments }
     }
-
-    needed = needed_runs(free, copy without_runs, last_day)
-    free = copy unbooked
-    for run in needed { free.book(run) }
   }
 }
 
@@ -118,23 +130,20 @@ fn boxes_by_course(supplies: [Supply]) -> Map<Course, Int> {
 }
 
 // One run's spare boxes can do another's job. So this cuts back each run, from the last that was
-// booked, as far as it can without any demand getting less.
-fn needed_runs(planned: Schedule, take covered: Coverage, last_day: DayNumber) -> List<Run> {
-  for run in planned.runs { covered.add(covered.kind_of(run.course()), run.boxes) }
-  covered.promise_until(last_day)
-
-  var needed = List<Run>()
+// booked, as far as it can without breaking a promise to any demand.
+fn needed_runs(planned: Schedule, paced: Pacing) -> List<Run> {
+  var covered = paced.covered_with(planned.runs), needed = List<Run>()
   for run in reverse planned.runs {
-    kind = covered.kind_of(run.course())
-    spare = covered.can_spare(kind, run.boxes)
+    fruit = covered.fruit_of(run.course(), run.boxes)
+    spare = covered.can_spare(fruit)
     lighter = planned.lighten(run, spare)
 
     // Fruit that's waiting in a room has to go through it before any other can.
     is_in_the_way = lighter.boxes > 0 and needed.any(later => later.room == run.room)
     if spare == run.boxes and not is_in_the_way {
-      _ = covered.withdraw(kind, run.boxes)
+      _ = covered.withdraw(fruit)
     } else {
-      _ = covered.withdraw(kind, run.boxes - lighter.boxes)
+      _ = covered.withdraw(Fruit { ..fruit, boxes: run.boxes - lighter.boxes })
       needed.push(lighter)
     }
   }
@@ -232,20 +241,6 @@ fn courses_for(window: Window, today: DayNumber) -> List<Course> {
         course = Course { started_on, program: Program { days, target_color } }
         if course.stage_on(window.day) > window.max_color { break }
         if window.accepts(course) { courses.push(course) }
-      }
-    }
-  }
-
-  courses
-}
-
-// Every program and start day, from today on, whose fruit is out by `last_day`.
-fn run_courses(today: DayNumber, last_day: DayNumber) -> List<Course> {
-  var courses = List<Course>()
-  for days in ripening.fewest_days..=ripening.most_days {
-    for target_color in ripening.lowest_target..=ripening.highest_target {
-      for started_on in today..(last_day - days + 1) {
-        courses.push(Course { started_on, program: Program { days, target_color } })
       }
     }
   }

@@ -6,11 +6,15 @@ fn wanted(day: DayNumber, min_color: RipeStage, max_color: RipeStage, boxes: Box
   Demand { boxes, window: Window { day, min_color, max_color } }
 }
 
+fn none_ripening(rooms: [Room], supplies: [Supply]) -> Programs {
+  Programs { running: List.filled(rooms.size, none), room_of: List.filled(supplies.size, none) }
+}
+
 // Plans on day 0, with empty rooms of these sizes and plenty of fruit, at 10 boxes a pallet.
 fn plan_for(demands: [Demand], capacities: [Size], supplies: [Supply] = []) -> List<Text> {
   rooms = capacities.map(capacity => Room { capacity, free_on: 0 })
   free = Schedule.new(rooms, [Lot { pallets: 100, boxes_per_pallet: 10, green_until: 30 }])
-  propose(0, 13, demands, supplies, free).schedule.runs.map(run => {
+  propose(0, 13, demands, supplies, none_ripening(rooms, supplies), free).schedule.runs.map(run => {
     "{run.boxes} in room {run.room}, days {run.start_on}-{run.course().ready_on()}, to {run.program.target_color}"
   })
 }
@@ -125,22 +129,36 @@ fn random_supply(edit rng: random.Rng) -> Supply {
 }
 
 fn check_plan(last_day: DayNumber, demands: [Demand], real: [Supply], rooms: [Room], lots: [Lot]) {
-  plan = propose(0, last_day, demands, real, Schedule.new(rooms, lots))
+  plan = propose(0, last_day, demands, real, none_ripening(rooms, real), Schedule.new(rooms, lots))
+  check_runs(plan, last_day, demands, real, rooms, lots, before: lacking(demands, real))
+}
+
+// `real` and `rooms` have the plan's changes. `before` is what each demand lacks without the plan.
+fn check_runs(
+  plan: Plan,
+  last_day: DayNumber,
+  demands: [Demand],
+  real: [Supply],
+  rooms: [Room],
+  lots: [Lot],
+  before: [Int],
+) {
   runs = plan.schedule.runs
   expect can_be_done(rooms, lots, runs)
   expect plan.supplies == real + runs.map(run => run.supply())
 
   // No order is the worse for the plan.
-  before = shortfalls(demands, allocation.assign(demands, real))
   after = shortfalls(demands, plan.assignments)
   for at in 0..demands.size { expect after[at] <= before[at] }
 
-  // If the operators could do any less, an order would be the worse for it.
+  // If the operators could do any less, an order would be the worse for it. One that's due later
+  // only counts if it would get less than without the plan.
   due = demands.filter(demand => demand.window.day <= last_day)
   short = total_short(due, plan.supplies)
   for fewer in lesser_plans(lots, runs) {
     if not can_be_done(rooms, lots, fewer) { continue }
-    expect total_short(due, real + fewer.map(run => run.supply())) > short
+    supplies = real + fewer.map(run => run.supply())
+    expect total_short(due, supplies) > short or not is_no_worse(lacking(demands, supplies), before)
   }
 
   // A pallet or a run can help an order directly, or by freeing the fruit that another order holds.
@@ -192,8 +210,14 @@ fn fuller_plans(lots: [Lot], runs: [Run]) -> List<List<Run>> {
   plans
 }
 
-fn total_short(demands: [Demand], supplies: [Supply]) -> Int {
-  shortfalls(demands, allocation.assign(demands, supplies)).sum()
+fn lacking(demands: [Demand], supplies: [Supply]) -> List<Int> {
+  shortfalls(demands, allocation.assign(demands, supplies))
+}
+
+fn total_short(demands: [Demand], supplies: [Supply]) -> Int { lacking(demands, supplies).sum() }
+
+fn is_no_worse(short: [Int], than: [Int]) -> Bool {
+  List.filled_by(short.size, at => short[at] <= than[at]).all(is_fine => is_fine)
 }
 
 // Walks through the days as the operators would. It's false if a room is busy or overfull, or if
@@ -254,4 +278,166 @@ fn could_add_run(rooms: [Room], lots: [Lot], runs: [Run], course: Course) -> Boo
   }
 
   false
+}
+
+// ## Changes of pace, against a search that tries everything
+
+// A warehouse on day 0.
+data World {
+  last_day: DayNumber,
+  demands: List<Demand> = [],
+  real: List<Supply> = [],
+  programs: Programs = Programs {},
+  rooms: List<Room> = [],
+  lots: List<Lot> = [],
+}
+
+// Adds a room in the middle of its program. It may have been changed before, or even today, and its
+// batches may have been checked or all thrown away.
+fn World.add_ripening_room(edit self, edit rng: random.Rng) {
+  program = Program { days: 4 + rng.below(5), target_color: 2 + rng.below(4) }
+  day = rng.below(program.days)
+  var now = PaceChange { day, pace: program.average_pace(), days: program.days }
+  var course = Course { started_on: -day, program }
+  if rng.below(4) == 0 {
+    now.pace = ripening.Tenths.units(1 + rng.below(10))
+    now.days = max(4 + rng.below(5), day + 1)
+    course.changes.push(PaceChange { ..now, day: rng.below(day + 1) })
+  }
+
+  for _ in 0..[0, 1, 1, 1, 2, 2, 3][rng.below(7)] {
+    if rng.below(2) == 0 {
+      course.last_check = ripening.Check {
+        day: 0,
+        color: ripening.Tenths.units(10 + rng.below(40)),
+      }
+    }
+
+    @real.push(Supply { boxes: 5 + rng.below(40), course })
+    @programs.room_of.push(@rooms.size)
+  }
+
+  @programs.running.push(now)
+  @rooms.push(Room { capacity: 2 + rng.below(5), free_on: now.days - day })
+}
+
+fn random_world(edit rng: random.Rng) -> World {
+  var world = World { last_day: 4 + rng.below(10) }
+  for _ in 0..=rng.below(3) { world.add_ripening_room(edit rng) }
+  for _ in 0..rng.below(3) {
+    fruit = Waiting { pallets: 2, boxes: 15, green_until: rng.below(12) }
+    waiting = if rng.below(4) == 0 { some(fruit) } else { none }
+    world.rooms.push(Room { capacity: 2 + rng.below(5), free_on: 0, waiting })
+    world.programs.running.push(none)
+  }
+
+  if rng.below(3) == 0 {
+    world.real.push(random_supply(edit rng))
+    world.programs.room_of.push(none)
+  }
+
+  for _ in 0..rng.below(4) {
+    world.lots.push(Lot {
+      pallets: 1 + rng.below(12),
+      boxes_per_pallet: 3 + rng.below(10),
+      green_until: rng.below(14),
+    })
+  }
+
+  for _ in 0..2 + rng.below(7) {
+    low = 2 + rng.below(5)
+    high = min(low + rng.below(3), 7)
+    world.demands.push(wanted(1 + rng.below(12), low, high, 1 + rng.below(50)))
+  }
+
+  world
+}
+
+// Every change that the room would accept today.
+fn World.possible_changes(self, room: Size) -> List<PaceChange> {
+  now = @programs.running[room] else return []
+  var changes = List<PaceChange>()
+  for days in 4..=8 {
+    for tenths in 1..=10 {
+      pace = ripening.Tenths.units(tenths)
+      if days > now.day { changes.push(PaceChange { day: now.day, pace, days }) }
+    }
+  }
+
+  changes
+}
+
+// The warehouse once the operators have made these changes.
+fn World.changed(self, changes: [PaceChange?]) -> World {
+  var world = copy self
+  for room, made in changes {
+    change = made else continue
+    world.rooms[room].free_on = change.days - change.day
+    for at, edit supply in world.real {
+      if @programs.room_of[at] != room { continue }
+      supply.course.changes.retain(earlier => earlier.day != change.day)
+      supply.course.changes.push(change)
+    }
+  }
+
+  world
+}
+
+fn World.with_one_change(self, plan: Plan, room: Size, change: PaceChange?) -> World {
+  var changes = copy plan.changes
+  changes[room] = change
+  @changed(changes)
+}
+
+// What each demand lacks after these runs, if they can be done and cost no demand anything.
+fn World.at_no_cost(self, runs: [Run], short: [Int]) -> List<Int>? {
+  if not can_be_done(@rooms, @lots, runs) { return none }
+  after = lacking(@demands, @real + runs.map(run => run.supply()))
+  if is_no_worse(after, than: short) { after } else { none }
+}
+
+fn World.due_short(self, short: [Int]) -> Int {
+  List
+    .filled_by(short.size, at => if @demands[at].window.day <= @last_day { short[at] } else { 0 })
+    .sum()
+}
+
+fn World.check_plan(self) {
+  var plan = propose(0, @last_day, @demands, @real, @programs, Schedule.new(@rooms, @lots))
+  (runs, short) = (copy plan.schedule.runs, shortfalls(@demands, plan.assignments))
+  changed = @changed(plan.changes)
+
+  // A second change on one day is the same as a replacement, so go on with the replaced courses.
+  expect lacking(@demands, changed.real + runs.map(run => run.supply())) == short
+  for at, supply in changed.real { plan.supplies[at] = supply }
+  before = lacking(@demands, @real)
+  check_runs(plan, @last_day, @demands, changed.real, changed.rooms, @lots, before)
+
+  for room, chosen in plan.changes {
+    if chosen is some(change) { @check_change(plan, room, change) }
+    for change in @possible_changes(room) {
+      other = @with_one_change(plan, room, change)
+      if other.at_no_cost(runs, short) is some(after) {
+        expect @due_short(after) == @due_short(short)
+      }
+    }
+  }
+}
+
+// The change would be accepted and is needed, and it only moves the end day if it has to.
+fn World.check_change(self, plan: Plan, room: Size, change: PaceChange) {
+  (runs, short) = (plan.schedule.runs, shortfalls(@demands, plan.assignments))
+  expect @possible_changes(room).has(change)
+  expect @with_one_change(plan, room, none).at_no_cost(runs, short) is none
+
+  days = @programs.running[room]?.days
+  if change.days == days { return }
+  for other in @possible_changes(room).filter(each => each.days == days) {
+    expect @with_one_change(plan, room, other).at_no_cost(runs, short) is none
+  }
+}
+
+test "a plan keeps its rules with its changes, has none to spare, and misses none" (seed: u64) {
+  var rng = random.new(seed)
+  for _ in 0..3 { random_world(edit rng).check_plan() }
 }

@@ -32,6 +32,11 @@ pub data Program is Json, Row { days: ProgramDays, target_color: Target }
 // The color that's gained in a day.
 pub type Pace = Tenths where 0.1 <= it <= 1.0
 
+pub const slowest: Pace = 0.1
+pub const fastest: Pace = 1.0
+
+pub fn Program.average_pace(self) -> Pace { Tenths.units((@target_color - 1) * 10 / @days) }
+
 // A day of a program, which starts on day 0.
 pub type ProgramDay = Int where 0 <= it < most_days
 

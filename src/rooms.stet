@@ -13,7 +13,7 @@ import server/verbs { Verbs }
 import ./access { Login, Operator, Planner, Rooms }
 import ./calendar
 import ./lots { Pallets }
-import ./ripening { Pace, Program, ProgramDays, Target }
+import ./ripening { Pace, PaceChange, Program, ProgramDay, ProgramDays, Target }
 
 pub fn add_routes(edit router: http.Router<Login>) {
   router.change("POST /rooms", add_room)
@@ -68,6 +68,14 @@ fn Room.state(self, today: Date) -> State {
   if @run_id is none { return :empty }
   end = @ends_on else return :loading
   if today < end { :ripening } else { :finished }
+}
+
+// How the room's program stands today, if it's ripening.
+pub fn Room.running(self, today: Date) -> PaceChange? {
+  if @state(today) != :ripening { return none }
+  day = try ProgramDay.of(today.day_number() - (try @started_on).day_number())
+  program = Program { days: try @days, target_color: try @target_color }
+  PaceChange { day, pace: @pace else program.average_pace(), days: program.days }
 }
 
 data RoomView is Json {

@@ -37,6 +37,18 @@ pub fn Schedule.new(rooms: [Room], lots: [Lot]) -> Schedule {
   }
 }
 
+// Says when a room's present program ends. No run may be booked there for an earlier day.
+pub fn Schedule.move_end(edit self, room: Size, ends_on: DayNumber) {
+  @rooms[room].free_on = ends_on
+}
+
+// Books runs that are known to fit, in the order that they were first booked.
+pub fn Schedule.with_runs(self, runs: [Run]) -> Schedule {
+  var planned = copy self
+  for run in runs { planned.book(run) }
+  planned
+}
+
 // A room can be unloaded and started again on the same day.
 fn Schedule.can_run(self, room: Size, course: Course) -> Bool {
   Room { free_on, waiting, .. } = @rooms[room]

@@ -99,15 +99,16 @@ fn Model.start(edit self, room: Int, days: Int, target: Int) {
   }
 }
 
-fn Model.set_pace(edit self, room: Int, pace: Int, days: Int?) {
+// Returns whether it was accepted.
+fn Model.set_pace(edit self, room: Int, pace: Int, days: Int?) -> ignorable Bool {
   today = @today
   reply = scenes.set_pace(room, "{pace / 10}.{pace % 10}", days)
   inside = @fruit.first_where(fruit => fruit.is_in(room) and not fruit.is_ready(today))
   started = inside?.started
   if started is none { expect reply.text_at("code") == "not_ripening" }
-  Started { day: first_day, days: first_length, .. } = started else return
+  Started { day: first_day, days: first_length, .. } = started else return false
   end = days.map(count => first_day + count) else inside?.moved_end else (first_day + first_length)
-  if not is_accepted(reply, end > today) { return }
+  if not is_accepted(reply, end > today) { return false }
 
   expect reply.text_at("ends_on") == "2027-03-{end.zero_pad(2)}" and tenths(reply, "pace") == pace
   for edit fruit in @fruit {
@@ -115,6 +116,8 @@ fn Model.set_pace(edit self, room: Int, pace: Int, days: Int?) {
     fruit.moved_end = end
     for day in today..end { fruit.paces[day] = pace }
   }
+
+  true
 }
 
 fn Model.unload(edit self, room: Int) {
@@ -373,9 +376,14 @@ fn Model.compare_risks(self) {
     == @pallets * boxes_per_pallet + @fruit.sum(fruit => fruit.boxes)
 }
 
-// Checks that every proposal could be carried out, and carries out today's.
+// Makes the plan's changes, checks that every proposal could be carried out, and carries out
+// today's.
 fn Model.follow_plan(edit self) {
   plan = json.decode<Report>(admin().get("/plan").body) catch e { panic("{e}") }
+  for change in plan.pace_changes {
+    expect @set_pace(change.room_id, change.pace.units, change.days)
+  }
+
   var pallets = @pallets, free_on = Map<Int, Int>()
   for proposal in plan.proposals {
     (room, day) = (proposal.room_id, proposal.start_on.day)
