@@ -41,7 +41,7 @@
 - In choosing which rooms to start, a plan may go by the total of boxes, and so leave an earlier order shorter to fill a later one.
 - A plan never unloads a room that hasn't been started. Fruit that's waiting there goes first, so if that will have turned by the day that the room is needed, the room isn't used until someone unloads it.
 - A plan only proposes runs and changes for the orders that are due within its days, even if a later order's room would have to start by then. The exception is a run that replaces what a change takes from a later order.
-- A proposal loads whole pallets, of the fruit that will turn soonest, and prefers a room that's already loaded. Fruit comes out as near its delivery day as it can, on a program as near six days as it can, unless finishing early fills more boxes.
+- A proposal loads whole pallets, of the fruit that will turn soonest, and prefers a room that's already loaded. A run that goes with a change takes another room, or fuller pallets, if it would otherwise be too small. Fruit comes out as near its delivery day as it can, on a program as near six days as it can, unless finishing early fills more boxes.
 - A proposal may be for an order that already has fruit, to free that fruit for an order that no run could reach in time.
 - Fruit is at risk if no order takes it, even after the proposals, and it's unsellable within the plan's days. That includes a proposal's spare boxes, which are counted against the last pallets to go into its room.
 - `ADMIN_TOKEN` signs in as account 1, and only changing the setting ends it. A token that's issued to account 1 is a second one, and outlasts that change.

@@ -99,14 +99,21 @@ pub fn Coverage.promise_until(edit self, last_day: DayNumber) {
   for window in @windows_until(last_day) { @promised[window] = @paired[window] }
 }
 
-// A window's demands are filled in turn, so if it has as many boxes, so has each of them.
-pub fn Coverage.keeps_promises(self) -> Bool {
+// The windows that get less than they were promised. A window's demands are filled in turn, so if
+// it has as many boxes, so has each of them.
+fn Coverage.broken(self) -> List<Node> {
+  var windows = List<Node>()
   for window, boxes in @promised {
-    if @paired[window] < boxes { return false }
+    if @paired[window] < boxes { windows.push(window) }
   }
 
-  true
+  windows
 }
+
+pub fn Coverage.keeps_promises(self) -> Bool { @broken().is_empty() }
+
+// How many boxes it would take, at the least, to keep every promise.
+pub fn Coverage.owed(self) -> Int { @broken().sum(window => @promised[window] - @paired[window]) }
 
 // How many more boxes the demands up to that day get than they were promised.
 pub fn Coverage.gain_until(self, last_day: DayNumber) -> Int {
@@ -125,6 +132,20 @@ pub fn Bottleneck.share_of(self, fruit: [Fruit]) -> Int {
 pub fn Coverage.gaps_until(self, last_day: DayNumber) -> Bottleneck {
   short = @windows_until(last_day).filter(window => @unpaired(window) > 0)
   Bottleneck { lacking: short.sum(window => @unpaired(window)), kinds: @search(short).taken }
+}
+
+// The kinds of fruit that could both make up every broken promise and bring a gain up to that day.
+// Others certainly can't.
+pub fn Coverage.kinds_to_gain(self, last_day: DayNumber) -> BitSet {
+  due = @windows_until(last_day)
+  var kinds = if due.any(window => @paired[window] > @promised[window]) {
+    BitSet.new().complement(@total.size)
+  } else {
+    @search(due.filter(window => @promised[window] < @total[window])).taken
+  }
+
+  for window in @broken() { kinds.retain_all(@search([window]).taken) }
+  kinds
 }
 
 // ## Adding and taking away

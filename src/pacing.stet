@@ -3,7 +3,7 @@
 // Rooms are known by their positions.
 import time { DayNumber }
 import ./allocation { Demand, Supply }
-import ./coverage { Bottleneck, Coverage, Fruit }
+import ./coverage { Bottleneck, Coverage, Fruit, Kind }
 import ./ripening { Course, PaceChange, Tenths }
 import ./schedule { Run, Schedule }
 
@@ -42,9 +42,15 @@ data Option { change: PaceChange?, ends_on: DayNumber, fruit: List<Fruit> }
 
 data Room { at: Size, options: List<Option>, chosen: Size = 0 }
 
+// How many more boxes an option would bring to a bottleneck than the chosen one does.
+fn Room.brings(self, option: Size, to: Bottleneck) -> Int {
+  to.share_of(@options[option].fruit) - to.share_of(@options[@chosen].fruit)
+}
+
 pub type Pacing {
   last_day: DayNumber,
   rooms: List<Room>,  // those that are ripening
+  run_courses: List<Course>,
 
   // These have the changes that are chosen, and no runs.
   pub readonly changes: List<PaceChange?>,
@@ -70,7 +76,8 @@ pub fn Pacing.new(
   // A demand that's due after all of this fruit has spoiled has nothing to lose.
   spoiled_on = supplies.map(supply => supply.course.unsellable_on()).max() else today
   horizon = max(last_day, spoiled_on)
-  var courses = supplies.map(supply => supply.course) + run_courses(today, horizon)
+  run_courses = courses_until(today, horizon)
+  var courses = supplies.map(supply => supply.course) + run_courses
   for at, running in programs.running {
     for change in options_for(running else continue) {
       for course, _ in inside[at] { courses.push(after(change, course)) }
@@ -93,11 +100,18 @@ pub fn Pacing.new(
     rooms.push(Room { at, options })
   }
 
-  Pacing { last_day, rooms, changes: List.filled(programs.running.size, none), unbooked, covered }
+  Pacing {
+    last_day,
+    rooms,
+    run_courses,
+    changes: List.filled(programs.running.size, none),
+    unbooked,
+    covered,
+  }
 }
 
 // Every program and start day, from today on, whose fruit is out by `last_day`.
-fn run_courses(today: DayNumber, last_day: DayNumber) -> List<Course> {
+fn courses_until(today: DayNumber, last_day: DayNumber) -> List<Course> {
   var courses = List<Course>()
   for days in ripening.fewest_days..=ripening.most_days {
     for target_color in ripening.lowest_target..=ripening.highest_target {
@@ -119,57 +133,152 @@ pub fn Pacing.covered_with(self, runs: [Run]) -> Coverage {
   covered
 }
 
-// Goes through the rooms once, and returns whether that altered the plan.
-pub fn Pacing.improve(edit self, runs: [Run]) -> Bool {
-  if @rooms.is_empty() { return false }
-  var draft = Draft { last_day: @last_day, runs, covered: @covered_with(runs) }
+// Goes through the rooms once, and returns the runs that the plan then has, or none if it's
+// unaltered. Of new runs that do equally well, it takes the one with the least `cost`.
+pub fn Pacing.improve(edit self, runs: [Run], cost: fn(Course) -> (Int, Int)) -> List<Run>? {
+  if @rooms.is_empty() { return none }
+  covered = @covered_with(runs)
+  openings = @run_courses
+    .sorted_by(course => (course.ready_on() > @last_day, cost(course)))
+    .map(course => Opening { course, kind: covered.fruit_of(course, 0).kind })
+
+  gaps = covered.gaps_until(@last_day)
+  var draft = Draft {
+    last_day: @last_day,
+    planned: @unbooked.with_runs(runs),
+    covered,
+    gaps,
+    openings,
+  }
+
   var is_altered = false
   for edit room in @rooms {
-    move = draft.best_move(room)
-    if move.option == room.chosen { continue }
-
+    move = draft.best_move(room) else continue
     (was, now) = (room.options[room.chosen], room.options[move.option])
     @covered.exchange(was.fruit, now.fruit)
     @unbooked.move_end(room.at, now.ends_on)
     @changes[room.at] = now.change
-    draft.covered.exchange(was.fruit, now.fruit)
-    draft.covered.promise_until(@last_day)
+    draft.make(room, move)
     room.chosen = move.option
     is_altered = true
   }
 
-  is_altered
+  if is_altered { draft.planned.runs } else { none }
 }
 
 // ## The search in one room
 
+// A course that a new run could take, if there's a room and fruit for it.
+data Opening { course: Course, kind: Kind }
+
 // The plan as it stands.
-data Draft { last_day: DayNumber, runs: List<Run>, covered: Coverage }
+data Draft {
+  last_day: DayNumber,
+  planned: Schedule,
+  covered: Coverage,
+  gaps: Bottleneck,
+  openings: List<Opening>,
+}
 
-// Taking one of a room's options, which fills `gain` more boxes within the plan's days.
-data Move { option: Size, gain: Int = 0 }
+// Taking one of a room's options, which fills `gain` more boxes within the plan's days. A run
+// that's added with it is as large as it could be.
+data Move { option: Size, gain: Int = 0, added: Run? = none }
 
-// Since doing nothing is the first option, a change that's to spare is beaten by taking it back.
-// Every move that's made beats the plan as it stands, so the search comes to an end.
-fn Move.beats(self, other: Move) -> Bool { (-@gain, @option) < (-other.gain, other.option) }
+// The least is the best. Doing nothing is the first option, so a change that's to spare loses to
+// taking it back. Every move that's made ranks ahead of the plan as it stands, so the search ends.
+fn rank(gain: Int, more_runs: Int, option: Size) -> (Int, Int, Size) { (-gain, more_runs, option) }
 
-fn Draft.best_move(self, room: Room) -> Move {
-  current = room.options[room.chosen]
-  gaps = @covered.gaps_until(@last_day)
-  var best = Move { option: room.chosen }
-  var emptied = copy @covered
-  emptied.exchange(current.fruit, [])
-  for at, option in room.options {
-    if @runs.any(run => run.room == room.at and run.start_on < option.ends_on) { continue }
-    brought = gaps.share_of(option.fruit) - gaps.share_of(current.fruit)
-    if not Move { option: at, gain: min(brought, gaps.lacking) }.beats(best) { continue }
+fn Move.rank(self) -> (Int, Int, Size) {
+  rank(@gain, if @added is none { 0 } else { 1 }, @option)
+}
 
-    var trial = copy emptied
-    trial.exchange([], option.fruit)
-    if not trial.keeps_promises() { continue }
-    move = Move { option: at, gain: trial.gain_until(@last_day) }
-    if move.beats(best) { best = move }
+fn Draft.make(edit self, room: Room, move: Move) {
+  option = room.options[move.option]
+  @covered.exchange(room.options[room.chosen].fruit, option.fruit)
+  @planned.move_end(room.at, option.ends_on)
+  if move.added is some(largest) {
+    fruit = @covered.fruit_of(largest.course(), largest.boxes)
+    var trial = copy @covered
+    trial.add(fruit)
+    trial.promise_until(@last_day)
+    run = @planned.cut_to(largest, max(largest.boxes - trial.withdraw(fruit), 1))
+    @covered.add(Fruit { ..fruit, boxes: run.boxes })
+    @planned.book(run)
   }
 
-  best
+  @covered.promise_until(@last_day)
+  @gaps = @covered.gaps_until(@last_day)
+}
+
+// The best move, if any is better than leaving the room as the plan has it. A trial takes far
+// longer than a bound on what it could gain, so most are ruled out by those.
+fn Draft.best_move(self, room: Room) -> Move? {
+  booked = @planned.runs.filter(run => run.room == room.at)
+  var best = Move { option: room.chosen }, emptied = copy @covered
+  emptied.exchange(room.options[room.chosen].fruit, [])
+  for at, option in room.options {
+    if booked.any(run => run.start_on < option.ends_on) { continue }
+    openings = @openings_for(room, at)
+    if openings.is_empty() and rank(@most_gain(room, at), 0, at) >= best.rank() { continue }
+
+    var changed = copy emptied
+    changed.exchange([], option.fruit)
+    if changed.keeps_promises() {
+      alone = Move { option: at, gain: changed.gain_until(@last_day) }
+      if alone.rank() < best.rank() { best = alone }
+
+      // Any run that it makes useful is found when the runs are next planned.
+      if alone.gain > 0 { continue }
+    }
+
+    @try_adding(edit best, room, at, changed, openings)
+  }
+
+  if best.option == room.chosen { none } else { best }
+}
+
+// A bound on what an option could gain, with this other fruit.
+fn Draft.most_gain(self, room: Room, option: Size, added: [Fruit] = []) -> Int {
+  min(room.brings(option, @gaps) + @gaps.share_of(added), @gaps.lacking)
+}
+
+// No run that could be booked as things are would help a gap. So unless the option's own fruit gets
+// further, a gap can only gain from a run in the days that it frees the room.
+fn Draft.openings_for(self, room: Room, option: Size) -> List<Opening> {
+  if @most_gain(room, option) > 0 { return @openings }
+  (sooner, later) = (room.options[option].ends_on, room.options[room.chosen].ends_on)
+  @openings.filter(each => sooner <= each.course.started_on < later and @gaps.kinds.has(each.kind))
+}
+
+// Tries an option with each run that could go with it. `changed` has the option's fruit.
+fn Draft.try_adding(
+  self,
+  edit best: Move,
+  room: Room,
+  option: Size,
+  changed: Coverage,
+  openings: [Opening],
+) {
+  if openings.is_empty() { return }
+  (kinds, owed) = (changed.kinds_to_gain(@last_day), changed.owed())
+  if not openings.any(each => kinds.has(each.kind)) { return }
+
+  var moved = copy @planned, tried = Map<Kind, Int>(), has_gained = false
+  moved.move_end(room.at, room.options[option].ends_on)
+  for Opening { course, kind } in openings {
+    // A run that can't get to a gap only makes up for what the option takes, so one is enough.
+    if not kinds.has(kind) or (has_gained and not @gaps.kinds.has(kind)) { continue }
+    run = moved.largest_run(course) else continue
+    if run.boxes < owed or run.boxes <= (tried.get(kind) else 0) { continue }
+    tried[kind] = run.boxes
+
+    fruit = Fruit { kind, boxes: run.boxes }
+    if rank(@most_gain(room, option, [fruit]), 1, option) >= best.rank() { continue }
+    var trial = copy changed
+    trial.add(fruit)
+    move = Move { option, gain: trial.gain_until(@last_day), added: run }
+    if not trial.keeps_promises() or move.gain == 0 { continue }
+    has_gained = true
+    if move.rank() < best.rank() { best = move }
+  }
 }

@@ -249,6 +249,41 @@ test "no room is changed at the cost of a later order, even one after the plan's
   })
 }
 
+test "a run replaces the fruit that a change takes from a later order, even one after the plan's days" {
+  with_fruit_behind(() => {
+    _ = order_for(10, 4, 5, boxes: 960)
+    _ = [add_room("B", 20), add_lot(pallets: 20, boxes_per_pallet: 48)]
+    plan = current_plan(days: each(4, 14))
+    expect plan.pace_changes == [Change { room_id: 1, pace: 0.7, days: 6 }]
+    expect plan.proposals.map(each => (each.room_id, each.pallets(), each.order_ids))
+      == [(2, 20, [2])]
+    expect plan.gap_sizes() == [(960, 0)]
+
+    make(plan.pace_changes[0])
+    expect plan.proposals[0].start_on.day == 4
+    carry_out(plan.proposals[0])
+    expect short_of(1) == 0 and short_of(2) == 0
+  })
+}
+
+test "a program is shortened to fit in another run" {
+  with_server(() => {
+    start_full_room(days: 8, lot_pallets: 40)
+    _ = [order_for(10, 4, 6, boxes: 960), order_for(10, 3, 4, boxes: 960)]
+    pass_days(1)
+    plan = current_plan()
+    [change] = plan.pace_changes else panic("there's one change")
+    [run] = plan.proposals else panic("there's one run")
+    expect change.days is 4 | 5 and run.start_on.day >= 1 + change.days
+    expect run.room_id == 1 and run.pallets() == 20 and plan.gap_sizes() == [(960, 0)]
+
+    make(change)
+    pass_days(run.start_on.day - 2)
+    carry_out(run)
+    expect short_of(1) == 0 and short_of(2) == 0
+  })
+}
+
 test "a change leaves alone the fruit that came out of its room earlier" {
   with_server(() => {
     _ = start_batch("A", pallets: 1, days: 4, target_color: 4)

@@ -48,9 +48,9 @@ pub fn propose(
 
   // Starting from the runs means that a change can't crowd out a run that would have filled more.
   var plan = if style == :hurried { hurried } else { gentle }
-  while paced.improve(plan.schedule.runs) {
+  while paced.improve(plan.schedule.runs, course => style.cost(course)) is some(runs) {
     changed = programs.applied(paced.changes, supplies)
-    plan = propose_in(style, today, last_day, demands, changed, paced, plan.schedule.runs)
+    plan = propose_in(style, today, last_day, demands, changed, paced, runs)
   }
 
   plan

@@ -417,11 +417,56 @@ fn World.check_plan(self) {
     if chosen is some(change) { @check_change(plan, room, change) }
     for change in @possible_changes(room) {
       other = @with_one_change(plan, room, change)
-      if other.at_no_cost(runs, short) is some(after) {
-        expect @due_short(after) == @due_short(short)
+      if @due_short(short) == 0 { continue }
+      for more in [runs] + other.largest_runs(runs).map(run => runs + [run]) {
+        if other.at_no_cost(more, short) is some(after) {
+          expect @due_short(after) == @due_short(short)
+        }
       }
     }
   }
+}
+
+// The largest run that could be added for each day and color that fruit can come out at. More boxes
+// never cost a demand anything, so smaller ones needn't be tried.
+fn World.largest_runs(self, runs: [Run]) -> List<Run> {
+  var left = copy @lots, largest = Map<(Int, Int), Run>()
+  for load in runs.flat_map(run => run.loads) { left[load.lot].pallets -= load.pallets }
+
+  last_day = @demands.map(demand => demand.window.day).max() else 0
+  for room in 0..@rooms.size {
+    for start_on in @rooms[room].free_on..=last_day - 4 {
+      var run = @fill(room, start_on, left, is_first: not runs.any(each => each.room == room))
+      for days in 4..=min(8, last_day - start_on) {
+        run.program.days = days
+        if not can_be_done(@rooms, @lots, runs + [run]) { break }
+        for target_color in 2..=5 {
+          run.program.target_color = target_color
+          key = (start_on + days, target_color)
+          if run.boxes > (largest.get(key)?.boxes else 0) { largest[key] = run }
+        }
+      }
+    }
+  }
+
+  largest.values()
+}
+
+// Fills the room with the fullest pallets that are left and still green.
+fn World.fill(self, room: Size, start_on: DayNumber, left: [Lot], is_first: Bool) -> Run {
+  waiting = if is_first { @rooms[room].waiting } else { none }
+  program = Program { days: 4, target_color: 2 }
+  var run = Run { room, start_on, program, loads: [], boxes: waiting?.boxes else 0 }
+  var space = @rooms[room].capacity - (waiting?.pallets else 0)
+  for lot in List.filled_by(left.size, at => at).sorted_by(at => -left[at].boxes_per_pallet) {
+    pallets = min(space, left[lot].pallets)
+    if pallets == 0 or left[lot].green_until < start_on { continue }
+    run.loads.push(schedule.Load { lot, pallets })
+    run.boxes += pallets * left[lot].boxes_per_pallet
+    space -= pallets
+  }
+
+  run
 }
 
 // The change would be accepted and is needed, and it only moves the end day if it has to.

@@ -24,15 +24,18 @@ pub type Schedule {
   pub readonly rooms: List<Room>,
   pub readonly lots: List<Lot>,  // with the pallets that no run has taken
   oldest_first: List<Size>,      // the lots that have pallets left
+  fullest_first: List<Size>,     // the same, by their boxes on a pallet
   booked: List<List<Course>>,    // for each room
   space: List<Size> = [],        // for each run, how many more pallets its room would hold
 }
 
 pub fn Schedule.new(rooms: [Room], lots: [Lot]) -> Schedule {
+  oldest_first = List.filled_by(lots.size, at => Size(at)).sorted_by(at => lots[at].green_until)
   Schedule {
     rooms,
     lots,
-    oldest_first: List.filled_by(lots.size, at => Size(at)).sorted_by(at => lots[at].green_until),
+    fullest_first: oldest_first.sorted_by(at => -lots[at].boxes_per_pallet),
+    oldest_first,
     booked: List.filled(rooms.size, List<Course>()),
   }
 }
@@ -60,8 +63,18 @@ fn Schedule.can_run(self, room: Size, course: Course) -> Bool {
 
 // Whole pallets for up to `boxes`, from the lots that will turn soonest but are still green then.
 fn Schedule.pick(self, start_on: DayNumber, boxes: Int, most_pallets: Int) -> List<Load> {
+  @pick_from(@oldest_first, start_on, boxes, most_pallets)
+}
+
+fn Schedule.pick_from(
+  self,
+  order: [Size],
+  start_on: DayNumber,
+  boxes: Int,
+  most_pallets: Int,
+) -> List<Load> {
   var loads = List<Load>(), boxes_wanted = boxes, space = most_pallets
-  for at in @oldest_first {
+  for at in order {
     if boxes_wanted <= 0 or space <= 0 { break }
     lot = @lots[at]
     if lot.green_until < start_on { continue }
@@ -82,7 +95,7 @@ fn Schedule.boxes_in(self, loads: [Load]) -> Int {
 // Drafts a run on this course for up to `boxes`, or returns none if there's no room or no fruit for
 // it. It takes a room that's already loaded, then the smallest that will do, and then the largest.
 pub fn Schedule.draft(self, course: Course, boxes: Int) -> Run? {
-  free = List.filled_by(@rooms.size, at => at).filter(at => @can_run(at, course))
+  free = @rooms_for(course)
   largest = try free.map(at => @rooms[at].capacity).max()
   needed = pallets_in(@pick(course.started_on, boxes, largest))
   at = try free.min_by(at => {
@@ -90,13 +103,48 @@ pub fn Schedule.draft(self, course: Course, boxes: Int) -> Run? {
     (room.waiting is none, max(needed - room.capacity, 0), room.capacity)
   })
 
+  @draft_in(at, course, boxes, @oldest_first)
+}
+
+fn Schedule.rooms_for(self, course: Course) -> List<Size> {
+  List.filled_by(@rooms.size, at => Size(at)).filter(at => @can_run(at, course))
+}
+
+// Loads the room from the lots in that order.
+fn Schedule.draft_in(self, at: Size, course: Course, boxes: Int, order: [Size]) -> Run? {
   room = @rooms[at]
   (pallets_inside, boxes_inside) =
     room.waiting.map(fruit => (fruit.pallets, fruit.boxes)) else (0, 0)
-  loads = @pick(course.started_on, boxes - boxes_inside, room.capacity - pallets_inside)
+  loads = @pick_from(order, course.started_on, boxes - boxes_inside, room.capacity - pallets_inside)
   total = boxes_inside + @boxes_in(loads)
   if total == 0 { return none }
   Run { room: at, start_on: course.started_on, program: course.program, loads, boxes: total }
+}
+
+// The run on this course that has the most boxes, whichever room and lots that takes.
+pub fn Schedule.largest_run(self, course: Course) -> Run? {
+  free = @rooms_for(course)
+  largest_empty = free.filter(at => @rooms[at].waiting is none).max_by(at => @rooms[at].capacity)
+  free
+    .filter(at => at == largest_empty or @rooms[at].waiting is not none)
+    .filter_map(at => @draft_in(at, course, Int.max_value(), @fullest_first))
+    .max_by(run => run.boxes)
+}
+
+// A run on the same course as `largest` with at least that many of its boxes. It only passes over
+// the usual room, and then the oldest fruit, if those would give too few.
+pub fn Schedule.cut_to(self, largest: Run, boxes: Int) -> Run {
+  course = largest.course()
+  drafts = [
+    @draft(course, boxes),
+    @draft_in(largest.room, course, boxes, @oldest_first),
+    @draft_in(largest.room, course, boxes, @fullest_first),
+  ]
+
+  var run = drafts.filter_map(each => each).first_where(each => each.boxes >= boxes)
+    else panic("the largest run has enough")
+  run.loads.sort_by(load => @lots[load.lot].green_until)
+  run
 }
 
 // The run without as many of its last pallets as `spare` boxes cover.
@@ -117,7 +165,9 @@ pub fn Schedule.lighten(self, take run: Run, take spare: Int) -> Run {
 
 fn Schedule.take_pallets(edit self, loads: [Load]) {
   for load in loads { @lots[load.lot].pallets -= load.pallets }
+  if loads.all(load => @lots[load.lot].pallets > 0) { return }
   @oldest_first = @oldest_first.filter(at => @lots[at].pallets > 0)
+  @fullest_first = @fullest_first.filter(at => @lots[at].pallets > 0)
 }
 
 // `run` has to fit the schedule as it is now, as one that has just been drafted does.

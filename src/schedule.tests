@@ -51,3 +51,15 @@ test "a booked run is topped up with the oldest green fruit, as far as its room 
   expect schedule.runs[0].boxes == 60 and schedule.could_add(0) == 20
   expect schedule.lots.map(each => each.pallets) == [6, 0, 9]
 }
+
+test "a run only passes over the usual room or the oldest fruit if it needs more boxes" {
+  loaded = Room { ..empty(2), waiting: Waiting { pallets: 1, boxes: 10, green_until: 6 } }
+  fuller = Lot { pallets: 9, boxes_per_pallet: 20, green_until: 9 }
+  schedule = Schedule.new([empty(4), loaded], [fuller, lot(9, green_until: 5)])
+  largest = schedule.largest_run(four_days_from(0)) else panic("both rooms are free")
+  expect largest is Run { room: 0, boxes: 80, .. }
+
+  runs = [20, 21, 41].map(boxes => schedule.cut_to(largest, boxes))
+  expect runs.map(run => (run.room, run.loads[0].lot, run.boxes))
+    == [(1, 1, 20), (0, 1, 30), (0, 0, 60)]
+}
