@@ -134,6 +134,18 @@ pub fn Coverage.gaps_until(self, last_day: DayNumber) -> Bottleneck {
   Bottleneck { lacking: short.sum(window => @unpaired(window)), kinds: @search(short).taken }
 }
 
+// What would have to be made up to keep every promise without this fruit.
+pub fn Coverage.need_for(self, fruit: Fruit) -> Bottleneck {
+  var without = copy self
+  without.exchange([fruit], [])
+  reach = without.search(without.broken())
+  promised = reach.takers.sum(window => @promised[window])
+  Bottleneck {
+    lacking: promised - reach.taken.list().sum(kind => without.total[kind]),
+    kinds: reach.taken,
+  }
+}
+
 // The kinds of fruit that could both make up every broken promise and bring a gain up to that day.
 // Others certainly can't.
 pub fn Coverage.kinds_to_gain(self, last_day: DayNumber) -> BitSet {

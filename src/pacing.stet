@@ -137,20 +137,8 @@ pub fn Pacing.covered_with(self, runs: [Run]) -> Coverage {
 // unaltered. Of new runs that do equally well, it takes the one with the least `cost`.
 pub fn Pacing.improve(edit self, runs: [Run], cost: fn(Course) -> (Int, Int)) -> List<Run>? {
   if @rooms.is_empty() { return none }
-  covered = @covered_with(runs)
-  openings = @run_courses
-    .sorted_by(course => (course.ready_on() > @last_day, cost(course)))
-    .map(course => Opening { course, kind: covered.fruit_of(course, 0).kind })
-
-  gaps = covered.gaps_until(@last_day)
-  var draft = Draft {
-    last_day: @last_day,
-    planned: @unbooked.with_runs(runs),
-    covered,
-    gaps,
-    openings,
-  }
-
+  courses = @run_courses.sorted_by(course => (course.ready_on() > @last_day, cost(course)))
+  var draft = Draft.new(@last_day, @unbooked.with_runs(runs), @covered_with(runs), courses)
   var is_altered = false
   for edit room in @rooms {
     move = draft.best_move(room) else continue
@@ -158,7 +146,7 @@ pub fn Pacing.improve(edit self, runs: [Run], cost: fn(Course) -> (Int, Int)) ->
     @covered.exchange(was.fruit, now.fruit)
     @unbooked.move_end(room.at, now.ends_on)
     @changes[room.at] = now.change
-    draft.make(room, move)
+    draft.make(room, move, @unbooked)
     room.chosen = move.option
     is_altered = true
   }
@@ -171,6 +159,9 @@ pub fn Pacing.improve(edit self, runs: [Run], cost: fn(Course) -> (Int, Int)) ->
 // A course that a new run could take, if there's a room and fruit for it.
 data Opening { course: Course, kind: Kind }
 
+// A run's fruit, and what a change would have to bring for the plan to do without it.
+data Booking { fruit: Fruit, need: Bottleneck }
+
 // The plan as it stands.
 data Draft {
   last_day: DayNumber,
@@ -178,54 +169,112 @@ data Draft {
   covered: Coverage,
   gaps: Bottleneck,
   openings: List<Opening>,
+
+  // One for each run that the round began with. A move can put their needs out of date, but then
+  // there's another round.
+  bookings: List<Booking>,
 }
 
-// Taking one of a room's options, which fills `gain` more boxes within the plan's days. A run
-// that's added with it is as large as it could be.
-data Move { option: Size, gain: Int = 0, added: Run? = none }
+fn Draft.new(
+  last_day: DayNumber,
+  take planned: Schedule,
+  take covered: Coverage,
+  courses: [Course],
+) -> Draft {
+  var needs = Map<Fruit, Bottleneck>()  // Many runs are alike.
+  bookings = planned.runs.map(run => {
+    fruit = covered.fruit_of(run.course(), run.boxes)
+    Booking { fruit, need: needs.get_or_insert_by(fruit, () => covered.need_for(fruit)) }
+  })
+
+  openings = courses.map(course => Opening { course, kind: covered.fruit_of(course, 0).kind })
+  Draft { last_day, planned, gaps: covered.gaps_until(last_day), covered, openings, bookings }
+}
+
+// What becomes of the plan's runs. One that's added is as large as it could be, until it's booked.
+type Runs = same | add(Run) | drop(Size)
+
+// Taking one of a room's options, which fills `gain` more boxes within the plan's days.
+data Move { option: Size, gain: Int = 0, runs: Runs = :same }
 
 // The least is the best. Doing nothing is the first option, so a change that's to spare loses to
 // taking it back. Every move that's made ranks ahead of the plan as it stands, so the search ends.
-fn rank(gain: Int, more_runs: Int, option: Size) -> (Int, Int, Size) { (-gain, more_runs, option) }
-
 fn Move.rank(self) -> (Int, Int, Size) {
-  rank(@gain, if @added is none { 0 } else { 1 }, @option)
+  more_runs = match @runs {
+    :same => 0
+    :add(_) => 1
+    :drop(_) => -1
+  }
+
+  (-@gain, more_runs, @option)
 }
 
-fn Draft.make(edit self, room: Room, move: Move) {
+fn Move.beats(self, other: Move) -> Bool { @rank() < other.rank() }
+
+// `unbooked` has the move's change already.
+fn Draft.make(edit self, room: Room, move: Move, unbooked: Schedule) {
   option = room.options[move.option]
   @covered.exchange(room.options[room.chosen].fruit, option.fruit)
   @planned.move_end(room.at, option.ends_on)
-  if move.added is some(largest) {
-    fruit = @covered.fruit_of(largest.course(), largest.boxes)
-    var trial = copy @covered
-    trial.add(fruit)
-    trial.promise_until(@last_day)
-    run = @planned.cut_to(largest, max(largest.boxes - trial.withdraw(fruit), 1))
-    @covered.add(Fruit { ..fruit, boxes: run.boxes })
-    @planned.book(run)
+  match move.runs {
+    :same => {}
+    :add(largest) => @book_part_of(largest)
+    :drop(at) => {
+      @covered.exchange([@bookings.remove(at).fruit], [])
+      @planned = unbooked.with_runs(@planned.runs[..at] + @planned.runs[at + 1..])
+    }
   }
 
   @covered.promise_until(@last_day)
   @gaps = @covered.gaps_until(@last_day)
 }
 
+// Books as much of a run as is of use.
+fn Draft.book_part_of(edit self, largest: Run) {
+  fruit = @covered.fruit_of(largest.course(), largest.boxes)
+  var trial = copy @covered
+  trial.add(fruit)
+  trial.promise_until(@last_day)
+  needed = largest.boxes - trial.withdraw(fruit)
+  if needed == 0 { return }
+
+  run = @planned.cut_to(largest, needed)
+  @covered.add(Fruit { ..fruit, boxes: run.boxes })
+  @planned.book(run)
+}
+
 // The best move, if any is better than leaving the room as the plan has it. A trial takes far
 // longer than a bound on what it could gain, so most are ruled out by those.
 fn Draft.best_move(self, room: Room) -> Move? {
-  booked = @planned.runs.filter(run => run.room == room.at)
+  current = room.options[room.chosen]
+  runs = List.filled_by(@planned.runs.size, at => Size(at))
+  booked = runs.filter(run => @planned.runs[run].room == room.at)
+  droppable = runs[..@bookings.size].filter(run => {
+    need = @bookings[run].need
+    current.fruit.sum(fruit => fruit.boxes) - need.share_of(current.fruit) >= need.lacking
+      and @planned.can_drop(run)
+  })
+
   var best = Move { option: room.chosen }, emptied = copy @covered
-  emptied.exchange(room.options[room.chosen].fruit, [])
+  emptied.exchange(current.fruit, [])
   for at, option in room.options {
-    if booked.any(run => run.start_on < option.ends_on) { continue }
-    openings = @openings_for(room, at)
-    if openings.is_empty() and rank(@most_gain(room, at), 0, at) >= best.rank() { continue }
+    in_the_way = booked.filter(run => @planned.runs[run].start_on < option.ends_on)
+    needless = droppable.filter(run => {
+      in_the_way.all(other => other == run)
+        and room.brings(at, @bookings[run].need) >= @bookings[run].need.lacking
+    })
+
+    openings = if in_the_way.is_empty() { @openings_for(room, at) } else { [] }
+    could_win =
+      in_the_way.is_empty() and Move { option: at, gain: @most_gain(room, at) }.beats(best)
+    if not could_win and needless.is_empty() and openings.is_empty() { continue }
 
     var changed = copy emptied
     changed.exchange([], option.fruit)
     if changed.keeps_promises() {
+      @try_dropping(edit best, at, changed, needless)
       alone = Move { option: at, gain: changed.gain_until(@last_day) }
-      if alone.rank() < best.rank() { best = alone }
+      if could_win and alone.beats(best) { best = alone }
 
       // Any run that it makes useful is found when the runs are next planned.
       if alone.gain > 0 { continue }
@@ -250,7 +299,20 @@ fn Draft.openings_for(self, room: Room, option: Size) -> List<Opening> {
   @openings.filter(each => sooner <= each.course.started_on < later and @gaps.kinds.has(each.kind))
 }
 
-// Tries an option with each run that could go with it. `changed` has the option's fruit.
+// Tries an option without each of these runs. `changed` has the option's fruit.
+fn Draft.try_dropping(self, edit best: Move, option: Size, changed: Coverage, runs: [Size]) {
+  most_gain = changed.gain_until(@last_day)
+  for run in runs {
+    if not Move { option, gain: most_gain, runs: :drop(run) }.beats(best) { return }
+    var trial = copy changed
+    fruit = @bookings[run].fruit
+    if trial.withdraw(fruit) < fruit.boxes { continue }
+    move = Move { option, gain: trial.gain_until(@last_day), runs: :drop(run) }
+    if move.beats(best) { best = move }
+  }
+}
+
+// Tries an option with each run that could go with it.
 fn Draft.try_adding(
   self,
   edit best: Move,
@@ -273,12 +335,13 @@ fn Draft.try_adding(
     tried[kind] = run.boxes
 
     fruit = Fruit { kind, boxes: run.boxes }
-    if rank(@most_gain(room, option, [fruit]), 1, option) >= best.rank() { continue }
+    var move = Move { option, gain: @most_gain(room, option, [fruit]), runs: :add(run) }
+    if not move.beats(best) { continue }
     var trial = copy changed
     trial.add(fruit)
-    move = Move { option, gain: trial.gain_until(@last_day), added: run }
+    move.gain = trial.gain_until(@last_day)
     if not trial.keeps_promises() or move.gain == 0 { continue }
     has_gained = true
-    if move.rank() < best.rank() { best = move }
+    if move.beats(best) { best = move }
   }
 }

@@ -266,6 +266,19 @@ test "a run replaces the fruit that a change takes from a later order, even one 
   })
 }
 
+test "fruit that's running ahead is cooled, and no other room is started in its place" {
+  with_server(() => {
+    start_full_room(lot_pallets: 40)
+    _ = add_room("B", 20)
+    _ = order_for(8, 4, 4, boxes: 960)
+    pass_days(2)
+    check_both("3.0")
+    plan = current_plan()
+    expect plan.pace_changes == [Change { room_id: 1, pace: 0.3, days: 6 }]
+    expect plan.proposals == [] and plan.at_risk == [] and plan.gap_sizes() == [(960, 0)]
+  })
+}
+
 test "a program is shortened to fit in another run" {
   with_server(() => {
     start_full_room(days: 8, lot_pallets: 40)

@@ -417,6 +417,10 @@ fn World.check_plan(self) {
     if chosen is some(change) { @check_change(plan, room, change) }
     for change in @possible_changes(room) {
       other = @with_one_change(plan, room, change)
+      for at in 0..runs.size {
+        expect other.at_no_cost(runs[..at] + runs[at + 1..], short) is none
+      }
+
       if @due_short(short) == 0 { continue }
       for more in [runs] + other.largest_runs(runs).map(run => runs + [run]) {
         if other.at_no_cost(more, short) is some(after) {

@@ -147,6 +147,12 @@ pub fn Schedule.cut_to(self, largest: Run, boxes: Int) -> Run {
   run
 }
 
+// Fruit that's waiting in a room has to go through it before any other can.
+pub fn Schedule.can_drop(self, at: Size) -> Bool {
+  run = @runs[at]
+  run.boxes == @boxes_in(run.loads) or @booked[run.room].size == 1
+}
+
 // The run without as many of its last pallets as `spare` boxes cover.
 pub fn Schedule.lighten(self, take run: Run, take spare: Int) -> Run {
   while run.loads.pop() is some(load) {
