@@ -18,7 +18,7 @@
 11. Only an admin can list the accounts, and the list never shows a token or anything made from one.
 12. Fruit that has a check, or has been in a started room overnight, never goes back to green stock.
 13. A change of pace never alters a batch's color today or on an earlier day.
-14. A plan leaves no gap that changing one more room would shrink at no cost to another order, alone or with one more run. It proposes no run that changing one more room would make needless, at no cost to any order. With more than 30 rooms ripening, it may stop looking early.
+14. A plan leaves no gap that changing one more room would shrink at no cost to another order, alone or with one more run. It proposes no run that changing one more room would make needless, at no cost to any order. With more than 30 rooms ripening, it may miss one, since each room is only considered once.
 15. A plan has at most one change for a room, and none to spare: without it, an order would get fewer boxes or a proposal couldn't be carried out. Of changes that do equally well, it takes one that keeps the end day.
 
 ## Other rules
@@ -43,6 +43,7 @@
 - A plan only proposes runs and changes for the orders that are due within its days, even if a later order's room would have to start by then. The exception is a run that replaces what a change takes from a later order.
 - A proposal loads whole pallets, of the fruit that will turn soonest, and prefers a room that's already loaded. A run that goes with a change takes another room, or fuller pallets, if it would otherwise be too small. Fruit comes out as near its delivery day as it can, on a program as near six days as it can, unless finishing early fills more boxes.
 - A proposal may be for an order that already has fruit, to free that fruit for an order that no run could reach in time.
+- Of changes that do equally well, a plan takes the one that moves the end day least, and then the pace least. It only changes a room to shrink a gap or to do without a whole run, and not just to keep fruit from spoiling.
 - Fruit is at risk if no order takes it, even after the proposals, and it's unsellable within the plan's days. That includes a proposal's spare boxes, which are counted against the last pallets to go into its room.
 - `ADMIN_TOKEN` signs in as account 1, and only changing the setting ends it. A token that's issued to account 1 is a second one, and outlasts that change.
 - `/healthz` says only that the server is up, and not its database.

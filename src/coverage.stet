@@ -2,11 +2,11 @@
 // each as many as `allocation.assign` does, but a plan has to try thousands of changes, and can't
 // start afresh for each.
 //
-// Windows and kinds of fruit are the nodes of a graph, with the windows first. A window is paired
-// with the kinds that it has boxes from.
+// Kinds of fruit and windows are the nodes of a graph, and a window is paired with the kinds that
+// it has boxes from. The kinds are fewer, so they come first, which keeps most sets of nodes short.
 import bitset { BitSet }
 import time { DayNumber }
-import ./allocation { Demand, Window }
+import ./allocation { Demand, Supply, Window }
 import ./ripening { Course, Stage }
 
 type Node = Size
@@ -29,36 +29,42 @@ fn shelf_life(course: Course, today: DayNumber) -> ShelfLife {
 // A demand's turn among them all, and the boxes that its window has once it's filled.
 data Place { turn: Size, filled_at: Int }
 
+// A window's demands, in turn.
+data Queue { window: Window, places: List<Place> }
+
 type Graph {
   today: DayNumber,
-  windows: List<Window>,
-  queues: List<List<Place>>,  // for each window
   kinds: Map<ShelfLife, Kind>,
+  queues: List<Queue>,      // in order of day
   neighbors: List<BitSet>,  // for each node, those that it could be paired with
 }
 
 fn Graph.new(today: DayNumber, demands: [Demand], courses: [Course]) -> Graph {
-  var queues = Map<Window, List<Place>>()
+  var places = Map<Window, List<Place>>(), examples = Map<ShelfLife, Course>()
   for turn, demand in demands.sorted_by(demand => demand.window.day) {
-    edit queue = queues.get_or_insert(demand.window, [])
-    queue.push(Place { turn, filled_at: (queue.last()?.filled_at else 0) + demand.boxes })
+    edit ahead = places.get_or_insert(demand.window, [])
+    ahead.push(Place { turn, filled_at: (ahead.last()?.filled_at else 0) + demand.boxes })
   }
 
-  windows = queues.keys()
-  var kinds = Map<ShelfLife, Kind>(), neighbors = List.filled(windows.size, BitSet.new())
-  for course in courses {
-    kind = neighbors.size
-    if kinds.get_or_insert(shelf_life(course, today), kind) != kind { continue }
-    neighbors.push(BitSet.new())
-    for at, window in windows {
-      if not window.accepts(course) { continue }
-      neighbors[at].add(kind)
-      neighbors[kind].add(at)
+  for course in courses { examples[shelf_life(course, today)] = course }
+
+  queues = places.map((window, in_turn) => Queue { window, places: in_turn })
+  var kinds = Map<ShelfLife, Kind>()
+  var neighbors = List.filled(examples.size + queues.size, BitSet.new())
+  for life, course in examples {
+    kind = kinds.size
+    kinds[life] = kind
+    for at, queue in queues {
+      if not queue.window.accepts(course) { continue }
+      neighbors[examples.size + at].add(kind)
+      neighbors[kind].add(examples.size + at)
     }
   }
 
-  Graph { today, windows, queues: queues.values(), kinds, neighbors }
+  Graph { today, kinds, queues, neighbors }
 }
+
+fn Graph.queue(self, window: Node) -> read Queue { @queues[window - @kinds.size] }
 
 data Pair { other: Node, boxes: Int }
 
@@ -67,31 +73,34 @@ pub type Coverage {
   pairs: List<Frozen<List<Pair>>>,  // for each node
   total: List<Int>,  // for each node, the boxes that it wants or that there are of it
   paired: List<Int>,  // for each node, how many of those are in its pairs
-  promised: List<Int>,  // for each window, the boxes that it has to keep
+  promised: List<Int>,  // for each node, the boxes that it has to keep, if it's a window
 }
 
 // It starts with no fruit, and can be given any that's on one of these courses.
 pub fn Coverage.new(today: DayNumber, demands: [Demand], courses: [Course]) -> Coverage {
   graph = Graph.new(today, demands, courses)
   nodes = graph.neighbors.size
-  var total = graph.queues.map(queue => queue[queue.size - 1].filled_at)
-  total.grow_to(nodes, 0)
+  wanted = graph.queues.map(queue => queue.places[queue.places.size - 1].filled_at)
   Coverage {
     pairs: List.filled(nodes, Frozen.of(List<Pair>())),
-    total,
+    total: List.filled(graph.kinds.size, 0) + wanted,
     paired: List.filled(nodes, 0),
-    promised: List.filled(graph.windows.size, 0),
+    promised: List.filled(nodes, 0),
     graph: Frozen.of(graph),
   }
 }
 
+pub fn Coverage.kind_of(self, course: Course) -> Kind {
+  @graph.kinds.get(shelf_life(course, @graph.today)) else panic("every course was listed")
+}
+
 pub fn Coverage.fruit_of(self, course: Course, boxes: Int) -> Fruit {
-  kind = @graph.kinds.get(shelf_life(course, @graph.today)) else panic("every course was listed")
-  Fruit { kind, boxes }
+  Fruit { kind: @kind_of(course), boxes }
 }
 
 fn Coverage.windows_until(self, last_day: DayNumber) -> List<Node> {
-  List.filled_by(@graph.windows.partition_point(window => window.day <= last_day), at => at)
+  count = @graph.queues.partition_point(queue => queue.window.day <= last_day)
+  List.filled_by(count, at => @graph.kinds.size + at)
 }
 
 // Promises each demand up to that day what it gets now.
@@ -120,6 +129,20 @@ pub fn Coverage.gain_until(self, last_day: DayNumber) -> Int {
   @windows_until(last_day).sum(window => @paired[window] - @promised[window])
 }
 
+// What all the demands with one window lack.
+pub data Gap { window: Window, boxes: Int }
+
+fn Coverage.short_until(self, last_day: DayNumber) -> List<Node> {
+  @windows_until(last_day).filter(window => @unpaired(window) > 0)
+}
+
+// The gaps up to that day, by the turn of the first demand that's short.
+pub fn Coverage.gaps_until(self, last_day: DayNumber) -> List<Gap> {
+  @short_until(last_day)
+    .sorted_by(window => @place_of(window, @paired[window]).turn)
+    .map(window => Gap { window: @graph.queue(window).window, boxes: @unpaired(window) })
+}
+
 // Some windows lack that many boxes between them, and only fruit of these kinds can get to them,
 // directly or by freeing other fruit.
 pub data Bottleneck { kinds: BitSet, lacking: Int }
@@ -129,21 +152,16 @@ pub fn Bottleneck.share_of(self, fruit: [Fruit]) -> Int {
 }
 
 // The demands up to that day can gain no more than is added to this bottleneck's share.
-pub fn Coverage.gaps_until(self, last_day: DayNumber) -> Bottleneck {
-  short = @windows_until(last_day).filter(window => @unpaired(window) > 0)
+pub fn Coverage.shortage_until(self, last_day: DayNumber) -> Bottleneck {
+  short = @short_until(last_day)
   Bottleneck { lacking: short.sum(window => @unpaired(window)), kinds: @search(short).taken }
 }
 
-// What would have to be made up to keep every promise without this fruit.
+// What would have to be made up, at the least, for no demand to be worse off without this fruit.
 pub fn Coverage.need_for(self, fruit: Fruit) -> Bottleneck {
   var without = copy self
-  without.exchange([fruit], [])
-  reach = without.search(without.broken())
-  promised = reach.takers.sum(window => @promised[window])
-  Bottleneck {
-    lacking: promised - reach.taken.list().sum(kind => without.total[kind]),
-    kinds: reach.taken,
-  }
+  lacking = fruit.boxes - without.withdraw(fruit)
+  Bottleneck { lacking, kinds: without.search_to_free(fruit.kind).taken }
 }
 
 // The kinds of fruit that could both make up every broken promise and bring a gain up to that day.
@@ -178,6 +196,15 @@ pub fn Coverage.add(edit self, fruit: Fruit) {
   }
 }
 
+pub fn Coverage.add_all(edit self, supplies: [Supply]) {
+  var by_kind = Map<Kind, Int>()
+  for supply in supplies {
+    by_kind.get_or_insert(@kind_of(supply.course), 0) += supply.boxes
+  }
+
+  for kind, boxes in by_kind { @add(Fruit { kind, boxes }) }
+}
+
 // This may break promises.
 pub fn Coverage.exchange(edit self, removed: [Fruit], added: [Fruit]) {
   for fruit in added { @add(fruit) }
@@ -192,7 +219,7 @@ fn Coverage.take_away(edit self, fruit: Fruit, keeps_promises: Bool) -> Int {
   var taken = min(most, @unpaired(kind))
   @total[kind] -= taken
   while taken < most {
-    reach = @search(@pairs[kind].value.map(pair => pair.other), giving_up: kind)
+    reach = @search_to_free(kind)
     while taken < most {
       // Each box is made up from fruit that's left over, or else the last demand in turn loses it.
       end = reach.taken.iter().first_where(other => @unpaired(other) > 0)
@@ -219,24 +246,25 @@ pub fn Coverage.can_spare(self, fruit: Fruit) -> Int {
 
 // The boxes that a kind has left over, or that a window's last demand has and may lose.
 fn Coverage.could_give(self, node: Node, keeps_promises: Bool) -> Int {
-  if node >= @graph.windows.size { return @unpaired(node) }
-  ahead = @graph.queues[node].last_where(place => place.filled_at < @paired[node])
+  if node < @graph.kinds.size { return @unpaired(node) }
+  ahead = @graph.queue(node).places.last_where(place => place.filled_at < @paired[node])
   @paired[node] - max(ahead?.filled_at else 0, if keeps_promises { @promised[node] } else { 0 })
 }
 
+fn Coverage.day_of(self, window: Node) -> DayNumber { @graph.queue(window).window.day }
 fn Coverage.unpaired(self, node: Node) -> Int { @total[node] - @paired[node] }
 
 // The demand that a window's next box goes to, once it has that many.
 fn Coverage.place_of(self, window: Node, boxes: Int) -> Place {
-  queue = @graph.queues[window]
-  queue[queue.partition_point(place => place.filled_at <= boxes)]
+  places = @graph.queue(window).places
+  places[places.partition_point(place => place.filled_at <= boxes)]
 }
 
 // Windows are in order of day, and an earlier day's turns all come first.
 fn Coverage.first_short(self, windows: BitSet) -> Node? {
   var first: Node? = none, first_turn = 0
   for window in windows.iter() {
-    if first is some(found) and @graph.windows[found].day < @graph.windows[window].day { break }
+    if first is some(found) and @day_of(found) < @day_of(window) { break }
     if @unpaired(window) == 0 { continue }
     turn = @place_of(window, @paired[window]).turn
     if first is none or turn < first_turn { (first, first_turn) = (window, turn) }
@@ -245,16 +273,23 @@ fn Coverage.first_short(self, windows: BitSet) -> Node? {
   first
 }
 
-fn Coverage.last_served(self, windows: [Node]) -> Node? {
-  served = windows.filter(window => @paired[window] > 0)
-  served.max_by(window => @place_of(window, @paired[window] - 1).turn)
+fn Coverage.last_served(self, windows: BitSet) -> Node? {
+  var last: Node? = none, last_turn = 0
+  for window in reverse @graph.kinds.size..=try windows.last() {
+    if last is some(found) and @day_of(window) < @day_of(found) { break }
+    if not windows.has(window) or @paired[window] == 0 { continue }
+    turn = @place_of(window, @paired[window] - 1).turn
+    if last is none or turn > last_turn { (last, last_turn) = (window, turn) }
+  }
+
+  last
 }
 
 // ## Chains
 // A search starts from windows that want fruit, or from fruit that wants windows. A node on that
 // side can take any of its neighbors, whose partners then have to take another in turn.
 
-data Reach { takers: List<Node>, taken: BitSet, came_from: List<Node?> }
+data Reach { takers: BitSet, taken: BitSet, came_from: List<Node?> }
 
 // It's breadth-first, so chains are as short as they can be.
 fn Coverage.search(self, take takers: List<Node>, giving_up: Node? = none) -> Reach {
@@ -280,7 +315,12 @@ fn Coverage.search(self, take takers: List<Node>, giving_up: Node? = none) -> Re
     }
   }
 
-  Reach { takers, taken, came_from }
+  Reach { takers: is_taker, taken, came_from }
+}
+
+// Searches from the windows that have this fruit.
+fn Coverage.search_to_free(self, kind: Kind) -> Reach {
+  @search(@pairs[kind].value.map(pair => pair.other), giving_up: kind)
 }
 
 // The most that the chain to `end` can still carry. Passing boxes along a chain never brings more

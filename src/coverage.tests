@@ -1,5 +1,4 @@
 import random { Rng }
-import ./allocation { Supply }
 import ./ripening { Check, Program }
 
 fn random_course(edit rng: Rng) -> Course {
@@ -14,7 +13,8 @@ fn random_demand(edit rng: Rng) -> Demand {
   Demand { boxes: 1 + rng.below(20), window }
 }
 
-// The boxes that `assign` gives to each window, when there are that many on each course.
+// The boxes that `assign` gives to each node that's a window, when there are that many on each
+// course.
 fn Coverage.as_assigned(self, demands: [Demand], courses: [Course], boxes: [Int]) -> List<Int> {
   var supplies = List<Supply>()
   for at, course in courses {
@@ -22,12 +22,18 @@ fn Coverage.as_assigned(self, demands: [Demand], courses: [Course], boxes: [Int]
   }
 
   assignments = allocation.assign(demands, supplies)
-  @graph.windows.map(window => {
-    assignments.sum(each => if demands[each.demand].window == window { each.boxes } else { 0 })
+  List.filled(@graph.kinds.size, 0) + @graph.queues.map(queue => {
+    assignments.sum(each => if demands[each.demand].window == queue.window {
+      each.boxes
+    } else {
+      0
+    })
   })
 }
 
-fn Coverage.boxes_by_window(self) -> List<Int> { @paired[..@promised.size] }
+fn Coverage.boxes_by_window(self) -> List<Int> {
+  List.filled(@graph.kinds.size, 0) + @paired[@graph.kinds.size..]
+}
 
 fn is_at_least(boxes: [Int], promised: [Int]) -> Bool {
   List.filled_by(boxes.size, at => boxes[at] >= promised[at]).all(is_kept => is_kept)
@@ -77,7 +83,7 @@ test "an exchange gives what `assign` would, and gains no more than it brings to
     removed = covered.fruit_of(courses[from], rng.below(boxes[from] + 1))
     added = covered.fruit_of(courses[to], rng.below(30))
     covered.promise_until(9)
-    gaps = covered.gaps_until(last_day)
+    gaps = covered.shortage_until(last_day)
     covered.exchange([removed], [added])
     boxes[from] -= removed.boxes
     boxes[to] += added.boxes

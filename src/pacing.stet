@@ -47,10 +47,15 @@ fn Room.brings(self, option: Size, to: Bottleneck) -> Int {
   to.share_of(@options[option].fruit) - to.share_of(@options[@chosen].fruit)
 }
 
+// With more rooms ripening, later rounds only go back to those that have a change, to see that it's
+// still needed.
+const most_rooms_for_full_search = 30
+
 pub type Pacing {
   last_day: DayNumber,
   rooms: List<Room>,  // those that are ripening
-  run_courses: List<Course>,
+  has_searched: Bool = false,
+  pub readonly run_courses: List<Course>,  // those that a run could be of use on
 
   // These have the changes that are chosen, and no runs.
   pub readonly changes: List<PaceChange?>,
@@ -85,7 +90,7 @@ pub fn Pacing.new(
   }
 
   var covered = Coverage.new(today, demands.filter(each => each.window.day <= horizon), courses)
-  for supply in supplies { covered.add(covered.fruit_of(supply.course, supply.boxes)) }
+  covered.add_all(supplies)
   covered.promise_until(horizon)
 
   var rooms = List<Room>()
@@ -128,7 +133,7 @@ fn courses_until(today: DayNumber, last_day: DayNumber) -> List<Course> {
 // only what it had without the plan.
 pub fn Pacing.covered_with(self, runs: [Run]) -> Coverage {
   var covered = copy @covered
-  for run in runs { covered.add(covered.fruit_of(run.course(), run.boxes)) }
+  covered.add_all(runs.map(run => run.supply()))
   covered.promise_until(@last_day)
   covered
 }
@@ -137,10 +142,12 @@ pub fn Pacing.covered_with(self, runs: [Run]) -> Coverage {
 // unaltered. Of new runs that do equally well, it takes the one with the least `cost`.
 pub fn Pacing.improve(edit self, runs: [Run], cost: fn(Course) -> (Int, Int)) -> List<Run>? {
   if @rooms.is_empty() { return none }
+  is_hasty = replace(edit @has_searched, true) and @rooms.size > most_rooms_for_full_search
   courses = @run_courses.sorted_by(course => (course.ready_on() > @last_day, cost(course)))
   var draft = Draft.new(@last_day, @unbooked.with_runs(runs), @covered_with(runs), courses)
   var is_altered = false
   for edit room in @rooms {
+    if is_hasty and room.chosen == 0 { continue }
     move = draft.best_move(room) else continue
     (was, now) = (room.options[room.chosen], room.options[move.option])
     @covered.exchange(was.fruit, now.fruit)
@@ -187,8 +194,8 @@ fn Draft.new(
     Booking { fruit, need: needs.get_or_insert_by(fruit, () => covered.need_for(fruit)) }
   })
 
-  openings = courses.map(course => Opening { course, kind: covered.fruit_of(course, 0).kind })
-  Draft { last_day, planned, gaps: covered.gaps_until(last_day), covered, openings, bookings }
+  openings = courses.map(course => Opening { course, kind: covered.kind_of(course) })
+  Draft { last_day, planned, gaps: covered.shortage_until(last_day), covered, openings, bookings }
 }
 
 // What becomes of the plan's runs. One that's added is as large as it could be, until it's booked.
@@ -226,7 +233,7 @@ fn Draft.make(edit self, room: Room, move: Move, unbooked: Schedule) {
   }
 
   @covered.promise_until(@last_day)
-  @gaps = @covered.gaps_until(@last_day)
+  @gaps = @covered.shortage_until(@last_day)
 }
 
 // Books as much of a run as is of use.

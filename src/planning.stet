@@ -5,7 +5,7 @@
 // can do better.
 import time { DayNumber }
 import ./allocation { Assignment, Demand, Supply, Window }
-import ./coverage { Fruit }
+import ./coverage { Coverage, Fruit, Gap }
 import ./pacing { Pacing, Programs }
 import ./ripening { Course, PaceChange, Program }
 import ./schedule { Run, Schedule }
@@ -40,23 +40,33 @@ pub fn propose(
   claim allocation.is_sound(demands, result.supplies, result.assignments)
   claim result.adds_runs_to(programs.applied(result.changes, supplies))
 
+  due = demands.filter(demand => demand.window.day <= last_day)
   var paced = Pacing.new(today, last_day, demands, supplies, programs, free)
-  unchanged = programs.applied(paced.changes, supplies)
-  gentle = propose_in(:gentle, today, last_day, demands, unchanged, paced, [])
-  hurried = propose_in(:hurried, today, last_day, demands, unchanged, paced, [])
-  style: Style = if hurried.boxes_assigned() > gentle.boxes_assigned() { :hurried } else { :gentle }
+  gentle = schedule_in(:gentle, today, last_day, due, supplies, paced, [])
+  hurried = schedule_in(:hurried, today, last_day, due, supplies, paced, [])
+  is_hurried =
+    boxes_assigned(demands, supplies, hurried) > boxes_assigned(demands, supplies, gentle)
+  style: Style = if is_hurried { :hurried } else { :gentle }
 
   // Starting from the runs means that a change can't crowd out a run that would have filled more.
-  var plan = if style == :hurried { hurried } else { gentle }
-  while paced.improve(plan.schedule.runs, course => style.cost(course)) is some(runs) {
+  var planned = if is_hurried { hurried } else { gentle }
+  while paced.improve(planned.runs, course => style.cost(course)) is some(runs) {
     changed = programs.applied(paced.changes, supplies)
-    plan = propose_in(style, today, last_day, demands, changed, paced, runs)
+    planned = schedule_in(style, today, last_day, due, changed, paced, runs)
   }
 
-  plan
+  all = with_runs(programs.applied(paced.changes, supplies), planned)
+  assignments = allocation.assign(demands, all)
+  Plan { changes: paced.changes, schedule: planned, supplies: all, assignments }
 }
 
-fn Plan.boxes_assigned(self) -> Int { @assignments.sum(each => Int(each.boxes)) }
+fn with_runs(real: [Supply], planned: Schedule) -> List<Supply> {
+  real + planned.runs.map(run => run.supply())
+}
+
+fn boxes_assigned(demands: [Demand], real: [Supply], planned: Schedule) -> Int {
+  allocation.assign(demands, with_runs(real, planned)).sum(each => Int(each.boxes))
+}
 
 // How to choose among runs that fill as much as each other.
 type Style =
@@ -74,36 +84,36 @@ fn Style.cost(self, course: Course) -> (Int, Int) {
 
 // New fruit can free other fruit, and so move a gap to another order. So it goes round again, until
 // a round fills no more boxes.
-fn propose_in(
+fn schedule_in(
   style: Style,
   today: DayNumber,
   last_day: DayNumber,
-  demands: [Demand],
+  due: [Demand],
   real: [Supply],
   paced: Pacing,
   first_runs: [Run],
-) -> Plan {
-  claim allocation.is_sound(demands, result.supplies, result.assignments)
-  claim result.adds_runs_to(real) and result.changes == paced.changes
-
-  due = demands.filter(demand => demand.window.day <= last_day)
+) -> Schedule {
   var free = paced.unbooked.with_runs(first_runs)
   loop {
-    free = paced.unbooked.with_runs(needed_runs(free, paced))
-    supplies = real + free.runs.map(run => run.supply())
-    assignments = allocation.assign(demands, supplies)
+    var covered = paced.covered_with(free.runs)
+    free = paced.unbooked.with_runs(needed_runs(free, edit covered))
     runs_before = free.runs.size
-    gaps = gaps_until(last_day, demands, assignments)
-    fill_gaps(edit free, style, today, gaps)
-    if free.runs.size == runs_before and not gaps.is_empty() {
+    fill_gaps(edit free, style, today, covered.gaps_until(last_day))
+    if free.runs.size > runs_before { continue }
+
+    // The other two ways are slow, so they're only tried if their fruit could get to a gap.
+    shortage = covered.shortage_until(last_day)
+    supplies = with_runs(real, free)
+    helpful =
+      Set.of(paced.run_courses.filter(course => shortage.kinds.has(covered.kind_of(course))))
+    if helpful.any(course => free.draft(course, 1) is not none) {
       fill_gaps(edit free, style, today, gaps_in_reach(free, today, last_day, due, supplies))
+      if free.runs.size > runs_before { continue }
     }
 
-    if free.runs.size == runs_before {
-      fuller = if gaps.is_empty() { none } else { topped_up(free, due, supplies) }
-      free = fuller
-        else return Plan { changes: paced.changes, schedule: free, supplies, assignments }
-    }
+    with_space = List.filled_by(runs_before, at => at).filter(at => free.could_add(at) > 0)
+    if not with_space.any(at => helpful.has(free.runs[at].course())) { return free }
+    free = topped_up(free, due, supplies) else return free
   }
 }
 
@@ -131,8 +141,8 @@ fn boxes_by_course(supplies: [Supply]) -> Map<Course, Int> {
 
 // One run's spare boxes can do another's job. So this cuts back each run, from the last that was
 // booked, as far as it can without breaking a promise to any demand.
-fn needed_runs(planned: Schedule, paced: Pacing) -> List<Run> {
-  var covered = paced.covered_with(planned.runs), needed = List<Run>()
+fn needed_runs(planned: Schedule, edit covered: Coverage) -> List<Run> {
+  var needed = List<Run>()
   for run in reverse planned.runs {
     fruit = covered.fruit_of(run.course(), run.boxes)
     spare = covered.can_spare(fruit)
@@ -162,9 +172,6 @@ pub fn shortfalls(demands: [Demand], assignments: [Assignment]) -> List<Int> {
   for each in assignments { short[each.demand] -= each.boxes }
   short
 }
-
-// What all the demands with one window lack.
-data Gap { window: Window, boxes: Int }
 
 // The gaps, soonest first.
 fn gaps_until(last_day: DayNumber, demands: [Demand], assignments: [Assignment]) -> List<Gap> {
@@ -223,8 +230,10 @@ data Choice { run: Run, fills: Int }
 // Of the runs that suit the first gap, the one that fills the most of all the gaps.
 fn best_run(free: Schedule, style: Style, today: DayNumber, gaps: [Gap]) -> Run? {
   choices = courses_for(gaps[0].window, today).filter_map(course => {
+    spoils_on = course.unsellable_on()
+    in_time = gaps[..gaps.partition_point(gap => gap.window.day < spoils_on)]
     wanted =
-      gaps.sum(gap => if gap.boxes > 0 and gap.window.accepts(course) { gap.boxes } else { 0 })
+      in_time.sum(gap => if gap.boxes > 0 and gap.window.accepts(course) { gap.boxes } else { 0 })
     run = try free.draft(course, wanted)
     Choice { fills: min(wanted, run.boxes), run }
   })

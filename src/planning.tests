@@ -321,9 +321,9 @@ fn World.add_ripening_room(edit self, edit rng: random.Rng) {
   @rooms.push(Room { capacity: 2 + rng.below(5), free_on: now.days - day })
 }
 
-fn random_world(edit rng: random.Rng) -> World {
+fn random_world(edit rng: random.Rng, ripening_rooms: Int, most_demands: Int) -> World {
   var world = World { last_day: 4 + rng.below(10) }
-  for _ in 0..=rng.below(3) { world.add_ripening_room(edit rng) }
+  for _ in 0..ripening_rooms { world.add_ripening_room(edit rng) }
   for _ in 0..rng.below(3) {
     fruit = Waiting { pallets: 2, boxes: 15, green_until: rng.below(12) }
     waiting = if rng.below(4) == 0 { some(fruit) } else { none }
@@ -344,7 +344,7 @@ fn random_world(edit rng: random.Rng) -> World {
     })
   }
 
-  for _ in 0..2 + rng.below(7) {
+  for _ in 0..2 + rng.below(most_demands - 1) {
     low = 2 + rng.below(5)
     high = min(low + rng.below(3), 7)
     world.demands.push(wanted(1 + rng.below(12), low, high, 1 + rng.below(50)))
@@ -402,7 +402,8 @@ fn World.due_short(self, short: [Int]) -> Int {
     .sum()
 }
 
-fn World.check_plan(self) {
+// The rules that hold even if the search for changes stops early.
+fn World.checked_plan(self) -> Plan {
   var plan = propose(0, @last_day, @demands, @real, @programs, Schedule.new(@rooms, @lots))
   (runs, short) = (copy plan.schedule.runs, shortfalls(@demands, plan.assignments))
   changed = @changed(plan.changes)
@@ -415,6 +416,15 @@ fn World.check_plan(self) {
 
   for room, chosen in plan.changes {
     if chosen is some(change) { @check_change(plan, room, change) }
+  }
+
+  plan
+}
+
+// No other change, even of a room that has one, would save a run or shrink a gap at no cost.
+fn World.check_nothing_is_missed(self, plan: Plan) {
+  (runs, short) = (plan.schedule.runs, shortfalls(@demands, plan.assignments))
+  for room in 0..@rooms.size {
     for change in @possible_changes(room) {
       other = @with_one_change(plan, room, change)
       for at in 0..runs.size {
@@ -488,5 +498,13 @@ fn World.check_change(self, plan: Plan, room: Size, change: PaceChange) {
 
 test "a plan keeps its rules with its changes, has none to spare, and misses none" (seed: u64) {
   var rng = random.new(seed)
-  for _ in 0..3 { random_world(edit rng).check_plan() }
+  for ripening_rooms in 1..=3 {
+    world = random_world(edit rng, ripening_rooms, most_demands: 8)
+    world.check_nothing_is_missed(world.checked_plan())
+  }
+}
+
+test "a plan that stops looking for changes early keeps its other rules" (seed: u64) {
+  var rng = random.new(seed)
+  _ = random_world(edit rng, ripening_rooms: 31, most_demands: 60).checked_plan()
 }

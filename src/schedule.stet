@@ -19,13 +19,16 @@ pub data Run { room: Size, start_on: DayNumber, program: Program, loads: List<Lo
 pub fn Run.course(self) -> Course { Course { started_on: @start_on, program: @program } }
 pub fn Run.supply(self) -> Supply { Supply { boxes: @boxes, course: @course() } }
 
+// The days that a run has its room.
+data Span { start_on: DayNumber, ready_on: Int }
+
 pub type Schedule {
   pub readonly runs: List<Run> = [],
   pub readonly rooms: List<Room>,
   pub readonly lots: List<Lot>,  // with the pallets that no run has taken
   oldest_first: List<Size>,      // the lots that have pallets left
   fullest_first: List<Size>,     // the same, by their boxes on a pallet
-  booked: List<List<Course>>,    // for each room
+  booked: List<List<Span>>,      // for each room
   space: List<Size> = [],        // for each run, how many more pallets its room would hold
 }
 
@@ -36,7 +39,7 @@ pub fn Schedule.new(rooms: [Room], lots: [Lot]) -> Schedule {
     lots,
     fullest_first: oldest_first.sorted_by(at => -lots[at].boxes_per_pallet),
     oldest_first,
-    booked: List.filled(rooms.size, List<Course>()),
+    booked: List.filled(rooms.size, List<Span>()),
   }
 }
 
@@ -57,7 +60,7 @@ fn Schedule.can_run(self, room: Size, course: Course) -> Bool {
   Room { free_on, waiting, .. } = @rooms[room]
   if waiting is some(fruit) and fruit.green_until < course.started_on { return false }
   free_on <= course.started_on and @booked[room].all(other => {
-    other.ready_on() <= course.started_on or course.ready_on() <= other.started_on
+    other.ready_on <= course.started_on or course.ready_on() <= other.start_on
   })
 }
 
@@ -179,7 +182,7 @@ fn Schedule.take_pallets(edit self, loads: [Load]) {
 // `run` has to fit the schedule as it is now, as one that has just been drafted does.
 pub fn Schedule.book(edit self, take run: Run) {
   @take_pallets(run.loads)
-  @booked[run.room].push(run.course())
+  @booked[run.room].push(Span { start_on: run.start_on, ready_on: run.course().ready_on() })
 
   edit room = @rooms[run.room]
   @space.push(room.capacity - (room.waiting?.pallets else 0) - pallets_in(run.loads))

@@ -83,11 +83,22 @@ def check_assignments():
         assert taken[batch["id"]] == batch["assigned"] <= batch["boxes_left"]
 
 
+# With 30 rooms the search for changes is complete, and has two seconds for 14 days.
+def check_plan_in_time():
+    began = time.monotonic()
+    plan = timed("a plan for 30 rooms and 14 days", lambda: call("GET", "/plan"))
+    assert time.monotonic() - began <= 2
+    rooms = [change["room_id"] for change in plan["pace_changes"]]
+    assert rooms and rooms == sorted(set(rooms))
+
+
 def check_plan():
     plan = timed("a plan for 60 days", lambda: call("GET", "/plan?days=60"))
     filled = sum(gap["short"] - gap["short_after_plan"] for gap in plan["gaps"])
-    print(f"{len(plan['proposals'])} proposals fill {filled} boxes")
+    print(f"{len(plan['pace_changes'])} changes and {len(plan['proposals'])} proposals fill {filled} boxes")
     assert filled > 0
+    for change in plan["pace_changes"]:
+        call("POST", f"/rooms/{change.pop('room_id')}/pace", change)
     free_on = {room["id"]: room["ends_on"] for room in every_item("/rooms")}
     for proposal in plan["proposals"]:
         assert proposal["start_on"] >= free_on[proposal["room_id"]]
@@ -102,19 +113,22 @@ def check_largest_start_taken_back():
     for _ in range(1000):
         call("POST", f"/rooms/{room}/load", {"lot_id": lot["id"], "pallets": 1})
     call("POST", f"/rooms/{room}/start", {"days": 8, "target_color": 2})
+    timed("changing 1,000 batches", lambda: call("POST", f"/rooms/{room}/pace", {"pace": 1, "days": 4}))
     timed("taking back a start of 1,000 batches", lambda: call("POST", f"/rooms/{room}/unload"))
     assert (every_item("/lots"), every_item("/batches")) == before
 
 
 def run():
     wait_for_server()
-    timed("starting the rooms", lambda: together(start_room, range(ROOMS)))
+    timed("starting 30 rooms", lambda: together(start_room, range(30)))
     today = datetime.date.fromisoformat(call("GET", "/projection")["days"][0]["date"])
     orders = [random_order(today) for _ in range(ORDERS)]
     timed("entering the orders", lambda: together(lambda o: call("POST", "/orders", o), orders))
     timed("40 color checks", lambda: together(
         lambda batch: call("POST", f"/batches/{batch}/checks", {"color": 2.5}),
         [batch["id"] for batch in call("GET", "/batches?limit=40")["items"]]))
+    check_plan_in_time()
+    timed("starting the other rooms", lambda: together(start_room, range(30, ROOMS)))
     timed("one order", lambda: call("GET", "/orders?limit=1"))
     projection = timed("a projection for 60 days", lambda: call("GET", "/projection?days=60"))
     assert sum(projection["days"][0]["boxes"].values()) == ROOMS * 200 * 48
