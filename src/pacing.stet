@@ -14,6 +14,16 @@ pub data Programs {
 
 // The supplies once the changes are made. There's one, or none, for each room.
 pub fn Programs.applied(self, changes: [PaceChange?], supplies: [Supply]) -> List<Supply> {
+  claim result.size == supplies.size
+  claim every at, supply in supplies {
+    result[at].boxes == supply.boxes
+      and if @room_of.get(at) is some(some(room)) and changes.get(room) is some(some(change)) {
+        result[at].course == supply.course.with_change(change)
+      } else {
+        result[at].course == supply.course
+      }
+  }
+
   List.filled_by(supplies.size, at => {
     change = @room_of[at].map(room => changes[room]) else none
     Supply { boxes: supplies[at].boxes, course: after(change, supplies[at].course) }

@@ -52,10 +52,8 @@ pub data Warehouse { now: Stock, rooms: List<Room>, lots: List<Lot> }
 
 // Covers `days` days, counting today.
 pub fn Warehouse.report(self, days: Int) -> Report {
-  today = @now.today.day_number()
-  last_day = today + days - 1
-  plan =
-    planning.propose(today, last_day, @now.demands, @now.supplies, @programs(), @free_schedule())
+  last_day = @now.today.day_number() + days - 1
+  plan = @plan(last_day)
   unassigned = projection.left_after(plan.supplies, plan.assignments)
   risks = @overripe_risks(plan.supplies, unassigned)
     + @spare_risks(plan.schedule, unassigned)
@@ -70,6 +68,26 @@ pub fn Warehouse.report(self, days: Int) -> Report {
   }
 }
 
+fn Warehouse.plan(self, last_day: DayNumber) -> Plan {
+  claim allocation.is_sound(@now.demands, result.supplies, result.assignments)
+  claim result.ends_with_runs(@now.supplies.size)
+
+  // No order gets fewer boxes because of it, whenever that's due.
+  claim every at in 0..@now.demands.size {
+    allocation.given_to(result.assignments, at) >= allocation.given_to(@now.assignments, at)
+  }
+
+  today = @now.today.day_number()
+  plan =
+    planning.propose(today, last_day, @now.demands, @now.supplies, @programs(), @free_schedule())
+  before = planning.shortfalls(@now.demands, @now.assignments)
+  for at, short in planning.shortfalls(@now.demands, plan.assignments) {
+    if short > before[at] { panic("the plan costs an order some boxes") }
+  }
+
+  plan
+}
+
 fn Warehouse.programs(self) -> Programs {
   var positions = Map<Int, Size>()
   for at, room in @rooms { positions[room.id.value] = at }
@@ -82,10 +100,18 @@ fn Warehouse.programs(self) -> Programs {
 }
 
 fn Warehouse.pace_changes(self, plan: Plan) -> List<Change> {
+  // Each would be accepted today.
+  claim every change in result {
+    any room in @rooms {
+      room.id.value == change.room_id and room.accepts_change(@now.today, change.days)
+    }
+  }
+
   var changes = List<Change>()
   for at, room in @rooms {
     change = plan.changes[at] else continue
-    changes.push(Change { room_id: room.id.value, pace: change.pace, days: change.days })
+    days = room.check_change(@now.today, change.days) catch _ { panic("a change would be refused") }
+    changes.push(Change { room_id: room.id.value, pace: change.pace, days })
   }
 
   changes
@@ -135,7 +161,7 @@ fn Warehouse.served_by_supply(self, plan: Plan) -> List<List<Int>> {
 }
 
 fn Warehouse.proposals(self, plan: Plan, unassigned: [Int]) -> List<Proposal> {
-  proved require plan.adds_runs_to(@now.supplies)
+  proved require plan.ends_with_runs(@now.supplies.size)
   proved require allocation.is_sound(@now.demands, plan.supplies, plan.assignments)
 
   // A proposal only names open orders that its fruit would suit.

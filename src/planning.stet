@@ -20,12 +20,14 @@ pub data Plan {
 
 // Whether the plan's supplies are the real ones, and then one for each run.
 pub spec fn Plan.adds_runs_to(self, real: [Supply]) -> Bool {
-  @supplies.size == real.size + @schedule.runs.size
-    and (every at, supply in real { @supplies[at] == supply })
-    and every at, run in @schedule.runs {
-      @supplies[real.size + at].boxes == run.boxes
-        and @supplies[real.size + at].course == run.course()
-    }
+  @ends_with_runs(real.size) and every at, supply in real { @supplies[at] == supply }
+}
+
+pub spec fn Plan.ends_with_runs(self, real_count: Size) -> Bool {
+  @supplies.size == real_count + @schedule.runs.size and every at, run in @schedule.runs {
+    @supplies[real_count + at].boxes == run.boxes
+      and @supplies[real_count + at].course == run.course()
+  }
 }
 
 // Plans for the demands up to `last_day`.

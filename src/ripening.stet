@@ -92,12 +92,18 @@ spec fn gain_of(program: Program, changes: [PaceChange], days: Int) -> Int {
 }
 
 fn Course.gain_in_first(self, days: Int) -> Int {
-  claim result == gain_of(@program, @changes, days)
+  require 0 <= days <= most_days
+
+  claim result == gain_of(@program, @changes, days) and 0 <= result <= 10 * days
+  claim never panics
+  claim terminates
 
   var gain = 0, days_left = days
   for at, change in reverse @changes {
     invariant gain + gain_of(@program, @changes[..at], days_left)
       == gain_of(@program, @changes, days)
+
+    invariant 0 <= days_left <= days and 0 <= gain <= 10 * (days - days_left)
 
     gain += change.pace.units * max(days_left - change.day, 0)
     days_left = min(days_left, change.day)
@@ -152,6 +158,80 @@ pub proof fn never_gets_greener(course: Course, earlier: DayNumber, later: DayNu
 
   claim course.color_on(earlier) <= course.color_on(later)
   claim course.stage_on(earlier) <= course.stage_on(later)
+
+  gain_never_falls(course.program, course.changes, days_in(course, earlier), days_in(course, later))
+}
+
+spec fn days_in(course: Course, day: Int) -> Int {
+  max(min(day, course.ready_on()) - course.started_on, 0)
+}
+
+proof fn gain_never_falls(program: Program, changes: [PaceChange], fewer: Int, more: Int) {
+  require 0 <= fewer <= more
+
+  claim gain_of(program, changes, fewer) <= gain_of(program, changes, more)
+
+  if changes.last() is some(last) {
+    gain_never_falls(
+      program,
+      changes[..changes.size - 1],
+      min(fewer, last.day),
+      min(more, last.day),
+    )
+  }
+}
+
+// Whether the change is made in the middle of the program, after any check, and leaves the program
+// at least a day to go.
+spec fn Course.can_take(self, change: PaceChange) -> Bool {
+  today = @started_on + change.day
+  @unloaded_on is none
+    and today < @ready_on()
+    and change.day < change.days
+    and @last_seen().day <= today
+}
+
+// A change never alters the color on its own day, or on an earlier one.
+pub proof fn change_leaves_the_past(course: Course, change: PaceChange, day: DayNumber) {
+  require course.can_take(change) and day <= course.started_on + change.day
+
+  claim course.with_change(change).color_on(day) == course.color_on(day)
+}
+
+// From then on, the fruit gains the new pace each day, and is sealed in until the new end.
+pub proof fn change_sets_the_pace(
+  course: Course,
+  change: PaceChange,
+  day: DayNumber,
+  next: DayNumber,
+) {
+  require course.can_take(change) and next == day + 1
+  require course.started_on + change.day <= day < course.started_on + change.days
+
+  spec changed = course.with_change(change)
+  claim changed.ready_on() == course.started_on + change.days
+  claim changed.color_on(next).units == min(changed.color_on(day).units + change.pace.units, 80)
+
+  gain_never_falls(
+    course.program,
+    changed.changes,
+    days_in(changed, course.last_seen().day),
+    days_in(changed, day),
+  )
+}
+
+// The plan adds its change to a room's others, where the route would replace that day's.
+pub proof fn second_change_replaces_the_first(
+  course: Course,
+  first: PaceChange,
+  second: PaceChange,
+  day: DayNumber,
+) {
+  require first.day == second.day
+
+  spec both = course.with_change(first).with_change(second)
+  claim both.ready_on() == course.with_change(second).ready_on()
+  claim both.color_on(day) == course.with_change(second).color_on(day)
 }
 
 // Until it's checked or its pace is changed, fruit is as far from green to its target as its
@@ -170,13 +250,26 @@ pub proof fn ripens_on_the_shelf(course: Course, day: DayNumber, next: DayNumber
   require next == day + 1 and course.ready_on() <= day and course.last_seen().day <= day
 
   claim course.color_on(next).units == min(course.color_on(day).units + 5, 80)
+
+  gain_never_falls(
+    course.program,
+    course.changes,
+    days_in(course, course.last_seen().day),
+    days_in(course, day),
+  )
 }
 
 // While it's in its program, fruit stays as far ahead or behind as its last check found it.
 pub proof fn check_shifts_the_course(course: Course, seen: Check, day: DayNumber) {
   require course.last_check is none and course.started_on <= seen.day <= day <= course.ready_on()
 
+  // Only a changed pace can take unchecked fruit to the end of the chart within its program.
+  require course.changes.is_empty() or course.color_on(day) < overripe
+
   spec ahead = seen.color.units - course.color_on(seen.day).units
   claim Course { ..course, last_check: seen }.color_on(day).units
     == min(course.color_on(day).units + ahead, 80)
+
+  gain_never_falls(course.program, course.changes, 0, days_in(course, seen.day))
+  gain_never_falls(course.program, course.changes, days_in(course, seen.day), days_in(course, day))
 }

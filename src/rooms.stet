@@ -167,8 +167,21 @@ fn not_ripening() -> error.Error {
   error.conflict("The room isn't in the middle of a program.", code: "not_ripening")
 }
 
+// Whether the room is in the middle of its program, and would still be after the change.
+pub spec fn Room.accepts_change(self, today: Date, wanted: ProgramDays?) -> Bool {
+  @run_id is not none
+    and @ends_on is some(end)
+    and today < end
+    and @started_on is some(start)
+    and (wanted else @days) is some(days)
+    and today.day_number() < start.day_number() + days
+}
+
 // Returns how long the program will take. It stays as it is unless `wanted` says otherwise.
 pub fn Room.check_change(self, today: Date, wanted: ProgramDays?) -> ProgramDays {
+  claim succeeds == @accepts_change(today, wanted)
+  claim if succeeds { result == (wanted else @days) }
+
   if @state(today) != :ripening { fail not_ripening() }
   started_on = @started_on else fail not_ripening()
   days = wanted else @days else fail not_ripening()
