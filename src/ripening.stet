@@ -270,6 +270,5 @@ pub proof fn check_shifts_the_course(course: Course, seen: Check, day: DayNumber
   claim Course { ..course, last_check: seen }.color_on(day).units
     == min(course.color_on(day).units + ahead, 80)
 
-  gain_never_falls(course.program, course.changes, 0, days_in(course, seen.day))
   gain_never_falls(course.program, course.changes, days_in(course, seen.day), days_in(course, day))
 }
