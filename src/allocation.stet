@@ -103,7 +103,7 @@ fn match_up(
   (matched, grants)
 }
 
-fn positions(count: Size) -> List<Size> { List.filled_by(count, at => at) }
+pub fn positions(count: Size) -> List<Size> { List.filled_by(count, at => at) }
 
 // How many of its group's boxes a demand gets.
 data Grant { demand: Size, boxes: Int }

@@ -2,11 +2,12 @@
 // length in one room after another, and takes any that's better for the plan at no order's cost.
 // Rooms are known by their positions.
 import time { DayNumber }
-import ./allocation { Demand, Supply }
+import ./allocation { Demand, Supply, positions }
 import ./coverage { Bottleneck, Coverage, Fruit, Kind }
 import ./ripening { Course, PaceChange, Tenths }
 import ./schedule { Run, Schedule }
 
+// The programs that a change could alter, and the fruit that's in them.
 pub data Programs {
   running: List<PaceChange?> = [],  // for each room that's ripening, how it stands today
   room_of: List<Size?> = [],        // for each supply that hasn't been unloaded
@@ -264,14 +265,8 @@ fn Draft.book_part_of(edit self, largest: Run) {
 // longer than a bound on what it could gain, so most are ruled out by those.
 fn Draft.best_move(self, room: Room) -> Move? {
   current = room.options[room.chosen]
-  runs = List.filled_by(@planned.runs.size, at => Size(at))
-  booked = runs.filter(run => @planned.runs[run].room == room.at)
-  droppable = runs[..@bookings.size].filter(run => {
-    need = @bookings[run].need
-    current.fruit.sum(fruit => fruit.boxes) - need.share_of(current.fruit) >= need.lacking
-      and @planned.can_drop(run)
-  })
-
+  booked = positions(@planned.runs.size).filter(run => @planned.runs[run].room == room.at)
+  droppable = @runs_replaceable_by(current.fruit)
   var best = Move { option: room.chosen }, emptied = copy @covered
   emptied.exchange(current.fruit, [])
   for at, option in room.options {
@@ -301,6 +296,15 @@ fn Draft.best_move(self, room: Room) -> Move? {
   }
 
   if best.option == room.chosen { none } else { best }
+}
+
+// The runs that this fruit has enough boxes to stand in for, if it ripened at another pace.
+fn Draft.runs_replaceable_by(self, fruit: [Fruit]) -> List<Size> {
+  boxes = fruit.sum(each => each.boxes)
+  positions(@bookings.size).filter(run => {
+    need = @bookings[run].need
+    boxes - need.share_of(fruit) >= need.lacking and @planned.can_drop(run)
+  })
 }
 
 // A bound on what an option could gain, with this other fruit.
