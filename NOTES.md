@@ -1,8 +1,7 @@
 # Notes
 
 ## Open questions
-- **If a day's second change of pace leaves `days` out, does it keep the end day that the first one set?** It does, since the ticket says that the end day "stays as it is". To go back to the earlier end, send its `days`.
-- **May a plan propose a run for an order that's due after its days, if a change would take that order's fruit?** It does, since the gap couldn't be shrunk otherwise. But once the change is made, that order is simply short, so the run is only proposed again by a plan whose days reach it.
+- **If a check is entered for a day before another check of the batch, which one does the batch go on from?** The one for the later day, since it's the last that was seen of the fruit, and going on from the other could break rule 1. The late one is saved and moves nothing, unless the later one is withdrawn. If it's riper than the later one, it gets 409 `greener_than_before`, since the fruit would have got greener.
 
 ## What must always hold
 1. Projected fruit never gets greener from one day to the next, or than a check found it.
@@ -20,14 +19,19 @@
 13. A change of pace never alters a batch's color today or on an earlier day.
 14. A plan leaves no gap that changing one more room would shrink at no cost to another order, alone or with one more run. It proposes no run that changing one more room would make needless, at no cost to any order. With more than 30 rooms ripening, it may miss one, since each room is only considered once.
 15. A plan has at most one change for a room, and none to spare: without it, an order would get fewer boxes or a proposal couldn't be carried out. Of changes that do equally well, it takes one that keeps the end day.
+16. A check's day is from its room's start up to the day that it's entered. A batch whose only check was entered late has the same colors, from then on, as if it had been entered on its day.
+17. A check that's refused changes nothing.
 
 ## Other rules
-- Everything is recorded as of today. If a start is entered late, a color check puts the projection right.
+- Everything but a color check is recorded as of today. If a start is entered late, a color check puts the projection right.
 - Once a start is taken back, its batches' ids give 404. Loading the pallets again makes new batches.
 - A program takes 4 to 8 days to bring green fruit evenly to a color of 2 to 5, unless its pace is changed, and after it fruit gains half a color a day. The figures are all in src/ripening.stet.
+- A day's second change of pace that leaves `days` out keeps the end day that the first one set.
 - A check that finds fruit behind its projection is believed. So a batch that showed 3.5 yesterday can show 1.0 today.
-- A check shifts the projection, and doesn't change its pace. One that's greener than an earlier check is refused until that one is withdrawn.
-- A check's `reassigned` compares that check with the one before it, for the orders and the other fruit as they are when the reply is made. A repeat of a check that has been withdrawn gets 409 `already_done`.
+- A check shifts the projection, and doesn't change its pace. One that's greener than a check for the same day or an earlier one, or riper than one for a later day, is refused until that one is withdrawn.
+- A batch's checks are listed in the order that they were entered. A `checked_on` of null isn't a date, and gets 400.
+- A delivery keeps the color that it was recorded with, even if a check is then entered for a day before it.
+- A check's `reassigned` compares the check that the batch went on from once it was entered with the one that it went on from before, for the orders and the other fruit as they are when the reply is made. A repeat of a check that has been withdrawn gets 409 `already_done`.
 - A room is sealed from its start until it's unloaded, even after its program has ended. It can be unloaded and started again on the same day.
 - Fruit can be assigned from the day that its program ends. Unloading early ends the program, and is the way to use fruit that's ripe before then.
 - Unloading a room that wasn't started returns its pallets to their lots. Until it's started, a batch can't be checked, discarded or assigned.
@@ -40,7 +44,7 @@
 - Fruit that's past its `green_until` counts as green and may be loaded, and a check puts its color right. It's never proposed, and is listed as at risk.
 - In choosing which rooms to start, a plan may go by the total of boxes, and so leave an earlier order shorter to fill a later one.
 - A plan never unloads a room that hasn't been started. Fruit that's waiting there goes first, so if that will have turned by the day that the room is needed, the room isn't used until someone unloads it.
-- A plan only proposes runs and changes for the orders that are due within its days, even if a later order's room would have to start by then. The exception is a run that replaces what a change takes from a later order.
+- A plan only proposes runs and changes for the orders that are due within its days, even if a later order's room would have to start by then. The exception is a run that replaces what a change takes from a later order. Once the change is made, only a plan whose days reach that order proposes the run again.
 - A proposal loads whole pallets, of the fruit that will turn soonest, and prefers a room that's already loaded. A run that goes with a change takes another room, or fuller pallets, if it would otherwise be too small. Fruit comes out as near its delivery day as it can, on a program as near six days as it can, unless finishing early fills more boxes.
 - A proposal may be for an order that already has fruit, to free that fruit for an order that no run could reach in time.
 - Of changes that do equally well, a plan takes the one that moves the end day least, and then the pace least. It only changes a room to shrink a gap or to do without a whole run, and not just to keep fruit from spoiling.
