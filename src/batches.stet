@@ -41,6 +41,8 @@ pub data Batch is Row {
   checked_color: Color?,
 }
 
+// Fruit never gets greener, so its last check is its ripest, and of those the one for the latest
+// day. Going by color first also suits old checks whose dates went back with TIME_ZONE.
 fn with_courses() -> sql.Rows<Batch> {
   """
     select batch.id, batch.lot_id, run.room_id, batch.boxes_left, lot.green_until,
@@ -60,7 +62,8 @@ fn with_courses() -> sql.Rows<Batch> {
     join {access.lots()} on lot.id = batch.lot_id
     left join lateral (
       select checked_on, color from {access.checks()}
-      where color_check.batch_id = batch.id order by color_check.id desc limit 1
+      where color_check.batch_id = batch.id
+      order by color_check.color desc, color_check.checked_on desc limit 1
     ) last_check on true
     """
 }

@@ -34,7 +34,7 @@ test "a check can't be greener than an earlier one, unless that's withdrawn" {
     typo = check_color(batch, "7").int_at("id")
     expect check_color(batch, "4").text_at("code") == "greener_than_before"
     expect refusal_of(["insert into color_check values (default, 1, '2027-03-01', 4)"])
-      == "never_greener"
+      == "never_greener_by_day"
 
     expect admin().delete("/checks/{typo}").status() == 204 and color_of(batch) == "2.0"
     expect check_color(batch, "2").status() == 201

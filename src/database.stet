@@ -330,5 +330,24 @@ pub Migrations is db.Schema {
       "pace_change",
       "not exists (select 1 from run where id = old.run_id)",
     ),
+
+    // Checks go by their days, in whatever order they're entered. An older build would go on from
+    // the one that was entered last, and could show fruit greener than another check found it.
+    db.step(
+      "order_checks_by_day",
+      "create index check_by_ripeness on color_check (batch_id, color, checked_on)",
+    ).block_rollback(),
+    db_rules.on_insert(
+      "never_greener_by_day",
+      "color_check",
+      """
+        not exists (
+          select 1 from color_check
+          where batch_id = new.batch_id and (
+            (checked_on <= new.checked_on and color > new.color)
+            or (checked_on > new.checked_on and color < new.color)))
+        """,
+    ),
+    db_rules.drop("never_greener"),
   ]
 }

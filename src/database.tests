@@ -78,6 +78,23 @@ test "a check can't be edited to be greener than an earlier one" {
   })
 }
 
+// Checks batch 1, as of that day of March.
+fn check_of(march: Int, color: Int) -> Sql {
+  "insert into color_check values (default, 1, make_date(2027, 3, {march}::int), {color})"
+}
+
+test "checks never get greener from day to day, in whatever order they're entered" {
+  with_ripe_batch(() => {
+    expect refusal_of([check_of(march: 3, color: 3)]) is none
+    for (march, color) in [(2, 4), (3, 2), (4, 2)] {
+      expect refusal_of([check_of(march, color)]) == "never_greener_by_day"
+    }
+
+    for (march, color) in [(1, 2), (2, 3)] { expect refusal_of([check_of(march, color)]) is none }
+    expect admin().get("/batches/1").json_at("color") == "4.5"
+  })
+}
+
 test "a delivery closes its order, and then neither can change" {
   with_ripe_batch(() => {
     _ = unload_room(1)
@@ -249,5 +266,19 @@ test "an upgrade works out what was discarded before it" {
       expect admin().post("/lots/1/discard", `{"pallets":2}`).int_at("pallets_left") == 3
       expect test_db.rows("select pallets_discarded from lot")[0][0] == "3"
     },
+  )
+}
+
+test "after an upgrade a batch goes on from the same check, even if the date had gone back" {
+  checks: List<Sql> = [
+    "insert into color_check values (default, 1, '2027-03-01', 4)",
+    "insert into color_check values (default, 1, '2027-02-28', 5)",
+  ]
+
+  test_db.run(
+    main.main,
+    Migrations.steps[..first_release_steps],
+    inserts: first_release_rows + checks,
+    () => { expect admin().get("/batches/1").json_at("color") == "5.5" },
   )
 }
