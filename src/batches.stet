@@ -189,12 +189,56 @@ fn discard(operator: Operator, edit tx: Tx, id: Int, body: Discard) -> Remaining
 
 // ## Color checks
 
-data NewCheck is Json { color: Color }
+data NewCheck { color: Color, checked_on: Date? = none }
+NewCheck is Json { null_is_none = false }
+
 data SavedCheck is Json, Row { id: Int, checked_on: Date, color: Color }
 data Checked is Json { id: Int, reassigned: List<Move> }
 
 // A new check, and the one that stood before it.
 data Added is Json { id: Int, batch_id: Int, previous_on: Date?, previous_color: Color? }
+
+// Returns the day of a new check. It's today unless `wanted` says otherwise.
+fn Batch.day_of_check(self, today: Date, wanted: Date?) -> Date {
+  claim succeeds == (@started_on is some(start) and start <= (wanted else today) <= today)
+  claim if succeeds { result == (wanted else today) }
+
+  day = wanted else today
+  if day > today {
+    fail error.bad_request("The check's day is after today.", code: "after_today")
+  }
+
+  started_on = @started_on else fail not_started()
+  if day < started_on {
+    fail error.conflict("The batch's room hadn't been started by that day.", code: "before_start")
+  }
+
+  day
+}
+
+// Refuses a new check if the batch's others would then show it getting greener.
+fn refuse_greener(edit tx: Tx, batch_id: Int, checked_on: Date, color: Color) {
+  other_on = tx.one<Date>("""
+    select checked_on from {access.checks()}
+    where batch_id = {batch_id} and (
+      (checked_on <= {checked_on} and color > {color})
+      or (checked_on > {checked_on} and color < {color}))
+    limit 1
+    """)
+    else return
+
+  if other_on <= checked_on {
+    fail error.conflict(
+      "An earlier check found this batch riper. If that one was wrong, withdraw it.",
+      code: "greener_than_before",
+    )
+  }
+
+  fail error.conflict(
+    "A check on a later day found this batch greener. If that one was wrong, withdraw it.",
+    code: "greener_than_before",
+  )
+}
 
 fn add_check(
   operator: Operator,
@@ -203,17 +247,12 @@ fn add_check(
   new: NewCheck,
 ) -> http.Noted<db.NoNote, Added> {
   batch = find(edit tx, id)
-  if batch.started_on is none { fail not_started() }
-  if batch.checked_color is some(seen) and new.color < seen {
-    fail error.conflict(
-      "An earlier check found this batch riper. If that one was wrong, withdraw it.",
-      code: "greener_than_before",
-    )
-  }
+  checked_on = batch.day_of_check(calendar.today(), new.checked_on)
+  refuse_greener(edit tx, id, checked_on, new.color)
 
   check_id = row.required(tx.execute_one<Int>("""
     insert into {operator.checks()} (batch_id, checked_on, color)
-    values ({id}, {calendar.today()}, {new.color})
+    values ({id}, {checked_on}, {new.color})
     returning id
     """))
   (previous_on, previous_color) = (batch.checked_on, batch.checked_color)
@@ -225,6 +264,12 @@ fn add_check(
 // By then it may have been withdrawn, or no longer be the batch's last.
 fn show_reassigned(_: Operator, edit tx: Tx, added: Added) -> Created<Checked>? {
   saved = try tx.find<SavedCheck>(access.checks(), added.id)
+
+  // If there was already a check for a later day, the batch still went on from that one.
+  if added.previous_on is some(previous) and saved.checked_on < previous {
+    return Created(Checked { id: added.id, reassigned: [] })
+  }
+
   now = stock.load(edit tx)
   before = shares_if_checked(now, added.batch_id, added.previous_on, added.previous_color)
   after = shares_if_checked(now, added.batch_id, saved.checked_on, saved.color)

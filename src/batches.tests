@@ -2,8 +2,8 @@ import keys
 import tasks
 import server/scenarios
 import ./scenes {
-  add_lot, add_room, admin, check_color, refusal_of, load_room, order_for, pass_days, short_of,
-  start_batch, with_server,
+  add_lot, add_room, admin, check_color, check_color_on, refusal_of, load_room, order_for,
+  pass_days, short_of, start_batch, with_server,
 }
 
 with scenarios, Keys, keys.KeyChecks = scenes.fake_keys()
@@ -123,5 +123,144 @@ test "fruit that's ripe early can be assigned once its room is unloaded" {
     pass_days(4)
     expect check_color(batch, "4").status() == 201 and short_of(order) == 100
     expect scenes.unload_room(1).status() == 200 and short_of(order) == 0
+  })
+}
+
+// ## Checks that are entered late
+
+// Batch 1 has 20 pallets of 48, and is started on March 1 for six days to color 4.
+fn with_started_batch(scene: fn()) {
+  with_server(() => {
+    _ = load_room(add_room("A", 20), add_lot(20, boxes_per_pallet: 48), 20)
+    expect scenes.start_room(1, 6, 4).status() == 200
+    scene()
+  })
+}
+
+// The color that's projected for that day of March, as an order for any color shows it.
+fn color_on(march: Int) -> Text {
+  order = order_for(march, 2, 7, boxes: 1).int_at("id")
+  color = admin().get("/orders/{order}").json_at("fruit.0.color")
+  expect admin().post("/orders/{order}/cancel", "").status() == 204
+  color
+}
+
+test "a late check counts from its own day, and can be withdrawn" {
+  with_started_batch(() => {
+    at_four = order_for(7, 4, 4, boxes: 100).int_at("id")
+    at_five = order_for(7, 5, 5, boxes: 100).int_at("id")
+    pass_days(4)
+    reply = check_color_on(march: 3, batch: 1, "3.0")
+    expect reply.json_at("reassigned") == json.encode([
+      Move { order_id: at_four, batch_id: 1, boxes_before: 100, boxes_after: 0 },
+      Move { order_id: at_five, batch_id: 1, boxes_before: 0, boxes_after: 100 },
+    ])
+    expect color_of(1) == "4.0" and color_on(march: 7) == "5.0"
+    expect admin().get("/batches/1").text_at("unsellable_on") == "2027-03-13"
+    expect admin().get("/batches/1/checks").text_at("items.0.checked_on") == "2027-03-03"
+
+    expect admin().delete("/checks/{reply.int_at("id")}").status() == 204
+    expect color_of(1) == "3.0" and short_of(at_four) == 0
+  })
+}
+
+test "a weekend's checks are entered one after the other" {
+  with_started_batch(() => {
+    pass_days(4)
+    expect check_color_on(march: 3, batch: 1, "2.2").status() == 201 and color_of(1) == "3.2"
+    expect check_color_on(march: 4, batch: 1, "2.4").status() == 201 and color_of(1) == "2.9"
+    expect color_on(march: 7) == "3.9"
+  })
+}
+
+test "a late check goes on at the paces that the room has had since" {
+  with_started_batch(() => {
+    pass_days(3)
+    expect scenes.set_pace(1, "0.2").status() == 200
+    pass_days(2)
+    expect check_color_on(march: 3, batch: 1, "3.0").status() == 201
+    expect color_of(1) == "3.9" and color_on(march: 7) == "4.1" and color_on(march: 8) == "4.6"
+  })
+}
+
+test "a late check of an unloaded batch decides where it may be delivered" {
+  with_started_batch(() => {
+    pass_days(6)
+    expect scenes.unload_room(1).status() == 200
+    pass_days(1)
+    for stage in [4, 5] { _ = order_for(8, stage, stage, boxes: 100) }
+    fruit = `{"fruit":[{"batch_id":1,"boxes":100}]}`
+    expect admin().post("/orders/1/deliver", fruit).status() == 204
+    expect admin().post("/orders/2/deliver", fruit).text_at("code") == "wrong_color"
+
+    expect check_color_on(march: 6, batch: 1, "4.0").status() == 201 and color_of(1) == "5.0"
+    expect admin().get("/batches/1").text_at("unsellable_on") == "2027-03-14"
+    expect admin().post("/orders/2/deliver", fruit).status() == 204
+    expect admin().get("/orders/1").json_at("fruit.0.color") == "4.5"
+  })
+}
+
+test "a check's day has to be a date from the room's start up to today" {
+  with_started_batch(() => {
+    pass_days(2)
+    path = "/batches/1/checks"
+    for day in [`"2027-03-04"`, `"9999-12-31"`, `"Saturday"`, `"2027-02-30"`, `""`, "3", "null"] {
+      expect admin().post(path, "\{\"color\":3,\"checked_on\":{day}}").status() == 400
+    }
+
+    for day in [`"2027-02-28"`, `"0000-01-01"`] {
+      reply = admin().post(path, "\{\"color\":3,\"checked_on\":{day}}")
+      expect reply.status() == 409 and reply.text_at("code") == "before_start"
+    }
+
+    expect color_of(1) == "2.0" and admin().get(path).int_at("items.size") == 0
+    expect check_color_on(march: 1, batch: 1, "1.5").status() == 201 and color_of(1) == "2.5"
+  })
+}
+
+test "a check with no day is today's" {
+  body = each(`{"color":3.2}`, `{"color":3.2,"checked_on":"2027-03-05"}`)
+  with_started_batch(() => {
+    pass_days(4)
+    expect admin().post("/batches/1/checks", body).status() == 201
+    expect color_of(1) == "3.2" and color_on(march: 7) == "4.2"
+    expect admin().get("/batches/1/checks").text_at("items.0.checked_on") == "2027-03-05"
+  })
+}
+
+test "a check for a day before another moves nothing, until that one is withdrawn" {
+  (color, color_today) = each(("3.0", "4.0"), ("3.2", "4.2"))
+  with_started_batch(() => {
+    order = order_for(7, 4, 4, boxes: 100).int_at("id")
+    pass_days(4)
+    todays = check_color(1, "3.2").int_at("id")
+    expect check_color_on(march: 3, batch: 1, color).json_at("reassigned") == "[]"
+    expect color_of(1) == "3.2" and short_of(order) == 0
+    expect admin().get("/batches/1/checks").text_at("items.1.checked_on") == "2027-03-03"
+
+    expect admin().delete("/checks/{todays}").status() == 204
+    expect color_of(1) == color_today and short_of(order) == 100
+  })
+}
+
+test "a late check has to lie between the checks on either side of its day" {
+  with_started_batch(() => {
+    pass_days(4)
+    _ = [check_color_on(march: 2, batch: 1, "2.0"), check_color(1, "3.2")]
+    for color in ["1.9", "3.3"] {
+      expect check_color_on(march: 3, batch: 1, color).text_at("code") == "greener_than_before"
+    }
+
+    expect color_of(1) == "3.2" and admin().get("/batches/1/checks").int_at("items.size") == 2
+    expect check_color_on(march: 3, batch: 1, "2.5").status() == 201
+  })
+}
+
+test "of late checks that race and contradict each other, just one is saved" {
+  with_started_batch(() => {
+    pass_days(4)
+    statuses = tasks.map_index(3, i => check_color_on(march: 2 + i, batch: 1, "{4 - i}").status())
+    expect statuses.sorted() == [201, 409, 409]
+    expect admin().get("/batches/1/checks").int_at("items.size") == 1
   })
 }

@@ -1,4 +1,4 @@
-// The date at the warehouse. Everything is recorded as of today, and planned in whole days.
+// The date at the warehouse. Everything is recorded and planned in whole days.
 import settings
 import time { Date }
 import tzdata

@@ -349,5 +349,14 @@ pub Migrations is db.Schema {
         """,
     ),
     db_rules.drop("never_greener"),
+    db_rules.on_insert(
+      "checked_since_the_start",
+      "color_check",
+      """
+        exists (
+          select 1 from batch join run on run.id = batch.run_id
+          where batch.id = new.batch_id and run.started_on <= new.checked_on)
+        """,
+    ),
   ]
 }

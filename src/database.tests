@@ -160,6 +160,16 @@ test "pallets can't go back to their lot once they're started, or have lost boxe
   })
 }
 
+test "a batch has no check from before its start" {
+  with_loaded_room(() => {
+    expect refusal_of([check_of(march: 1, color: 1)]) == "checked_since_the_start"
+    pass_days(1)
+    _ = start_room(1, 4, 4)
+    expect refusal_of([check_of(march: 1, color: 1)]) == "checked_since_the_start"
+    expect refusal_of([check_of(march: 2, color: 1)]) is none
+  })
+}
+
 // Takes back the start of `with_loaded_room`'s run, as of that day of March.
 fn take_back(march: Int) -> List<Sql> {
   [

@@ -101,6 +101,15 @@ pub fn check_color(batch: Int, color: Str) -> Reply {
   admin().post("/batches/{batch}/checks", "\{\"color\":{color}}")
 }
 
+// Enters a check that was made on that day of March.
+pub fn check_color_on(march: Int, batch: Int, color: Str) -> Reply {
+  admin().post("/batches/{batch}/checks", check_body(march, color))
+}
+
+pub fn check_body(march: Int, color: Str) -> Text {
+  "\{\"color\":{color},\"checked_on\":\"2027-03-{march.zero_pad(2)}\"}"
+}
+
 // Enters an order for that day of March.
 pub fn order_for(march: Int, min_color: Int, max_color: Int, boxes: Int) -> Reply {
   admin().post("/orders", order_body(march, min_color, max_color, boxes))
