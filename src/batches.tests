@@ -264,3 +264,36 @@ test "of late checks that race and contradict each other, just one is saved" {
     expect admin().get("/batches/1/checks").int_at("items.size") == 1
   })
 }
+
+type Age = Int where 0 <= it <= 9
+
+// Two batches share a room, and are seen to be the same color. Only the first's check is entered on
+// its day. The change of pace is refused if it's drawn for after the program.
+test "a late check gives the same colors as one that was entered on its day" (
+  seen: Age,
+  delay: Age,
+  color: Color,
+  change: PaceChange,
+  unloaded_after: Age,
+) {
+  with_server(() => {
+    scenes.start_full_room()
+    for day in 0..=seen + delay + 3 {
+      if day == seen { expect check_color(1, color.text()).status() == 201 }
+      if day == change.day { _ = scenes.set_pace(1, change.pace.text(), change.days) }
+      if day == unloaded_after + 1 { expect scenes.unload_room(1).status() == 200 }
+      if day == seen + delay {
+        expect check_color_on(march: 1 + seen, batch: 2, color.text()).status() == 201
+      }
+
+      if day >= seen + delay {
+        shown = admin().get("/batches")
+        for field in ["color", "unsellable_on"] {
+          expect shown.json_at("items.0.{field}") == shown.json_at("items.1.{field}")
+        }
+      }
+
+      pass_days(1)
+    }
+  })
+}

@@ -124,6 +124,7 @@ fn set_up_warehouse(name: Str) -> Customer {
   batch = scenes.load_room(room, lot, 2).int_at("batch_id")
   _ = scenes.start_room(room, 4, 4)
   _ = scenes.set_pace(room, "0.5", days: 5)
+  _ = scenes.check_color_on(march: 1, batch, "3")
   _ = scenes.check_color(batch, "4")
   _ = scenes.unload_room(room)
   order = scenes.order_for(1, 4, 5, boxes: 10).int_at("id")

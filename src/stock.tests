@@ -21,7 +21,7 @@ data Fruit {
   paces: Map<Int, Int> = Map(),  // what's gained on each day of the program since it was changed
   moved_end: Int? = none,
   unloaded_on: Int? = none,
-  checks: List<Seen> = [],
+  checks: List<Seen> = [],  // by day, and then as they were entered
   has_discards: Bool = false,
 }
 
@@ -163,18 +163,31 @@ fn expect_moves(reply: Reply, before: Map<(Int, Int), Int>, after: Map<(Int, Int
   expect held == after
 }
 
-// Makes checks in a row, and then sends them all again, as if their replies had been lost.
+fn Fruit.checks_with(self, new: Seen) -> List<Seen> {
+  (@checks + [new]).sorted_by(seen => seen.day)
+}
+
+fn Fruit.could_have_been(self, color: Int, day: Int) -> Bool {
+  started = @started else return false
+  started.day <= day
+    and @checks_with(Seen { id: 0, day, color }).map(seen => seen.color).is_sorted()
+}
+
+// Enters checks in a row, some of them late, and then sends them all again, as if their replies had
+// been lost.
 fn Fruit.check(edit self, edit rng: Rng, today: Int) {
   var sent = List<(TestClient, Text, Text)>()
   path = "/batches/{@id}/checks"
   for _ in 0..=rng.below(2) {
-    color = (@color(today) - 10 + rng.below(26)).clamp(10, 80)
+    day = if rng.below(2) == 0 { today } else { max(today - 1 - rng.below(4), 1) }
+    color = (@color(day) - 10 + rng.below(26)).clamp(10, 80)
     client = admin().with_header("idempotency-key", "{rng.below(1 << 50)}")
-    body = "\{\"color\":{color / 10}.{color % 10}}"
+    shown = "{color / 10}.{color % 10}"
+    body = if day == today { "\{\"color\":{shown}}" } else { scenes.check_body(day, shown) }
     before = holdings()
     reply = client.post(path, body)
-    if is_accepted(reply, @started is not none and @checks.all(seen => seen.color <= color)) {
-      @checks.push(Seen { id: reply.int_at("id"), day: today, color })
+    if is_accepted(reply, @could_have_been(color, day)) {
+      @checks = @checks_with(Seen { id: reply.int_at("id"), day, color })
       expect_moves(reply, before, after: holdings())
       sent.push((client, body, reply.body))
     }
