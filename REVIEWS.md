@@ -40,3 +40,35 @@ README.md or NOTES.md allows each of these, but they could hurt a user. Those th
 - **Should the reply say when a check isn't the one that the batch goes on from?** Saturday's 3.0 was entered on Monday with no day, and then again with its day. The second got 201, but the batch stays 3.0, and not 4.0, until the first is withdrawn.
 - **Should a start be able to say its day too?** If a weekend's start is entered on Monday, its weekend checks get 409 `before_start`. If the room is then unloaded that day, with no check saved, its fruit goes back to stock as green.
 - **Should changing `ADMIN_TOKEN` end a token that was issued to account 1?** That token still signs in as an admin afterward, so replacing a leaked setting may not lock its holder out.
+
+## 2027-01-07, a second review, at 88bddca
+There are two more bugs, both in the plan's proposals. Neither needs a room that's loaded but not started. None was found elsewhere, or against SPEC.md's three rules.
+
+### What was tried
+All of it was against the built server on Postgres. Random warehouses were written straight into the tables, and days were passed by moving the saved dates back.
+- About 89,000 random warehouses with several lots, scarce stock, different `green_days` and pallet sizes, and plans of 5 to 21 days, against a separate model. They had no loaded room. The gaps, the fruit at risk, and rules 6, 7, 14 and 15 all held.
+- 21,000 more, with mixed lots waiting in loaded rooms. Each proposal fitted its room and was still green, and every box was either assigned or at risk.
+- 6,700 plans that filled every order, followed to the last delivery with a fresh plan each day.
+- A real midnight in Europe/Berlin, with starts and unloadings going on across it, and keys repeated after it.
+- An upgrade from the build at f7d8a09, with its stock, tokens and keys.
+- About 2,200 database connections cut during discards, orders and checks. With a key, each was done just once. Without one, every failure that had been saved said that it might have been.
+- Odd and racing changes to an order, deliveries that name a batch twice or fail partway, and paging through 450 orders.
+- Plans with up to 3,000 lots, 10,000 old batches, or a check on every batch. With 30 rooms, 14 days took at most 0.7 s. With 200 rooms and 20,000 orders, 60 days took 6.6 s.
+
+### Bugs
+Each case begins with an empty warehouse, and pallets have 48 boxes. Everything is entered through the routes on day 0, in the order given, and then comes `GET /plan`. Both the plan and the better answer were carried out, up to the deliveries.
+
+**3. A proposal loads fresh fruit and leaves older fruit to spoil, which can leave an order short.** NOTES.md says that a proposal loads "the fruit that will turn soonest". This was seen in about 1 of 500 small warehouses of up to four lots, nearly always in a plan with a change of pace.
+- *Input:* Three rooms hold 10 each. Lot 1 has 20 pallets and `green_days` 1, and lot 2 has 10 pallets and `green_days` 21. Room 1 is started with 10 pallets of lot 1, for 5 days to color 3. The orders are 720 boxes at 5 only on day 4, 240 at 2 only on day 11, and 240 at 4 to 5 on day 4.
+- *Right:* Today's run loads lot 1's other 10 pallets, which are still green. That leaves lot 2 for a run on day 5, and every order is delivered in full, with nothing at risk. The plan itself says so if it's asked again once the change is made, before anything is loaded.
+- *What it did:* It changes room 1 to pace 1.0 and 4 days, and starts room 3 today with all of lot 2. It lists lot 1's 480 boxes as `green_too_long`. Order 2 has a `short_after_plan` of 240, and gets nothing.
+
+**4. A proposal has a 4-day program where a 6-day one fills as much.** NOTES.md says that a program is "as near six days as it can, unless finishing early fills more boxes". This one is minor, since no order loses by it.
+- *Input:* The rooms hold 10 and 20, and there's one lot of 100 pallets. Room 1 is started with 5, for 7 days to color 5. The orders are 240 boxes at 5 only on day 5, and 480 at 5 only on day 9.
+- *Right:* Room 1 is changed to pace 0.8 and 5 days, and room 2 runs from day 3, for 6 days to color 5. Both orders are delivered in full.
+- *What it did:* It makes that change, but leaves room 2 empty until day 5, and then runs it for 4 days to color 5.
+
+### For the owner to decide
+README.md or NOTES.md allows each of these, but they could hurt a user.
+- **Should following a plan ever make the next one worse?** There's one room of 20 and a lot of 100, and 5 pallets are started for 8 days to color 3. Two orders are due on day 13, 480 boxes at 3 to 4 and 960 at 6 to 7. The plan fills both, with one change and two runs. Once that change is made, the next plan has just one run. Following each day's plan delivers 240 boxes to order 2, where keeping to the first delivers 960. README.md says only that a plan isn't always the best. It happened to 3 of the 6,700 plans that were followed.
+- **Should a plan say when unloading a room early would fill a gap?** On day 5 of 6, a batch of 240 was checked at 4.2, and 240 boxes at 4 were due that day. The plan showed the order short and the batch going overripe, and unloading the room cleared both. Likewise, a room whose boxes have all been discarded counts as busy until its program ends, and an order of 480 stayed short in the plan until that room was unloaded.
