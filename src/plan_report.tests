@@ -55,7 +55,7 @@ fn unload_if_finished(room: Int) {
 }
 
 fn deliver_as_assigned(order: Int) {
-  for room in [1, 2] { unload_if_finished(room) }
+  for room in 1..=admin().get("/rooms").int_at("items.size") { unload_if_finished(room) }
 
   fruit = admin().get("/orders/{order}").json_at("fruit")
   expect admin().post("/orders/{order}/deliver", "\{\"fruit\":{fruit}}").status() == 204
@@ -306,5 +306,71 @@ test "a change leaves alone the fruit that came out of its room earlier" {
     plan = current_plan()
     expect plan.pace_changes == [Change { room_id: 1, pace: 0.8, days: 4 }]
     expect plan.gap_sizes() == [(50, 0)]
+  })
+}
+
+// ## Whole plans, followed up to the deliveries. Pallets have 48 boxes.
+
+// Adds a room, and loads it from lot 1.
+fn add_loaded_room(name: Str, capacity: Int, pallets: Int) -> ignorable Int {
+  room = add_room(name, capacity)
+  expect load_room(room, 1, pallets).status() == 201
+  room
+}
+
+fn add_started_room(name: Str, capacity: Int, pallets: Int, days: Int, target_color: Int) {
+  room = add_loaded_room(name, capacity, pallets)
+  expect scenes.start_room(room, days, target_color).status() == 200
+}
+
+// Each order is its day, counted from 0, its colors and its boxes.
+fn enter_orders(wanted: [(Int, Int, Int, Int)]) {
+  for (day, low, high, boxes) in wanted {
+    expect order_for(1 + day, low, high, boxes).status() == 201
+  }
+}
+
+// Does just what the plan says for two weeks, and returns how many boxes the deliveries lacked.
+// That has to be what the plan said.
+fn follow(plan: Report) -> Int {
+  for change in plan.pace_changes { make(change) }
+
+  var lacking = 0
+  for march in 1..=14 {
+    for proposal in plan.proposals.filter(each => each.start_on.day == march) {
+      carry_out(proposal)
+    }
+
+    due = admin().get("/orders?status=open&delivery_on=2027-03-{march.zero_pad(2)}")
+    for at in 0..due.int_at("items.size") {
+      order = due.int_at("items.{at}.id")
+      if short_of(order) < due.int_at("items.{at}.boxes") { deliver_as_assigned(order) }
+      lacking += short_of(order)
+    }
+
+    pass_days(1)
+  }
+
+  expect lacking == plan.gaps.sum(gap => gap.short_after_plan)
+  lacking
+}
+
+test "a loaded room is started early if one more run would help an order" {
+  with_server(() => {
+    _ = add_lot(pallets: 100, boxes_per_pallet: 48)
+    add_loaded_room("A", 10, pallets: 2)
+    add_started_room("B", 20, pallets: 2, days: 4, target_color: 3)
+    enter_orders([(11, 6, 6, 960), (10, 5, 5, 240), (13, 3, 4, 48), (13, 6, 7, 960), (8, 5, 5, 96)])
+    expect follow(current_plan()) <= 336
+  })
+}
+
+test "a loaded room is started early if that and a change would help an order" {
+  with_server(() => {
+    _ = add_lot(pallets: 100, boxes_per_pallet: 48)
+    add_loaded_room("A", 10, pallets: 5)
+    add_started_room("B", 10, pallets: 2, days: 5, target_color: 2)
+    enter_orders([(13, 6, 6, 960), (5, 6, 6, 96)])
+    expect follow(current_plan()) == 0
   })
 }
