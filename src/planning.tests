@@ -173,6 +173,9 @@ fn check_runs(
     if not due.any(demand => demand.window.accepts(course)) { continue }
     expect total_short(due, plan.supplies + [Supply { boxes: 1, course }]) == short
   }
+
+  world = World { last_day, demands, real, rooms, lots }
+  world.check_none_helps(world.fuller_by_a_run(runs), after)
 }
 
 // The runs with one of them left out, or with one of them short of its last pallet.
@@ -220,33 +223,40 @@ fn is_no_worse(short: [Int], than: [Int]) -> Bool {
   List.filled_by(short.size, at => short[at] <= than[at]).all(is_fine => is_fine)
 }
 
-// Walks through the days as the operators would. It's false if a room is busy or overfull, or if
-// pallets aren't there or have turned, or if a run's count of boxes is wrong.
-fn can_be_done(take rooms: List<Room>, take lots: List<Lot>, runs: [Run]) -> Bool {
+// Whether the runs can be carried out, and each then has the boxes that it says.
+fn can_be_done(rooms: [Room], lots: [Lot], runs: [Run]) -> Bool {
+  carried_out(rooms, lots, runs) == some(runs.sorted_by(run => run.start_on))
+}
+
+// Walks through the days as the operators would, and returns the runs with the boxes that they turn
+// out to have, if that's any. It's none if a room is busy or overfull, or if pallets aren't there
+// or have turned.
+fn carried_out(take rooms: List<Room>, take lots: List<Lot>, runs: [Run]) -> List<Run>? {
+  var done = List<Run>()
   for run in runs.sorted_by(run => run.start_on) {
     edit room = rooms[run.room]
     var pallets = 0, boxes = 0
     if room.waiting.take() is some(fruit) {
-      if fruit.green_until < run.start_on { return false }
+      if fruit.green_until < run.start_on { return none }
       pallets = fruit.pallets
       boxes = fruit.boxes
     }
 
     for load in run.loads {
       edit lot = lots[load.lot]
-      if load.pallets == 0 or load.pallets > lot.pallets { return false }
-      if lot.green_until < run.start_on { return false }
+      if load.pallets == 0 or load.pallets > lot.pallets { return none }
+      if lot.green_until < run.start_on { return none }
       lot.pallets -= load.pallets
       pallets += load.pallets
       boxes += load.pallets * lot.boxes_per_pallet
     }
 
-    if run.start_on < room.free_on or pallets > room.capacity { return false }
-    if boxes == 0 or boxes != run.boxes { return false }
+    if run.start_on < room.free_on or pallets > room.capacity { return none }
+    if boxes > 0 { done.push(Run { ..run, boxes }) }
     room.free_on = run.start_on + run.program.days
   }
 
-  true
+  done
 }
 
 // Every day and program on which one more run could be done.
@@ -391,8 +401,8 @@ fn World.with_one_change(self, plan: Plan, room: Size, change: PaceChange?) -> W
 
 // What each demand lacks after these runs, if they can be done and cost no demand anything.
 fn World.at_no_cost(self, runs: [Run], short: [Int]) -> List<Int>? {
-  if not can_be_done(@rooms, @lots, runs) { return none }
-  after = lacking(@demands, @real + runs.map(run => run.supply()))
+  done = try carried_out(@rooms, @lots, runs)
+  after = lacking(@demands, @real + done.map(run => run.supply()))
   if is_no_worse(after, than: short) { after } else { none }
 }
 
@@ -428,37 +438,61 @@ fn World.check_nothing_is_missed(self, plan: Plan) {
     for change in @possible_changes(room) {
       other = @with_one_change(plan, room, change)
       for at in 0..runs.size {
-        expect other.at_no_cost(runs[..at] + runs[at + 1..], short) is none
+        fewer = runs[..at] + runs[at + 1..]
+        if can_be_done(other.rooms, @lots, fewer) { expect other.at_no_cost(fewer, short) is none }
       }
 
-      if @due_short(short) == 0 { continue }
-      for more in [runs] + other.largest_runs(runs).map(run => runs + [run]) {
-        if other.at_no_cost(more, short) is some(after) {
-          expect @due_short(after) == @due_short(short)
-        }
+      if @due_short(short) > 0 {
+        other.check_none_helps([runs] + other.fuller_by_a_run(runs), short)
       }
     }
   }
 }
 
-// The largest run that could be added for each day and color that fruit can come out at. More boxes
-// never cost a demand anything, so smaller ones needn't be tried.
-fn World.largest_runs(self, runs: [Run]) -> List<Run> {
-  var left = copy @lots, largest = Map<(Int, Int), Run>()
-  for load in runs.flat_map(run => run.loads) { left[load.lot].pallets -= load.pallets }
+// None of these plans would shrink a gap at no cost.
+fn World.check_none_helps(self, plans: [List<Run>], short: [Int]) {
+  for runs in plans {
+    if @at_no_cost(runs, short) is some(after) { expect @due_short(after) == @due_short(short) }
+  }
+}
 
-  last_day = @demands.map(demand => demand.window.day).max() else 0
+// The runs with one more, anywhere that it can be done. If it goes ahead of a loaded room's first
+// run it gets the waiting fruit, and that run is either left as it's given or has it made up.
+fn World.fuller_by_a_run(self, runs: [Run]) -> List<List<Run>> {
+  var plans = List<List<Run>>()
   for room in 0..@rooms.size {
-    for start_on in @rooms[room].free_on..=last_day - 4 {
-      var run = @fill(room, start_on, left, is_first: not runs.any(each => each.room == room))
-      for days in 4..=min(8, last_day - start_on) {
-        run.program.days = days
-        if not can_be_done(@rooms, @lots, runs + [run]) { break }
-        for target_color in 2..=5 {
-          run.program.target_color = target_color
-          key = (start_on + days, target_color)
-          if run.boxes > (largest.get(key)?.boxes else 0) { largest[key] = run }
-        }
+    plans.append(@largest_runs(runs, room).map(run => runs + [run]))
+
+    waiting = @rooms[room].waiting else continue
+    first = runs.find_min_by(run => (run.room != room, run.start_on)) else continue
+    if runs[first].room != room { continue }
+    var made_up = copy runs
+    made_up[first] = @with_more(runs, runs[first], waiting.boxes)
+    ahead = @largest_runs(made_up, room).filter(run => run.start_on < runs[first].start_on)
+    plans.append(ahead.map(run => made_up + [run]))
+  }
+
+  plans
+}
+
+// The largest run that could be added to the room for each day and color that fruit can come out
+// at. More boxes never cost a demand anything, so smaller ones needn't be tried.
+fn World.largest_runs(self, runs: [Run], room: Size) -> List<Run> {
+  var largest = Map<(Int, Int), Run>()
+  last_day = @demands.map(demand => demand.window.day).max() else 0
+  for start_on in @rooms[room].free_on..=last_day - 4 {
+    is_first = not runs.any(each => each.room == room and each.start_on < start_on)
+    waiting = if is_first { @rooms[room].waiting } else { none }
+    program = Program { days: 4, target_color: 2 }
+    as_loaded = Run { room, start_on, program, loads: [], boxes: waiting?.boxes else 0 }
+    var run = @with_more(runs, as_loaded, Int.max_value(), waiting?.pallets else 0)
+    for days in 4..=min(8, last_day - start_on) {
+      run.program.days = days
+      if carried_out(@rooms, @lots, runs + [run]) is none { break }
+      for target_color in 2..=5 {
+        run.program.target_color = target_color
+        key = (start_on + days, target_color)
+        if run.boxes > (largest.get(key)?.boxes else 0) { largest[key] = run }
       }
     }
   }
@@ -466,17 +500,18 @@ fn World.largest_runs(self, runs: [Run]) -> List<Run> {
   largest.values()
 }
 
-// Fills the room with the fullest pallets that are left and still green.
-fn World.fill(self, room: Size, start_on: DayNumber, left: [Lot], is_first: Bool) -> Run {
-  waiting = if is_first { @rooms[room].waiting } else { none }
-  program = Program { days: 4, target_color: 2 }
-  var run = Run { room, start_on, program, loads: [], boxes: waiting?.boxes else 0 }
-  var space = @rooms[room].capacity - (waiting?.pallets else 0)
+// Adds up to `boxes` to the run, on the fullest pallets that `runs` leave and that are still green.
+fn World.with_more(self, runs: [Run], take run: Run, take boxes: Int, waiting: Size = 0) -> Run {
+  var left = copy @lots
+  for load in runs.flat_map(each => each.loads) { left[load.lot].pallets -= load.pallets }
+
+  var space = @rooms[run.room].capacity - waiting - run.loads.sum(load => load.pallets)
   for lot in List.filled_by(left.size, at => at).sorted_by(at => -left[at].boxes_per_pallet) {
-    pallets = min(space, left[lot].pallets)
-    if pallets == 0 or left[lot].green_until < start_on { continue }
+    pallets = min(min(space, left[lot].pallets), boxes.ceil_div(left[lot].boxes_per_pallet))
+    if pallets <= 0 or left[lot].green_until < run.start_on { continue }
     run.loads.push(schedule.Load { lot, pallets })
     run.boxes += pallets * left[lot].boxes_per_pallet
+    boxes -= pallets * left[lot].boxes_per_pallet
     space -= pallets
   }
 
@@ -507,4 +542,51 @@ test "a plan keeps its rules with its changes, has none to spare, and misses non
 test "a plan that stops looking for changes early keeps its other rules" (seed: u64) {
   var rng = random.new(seed)
   _ = random_world(edit rng, ripening_rooms: 31, most_demands: 60).checked_plan()
+}
+
+// A small warehouse on the morning after some of its rooms were loaded. Its orders are about as
+// large as its rooms, so a room often has to run twice.
+fn loaded_world(edit rng: random.Rng, ripening_rooms: Int) -> World {
+  var world = World { last_day: 13 }
+  for _ in 0..ripening_rooms { world.add_ripening_room(edit rng) }
+  for _ in 0..=rng.below(2) {
+    (capacity, green_until) = (2 + rng.below(5), [21, 21, rng.below(10)][rng.below(3)])
+    pallets = 1 + rng.below(capacity)
+    waiting = Waiting { pallets, boxes: pallets * [10, 10, 6, 14][rng.below(4)], green_until }
+    world.rooms.push(Room { capacity, free_on: 0, waiting })
+    world.programs.running.push(none)
+  }
+
+  for _ in 0..=rng.below(3) {
+    world.lots.push(Lot {
+      pallets: [50, 1 + rng.below(8)][rng.below(2)],
+      boxes_per_pallet: [10, 10, 6, 14][rng.below(4)],
+      green_until: [21, rng.below(10)][rng.below(2)],
+    })
+  }
+
+  for _ in 0..2 + rng.below(5) {
+    low = 2 + rng.below(5)
+    world.demands.push(wanted(4 + rng.below(10), low, low + rng.below(2), 1 + rng.below(60)))
+  }
+
+  world
+}
+
+test "a plan keeps its rules when rooms are loaded but not started" (seed: u64) {
+  var rng = random.new(seed)
+  for _ in 0..30 {
+    _ = loaded_world(edit rng, ripening_rooms: rng.below(3)).checked_plan()
+  }
+}
+
+test "a plan misses no change when rooms are loaded but not started" (seed: u64) {
+  var rng = random.new(seed)
+  for _ in 0..8 {
+    var world = loaded_world(edit rng, ripening_rooms: 1)
+
+    // Only a change can fill this one, and that may take fruit from another.
+    world.demands.push(wanted(4 + rng.below(2), 6, 7, 1 + rng.below(30)))
+    world.check_nothing_is_missed(world.checked_plan())
+  }
 }
