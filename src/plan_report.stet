@@ -5,6 +5,7 @@ import json { Json }
 import time { Date, DayNumber }
 import ./allocation { Supply }
 import ./batches { Batch }
+import ./green_stock
 import ./lots { Lot }
 import ./orders { Terms }
 import ./pacing { Programs }
@@ -133,7 +134,7 @@ fn Warehouse.free_schedule(self) -> Schedule {
     schedule.Room { capacity: room.capacity, free_on, waiting }
   })
 
-  Schedule.new(free_rooms, @lots.map(lot => schedule.Lot {
+  Schedule.new(free_rooms, @lots.map(lot => green_stock.Lot {
     pallets: lot.pallets_left,
     boxes_per_pallet: lot.boxes_per_pallet,
     green_until: lot.green_until.day_number(),
@@ -300,7 +301,7 @@ fn Warehouse.parts_of(self, run: schedule.Run) -> List<Part> {
 fn Warehouse.green_risks(self, planned: Schedule) -> List<Risk> {
   var risks = List<Risk>()
   for at, lot in @lots {
-    boxes = planned.lots[at].pallets * lot.boxes_per_pallet
+    boxes = planned.stock.lots[at].pallets * lot.boxes_per_pallet
     if boxes > 0 {
       risks.push(green_risk(lot.id.value, none, boxes, lot.green_until))
     }

@@ -1,6 +1,7 @@
 import random
 import ./allocation { Boxes, RipeStage }
-import ./schedule { Lot, Room, Waiting }
+import ./green_stock { Load, Lot }
+import ./schedule { Room, Waiting }
 
 fn wanted(day: DayNumber, min_color: RipeStage, max_color: RipeStage, boxes: Boxes) -> Demand {
   Demand { boxes, window: Window { day, min_color, max_color } }
@@ -188,7 +189,7 @@ fn lesser_plans(lots: [Lot], runs: [Run]) -> List<List<Run>> {
     var lighter = copy run
     last = lighter.loads.pop() else continue
     if last.pallets > 1 {
-      lighter.loads.push(schedule.Load { ..last, pallets: last.pallets - 1 })
+      lighter.loads.push(Load { ..last, pallets: last.pallets - 1 })
     }
 
     lighter.boxes -= lots[last.lot].boxes_per_pallet
@@ -204,7 +205,7 @@ fn fuller_plans(lots: [Lot], runs: [Run]) -> List<List<Run>> {
   for at in 0..runs.size {
     for lot, stocked in lots {
       var fuller = copy runs
-      fuller[at].loads.push(schedule.Load { lot, pallets: 1 })
+      fuller[at].loads.push(Load { lot, pallets: 1 })
       fuller[at].boxes += stocked.boxes_per_pallet
       plans.push(fuller)
     }
@@ -281,7 +282,7 @@ fn could_add_run(rooms: [Room], lots: [Lot], runs: [Run], course: Course) -> Boo
     as_loaded = Run { room: at, start_on, program, loads: [], boxes: room.waiting?.boxes else 0 }
     if can_be_done(rooms, lots, runs + [as_loaded]) { return true }
     for lot, stocked in lots {
-      loads: List<schedule.Load> = [schedule.Load { lot, pallets: 1 }]
+      loads: List<Load> = [Load { lot, pallets: 1 }]
       extra = Run { room: at, start_on, program, loads, boxes: stocked.boxes_per_pallet }
       if can_be_done(rooms, lots, runs + [extra]) { return true }
     }
@@ -509,7 +510,7 @@ fn World.with_more(self, runs: [Run], take run: Run, take boxes: Int, waiting: S
   for lot in List.filled_by(left.size, at => at).sorted_by(at => -left[at].boxes_per_pallet) {
     pallets = min(min(space, left[lot].pallets), boxes.ceil_div(left[lot].boxes_per_pallet))
     if pallets <= 0 or left[lot].green_until < run.start_on { continue }
-    run.loads.push(schedule.Load { lot, pallets })
+    run.loads.push(Load { lot, pallets })
     run.boxes += pallets * left[lot].boxes_per_pallet
     boxes -= pallets * left[lot].boxes_per_pallet
     space -= pallets

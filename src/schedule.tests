@@ -49,7 +49,7 @@ test "a booked run is topped up with the oldest green fruit, as far as its room 
   schedule.top_up(0, 21)
   expect schedule.runs[0].loads == [Load { lot: 1, pallets: 2 }, Load { lot: 0, pallets: 3 }]
   expect schedule.runs[0].boxes == 60 and schedule.could_add(0) == 20
-  expect schedule.lots.map(each => each.pallets) == [6, 0, 9]
+  expect schedule.stock.lots.map(each => each.pallets) == [6, 0, 9]
 }
 
 test "a run only passes over the usual room or the oldest fruit if it needs more boxes" {

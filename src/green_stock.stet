@@ -1,0 +1,68 @@
+// The green pallets that a plan can still load, and which of them a run would take. Lots are known
+// by their positions.
+import time { DayNumber }
+import ./allocation { positions }
+
+pub data Lot { pallets: Size, boxes_per_pallet: Size, green_until: DayNumber }
+pub data Load { lot: Size, pallets: Size }
+
+pub fn pallets_in(loads: [Load]) -> Int { loads.sum(load => load.pallets) }
+
+// Which pallets to take first: those that will turn soonest, or those with the most boxes.
+pub type Preference = oldest | fullest
+
+pub type GreenStock {
+  pub readonly lots: List<Lot>,  // with the pallets that haven't been taken
+  oldest_first: List<Size>,      // the lots that have pallets left
+  fullest_first: List<Size>,     // the same, by their boxes on a pallet
+}
+
+pub fn GreenStock.new(lots: [Lot]) -> GreenStock {
+  oldest_first = positions(lots.size).sorted_by(at => lots[at].green_until)
+  GreenStock {
+    lots,
+    fullest_first: oldest_first.sorted_by(at => -lots[at].boxes_per_pallet),
+    oldest_first,
+  }
+}
+
+// Whole pallets for up to `boxes`, of those that are still green on that day.
+pub fn GreenStock.pick(
+  self,
+  preference: Preference,
+  start_on: DayNumber,
+  boxes: Int,
+  most_pallets: Int,
+) -> List<Load> {
+  var loads = List<Load>(), boxes_wanted = boxes, space = most_pallets
+  for at in if preference is :oldest { @oldest_first[..] } else { @fullest_first[..] } {
+    if boxes_wanted <= 0 or space <= 0 { break }
+    lot = @lots[at]
+    if lot.green_until < start_on { continue }
+
+    pallets = min(min(lot.pallets, space), boxes_wanted.ceil_div(lot.boxes_per_pallet))
+    loads.push(Load { lot: at, pallets })
+    boxes_wanted -= pallets * lot.boxes_per_pallet
+    space -= pallets
+  }
+
+  loads
+}
+
+pub fn GreenStock.boxes_in(self, loads: [Load]) -> Int {
+  loads.sum(load => load.pallets * @lots[load.lot].boxes_per_pallet)
+}
+
+// The same pallets in one load for each lot, oldest first.
+pub fn GreenStock.merged(self, loads: [Load]) -> List<Load> {
+  var by_lot = Map<Size, Int>()
+  for load in loads { by_lot.get_or_insert(load.lot, 0) += load.pallets }
+  by_lot.map((lot, pallets) => Load { lot, pallets }).sorted_by(load => @lots[load.lot].green_until)
+}
+
+pub fn GreenStock.take_out(edit self, loads: [Load]) {
+  for load in loads { @lots[load.lot].pallets -= load.pallets }
+  if loads.all(load => @lots[load.lot].pallets > 0) { return }
+  @oldest_first = @oldest_first.filter(at => @lots[at].pallets > 0)
+  @fullest_first = @fullest_first.filter(at => @lots[at].pallets > 0)
+}
