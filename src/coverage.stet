@@ -161,7 +161,8 @@ pub fn Coverage.shortage_until(self, last_day: DayNumber) -> Bottleneck {
 pub fn Coverage.need_for(self, fruit: Fruit) -> Bottleneck {
   var without = copy self
   lacking = fruit.boxes - without.withdraw(fruit)
-  Bottleneck { lacking, kinds: without.search_to_free(fruit.kind).taken }
+  kinds = if lacking > 0 { without.search_to_free(fruit.kind).taken } else { BitSet.new() }
+  Bottleneck { lacking, kinds }
 }
 
 // The kinds of fruit that could both make up every broken promise and bring a gain up to that day.
@@ -209,6 +210,15 @@ pub fn Coverage.add_all(edit self, supplies: [Supply]) {
 pub fn Coverage.exchange(edit self, removed: [Fruit], added: [Fruit]) {
   for fruit in added { @add(fruit) }
   for fruit in removed { _ = @take_away(fruit, keeps_promises: false) }
+}
+
+// The coverage with this fruit, or without it where the boxes are negative, if that keeps every
+// promise.
+pub fn Coverage.after(self, changes: [Fruit]) -> Coverage? {
+  var trial = copy self
+  removed = changes.filter(each => each.boxes < 0).map(each => Fruit { ..each, boxes: -each.boxes })
+  trial.exchange(removed, changes.filter(each => each.boxes > 0))
+  if trial.keeps_promises() { trial } else { none }
 }
 
 // Takes away as much of the fruit as breaks no promise, and returns how many boxes that was.

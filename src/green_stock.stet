@@ -18,12 +18,16 @@ pub type GreenStock {
 }
 
 pub fn GreenStock.new(lots: [Lot]) -> GreenStock {
-  oldest_first = positions(lots.size).sorted_by(at => lots[at].green_until)
+  all = positions(lots.size)
   GreenStock {
     lots,
-    fullest_first: oldest_first.sorted_by(at => -lots[at].boxes_per_pallet),
-    oldest_first,
+    oldest_first: all.sorted_by(at => rank(:oldest, lots, at)),
+    fullest_first: all.sorted_by(at => rank(:fullest, lots, at)),
   }
+}
+
+fn rank(preference: Preference, lots: [Lot], at: Size) -> (Int, DayNumber, Size) {
+  (if preference is :fullest { -lots[at].boxes_per_pallet } else { 0 }, lots[at].green_until, at)
 }
 
 // Whole pallets for up to `boxes`, of those that are still green on that day.
@@ -65,4 +69,20 @@ pub fn GreenStock.take_out(edit self, loads: [Load]) {
   if loads.all(load => @lots[load.lot].pallets > 0) { return }
   @oldest_first = @oldest_first.filter(at => @lots[at].pallets > 0)
   @fullest_first = @fullest_first.filter(at => @lots[at].pallets > 0)
+}
+
+pub fn GreenStock.put_back(edit self, loads: [Load]) {
+  for load in loads {
+    if @lots[load.lot].pallets == 0 {
+      insert_lot(edit @oldest_first, :oldest, @lots, load.lot)
+      insert_lot(edit @fullest_first, :fullest, @lots, load.lot)
+    }
+
+    @lots[load.lot].pallets += load.pallets
+  }
+}
+
+fn insert_lot(edit order: List<Size>, preference: Preference, lots: [Lot], lot: Size) {
+  place = order.partition_point(at => rank(preference, lots, at) < rank(preference, lots, lot))
+  order.insert(place, lot)
 }

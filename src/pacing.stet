@@ -4,8 +4,9 @@
 import time { DayNumber }
 import ./allocation { Demand, Supply, positions }
 import ./coverage { Bottleneck, Coverage, Fruit, Kind }
+import ./revising { Opening }
 import ./ripening { Course, PaceChange, Tenths }
-import ./schedule { Run, Schedule }
+import ./schedule { Revision, Run, Schedule }
 
 // The programs that a change could alter, and the fruit that's in them.
 pub data Programs {
@@ -164,7 +165,7 @@ pub fn Pacing.improve(edit self, runs: [Run], cost: fn(Course) -> (Int, Int)) ->
     @covered.exchange(was.fruit, now.fruit)
     @unbooked.move_end(room.at, now.ends_on)
     @changes[room.at] = now.change
-    draft.make(room, move, @unbooked)
+    draft.make(room, move)
     room.chosen = move.option
     is_altered = true
   }
@@ -174,11 +175,12 @@ pub fn Pacing.improve(edit self, runs: [Run], cost: fn(Course) -> (Int, Int)) ->
 
 // ## The search in one room
 
-// A course that a new run could take, if there's a room and fruit for it.
-data Opening { course: Course, kind: Kind }
-
 // A run's fruit, and what a change would have to bring for the plan to do without it.
-data Booking { fruit: Fruit, need: Bottleneck }
+data Booking { run: Run, fruit: Fruit, need: Bottleneck }
+
+// A new run of that kind ahead of a loaded room's first. `fruit` is what it adds and takes away,
+// and `need` is what a change would have to bring to make up for that.
+data HeadStart { revision: Revision, kind: Kind, fruit: List<Fruit>, need: Bottleneck }
 
 // The plan as it stands.
 data Draft {
@@ -188,9 +190,9 @@ data Draft {
   gaps: Bottleneck,
   openings: List<Opening>,
 
-  // One for each run that the round began with. A move can put their needs out of date, but then
-  // there's another round.
-  bookings: List<Booking>,
+  // A move can put the needs in these out of date, but then there's another round.
+  bookings: List<Booking>,  // one for each run that the round began with
+  head_starts: List<HeadStart> = [],
 }
 
 fn Draft.new(
@@ -202,15 +204,36 @@ fn Draft.new(
   var needs = Map<Fruit, Bottleneck>()  // Many runs are alike.
   bookings = planned.runs.map(run => {
     fruit = covered.fruit_of(run.course(), run.boxes)
-    Booking { fruit, need: needs.get_or_insert_by(fruit, () => covered.need_for(fruit)) }
+    Booking { run, fruit, need: needs.get_or_insert_by(fruit, () => covered.need_for(fruit)) }
   })
 
   openings = courses.map(course => Opening { course, kind: covered.kind_of(course) })
-  Draft { last_day, planned, gaps: covered.shortage_until(last_day), covered, openings, bookings }
+  gaps = covered.shortage_until(last_day)
+  var draft = Draft { last_day, planned, gaps, covered, openings, bookings }
+  draft.head_starts = draft.find_head_starts()
+  draft
+}
+
+fn Draft.find_head_starts(self) -> List<HeadStart> {
+  if @gaps.lacking == 0 { return [] }
+  var found = List<HeadStart>(), seen = Set<List<Fruit>>()  // Many of them come to the same.
+  for first in @planned.first_in_loaded_rooms() {
+    need = @covered.need_for(@covered.fruit_of(first.course(), first.boxes))
+    for Opening { course, kind } in @openings {
+      for revision in @planned.ways_to_precede(first, course) {
+        fruit = revising.fruit_of(revision, @covered)
+        if not seen.add(fruit) { continue }
+        lacking = need.lacking - first.boxes - need.share_of(fruit)
+        found.push(HeadStart { revision, kind, fruit, need: Bottleneck { ..copy need, lacking } })
+      }
+    }
+  }
+
+  found
 }
 
 // What becomes of the plan's runs. One that's added is as large as it could be, until it's booked.
-type Runs = same | add(Run) | drop(Size)
+type Runs = same | add(Run) | revise(Revision)
 
 // Taking one of a room's options, which fills `gain` more boxes within the plan's days.
 data Move { option: Size, gain: Int = 0, runs: Runs = :same }
@@ -221,7 +244,7 @@ fn Move.rank(self) -> (Int, Int, Size) {
   more_runs = match @runs {
     :same => 0
     :add(_) => 1
-    :drop(_) => -1
+    :revise(revision) => revision.added.size - revision.removed.size
   }
 
   (-@gain, more_runs, @option)
@@ -229,22 +252,23 @@ fn Move.rank(self) -> (Int, Int, Size) {
 
 fn Move.beats(self, other: Move) -> Bool { @rank() < other.rank() }
 
-// `unbooked` has the move's change already.
-fn Draft.make(edit self, room: Room, move: Move, unbooked: Schedule) {
+fn Draft.make(edit self, room: Room, move: Move) {
   option = room.options[move.option]
   @covered.exchange(room.options[room.chosen].fruit, option.fruit)
   @planned.move_end(room.at, option.ends_on)
   match move.runs {
     :same => {}
     :add(largest) => @book_part_of(largest)
-    :drop(at) => {
-      @covered.exchange([@bookings.remove(at).fruit], [])
-      @planned = unbooked.with_runs(@planned.runs[..at] + @planned.runs[at + 1..])
+    :revise(revision) => {
+      @covered = @covered.after(revising.fruit_of(revision, @covered)) else panic("it was tried")
+      @planned.revise(revision)
+      @bookings.retain(booking => not revision.removed.has(booking.run))
     }
   }
 
   @covered.promise_until(@last_day)
   @gaps = @covered.shortage_until(@last_day)
+  if move.runs is not :same { @head_starts = @find_head_starts() }
 }
 
 // Books as much of a run as is of use.
@@ -265,21 +289,23 @@ fn Draft.book_part_of(edit self, largest: Run) {
 // longer than a bound on what it could gain, so most are ruled out by those.
 fn Draft.best_move(self, room: Room) -> Move? {
   current = room.options[room.chosen]
-  booked = positions(@planned.runs.size).filter(run => @planned.runs[run].room == room.at)
+  booked = @planned.runs.filter(run => run.room == room.at)
   droppable = @runs_replaceable_by(current.fruit)
   var best = Move { option: room.chosen }, emptied = copy @covered
   emptied.exchange(current.fruit, [])
   for at, option in room.options {
-    in_the_way = booked.filter(run => @planned.runs[run].start_on < option.ends_on)
+    in_the_way = booked.filter(run => run.start_on < option.ends_on)
     needless = droppable.filter(run => {
-      in_the_way.all(other => other == run)
+      in_the_way.all(other => other == @bookings[run].run)
         and room.brings(at, @bookings[run].need) >= @bookings[run].need.lacking
     })
 
     openings = if in_the_way.is_empty() { @openings_for(room, at) } else { [] }
+    head_starts = if in_the_way.is_empty() { @head_starts_for(room, at) } else { [] }
     could_win =
       in_the_way.is_empty() and Move { option: at, gain: @most_gain(room, at) }.beats(best)
-    if not could_win and needless.is_empty() and openings.is_empty() { continue }
+    could_add = not openings.is_empty() or not head_starts.is_empty()
+    if not could_win and needless.is_empty() and not could_add { continue }
 
     var changed = copy emptied
     changed.exchange([], option.fruit)
@@ -293,6 +319,7 @@ fn Draft.best_move(self, room: Room) -> Move? {
     }
 
     @try_adding(edit best, room, at, changed, openings)
+    @try_head_starts(edit best, room, at, changed, head_starts)
   }
 
   if best.option == room.chosen { none } else { best }
@@ -303,7 +330,7 @@ fn Draft.runs_replaceable_by(self, fruit: [Fruit]) -> List<Size> {
   boxes = fruit.sum(each => each.boxes)
   positions(@bookings.size).filter(run => {
     need = @bookings[run].need
-    boxes - need.share_of(fruit) >= need.lacking and @planned.can_drop(run)
+    boxes - need.share_of(fruit) >= need.lacking and @planned.can_drop(@bookings[run].run)
   })
 }
 
@@ -320,15 +347,25 @@ fn Draft.openings_for(self, room: Room, option: Size) -> List<Opening> {
   @openings.filter(each => sooner <= each.course.started_on < later and @gaps.kinds.has(each.kind))
 }
 
+// The head starts that an option could make up for, and that could then gain something.
+fn Draft.head_starts_for(self, room: Room, option: Size) -> List<Size> {
+  to_gaps = room.brings(option, @gaps)
+  positions(@head_starts.size).filter(at => {
+    HeadStart { fruit, need, .. } = @head_starts[at]
+    to_gaps + @gaps.share_of(fruit) > 0 and room.brings(option, need) >= need.lacking
+  })
+}
+
 // Tries an option without each of these runs. `changed` has the option's fruit.
 fn Draft.try_dropping(self, edit best: Move, option: Size, changed: Coverage, runs: [Size]) {
   most_gain = changed.gain_until(@last_day)
   for run in runs {
-    if not Move { option, gain: most_gain, runs: :drop(run) }.beats(best) { return }
+    dropped: Runs = :revise(Revision { removed: [@bookings[run].run], added: [] })
+    if not Move { option, gain: most_gain, runs: dropped }.beats(best) { return }
     var trial = copy changed
     fruit = @bookings[run].fruit
     if trial.withdraw(fruit) < fruit.boxes { continue }
-    move = Move { option, gain: trial.gain_until(@last_day), runs: :drop(run) }
+    move = Move { option, gain: trial.gain_until(@last_day), runs: dropped }
     if move.beats(best) { best = move }
   }
 }
@@ -364,5 +401,26 @@ fn Draft.try_adding(
     if not trial.keeps_promises() or move.gain == 0 { continue }
     has_gained = true
     if move.beats(best) { best = move }
+  }
+}
+
+// Tries an option with each of these head starts.
+fn Draft.try_head_starts(
+  self,
+  edit best: Move,
+  room: Room,
+  option: Size,
+  changed: Coverage,
+  head_starts: [Size],
+) {
+  if head_starts.is_empty() { return }
+  (kinds, owed) = (changed.kinds_to_gain(@last_day), changed.owed())
+  for at in head_starts {
+    HeadStart { revision, kind, fruit, .. } = @head_starts[at]
+    if not kinds.has(kind) or fruit.sum(each => max(each.boxes, 0)) < owed { continue }
+    var move = Move { option, gain: @most_gain(room, option, fruit), runs: :revise(revision) }
+    if not move.beats(best) { continue }
+    move.gain = (changed.after(fruit) else continue).gain_until(@last_day)
+    if move.gain > 0 and move.beats(best) { best = move }
   }
 }

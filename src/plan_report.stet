@@ -308,7 +308,7 @@ fn Warehouse.green_risks(self, planned: Schedule) -> List<Risk> {
   }
 
   for at, room in @rooms {
-    if planned.rooms[at].waiting is none { continue }
+    if planned.left_waiting(at) is none { continue }
     for batch in @waiting_in(room) {
       risks.push(green_risk(batch.lot_id, batch.id, batch.boxes_left, batch.green_until))
     }

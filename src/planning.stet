@@ -7,6 +7,7 @@ import time { DayNumber }
 import ./allocation { Assignment, Demand, Supply, Window }
 import ./coverage { Coverage, Fruit, Gap }
 import ./pacing { Pacing, Programs }
+import ./revising
 import ./ripening { Course, PaceChange, Program }
 import ./schedule { Run, Schedule }
 
@@ -103,7 +104,7 @@ fn schedule_in(
     fill_gaps(edit free, style, today, covered.gaps_until(last_day))
     if free.runs.size > runs_before { continue }
 
-    // The other two ways are slow, so they're only tried if their fruit could get to a gap.
+    // The other ways are slow, so they're only tried if their fruit could get to a gap.
     shortage = covered.shortage_until(last_day)
     supplies = with_runs(real, free)
     helpful =
@@ -114,8 +115,14 @@ fn schedule_in(
     }
 
     with_space = List.filled_by(runs_before, at => at).filter(at => free.could_add(at) > 0)
-    if not with_space.any(at => helpful.has(free.runs[at].course())) { return free }
-    free = topped_up(free, due, supplies) else return free
+    if with_space.any(at => helpful.has(free.runs[at].course()))
+        and topped_up(free, due, supplies) is some(fuller) {
+      free = fuller
+      continue
+    }
+
+    best_first = helpful.keys().sorted_by(course => style.cost(course))
+    if not revising.squeeze_in_runs(edit free, edit covered, last_day, best_first) { return free }
   }
 }
 
@@ -149,10 +156,7 @@ fn needed_runs(planned: Schedule, edit covered: Coverage) -> List<Run> {
     fruit = covered.fruit_of(run.course(), run.boxes)
     spare = covered.can_spare(fruit)
     lighter = planned.lighten(run, spare)
-
-    // Fruit that's waiting in a room has to go through it before any other can.
-    is_in_the_way = lighter.boxes > 0 and needed.any(later => later.room == run.room)
-    if spare == run.boxes and not is_in_the_way {
+    if spare == run.boxes and planned.can_drop(run) {
       _ = covered.withdraw(fruit)
     } else {
       _ = covered.withdraw(Fruit { ..fruit, boxes: run.boxes - lighter.boxes })

@@ -469,6 +469,9 @@ fn World.fuller_by_a_run(self, runs: [Run]) -> List<List<Run>> {
     if runs[first].room != room { continue }
     var made_up = copy runs
     made_up[first] = @with_more(runs, runs[first], waiting.boxes)
+
+    // Fuller pallets aren't a reason to start the room for no order, just to be rid of its fruit.
+    if made_up[first].boxes > runs[first].boxes + waiting.boxes { continue }
     ahead = @largest_runs(made_up, room).filter(run => run.start_on < runs[first].start_on)
     plans.append(ahead.map(run => made_up + [run]))
   }

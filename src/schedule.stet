@@ -5,7 +5,7 @@ import ./allocation { Supply }
 import ./green_stock { GreenStock, Load, Lot, Preference, pallets_in }
 import ./ripening { Course, Program }
 
-// Fruit that's in a room which hasn't been started. It's part of that room's next run.
+// Fruit that's in a room which hasn't been started. It's part of that room's earliest run.
 pub data Waiting { pallets: Size, boxes: Size, green_until: DayNumber }
 
 pub data Room { capacity: Size, free_on: DayNumber, waiting: Waiting? = none }
@@ -14,6 +14,7 @@ pub data Room { capacity: Size, free_on: DayNumber, waiting: Waiting? = none }
 pub data Run { room: Size, start_on: DayNumber, program: Program, loads: List<Load>, boxes: Size }
 
 pub fn Run.course(self) -> Course { Course { started_on: @start_on, program: @program } }
+pub fn Run.ready_on(self) -> Int { @start_on + @program.days }
 pub fn Run.supply(self) -> Supply { Supply { boxes: @boxes, course: @course() } }
 
 // The days that a run has its room.
@@ -24,7 +25,6 @@ pub type Schedule {
   pub readonly rooms: List<Room>,
   pub readonly stock: GreenStock,  // what no run has taken
   booked: List<List<Span>>,        // for each room
-  space: List<Size> = [],          // for each run, how many more pallets its room would hold
 }
 
 pub fn Schedule.new(rooms: [Room], lots: [Lot]) -> Schedule {
@@ -36,18 +36,43 @@ pub fn Schedule.move_end(edit self, room: Size, ends_on: DayNumber) {
   @rooms[room].free_on = ends_on
 }
 
-// Books runs that are known to fit, in the order that they were first booked.
+// Books runs that are known to fit.
 pub fn Schedule.with_runs(self, runs: [Run]) -> Schedule {
   var planned = copy self
   for run in runs { planned.book(run) }
   planned
 }
 
-// A room can be unloaded and started again on the same day.
+// The fruit that's waiting in the room, unless a run that starts before that day takes it.
+fn Schedule.waiting_on(self, room: Size, day: DayNumber) -> Waiting? {
+  fruit = try @rooms[room].waiting
+  if @booked[room].any(other => other.start_on < day) { none } else { fruit }
+}
+
+// The fruit that's waiting in the room, if no run takes it.
+pub fn Schedule.left_waiting(self, room: Size) -> Waiting? {
+  if @booked[room].is_empty() { @rooms[room].waiting } else { none }
+}
+
+// The runs that have a room's waiting fruit.
+pub fn Schedule.first_in_loaded_rooms(self) -> List<Run> {
+  @runs.filter(run => @waiting_on(run.room, run.start_on) is not none)
+}
+
+// How many more pallets a booked run's room would hold.
+fn Schedule.space_in(self, run: Run) -> Int {
+  inside = @waiting_on(run.room, run.start_on)?.pallets else 0
+  @rooms[run.room].capacity - inside - pallets_in(run.loads)
+}
+
+// Whether a run fits as the others stand. One that would take waiting fruit from another doesn't,
+// and is left to `ways_to_precede`. A room can be unloaded and started again on the same day.
 fn Schedule.can_run(self, room: Size, course: Course) -> Bool {
-  Room { free_on, waiting, .. } = @rooms[room]
-  if waiting is some(fruit) and fruit.green_until < course.started_on { return false }
-  free_on <= course.started_on and @booked[room].all(other => {
+  if @waiting_on(room, course.started_on) is some(fruit) {
+    if fruit.green_until < course.started_on or not @booked[room].is_empty() { return false }
+  }
+
+  @rooms[room].free_on <= course.started_on and @booked[room].all(other => {
     other.ready_on <= course.started_on or course.ready_on() <= other.start_on
   })
 }
@@ -60,7 +85,7 @@ pub fn Schedule.draft(self, course: Course, boxes: Int) -> Run? {
   needed = pallets_in(@stock.pick(:oldest, course.started_on, boxes, largest))
   at = try free.min_by(at => {
     room = @rooms[at]
-    (room.waiting is none, max(needed - room.capacity, 0), room.capacity)
+    (@left_waiting(at) is none, max(needed - room.capacity, 0), room.capacity)
   })
 
   @draft_in(at, course, boxes, :oldest)
@@ -73,7 +98,7 @@ fn Schedule.rooms_for(self, course: Course) -> List<Size> {
 fn Schedule.draft_in(self, at: Size, course: Course, boxes: Int, preference: Preference) -> Run? {
   room = @rooms[at]
   (pallets_inside, boxes_inside) =
-    room.waiting.map(fruit => (fruit.pallets, fruit.boxes)) else (0, 0)
+    @left_waiting(at).map(fruit => (fruit.pallets, fruit.boxes)) else (0, 0)
   loads =
     @stock.pick(preference, course.started_on, boxes - boxes_inside, room.capacity - pallets_inside)
   total = boxes_inside + @stock.boxes_in(loads)
@@ -84,9 +109,9 @@ fn Schedule.draft_in(self, at: Size, course: Course, boxes: Int, preference: Pre
 // The run on this course that has the most boxes, whichever room and lots that takes.
 pub fn Schedule.largest_run(self, course: Course) -> Run? {
   free = @rooms_for(course)
-  largest_empty = free.filter(at => @rooms[at].waiting is none).max_by(at => @rooms[at].capacity)
+  largest_empty = free.filter(at => @left_waiting(at) is none).max_by(at => @rooms[at].capacity)
   free
-    .filter(at => at == largest_empty or @rooms[at].waiting is not none)
+    .filter(at => at == largest_empty or @left_waiting(at) is not none)
     .filter_map(at => @draft_in(at, course, Int.max_value(), :fullest))
     .max_by(run => run.boxes)
 }
@@ -108,8 +133,7 @@ pub fn Schedule.cut_to(self, largest: Run, boxes: Int) -> Run {
 }
 
 // Fruit that's waiting in a room has to go through it before any other can.
-pub fn Schedule.can_drop(self, at: Size) -> Bool {
-  run = @runs[at]
+pub fn Schedule.can_drop(self, run: Run) -> Bool {
   run.boxes == @stock.boxes_in(run.loads) or @booked[run.room].size == 1
 }
 
@@ -132,28 +156,84 @@ pub fn Schedule.lighten(self, take run: Run, take spare: Int) -> Run {
 // `run` has to fit the schedule as it is now, as one that has just been drafted does.
 pub fn Schedule.book(edit self, take run: Run) {
   @stock.take_out(run.loads)
-  @booked[run.room].push(Span { start_on: run.start_on, ready_on: run.course().ready_on() })
-
-  edit room = @rooms[run.room]
-  @space.push(room.capacity - (room.waiting?.pallets else 0) - pallets_in(run.loads))
-
-  // Nothing can go ahead of the fruit that was already in the room.
-  if room.waiting.take() is not none { room.free_on = run.course().ready_on() }
+  @booked[run.room].push(Span { start_on: run.start_on, ready_on: run.ready_on() })
   @runs.push(run)
 }
 
 // The most boxes that `top_up` could add to a run that's booked.
 pub fn Schedule.could_add(self, at: Size) -> Int {
-  @stock.boxes_in(@stock.pick(:oldest, @runs[at].start_on, Int.max_value(), @space[at]))
+  @stock.boxes_in(@stock.pick(:oldest, @runs[at].start_on, Int.max_value(), @space_in(@runs[at])))
 }
 
 // Adds whole pallets for up to `boxes` to a run that's booked. Its loads stay one for each lot, and
 // oldest first.
 pub fn Schedule.top_up(edit self, at: Size, boxes: Int) {
-  added = @stock.pick(:oldest, @runs[at].start_on, boxes, @space[at])
+  added = @stock.pick(:oldest, @runs[at].start_on, boxes, @space_in(@runs[at]))
   @stock.take_out(added)
-  @space[at] -= pallets_in(added)
   @runs[at].boxes += @stock.boxes_in(added)
-  loads = @runs[at].loads + added
-  @runs[at].loads = @stock.merged(loads)
+  @runs[at].loads.extend(added)
+  @runs[at].loads = @stock.merged(@runs[at].loads)
+}
+
+// ## Revisions
+
+// Some booked runs give way to others. It only fits the schedule that it was drafted from.
+pub data Revision { removed: List<Run>, added: List<Run> }
+
+pub fn Schedule.revise(edit self, revision: Revision) {
+  for run in revision.removed {
+    _ = @runs.remove(@runs.find(run) else panic("the run is booked"))
+    @booked[run.room].retain(span => span.start_on != run.start_on)
+    @stock.put_back(run.loads)
+  }
+
+  for run in revision.added { @book(run) }
+}
+
+// Adds the fullest pallets that fit in `space`, until the run has that many boxes.
+fn Run.fill_to(edit self, boxes: Int, space: Int, edit stock: GreenStock) {
+  added = stock.pick(:fullest, @start_on, boxes - @boxes, space)
+  stock.take_out(added)
+  @boxes += stock.boxes_in(added)
+  @loads.extend(added)
+  @loads = stock.merged(@loads)
+}
+
+// The ways to put the largest run on this course ahead of `next`, if that's the first in a loaded
+// room. The new run gets the waiting fruit, and `next` is made up from stock as far as it can be.
+// If there isn't enough for both, either could have first call on it.
+pub fn Schedule.ways_to_precede(self, next: Run, course: Course) -> List<Revision> {
+  Room { capacity, free_on, .. } = @rooms[next.room]
+  waiting = @waiting_on(next.room, next.start_on) else return []
+  if course.started_on < free_on or next.start_on < course.ready_on() { return [] }
+
+  var ways = List<Revision>()
+  for next_has_first_call in [false, true] {
+    var stock = copy @stock, later = Run { ..copy next, boxes: next.boxes - waiting.boxes }
+    var run = Run {
+      room: next.room,
+      start_on: course.started_on,
+      program: course.program,
+      loads: [],
+      boxes: waiting.boxes,
+    }
+
+    if not next_has_first_call {
+      run.fill_to(Int.max_value(), capacity - waiting.pallets, edit stock)
+    }
+
+    later.fill_to(next.boxes, capacity - pallets_in(later.loads), edit stock)
+    if next_has_first_call {
+      run.fill_to(Int.max_value(), capacity - waiting.pallets, edit stock)
+    }
+
+    ways.push_unique(Revision {
+      removed: [next],
+      added: [later, run].filter(each => each.boxes > 0),
+    })
+
+    if later.boxes >= next.boxes { break }
+  }
+
+  ways
 }

@@ -63,3 +63,20 @@ test "a run only passes over the usual room or the oldest fruit if it needs more
   expect runs.map(run => (run.room, run.loads[0].lot, run.boxes))
     == [(1, 1, 20), (0, 1, 30), (0, 0, 60)]
 }
+
+test "a run that goes ahead of a loaded room's first gets the waiting fruit" {
+  loaded = Room { ..empty(4), waiting: Waiting { pallets: 3, boxes: 30, green_until: 6 } }
+  var schedule = Schedule.new([loaded], [lot(4, green_until: 20)])
+  next = schedule.draft(four_days_from(5), 40) else panic("the room is free")
+  schedule.book(next)
+  expect schedule.ways_to_precede(next, four_days_from(5)) == []
+
+  // The three pallets that are left can't both fill the new run and make up the other.
+  ways = schedule.ways_to_precede(next, four_days_from(1))
+  expect ways.map(way => way.added.map(run => (run.start_on, run.boxes)))
+    == [[(5, 30), (1, 40)], [(5, 40), (1, 30)]]
+
+  schedule.revise(ways[0])
+  expect schedule.runs == ways[0].added and schedule.stock.lots[0].pallets == 0
+  expect schedule.first_in_loaded_rooms().map(run => run.start_on) == [1]
+}

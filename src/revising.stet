@@ -1,0 +1,61 @@
+// Improves a plan by altering runs that are already booked. An alteration can take fruit from an
+// order, so each is tried on the coverage first, and is only made if it breaks no promise.
+import time { DayNumber }
+import ./coverage { Coverage, Fruit, Kind }
+import ./ripening { Course }
+import ./schedule { Revision, Run, Schedule }
+
+// A course that a new run could take, if there's a room and fruit for it.
+pub data Opening { course: Course, kind: Kind }
+
+// The boxes of each kind that a revision adds, which are negative if it takes some away.
+pub fn fruit_of(revision: Revision, covered: Coverage) -> List<Fruit> {
+  var boxes = Map<Kind, Int>()
+  for run in revision.added {
+    boxes.get_or_insert(covered.kind_of(run.course()), 0) += run.boxes
+  }
+
+  for run in revision.removed {
+    boxes.get_or_insert(covered.kind_of(run.course()), 0) -= run.boxes
+  }
+
+  boxes.map((kind, count) => Fruit { kind, boxes: count })
+}
+
+// Makes the revision if it costs no demand anything, and returns whether it did.
+fn try_revision(edit planned: Schedule, edit covered: Coverage, revision: Revision) -> Bool {
+  covered = covered.after(fruit_of(revision, covered)) else return false
+  planned.revise(revision)
+  true
+}
+
+// Puts a new run just before each one that's booked, if that one can make way for it and a gap then
+// shrinks. Of courses that do equally well, it takes the first. Returns whether it added any.
+pub fn squeeze_in_runs(
+  edit planned: Schedule,
+  edit covered: Coverage,
+  last_day: DayNumber,
+  courses: [Course],
+) -> Bool {
+  openings = courses.map(course => Opening { course, kind: covered.kind_of(course) })
+  var gaps = covered.shortage_until(last_day), is_altered = false
+  for next in copy planned.runs {
+    var best: Revision? = none, best_gain = 0
+    for Opening { course, kind } in openings {
+      if not gaps.kinds.has(kind) { continue }
+      for revision in planned.ways_to_precede(next, course) {
+        fruit = fruit_of(revision, covered)
+        if min(gaps.share_of(fruit), gaps.lacking) <= best_gain { continue }
+        gain = (covered.after(fruit) else continue).gain_until(last_day)
+        if gain > best_gain { (best, best_gain) = (revision, gain) }
+      }
+    }
+
+    if not try_revision(edit planned, edit covered, best else continue) { continue }
+    covered.promise_until(last_day)
+    gaps = covered.shortage_until(last_day)
+    is_altered = true
+  }
+
+  is_altered
+}
