@@ -374,3 +374,41 @@ test "a loaded room is started early if that and a change would help an order" {
     expect follow(current_plan()) == 0
   })
 }
+
+test "a loaded room isn't started for no order, and its fruit goes in its later run" {
+  with_server(() => {
+    _ = add_lot(pallets: 100, boxes_per_pallet: 48)
+    add_loaded_room("A", 10, pallets: 5)
+    add_started_room("B", 20, pallets: 10, days: 7, target_color: 5)
+    enter_orders([(8, 2, 2, 48), (7, 3, 4, 96), (9, 3, 3, 720)])
+    plan = current_plan()
+    expect plan.proposals.filter(each => each.room_id == 1).map(each => each.pallets()) == [0]
+    expect plan.proposals.all(each => not each.order_ids.is_empty()) and follow(plan) == 0
+  })
+}
+
+test "a loaded room isn't started where a change would do" {
+  with_server(() => {
+    _ = add_lot(pallets: 60, boxes_per_pallet: 48)
+    add_started_room("A", 20, pallets: 20, days: 8, target_color: 5)
+    add_loaded_room("B", 20, pallets: 20)
+    enter_orders([(4, 4, 4, 960), (13, 3, 3, 960)])
+    plan = current_plan(days: 21)
+    expect plan.pace_changes == [Change { room_id: 1, pace: 0.8, days: 4 }]
+    expect plan.proposals.map(each => (each.room_id, each.pallets())) == [(2, 0)]
+    expect plan.at_risk == [] and follow(plan) == 0
+  })
+}
+
+test "a partly loaded room isn't started where a change would do" {
+  with_server(() => {
+    _ = add_lot(pallets: 100, boxes_per_pallet: 48)
+    add_loaded_room("A", 20, pallets: 5)
+    add_started_room("B", 20, pallets: 2, days: 6, target_color: 3)
+    enter_orders([(12, 3, 4, 480), (4, 4, 4, 96)])
+    plan = current_plan()
+    expect plan.pace_changes == [Change { room_id: 2, pace: 0.8, days: 4 }]
+    expect plan.proposals.map(each => (each.room_id, each.pallets())) == [(1, 5)]
+    expect follow(plan) == 0
+  })
+}
