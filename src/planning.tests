@@ -154,15 +154,18 @@ fn check_runs(
 
   // If the operators could do any less, an order would be the worse for it. One that's due later
   // only counts if it would get less than without the plan.
-  due = demands.filter(demand => demand.window.day <= last_day)
-  short = total_short(due, plan.supplies)
-  for fewer in lesser_plans(lots, runs) {
-    if not can_be_done(rooms, lots, fewer) { continue }
-    supplies = real + fewer.map(run => run.supply())
-    expect total_short(due, supplies) > short or not is_no_worse(lacking(demands, supplies), before)
+  world = World { last_day, demands, real, rooms, lots }
+  owed = List.filled_by(demands.size, at => {
+    if demands[at].window.day <= last_day { after[at] } else { before[at] }
+  })
+
+  for fewer in world.fewer_by_a_run(runs) + fewer_by_a_pallet(runs) {
+    expect world.at_no_cost(fewer, owed) is none
   }
 
   // A pallet or a run can help an order directly, or by freeing the fruit that another order holds.
+  due = demands.filter(demand => demand.window.day <= last_day)
+  short = total_short(due, plan.supplies)
   if short == 0 { return }
   gaps = shortfalls(due, allocation.assign(due, plan.supplies))
   for more in fuller_plans(lots, runs) {
@@ -175,28 +178,59 @@ fn check_runs(
     expect total_short(due, plan.supplies + [Supply { boxes: 1, course }]) == short
   }
 
-  world = World { last_day, demands, real, rooms, lots }
   world.check_none_helps(world.fuller_by_a_run(runs), after)
 }
 
-// The runs with one of them left out, or with one of them short of its last pallet.
-fn lesser_plans(lots: [Lot], runs: [Run]) -> List<List<Run>> {
+// The runs with one of them short of its last pallet.
+fn fewer_by_a_pallet(runs: [Run]) -> List<List<Run>> {
   var plans = List<List<Run>>()
-  for at, run in runs {
-    others = runs[..at] + runs[at + 1..]
-    plans.push(others)
-
-    var lighter = copy run
-    last = lighter.loads.pop() else continue
-    if last.pallets > 1 {
-      lighter.loads.push(Load { ..last, pallets: last.pallets - 1 })
-    }
-
-    lighter.boxes -= lots[last.lot].boxes_per_pallet
-    plans.push(others + [lighter])
+  for at in 0..runs.size {
+    var lighter = copy runs
+    if lighter[at].take_out_last_pallet() { plans.push(lighter) }
   }
 
   plans
+}
+
+// It's false if the run loads none. Like the model's other edits, it leaves `boxes` for
+// `carried_out` to count.
+fn Run.take_out_last_pallet(edit self) -> Bool {
+  last = @loads.pop() else return false
+  if last.pallets > 1 { @loads.push(Load { ..last, pallets: last.pallets - 1 }) }
+  true
+}
+
+// The runs with one of them left out. If it had a room's waiting fruit, the next run there gets
+// that. It may start sooner to do so, and gives up its smallest pallets until the fruit fits.
+fn World.fewer_by_a_run(self, runs: [Run]) -> List<List<Run>> {
+  var plans = List<List<Run>>()
+  for at, run in runs {
+    var others = runs[..at] + runs[at + 1..]
+    plans.push(others)
+
+    Room { capacity, waiting, .. } = @rooms[run.room]
+    next = others.find_min_by(each => (each.room != run.room, each.start_on)) else continue
+    if waiting is none or others[next].room != run.room { continue }
+    if others[next].start_on < run.start_on { continue }
+
+    others[next].loads.sort_by(load => -@lots[load.lot].boxes_per_pallet)
+    while others[next].loads.sum(load => load.pallets) + (waiting?.pallets else 0) > capacity {
+      _ = others[next].take_out_last_pallet()
+    }
+
+    for days in others[next].program.days..=8 {
+      others[next].set_days(days)
+      plans.push(others)
+    }
+  }
+
+  plans
+}
+
+// Keeps the end day and the color.
+fn Run.set_days(edit self, days: ripening.ProgramDays) {
+  @start_on += @program.days - days
+  @program.days = days
 }
 
 // The runs with one more pallet, of any lot, in any one of them.
@@ -438,10 +472,7 @@ fn World.check_nothing_is_missed(self, plan: Plan) {
   for room in 0..@rooms.size {
     for change in @possible_changes(room) {
       other = @with_one_change(plan, room, change)
-      for at in 0..runs.size {
-        fewer = runs[..at] + runs[at + 1..]
-        if can_be_done(other.rooms, @lots, fewer) { expect other.at_no_cost(fewer, short) is none }
-      }
+      for fewer in @fewer_by_a_run(runs) { expect other.at_no_cost(fewer, short) is none }
 
       if @due_short(short) > 0 {
         other.check_none_helps([runs] + other.fuller_by_a_run(runs), short)
