@@ -10,7 +10,7 @@
 4. No more boxes are assigned or delivered than the batch has, or than the order asks for.
 5. An order doesn't go short while fruit could be moved around to fill it, at no cost to an order ahead of it.
 6. A proposal can be carried out, once the plan's changes of pace are made: its room is free and large enough, and its pallets are in stock and still green. Each of those changes would be accepted today.
-7. A plan leaves no gap that one more run could help, or one more pallet in a proposal whose room has space, if one that's green on its start day is left in stock. That includes helping by freeing other fruit, and a run ahead of a loaded room's first. No order gets fewer boxes because of a plan, even one that's due after its days. Nor could it leave out a proposal, or a proposal's last pallet, without an order getting fewer.
+7. A plan leaves no gap that one more run could help, or one more pallet in a proposal whose room has space, if one that's green on its start day is left in stock. That includes helping by freeing other fruit, and a run ahead of a loaded room's first. No order gets fewer boxes because of a plan, even one that's due after its days. Nor could it leave out a proposal, or a proposal's last pallet, without an order getting fewer, even where a loaded room's next run would then get the waiting fruit in place of fresh pallets.
 8. Every pallet and every box is in just one place: in stock, in a batch, delivered or discarded.
 9. What a program has already done is final, and so are an earlier day's change of pace, an unloading, a discard, a delivery and a closed order. The only exception is a start that's taken back, by unloading its room on the same day.
 10. A write is refused if its token was taken back or replaced before its transaction began.
@@ -43,7 +43,7 @@
 - The projection counts assigned boxes up to and including their delivery day. It leaves out proposals.
 - Fruit that's past its `green_until` counts as green and may be loaded, and a check puts its color right. It's never proposed, and is listed as at risk.
 - In choosing which rooms to start, a plan may go by the total of boxes, and so leave an earlier order shorter to fill a later one.
-- A plan never unloads a room that hasn't been started. Fruit that's waiting there goes in the room's earliest run, so if that will have turned by the day that the room is needed, the room isn't used until someone unloads it.
+- A plan never unloads a room that hasn't been started. Fruit that's waiting there goes in the room's earliest run, so if that will have turned by the day that the room is needed, the room isn't used until someone unloads it. A proposal has no `order_ids` only if it clears its room for a later one that the waiting fruit can't serve, because it will have turned or has too few boxes.
 - A plan only proposes runs and changes for the orders that are due within its days, even if a later order's room would have to start by then. The exception is a run that replaces what a change takes from a later order. Once the change is made, only a plan whose days reach that order proposes the run again.
 - A proposal loads whole pallets, of the fruit that will turn soonest, and prefers a room that's already loaded. A run that goes with a change takes another room, or fuller pallets, if it would otherwise be too small. Fruit comes out as near its delivery day as it can, on a program as near six days as it can, unless finishing early fills more boxes.
 - A proposal may be for an order that already has fruit, to free that fruit for an order that no run could reach in time.

@@ -64,6 +64,18 @@ pub fn GreenStock.merged(self, loads: [Load]) -> List<Load> {
   by_lot.map((lot, pallets) => Load { lot, pallets }).sorted_by(load => @lots[load.lot].green_until)
 }
 
+// Of these pallets, the fullest that fit in `space`.
+pub fn GreenStock.fullest_of(self, loads: [Load], take space: Int) -> List<Load> {
+  var kept = List<Load>()
+  for load in loads.sorted_by(load => rank(:fullest, @lots, load.lot)) {
+    if space == 0 { break }
+    kept.push(Load { ..load, pallets: min(load.pallets, space) })
+    space -= min(load.pallets, space)
+  }
+
+  @merged(kept)
+}
+
 pub fn GreenStock.take_out(edit self, loads: [Load]) {
   for load in loads { @lots[load.lot].pallets -= load.pallets }
   if loads.all(load => @lots[load.lot].pallets > 0) { return }

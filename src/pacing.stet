@@ -175,8 +175,8 @@ pub fn Pacing.improve(edit self, runs: [Run], cost: fn(Course) -> (Int, Int)) ->
 
 // ## The search in one room
 
-// A run's fruit, and what a change would have to bring for the plan to do without it.
-data Booking { run: Run, fruit: Fruit, need: Bottleneck }
+// A run, and what a change would have to bring for the plan to do without it.
+data Booking { run: Run, need: Bottleneck }
 
 // A new run of that kind ahead of a loaded room's first. `fruit` is what it adds and takes away,
 // and `need` is what a change would have to bring to make up for that.
@@ -202,9 +202,11 @@ fn Draft.new(
   courses: [Course],
 ) -> Draft {
   var needs = Map<Fruit, Bottleneck>()  // Many runs are alike.
-  bookings = planned.runs.map(run => {
+  bookings = planned.runs.filter_map(run => {
+    changes = revising.fruit_of(try planned.without(run), covered)
     fruit = covered.fruit_of(run.course(), run.boxes)
-    Booking { run, fruit, need: needs.get_or_insert_by(fruit, () => covered.need_for(fruit)) }
+    need = needs.get_or_insert_by(fruit, () => covered.need_for(fruit))
+    Booking { run, need: need_after(changes, run, need) }
   })
 
   openings = courses.map(course => Opening { course, kind: covered.kind_of(course) })
@@ -212,6 +214,11 @@ fn Draft.new(
   var draft = Draft { last_day, planned, gaps, covered, openings, bookings }
   draft.head_starts = draft.find_head_starts()
   draft
+}
+
+// What would have to be made up after these changes of fruit, given the need for all of a run's.
+fn need_after(changes: [Fruit], run: Run, need: Bottleneck) -> Bottleneck {
+  Bottleneck { ..copy need, lacking: need.lacking - run.boxes - need.share_of(changes) }
 }
 
 fn Draft.find_head_starts(self) -> List<HeadStart> {
@@ -223,8 +230,7 @@ fn Draft.find_head_starts(self) -> List<HeadStart> {
       for revision in @planned.ways_to_precede(first, course) {
         fruit = revising.fruit_of(revision, @covered)
         if not seen.add(fruit) { continue }
-        lacking = need.lacking - first.boxes - need.share_of(fruit)
-        found.push(HeadStart { revision, kind, fruit, need: Bottleneck { ..copy need, lacking } })
+        found.push(HeadStart { revision, kind, fruit, need: need_after(fruit, first, need) })
       }
     }
   }
@@ -309,8 +315,8 @@ fn Draft.best_move(self, room: Room) -> Move? {
 
     var changed = copy emptied
     changed.exchange([], option.fruit)
+    @try_dropping(edit best, at, changed, needless)
     if changed.keeps_promises() {
-      @try_dropping(edit best, at, changed, needless)
       alone = Move { option: at, gain: changed.gain_until(@last_day) }
       if could_win and alone.beats(best) { best = alone }
 
@@ -330,7 +336,7 @@ fn Draft.runs_replaceable_by(self, fruit: [Fruit]) -> List<Size> {
   boxes = fruit.sum(each => each.boxes)
   positions(@bookings.size).filter(run => {
     need = @bookings[run].need
-    boxes - need.share_of(fruit) >= need.lacking and @planned.can_drop(@bookings[run].run)
+    boxes - need.share_of(fruit) >= need.lacking
   })
 }
 
@@ -356,16 +362,18 @@ fn Draft.head_starts_for(self, room: Room, option: Size) -> List<Size> {
   })
 }
 
-// Tries an option without each of these runs. `changed` has the option's fruit.
+// Tries an option without each of these runs. `changed` has the option's fruit. If that breaks a
+// promise, waiting fruit that moves to a later run may still make up for it.
 fn Draft.try_dropping(self, edit best: Move, option: Size, changed: Coverage, runs: [Size]) {
-  most_gain = changed.gain_until(@last_day)
+  if runs.is_empty() { return }
+  (gain, is_owing) = (max(changed.gain_until(@last_day), 0), not changed.keeps_promises())
   for run in runs {
-    dropped: Runs = :revise(Revision { removed: [@bookings[run].run], added: [] })
-    if not Move { option, gain: most_gain, runs: dropped }.beats(best) { return }
-    var trial = copy changed
-    fruit = @bookings[run].fruit
-    if trial.withdraw(fruit) < fruit.boxes { continue }
-    move = Move { option, gain: trial.gain_until(@last_day), runs: dropped }
+    revision = @planned.without(@bookings[run].run) else continue
+    if is_owing and revision.added.is_empty() { continue }
+    var move = Move { option, gain, runs: :revise(revision) }
+    if not move.beats(best) { return }
+    trial = changed.after(revising.fruit_of(revision, changed)) else continue
+    move.gain = trial.gain_until(@last_day)
     if move.beats(best) { best = move }
   }
 }

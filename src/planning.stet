@@ -100,6 +100,8 @@ fn schedule_in(
   loop {
     var covered = paced.covered_with(free.runs)
     free = paced.unbooked.with_runs(needed_runs(free, edit covered))
+    if revising.drop_first_runs(edit free, edit covered) { continue }
+
     runs_before = free.runs.size
     fill_gaps(edit free, style, today, covered.gaps_until(last_day))
     if free.runs.size > runs_before { continue }

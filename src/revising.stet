@@ -29,6 +29,17 @@ fn try_revision(edit planned: Schedule, edit covered: Coverage, revision: Revisi
   true
 }
 
+// Leaves out each loaded room's first run, if the waiting fruit would do as well in its next.
+// Returns whether it left out any.
+pub fn drop_first_runs(edit planned: Schedule, edit covered: Coverage) -> Bool {
+  runs_before = planned.runs.size
+  for first in planned.first_in_loaded_rooms() {
+    _ = try_revision(edit planned, edit covered, planned.without(first) else continue)
+  }
+
+  planned.runs.size < runs_before
+}
+
 // Puts a new run just before each one that's booked, if that one can make way for it and a gap then
 // shrinks. Of courses that do equally well, it takes the first. Returns whether it added any.
 pub fn squeeze_in_runs(

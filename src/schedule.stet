@@ -3,7 +3,7 @@
 import time { DayNumber }
 import ./allocation { Supply }
 import ./green_stock { GreenStock, Load, Lot, Preference, pallets_in }
-import ./ripening { Course, Program }
+import ./ripening { Course, Program, ProgramDays }
 
 // Fruit that's in a room which hasn't been started. It's part of that room's earliest run.
 pub data Waiting { pallets: Size, boxes: Size, green_until: DayNumber }
@@ -16,6 +16,12 @@ pub data Run { room: Size, start_on: DayNumber, program: Program, loads: List<Lo
 pub fn Run.course(self) -> Course { Course { started_on: @start_on, program: @program } }
 pub fn Run.ready_on(self) -> Int { @start_on + @program.days }
 pub fn Run.supply(self) -> Supply { Supply { boxes: @boxes, course: @course() } }
+
+// The run with the same end day and color, if a program could take that long.
+fn Run.started_on(self, day: DayNumber) -> Run? {
+  program = Program { ..@program, days: try ProgramDays.of(@ready_on() - day) }
+  Run { ..copy self, start_on: day, program }
+}
 
 // The days that a run has its room.
 data Span { start_on: DayNumber, ready_on: Int }
@@ -132,7 +138,8 @@ pub fn Schedule.cut_to(self, largest: Run, boxes: Int) -> Run {
   run
 }
 
-// Fruit that's waiting in a room has to go through it before any other can.
+// Whether a run can be left out with no effect on another. Fruit that's waiting in a room has to go
+// through it before any other can.
 pub fn Schedule.can_drop(self, run: Run) -> Bool {
   run.boxes == @stock.boxes_in(run.loads) or @booked[run.room].size == 1
 }
@@ -188,6 +195,20 @@ pub fn Schedule.revise(edit self, revision: Revision) {
   }
 
   for run in revision.added { @book(run) }
+}
+
+// Does without a run. If it has the waiting fruit, the room's next run takes that in place of its
+// own pallets, and starts in time for it. It's none if that run can't.
+pub fn Schedule.without(self, run: Run) -> Revision? {
+  if @can_drop(run) { return Revision { removed: [run], added: [] } }
+  waiting = @rooms[run.room].waiting else panic("it has the waiting fruit")
+  next = @runs.filter(each => each.room == run.room and each != run).min_by(each => each.start_on)
+    else panic("the room has another run")
+
+  var first = try next.started_on(min(next.start_on, waiting.green_until))
+  first.loads = @stock.fullest_of(next.loads, @rooms[run.room].capacity - waiting.pallets)
+  first.boxes = waiting.boxes + @stock.boxes_in(first.loads)
+  Revision { removed: [run, next], added: [first] }
 }
 
 // Adds the fullest pallets that fit in `space`, until the run has that many boxes.

@@ -80,3 +80,18 @@ test "a run that goes ahead of a loaded room's first gets the waiting fruit" {
   expect schedule.runs == ways[0].added and schedule.stock.lots[0].pallets == 0
   expect schedule.first_in_loaded_rooms().map(run => run.start_on) == [1]
 }
+
+test "without a loaded room's first run, the next takes the waiting fruit if it can start in time" {
+  green_until = each(4, 5, 9)
+  loaded = Room { ..empty(4), waiting: Waiting { pallets: 3, boxes: 30, green_until } }
+  var schedule = Schedule.new([loaded], [lot(9, green_until: 20)])
+  for day in [0, 9] {
+    schedule.book(schedule.draft(four_days_from(day), 30) else panic("the room is free"))
+  }
+
+  left = schedule.without(schedule.runs[0]).map(revision => {
+    revision.added.map(run => (run.start_on, run.ready_on(), run.boxes))
+  })
+
+  expect left == if green_until == 4 { none } else { some([(green_until, 13, 40)]) }
+}
