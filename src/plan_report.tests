@@ -412,3 +412,26 @@ test "a partly loaded room isn't started where a change would do" {
     expect follow(plan) == 0
   })
 }
+
+test "a program is shorter if that leaves time for another run, whichever order came first" {
+  with_server(() => {
+    _ = [add_lot(pallets: 100, boxes_per_pallet: 48), add_room("A", 20)]
+    wanted: List<(Int, Int, Int, Int)> = [(9, 3, 4, 480), (9, 6, 7, 720)]
+    enter_orders(if each(true, false) { wanted } else { wanted.reversed() })
+    expect follow(current_plan()) == 0
+  })
+}
+
+test "making a plan's change doesn't leave the next plan with an idle room and an order short" {
+  with_server(() => {
+    _ = add_lot(pallets: 100, boxes_per_pallet: 48)
+    add_started_room("A", 20, pallets: 5, days: 8, target_color: 3)
+    enter_orders([(13, 3, 4, 480), (13, 6, 7, 960)])
+    plan = current_plan()
+    expect plan.gaps.all(gap => gap.short_after_plan == 0)
+    expect plan.pace_changes == [Change { room_id: 1, pace: 0.2, days: 4 }]
+
+    make(plan.pace_changes[0])
+    expect follow(current_plan()) == 0
+  })
+}
