@@ -179,6 +179,7 @@ fn check_runs(
   }
 
   world.check_none_helps(world.fuller_by_a_run(runs), after)
+  world.check_none_helps(world.fuller_by_shortening(runs), after)
 }
 
 // The runs with one of them short of its last pallet.
@@ -508,6 +509,35 @@ fn World.fuller_by_a_run(self, runs: [Run]) -> List<List<Run>> {
   }
 
   plans
+}
+
+// The runs with one of them on a shorter program, and one more in the days that that frees. If some
+// of its pallets would turn by its new start, it's tried without them, and with others instead.
+fn World.fuller_by_shortening(self, runs: [Run]) -> List<List<Run>> {
+  var plans = List<List<Run>>()
+  for at, run in runs {
+    for days in 4..run.program.days {
+      var shorter = copy runs
+      shorter[at].set_days(days)
+      start_on = shorter[at].start_on
+      shorter[at].loads.retain(load => @lots[load.lot].green_until >= start_on)
+
+      var made_up = copy shorter
+      lost = run.boxes - @boxes_in(shorter[at].loads)
+      made_up[at] = @with_more(shorter, shorter[at], lost)
+      is_other = made_up != shorter and @boxes_in(made_up[at].loads) <= run.boxes
+      for others in if is_other { [shorter, made_up][..] } else { [shorter][..] } {
+        before = @largest_runs(others, run.room).filter(each => each.ready_on() == start_on)
+        plans.append(before.map(each => others + [each]))
+      }
+    }
+  }
+
+  plans
+}
+
+fn World.boxes_in(self, loads: [Load]) -> Int {
+  loads.sum(load => load.pallets * @lots[load.lot].boxes_per_pallet)
 }
 
 // The largest run that could be added to the room for each day and color that fruit can come out
