@@ -21,6 +21,7 @@
 15. A plan has at most one change for a room, and none to spare: without it, an order would get fewer boxes or a proposal couldn't be carried out. Of changes that do equally well, it takes one that keeps the end day.
 16. A check's day is from its room's start up to the day that it's entered. A batch whose only check was entered late has the same colors, from then on, as if it had been entered on its day.
 17. A check that's refused changes nothing.
+18. A plan leaves no gap that one more run would shrink, at no cost to another order, if one proposal had a shorter program with the same end day and color. That's so with any number of rooms.
 
 ## Other rules
 - Everything but a color check is recorded as of today. If a start is entered late, a color check puts the projection right.

@@ -178,9 +178,9 @@ pub fn Pacing.improve(edit self, runs: [Run], cost: fn(Course) -> (Int, Int)) ->
 // A run, and what a change would have to bring for the plan to do without it.
 data Booking { run: Run, need: Bottleneck }
 
-// A new run of that kind ahead of a loaded room's first. `fruit` is what it adds and takes away,
-// and `need` is what a change would have to bring to make up for that.
-data HeadStart { revision: Revision, kind: Kind, fruit: List<Fruit>, need: Bottleneck }
+// A new run ahead of a loaded room's first. `fruit` is its own, `changes` are all that it adds and
+// takes away, and `need` is what an option would have to bring to make up for those.
+data HeadStart { revision: Revision, fruit: Fruit, changes: List<Fruit>, need: Bottleneck }
 
 // The plan as it stands.
 data Draft {
@@ -228,9 +228,10 @@ fn Draft.find_head_starts(self) -> List<HeadStart> {
     need = @covered.need_for(@covered.fruit_of(first.course(), first.boxes))
     for Opening { course, kind } in @openings {
       for revision in @planned.ways_to_precede(first, course) {
-        fruit = revising.fruit_of(revision, @covered)
-        if not seen.add(fruit) { continue }
-        found.push(HeadStart { revision, kind, fruit, need: need_after(fruit, first, need) })
+        changes = revising.fruit_of(revision, @covered)
+        if not seen.add(changes) { continue }
+        fruit = changes.first_where(each => each.kind == kind) else panic("it has the new run")
+        found.push(HeadStart { revision, fruit, changes, need: need_after(changes, first, need) })
       }
     }
   }
@@ -324,8 +325,7 @@ fn Draft.best_move(self, room: Room) -> Move? {
       if alone.gain > 0 { continue }
     }
 
-    @try_adding(edit best, room, at, changed, openings)
-    @try_head_starts(edit best, room, at, changed, head_starts)
+    @try_adding(edit best, room, at, changed, openings, head_starts)
   }
 
   if best.option == room.chosen { none } else { best }
@@ -357,8 +357,8 @@ fn Draft.openings_for(self, room: Room, option: Size) -> List<Opening> {
 fn Draft.head_starts_for(self, room: Room, option: Size) -> List<Size> {
   to_gaps = room.brings(option, @gaps)
   positions(@head_starts.size).filter(at => {
-    HeadStart { fruit, need, .. } = @head_starts[at]
-    to_gaps + @gaps.share_of(fruit) > 0 and room.brings(option, need) >= need.lacking
+    HeadStart { changes, need, .. } = @head_starts[at]
+    to_gaps + @gaps.share_of(changes) > 0 and room.brings(option, need) >= need.lacking
   })
 }
 
@@ -378,7 +378,8 @@ fn Draft.try_dropping(self, edit best: Move, option: Size, changed: Coverage, ru
   }
 }
 
-// Tries an option with each run that could go with it.
+// Tries an option with each run that could go with it. One is no use if a run of its kind that was
+// as large, and took nothing from another, has been tried.
 fn Draft.try_adding(
   self,
   edit best: Move,
@@ -386,10 +387,11 @@ fn Draft.try_adding(
   option: Size,
   changed: Coverage,
   openings: [Opening],
+  head_starts: [Size],
 ) {
-  if openings.is_empty() { return }
+  if openings.is_empty() and head_starts.is_empty() { return }
   (kinds, owed) = (changed.kinds_to_gain(@last_day), changed.owed())
-  if not openings.any(each => kinds.has(each.kind)) { return }
+  if head_starts.is_empty() and not openings.any(each => kinds.has(each.kind)) { return }
 
   var moved = copy @planned, tried = Map<Kind, Int>(), has_gained = false
   moved.move_end(room.at, room.options[option].ends_on)
@@ -400,35 +402,36 @@ fn Draft.try_adding(
     if run.boxes < owed or run.boxes <= (tried.get(kind) else 0) { continue }
     tried[kind] = run.boxes
 
-    fruit = Fruit { kind, boxes: run.boxes }
-    var move = Move { option, gain: @most_gain(room, option, [fruit]), runs: :add(run) }
-    if not move.beats(best) { continue }
-    var trial = copy changed
-    trial.add(fruit)
-    move.gain = trial.gain_until(@last_day)
-    if not trial.keeps_promises() or move.gain == 0 { continue }
-    has_gained = true
-    if move.beats(best) { best = move }
+    changes = [Fruit { kind, boxes: run.boxes }]
+    move = Move { option, gain: @most_gain(room, option, changes), runs: :add(run) }
+    if @try_move(edit best, move, changed, changes) { has_gained = true }
+  }
+
+  for at in head_starts {
+    HeadStart { revision, fruit, changes, .. } = @head_starts[at]
+    Fruit { kind, boxes } = fruit
+    if not kinds.has(kind) or (has_gained and not @gaps.kinds.has(kind)) { continue }
+    if boxes < owed or boxes <= (tried.get(kind) else 0) { continue }
+    if changes.all(each => each.boxes >= 0) { tried[kind] = boxes }
+
+    move = Move { option, gain: @most_gain(room, option, changes), runs: :revise(revision) }
+    if @try_move(edit best, move, changed, changes) { has_gained = true }
   }
 }
 
-// Tries an option with each of these head starts.
-fn Draft.try_head_starts(
+// Tries a move that adds a run, if the most that it could gain would make it the best. `changed`
+// has its option's fruit, and `changes` are the rest. Returns whether it was found to gain.
+fn Draft.try_move(
   self,
   edit best: Move,
-  room: Room,
-  option: Size,
+  take move: Move,
   changed: Coverage,
-  head_starts: [Size],
-) {
-  if head_starts.is_empty() { return }
-  (kinds, owed) = (changed.kinds_to_gain(@last_day), changed.owed())
-  for at in head_starts {
-    HeadStart { revision, kind, fruit, .. } = @head_starts[at]
-    if not kinds.has(kind) or fruit.sum(each => max(each.boxes, 0)) < owed { continue }
-    var move = Move { option, gain: @most_gain(room, option, fruit), runs: :revise(revision) }
-    if not move.beats(best) { continue }
-    move.gain = (changed.after(fruit) else continue).gain_until(@last_day)
-    if move.gain > 0 and move.beats(best) { best = move }
-  }
+  changes: [Fruit],
+) -> Bool {
+  if not move.beats(best) { return false }
+  trial = changed.after(changes) else return false
+  move.gain = trial.gain_until(@last_day)
+  if move.gain == 0 { return false }
+  if move.beats(best) { best = move }
+  true
 }

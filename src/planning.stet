@@ -1,8 +1,8 @@
 // Proposes which rooms to start, when, and on which program. It takes the gaps soonest first, and
 // gives each the run that fills the most. That isn't always the best plan there is, but it only
 // stops when no further run or pallet could help any gap, and it keeps no run that it could do
-// without. Then src/pacing looks for rooms to warm or cool, and the two take turns until neither
-// can do better.
+// without. Then src/revising alters the runs that are booked, src/pacing looks for rooms to warm or
+// cool, and they all take turns until none can do better.
 import time { DayNumber }
 import ./allocation { Assignment, Demand, Supply, Window }
 import ./coverage { Coverage, Fruit, Gap }
@@ -53,7 +53,11 @@ pub fn propose(
 
   // Starting from the runs means that a change can't crowd out a run that would have filled more.
   var planned = if is_hurried { hurried } else { gentle }
-  while paced.improve(planned.runs, course => style.cost(course)) is some(runs) {
+  best_first = paced.run_courses.sorted_by(course => style.cost(course))
+  loop {
+    runs = revising.improve(copy planned, paced.covered_with(planned.runs), last_day, best_first)
+      else paced.improve(planned.runs, course => style.cost(course))
+      else break
     changed = programs.applied(paced.changes, supplies)
     planned = schedule_in(style, today, last_day, due, changed, paced, runs)
   }
@@ -100,13 +104,11 @@ fn schedule_in(
   loop {
     var covered = paced.covered_with(free.runs)
     free = paced.unbooked.with_runs(needed_runs(free, edit covered))
-    if revising.drop_first_runs(edit free, edit covered) { continue }
-
     runs_before = free.runs.size
     fill_gaps(edit free, style, today, covered.gaps_until(last_day))
     if free.runs.size > runs_before { continue }
 
-    // The other ways are slow, so they're only tried if their fruit could get to a gap.
+    // The other two ways are slow, so they're only tried if their fruit could get to a gap.
     shortage = covered.shortage_until(last_day)
     supplies = with_runs(real, free)
     helpful =
@@ -117,14 +119,8 @@ fn schedule_in(
     }
 
     with_space = List.filled_by(runs_before, at => at).filter(at => free.could_add(at) > 0)
-    if with_space.any(at => helpful.has(free.runs[at].course()))
-        and topped_up(free, due, supplies) is some(fuller) {
-      free = fuller
-      continue
-    }
-
-    best_first = helpful.keys().sorted_by(course => style.cost(course))
-    if not revising.squeeze_in_runs(edit free, edit covered, last_day, best_first) { return free }
+    if not with_space.any(at => helpful.has(free.runs[at].course())) { return free }
+    free = topped_up(free, due, supplies) else return free
   }
 }
 

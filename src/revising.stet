@@ -8,6 +8,19 @@ import ./schedule { Revision, Run, Schedule }
 // A course that a new run could take, if there's a room and fruit for it.
 pub data Opening { course: Course, kind: Kind }
 
+// Returns the runs that the plan has after one round of alterations, or none if none would help.
+// `covered` has the runs. Of new runs that do equally well, it takes the first of `courses`.
+pub fn improve(
+  take planned: Schedule,
+  take covered: Coverage,
+  last_day: DayNumber,
+  courses: [Course],
+) -> List<Run>? {
+  is_altered = drop_first_runs(edit planned, edit covered)
+    or squeeze_in_runs(edit planned, edit covered, last_day, courses)
+  if is_altered { planned.runs } else { none }
+}
+
 // The boxes of each kind that a revision adds, which are negative if it takes some away.
 pub fn fruit_of(revision: Revision, covered: Coverage) -> List<Fruit> {
   var boxes = Map<Kind, Int>()
@@ -31,7 +44,7 @@ fn try_revision(edit planned: Schedule, edit covered: Coverage, revision: Revisi
 
 // Leaves out each loaded room's first run, if the waiting fruit would do as well in its next.
 // Returns whether it left out any.
-pub fn drop_first_runs(edit planned: Schedule, edit covered: Coverage) -> Bool {
+fn drop_first_runs(edit planned: Schedule, edit covered: Coverage) -> Bool {
   runs_before = planned.runs.size
   for first in planned.first_in_loaded_rooms() {
     _ = try_revision(edit planned, edit covered, planned.without(first) else continue)
@@ -41,8 +54,8 @@ pub fn drop_first_runs(edit planned: Schedule, edit covered: Coverage) -> Bool {
 }
 
 // Puts a new run just before each one that's booked, if that one can make way for it and a gap then
-// shrinks. Of courses that do equally well, it takes the first. Returns whether it added any.
-pub fn squeeze_in_runs(
+// shrinks. Returns whether it added any.
+fn squeeze_in_runs(
   edit planned: Schedule,
   edit covered: Coverage,
   last_day: DayNumber,

@@ -220,33 +220,49 @@ fn Run.fill_to(edit self, boxes: Int, space: Int, edit stock: GreenStock) {
   @loads = stock.merged(@loads)
 }
 
-// The ways to put the largest run on this course ahead of `next`, if that's the first in a loaded
-// room. The new run gets the waiting fruit, and `next` is made up from stock as far as it can be.
-// If there isn't enough for both, either could have first call on it.
-pub fn Schedule.ways_to_precede(self, next: Run, course: Course) -> List<Revision> {
-  Room { capacity, free_on, .. } = @rooms[next.room]
-  waiting = @waiting_on(next.room, next.start_on) else return []
-  if course.started_on < free_on or next.start_on < course.ready_on() { return [] }
+// The day that a booked run's room is free for it.
+fn Schedule.free_before(self, run: Run) -> Int {
+  var day: Int = @rooms[run.room].free_on
+  for other in @booked[run.room] {
+    if other.start_on < run.start_on { day = max(day, other.ready_on) }
+  }
 
+  day
+}
+
+// The ways to put the largest run on this course just before `next`, where that has to give up
+// something: its first days, or the room's waiting fruit. It keeps its end day and color, and what
+// it loses is made up from stock. If there isn't enough for both, either could have first call.
+pub fn Schedule.ways_to_precede(self, next: Run, course: Course) -> List<Revision> {
+  if next.ready_on() - course.ready_on() < ripening.fewest_days { return [] }
+  if course.started_on < @free_before(next) { return [] }
+  waiting = @waiting_on(next.room, next.start_on)
+  if waiting is none and course.ready_on() <= next.start_on { return [] }
+
+  // Pallets that would turn by its new start go back to stock, where the new run can have them.
+  var shorter = next.started_on(max(next.start_on, course.ready_on())) else panic("it has time")
+  turned = next.loads.filter(load => @stock.lots[load.lot].green_until < shorter.start_on)
+  shorter.loads.retain(load => not turned.has(load))
+  shorter.boxes = @stock.boxes_in(shorter.loads)
+
+  capacity = @rooms[next.room].capacity
+  space = capacity - (waiting?.pallets else 0)
   var ways = List<Revision>()
   for next_has_first_call in [false, true] {
-    var stock = copy @stock, later = Run { ..copy next, boxes: next.boxes - waiting.boxes }
+    var stock = copy @stock, later = copy shorter
     var run = Run {
       room: next.room,
       start_on: course.started_on,
       program: course.program,
       loads: [],
-      boxes: waiting.boxes,
+      boxes: waiting?.boxes else 0,
     }
 
-    if not next_has_first_call {
-      run.fill_to(Int.max_value(), capacity - waiting.pallets, edit stock)
-    }
-
+    stock.put_back(turned)
+    if not next_has_first_call { run.fill_to(Int.max_value(), space, edit stock) }
     later.fill_to(next.boxes, capacity - pallets_in(later.loads), edit stock)
-    if next_has_first_call {
-      run.fill_to(Int.max_value(), capacity - waiting.pallets, edit stock)
-    }
+    if next_has_first_call { run.fill_to(Int.max_value(), space, edit stock) }
+    if run.boxes == 0 { break }
 
     ways.push_unique(Revision {
       removed: [next],

@@ -95,3 +95,17 @@ test "without a loaded room's first run, the next takes the waiting fruit if it 
 
   expect left == if green_until == 4 { none } else { some([(green_until, 13, 40)]) }
 }
+
+test "a run is shortened for one before it, which gets the pallets that would then have turned" {
+  var schedule = Schedule.new([empty(4)], [lot(2, green_until: 3), lot(9, green_until: 20)])
+  six_days = Course { started_on: 3, program: Program { days: 6, target_color: 3 } }
+  next = schedule.draft(six_days, 30) else panic("the room is free")
+  schedule.book(next)
+  expect schedule.ways_to_precede(next, four_days_from(2)) == []
+
+  [way] = schedule.ways_to_precede(next, four_days_from(0)) else panic("there's plenty of fruit")
+  expect way.added.map(run => (run.start_on, run.ready_on(), run.program.target_color, run.boxes))
+    == [(4, 9, 3, 30), (0, 4, 4, 40)]
+  expect way.added.map(run => run.loads.map(load => (load.lot, load.pallets)))
+    == [[(1, 3)], [(0, 2), (1, 2)]]
+}
