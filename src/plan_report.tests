@@ -435,3 +435,18 @@ test "making a plan's change doesn't leave the next plan with an idle room and a
     expect follow(current_plan()) == 0
   })
 }
+
+test "a run loads the fruit that's about to turn, which leaves the fresh lot for a later order" {
+  with_server(() => {
+    _ = add_lot(pallets: 20, green_days: 1, boxes_per_pallet: 48)
+    _ = add_lot(pallets: 10, green_days: 21, boxes_per_pallet: 48)
+    add_started_room("A", 10, pallets: 10, days: 5, target_color: 3)
+    _ = [add_room("B", 10), add_room("C", 10)]
+    enter_orders([(4, 5, 5, 720), (11, 2, 2, 240), (4, 4, 5, 240)])
+    plan = current_plan()
+    expect plan.pace_changes == [Change { room_id: 1, pace: 1.0, days: 4 }]
+    expect plan.proposals.map(each => each.loads.map(load => (load.lot_id, Int(load.pallets))))
+      == [[(1, 10)], [(2, 5)]]
+    expect plan.proposals[0].start_on.day == 1 and plan.at_risk == [] and follow(plan) == 0
+  })
+}
