@@ -163,6 +163,11 @@ fn check_runs(
     expect world.at_no_cost(fewer, owed) is none
   }
 
+  // Nor could they use older fruit.
+  for older in world.with_older_pallets(runs) + world.with_older_waiting_fruit(runs) {
+    expect world.at_no_cost(older, owed) is none
+  }
+
   // A pallet or a run can help an order directly, or by freeing the fruit that another order holds.
   due = demands.filter(demand => demand.window.day <= last_day)
   short = total_short(due, plan.supplies)
@@ -202,26 +207,73 @@ fn Run.take_out_last_pallet(edit self) -> Bool {
 }
 
 // The runs with one of them left out. If it had a room's waiting fruit, the next run there gets
-// that. It may start sooner to do so, and gives up its smallest pallets until the fruit fits.
+// that. It may start sooner to do so.
 fn World.fewer_by_a_run(self, runs: [Run]) -> List<List<Run>> {
   var plans = List<List<Run>>()
   for at, run in runs {
     var others = runs[..at] + runs[at + 1..]
     plans.push(others)
 
-    Room { capacity, waiting, .. } = @rooms[run.room]
     next = others.find_min_by(each => (each.room != run.room, each.start_on)) else continue
-    if waiting is none or others[next].room != run.room { continue }
+    if @rooms[run.room].waiting is none or others[next].room != run.room { continue }
     if others[next].start_on < run.start_on { continue }
 
-    others[next].loads.sort_by(load => -@lots[load.lot].boxes_per_pallet)
-    while others[next].loads.sum(load => load.pallets) + (waiting?.pallets else 0) > capacity {
-      _ = others[next].take_out_last_pallet()
-    }
-
+    @make_space_for_waiting(edit others[next])
     for days in others[next].program.days..=8 {
       others[next].set_days(days)
       plans.push(others)
+    }
+  }
+
+  plans
+}
+
+// The run gives up its smallest pallets until its room's waiting fruit fits.
+fn World.make_space_for_waiting(self, edit run: Run) {
+  Room { capacity, waiting, .. } = @rooms[run.room]
+  run.loads.sort_by(load => -@lots[load.lot].boxes_per_pallet)
+  while run.loads.sum(load => load.pallets) + (waiting?.pallets else 0) > capacity {
+    _ = run.take_out_last_pallet()
+  }
+}
+
+// The runs with any one pallet exchanged for one or more of a lot that turns sooner.
+fn World.with_older_pallets(self, runs: [Run]) -> List<List<Run>> {
+  var plans = List<List<Run>>()
+  for at, run in runs {
+    for fresh, load in run.loads {
+      for lot, stocked in @lots {
+        if stocked.green_until >= @lots[load.lot].green_until { continue }
+        var older = copy runs
+        older[at].loads.swap(fresh, run.loads.size - 1)
+        _ = older[at].take_out_last_pallet()
+        loop {
+          older[at].loads.push(Load { lot, pallets: 1 })
+          if carried_out(@rooms, @lots, older) is none { break }
+          plans.push(older)
+        }
+      }
+    }
+  }
+
+  plans
+}
+
+// The runs with one of them moved to a loaded room that has none, in place of its freshest pallet,
+// if the fruit there turns sooner. One that has its own room's waiting fruit stays.
+fn World.with_older_waiting_fruit(self, runs: [Run]) -> List<List<Run>> {
+  var plans = List<List<Run>>()
+  for room in 0..@rooms.size {
+    waiting = @rooms[room].waiting else continue
+    if runs.any(run => run.room == room) { continue }
+    for at, run in runs {
+      if run.boxes > @boxes_in(run.loads) { continue }
+      if run.loads.all(load => @lots[load.lot].green_until <= waiting.green_until) { continue }
+      var moved = copy runs
+      moved[at].room = room
+      _ = moved[at].take_out_last_pallet()
+      @make_space_for_waiting(edit moved[at])
+      plans.push(moved)
     }
   }
 
