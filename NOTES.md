@@ -22,6 +22,7 @@
 16. A check's day is from its room's start up to the day that it's entered. A batch whose only check was entered late has the same colors, from then on, as if it had been entered on its day.
 17. A check that's refused changes nothing.
 18. A plan leaves no gap that one more run would shrink, at no cost to another order, if one proposal had a shorter program with the same end day and color. That's so with any number of rooms.
+19. No proposal takes a pallet while one that turns sooner, and is green on its start day, is left unused, unless taking that one would cost an order boxes. That includes fruit in a loaded room that the plan leaves idle, if the run could be moved there without leaving its own room's waiting fruit behind.
 
 ## Other rules
 - Everything but a color check is recorded as of today. If a start is entered late, a color check puts the projection right.

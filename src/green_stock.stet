@@ -30,19 +30,22 @@ fn rank(preference: Preference, lots: [Lot], at: Size) -> (Int, DayNumber, Size)
   (if preference is :fullest { -lots[at].boxes_per_pallet } else { 0 }, lots[at].green_until, at)
 }
 
-// Whole pallets for up to `boxes`, of those that are still green on that day.
+// Whole pallets for up to `boxes`, of those that are still green on that day. With `older_than`,
+// they also have to turn sooner than that lot.
 pub fn GreenStock.pick(
   self,
   preference: Preference,
   start_on: DayNumber,
   boxes: Int,
   most_pallets: Int,
+  older_than: Lot? = none,
 ) -> List<Load> {
   var loads = List<Load>(), boxes_wanted = boxes, space = most_pallets
   for at in if preference is :oldest { @oldest_first[..] } else { @fullest_first[..] } {
     if boxes_wanted <= 0 or space <= 0 { break }
     lot = @lots[at]
     if lot.green_until < start_on { continue }
+    if older_than is some(fresh) and lot.green_until >= fresh.green_until { continue }
 
     pallets = min(min(lot.pallets, space), boxes_wanted.ceil_div(lot.boxes_per_pallet))
     loads.push(Load { lot: at, pallets })
@@ -51,6 +54,22 @@ pub fn GreenStock.pick(
   }
 
   loads
+}
+
+// Pallets that turn sooner than the lot's, with at least that many boxes, if enough fit in `space`.
+pub fn GreenStock.pick_older(
+  self,
+  than: Lot,
+  start_on: DayNumber,
+  boxes: Int,
+  space: Int,
+) -> List<Load>? {
+  for preference in Preference.all {
+    loads = @pick(preference, start_on, boxes, space, older_than: than)
+    if @boxes_in(loads) >= boxes { return loads }
+  }
+
+  none
 }
 
 pub fn GreenStock.boxes_in(self, loads: [Load]) -> Int {

@@ -18,6 +18,8 @@ pub fn improve(
 ) -> List<Run>? {
   is_altered = drop_first_runs(edit planned, edit covered)
     or squeeze_in_runs(edit planned, edit covered, last_day, courses)
+    or use_older_pallets(edit planned, edit covered)
+    or use_older_waiting_fruit(edit planned, edit covered)
   if is_altered { planned.runs } else { none }
 }
 
@@ -79,6 +81,35 @@ fn squeeze_in_runs(
     covered.promise_until(last_day)
     gaps = covered.shortage_until(last_day)
     is_altered = true
+  }
+
+  is_altered
+}
+
+// A run takes the oldest fruit there is when it's booked, but another run can give up older fruit
+// afterward. The earliest runs go first, since what they give back may do for later ones.
+fn use_older_pallets(edit planned: Schedule, edit covered: Coverage) -> Bool {
+  var is_altered = false
+  for run in planned.runs.sorted_by(run => run.start_on) {
+    if not planned.has_older_for(run) { continue }
+    spare = covered.can_spare(covered.fruit_of(run.course(), run.boxes))
+    revision = planned.with_older_pallets(run, spare) else continue
+    if try_revision(edit planned, edit covered, revision) { is_altered = true }
+  }
+
+  is_altered
+}
+
+// Likewise, a loaded room can lose its run, while fresher fruit is loaded in another.
+fn use_older_waiting_fruit(edit planned: Schedule, edit covered: Coverage) -> Bool {
+  var is_altered = false
+  for room in 0..planned.rooms.size {
+    if planned.left_waiting(room) is none { continue }
+    for revision in planned.runs.filter_map(run => planned.moved_to(room, run)) {
+      if not try_revision(edit planned, edit covered, revision) { continue }
+      is_altered = true
+      break
+    }
   }
 
   is_altered

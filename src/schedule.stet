@@ -205,10 +205,58 @@ pub fn Schedule.without(self, run: Run) -> Revision? {
   next = @runs.filter(each => each.room == run.room and each != run).min_by(each => each.start_on)
     else panic("the room has another run")
 
-  var first = try next.started_on(min(next.start_on, waiting.green_until))
-  first.loads = @stock.fullest_of(next.loads, @rooms[run.room].capacity - waiting.pallets)
-  first.boxes = waiting.boxes + @stock.boxes_in(first.loads)
-  Revision { removed: [run, next], added: [first] }
+  in_time = try next.started_on(min(next.start_on, waiting.green_until))
+  Revision { removed: [run, next], added: [@with_waiting(in_time, waiting)] }
+}
+
+// The run with its room's waiting fruit, and the fullest of its own pallets that still fit.
+fn Schedule.with_waiting(self, run: Run, waiting: Waiting) -> Run {
+  loads = @stock.fullest_of(run.loads, @rooms[run.room].capacity - waiting.pallets)
+  Run { ..copy run, boxes: waiting.boxes + @stock.boxes_in(loads), loads }
+}
+
+// Whether the stock has a pallet that the run could take, and that turns sooner than one of its
+// own.
+pub fn Schedule.has_older_for(self, run: Run) -> Bool {
+  freshest = run.loads.last() else return false
+  @stock.pick_older(@stock.lots[freshest.lot], run.start_on, boxes: 1, space: 1) is not none
+}
+
+// Exchanges a run's pallets for older ones, freshest first, as far as that loses no more than
+// `spare` boxes. It may take several small pallets for one. It's none if none can be exchanged.
+pub fn Schedule.with_older_pallets(self, run: Run, take spare: Int) -> Revision? {
+  var stock = copy @stock, space: Int = @space_in(run), loads = List<Load>()
+  for load in reverse run.loads {
+    var kept = load.pallets
+    fresh = stock.lots[load.lot]
+    while kept > 0 {
+      needed = max(fresh.boxes_per_pallet - spare, 1)
+      older = stock.pick_older(fresh, run.start_on, needed, space + 1) else break
+      stock.take_out(older)
+      spare += stock.boxes_in(older) - fresh.boxes_per_pallet
+      space += 1 - pallets_in(older)
+      kept -= 1
+      loads.extend(older)
+    }
+
+    if kept > 0 { loads.push(Load { ..load, pallets: kept }) }
+  }
+
+  if stock.lots == @stock.lots { return none }
+  boxes = run.boxes - stock.boxes_in(run.loads) + stock.boxes_in(loads)
+  Revision { removed: [run], added: [Run { ..copy run, loads: stock.merged(loads), boxes }] }
+}
+
+// Moves a run to a loaded room that has none, where the waiting fruit replaces its freshest pallet.
+// It's none unless that fruit turns sooner, or if the run would leave other waiting fruit behind.
+pub fn Schedule.moved_to(self, room: Size, run: Run) -> Revision? {
+  waiting = try @left_waiting(room)
+  freshest = @stock.lots[(try run.loads.last()).lot]
+  if freshest.green_until <= waiting.green_until or not @can_run(room, run.course()) { return none }
+  if @waiting_on(run.room, run.start_on) is not none { return none }
+
+  lighter = @lighten(run, spare: freshest.boxes_per_pallet)
+  Revision { removed: [run], added: [@with_waiting(Run { ..lighter, room }, waiting)] }
 }
 
 // Adds the fullest pallets that fit in `space`, until the run has that many boxes.

@@ -109,3 +109,18 @@ test "a run is shortened for one before it, which gets the pallets that would th
   expect way.added.map(run => run.loads.map(load => (load.lot, load.pallets)))
     == [[(1, 3)], [(0, 2), (1, 2)]]
 }
+
+test "a pallet is exchanged for older ones, if its room has space for enough or it has boxes to spare" {
+  small = Lot { pallets: 9, boxes_per_pallet: 6, green_until: 3 }
+  var schedule = Schedule.new([empty(3)], [lot(9, green_until: 9), small, lot(9, green_until: 2)])
+  loads: List<Load> = [Load { lot: 0, pallets: 2 }]
+  run = Run { room: 0, start_on: 3, program: four_days_from(3).program, loads, boxes: 20 }
+  schedule.book(run)
+
+  exchanged = [0, 2].map(spare => {
+    older = (schedule.with_older_pallets(run, spare) else panic("there's space for one")).added[0]
+    (older.boxes, older.loads.map(load => (load.lot, load.pallets)))
+  })
+
+  expect exchanged == [(22, [(1, 2), (0, 1)]), (18, [(1, 3)])]
+}
