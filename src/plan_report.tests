@@ -450,3 +450,17 @@ test "a run loads the fruit that's about to turn, which leaves the fresh lot for
     expect plan.proposals[0].start_on.day == 1 and plan.at_risk == [] and follow(plan) == 0
   })
 }
+
+test "a program isn't hurried if its room is free for six days" {
+  with_server(() => {
+    _ = add_lot(pallets: 100, boxes_per_pallet: 48)
+    add_started_room("A", 10, pallets: 5, days: 7, target_color: 5)
+    _ = add_room("B", 20)
+    enter_orders([(5, 5, 5, 240), (9, 5, 5, 480)])
+    plan = current_plan()
+    expect plan.pace_changes == [Change { room_id: 1, pace: 0.8, days: 5 }]
+    expect plan.proposals.map(each => (each.room_id, each.start_on.day, each.program))
+      == [(2, 4, Program { days: 6, target_color: 5 })]
+    expect follow(plan) == 0
+  })
+}
