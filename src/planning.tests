@@ -168,6 +168,15 @@ fn check_runs(
     expect world.at_no_cost(older, owed) is none
   }
 
+  // No program could be nearer six days, for the same end day and color.
+  for at, run in runs {
+    for days in 4..=8 {
+      var other = copy runs
+      other[at].set_days(days)
+      expect (days - 6).abs() >= (run.program.days - 6).abs() or not can_be_done(rooms, lots, other)
+    }
+  }
+
   // A pallet or a run can help an order directly, or by freeing the fruit that another order holds.
   due = demands.filter(demand => demand.window.day <= last_day)
   short = total_short(due, plan.supplies)
