@@ -23,6 +23,7 @@
 17. A check that's refused changes nothing.
 18. A plan leaves no gap that one more run would shrink, at no cost to another order, if one proposal had a shorter program with the same end day and color. That's so with any number of rooms.
 19. No proposal takes a pallet while one that turns sooner, and is green on its start day, is left unused, unless taking that one would cost an order boxes. That includes fruit in a loaded room that the plan leaves idle, if the run could be moved there without leaving its own room's waiting fruit behind.
+20. A proposal's program is as near six days as its room and its fruit allow, for the same end day and color.
 
 ## Other rules
 - Everything but a color check is recorded as of today. If a start is entered late, a color check puts the projection right.
@@ -47,7 +48,7 @@
 - In choosing which rooms to start, a plan may go by the total of boxes, and so leave an earlier order shorter to fill a later one.
 - A plan never unloads a room that hasn't been started. Fruit that's waiting there goes in the room's earliest run, so if that will have turned by the day that the room is needed, the room isn't used until someone unloads it. A proposal has no `order_ids` only if it clears its room for a later one that the waiting fruit can't serve, because it will have turned or has too few boxes.
 - A plan only proposes runs and changes for the orders that are due within its days, even if a later order's room would have to start by then. The exception is a run that replaces what a change takes from a later order. Once the change is made, only a plan whose days reach that order proposes the run again.
-- A proposal loads whole pallets, of the fruit that will turn soonest, and prefers a room that's already loaded. A run that goes with a change takes another room, or fuller pallets, if it would otherwise be too small. Fruit comes out as near its delivery day as it can, on a program as near six days as it can, unless finishing early fills more boxes.
+- A proposal loads whole pallets, of the fruit that will turn soonest, and prefers a room that's already loaded. A run that goes with a change takes another room, or fuller pallets, if it would otherwise be too small. Fruit comes out as near its delivery day as it can, unless finishing early fills more boxes.
 - A proposal may be for an order that already has fruit, to free that fruit for an order that no run could reach in time.
 - Of changes that do equally well, a plan takes the one that moves the end day least, and then the pace least. It only changes a room to shrink a gap or to do without a whole run, and not just to keep fruit from spoiling.
 - Fruit is at risk if no order takes it, even after the proposals, and it's unsellable within the plan's days. That includes a proposal's spare boxes, which are counted against the last pallets to go into its room.

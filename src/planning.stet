@@ -52,11 +52,13 @@ pub fn propose(
   style: Style = if is_hurried { :hurried } else { :gentle }
 
   // Starting from the runs means that a change can't crowd out a run that would have filled more.
+  // For the same reason, programs only take up their rooms' idle days once nothing else wants them.
   var planned = if is_hurried { hurried } else { gentle }
   best_first = paced.run_courses.sorted_by(course => style.cost(course))
   loop {
     runs = revising.improve(copy planned, paced.covered_with(planned.runs), last_day, best_first)
       else paced.improve(planned.runs, course => style.cost(course))
+      else planned.nearer_usual_length()
       else break
     changed = programs.applied(paced.changes, supplies)
     planned = schedule_in(style, today, last_day, due, changed, paced, runs)
@@ -80,11 +82,9 @@ type Style =
   | gentle   // Fruit comes out of its room on the day, after a program of a usual length.
   | hurried  // The room is free again as soon as it can be.
 
-const usual_days = 6
-
 fn Style.cost(self, course: Course) -> (Int, Int) {
   match self {
-    :gentle => (-course.ready_on(), (course.program.days - usual_days).abs())
+    :gentle => (-course.ready_on(), (course.program.days - ripening.usual_days).abs())
     :hurried => (course.ready_on(), course.program.days)
   }
 }

@@ -19,6 +19,7 @@ pub const overripe: Color = 8.0
 const tenths_per_shelf_day = 5
 
 pub const fewest_days = 4
+pub const usual_days = 6
 pub const most_days = 8
 pub const lowest_target = 2
 pub const highest_target = 5

@@ -278,6 +278,22 @@ fn Schedule.free_before(self, run: Run) -> Int {
   day
 }
 
+// The runs with each program as near the usual length as its room and its fruit allow, for the same
+// end day and color. It's none if they all are already.
+pub fn Schedule.nearer_usual_length(self) -> List<Run>? {
+  runs = @runs.map(run => {
+    var start_on = max(run.ready_on() - ripening.usual_days, @free_before(run))
+    for load in run.loads { start_on = min(start_on, @stock.lots[load.lot].green_until) }
+    if @waiting_on(run.room, run.start_on) is some(fruit) {
+      start_on = min(start_on, fruit.green_until)
+    }
+
+    run.started_on(start_on) else panic("its length is between its own and the usual one")
+  })
+
+  if runs == @runs { none } else { runs }
+}
+
 // The ways to put the largest run on this course just before `next`, where that has to give up
 // something: its first days, or the room's waiting fruit. It keeps its end day and color, and what
 // it loses is made up from stock. If there isn't enough for both, either could have first call.
