@@ -215,10 +215,21 @@ pub fn Coverage.exchange(edit self, removed: [Fruit], added: [Fruit]) {
 // The coverage with this fruit, or without it where the boxes are negative, if that keeps every
 // promise.
 pub fn Coverage.after(self, changes: [Fruit]) -> Coverage? {
+  trial = @with_changes(changes)
+  if trial.keeps_promises() { trial } else { none }
+}
+
+// What would have to be added after those changes, at the least, to keep every promise.
+pub fn Coverage.debt_after(self, changes: [Fruit]) -> Bottleneck {
+  trial = @with_changes(changes)
+  Bottleneck { lacking: trial.owed(), kinds: trial.search(trial.broken()).taken }
+}
+
+fn Coverage.with_changes(self, changes: [Fruit]) -> Coverage {
   var trial = copy self
   removed = changes.filter(each => each.boxes < 0).map(each => Fruit { ..each, boxes: -each.boxes })
   trial.exchange(removed, changes.filter(each => each.boxes > 0))
-  if trial.keeps_promises() { trial } else { none }
+  trial
 }
 
 // Takes away as much of the fruit as breaks no promise, and returns how many boxes that was.

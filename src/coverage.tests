@@ -95,3 +95,33 @@ test "an exchange gives what `assign` would, and gains no more than it brings to
     expect covered.gain_until(last_day) <= min(brought, gaps.lacking)
   }
 }
+
+test "changes keep the promises just if `assign` would, and never unless their debt is paid" (
+  seed: u64,
+) {
+  var rng = random.new(seed), demands = List<Demand>(), courses = List<Course>()
+  for _ in 0..rng.below(25) { demands.push(random_demand(edit rng)) }
+  for _ in 0..8 { courses.push(random_course(edit rng)) }
+
+  var covered = Coverage.new(0, demands, courses), boxes = List<Int>()
+  for course in courses {
+    boxes.push(rng.below(30))
+    covered.add(covered.fruit_of(course, boxes[boxes.size - 1]))
+  }
+
+  covered.promise_until(rng.below(9))
+  for _ in 0..40 {
+    var changed = copy boxes, changes = List<Fruit>()
+    for is_loss in [true, false, false] {
+      at = rng.below(courses.size)
+      change = if is_loss { -rng.below(changed[at] + 1) } else { rng.below(20) }
+      changes.push(covered.fruit_of(courses[at], change))
+      changed[at] += change
+    }
+
+    is_kept = is_at_least(covered.as_assigned(demands, courses, changed), covered.promised)
+    expect (covered.after(changes) is not none) == is_kept
+    debt = covered.debt_after(changes[..2])
+    expect not is_kept or debt.share_of(changes[2..]) >= debt.lacking
+  }
+}

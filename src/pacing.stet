@@ -239,6 +239,16 @@ fn Draft.find_head_starts(self) -> List<HeadStart> {
   found
 }
 
+// A coverage, and what each list of changes that has been asked about would leave it owing. Many
+// trials share a part, which this lets them try just once.
+type Debts { covered: Coverage, after: Map<List<Fruit>, Bottleneck> = Map() }
+
+// If it's false, the changes break a promise even with the added fruit.
+fn Debts.could_pay(edit self, changes: [Fruit], added: [Fruit]) -> Bool {
+  debt = @after.get_or_insert_by(changes, () => @covered.debt_after(changes))
+  debt.share_of(added) >= debt.lacking
+}
+
 // What becomes of the plan's runs. One that's added is as large as it could be, until it's booked.
 type Runs = same | add(Run) | revise(Revision)
 
@@ -300,6 +310,7 @@ fn Draft.best_move(self, room: Room) -> Move? {
   droppable = @runs_replaceable_by(current.fruit)
   var best = Move { option: room.chosen }, emptied = copy @covered
   emptied.exchange(current.fruit, [])
+  var debts = Debts { covered: copy emptied }  // which each option's fruit would have to pay
   for at, option in room.options {
     in_the_way = booked.filter(run => run.start_on < option.ends_on)
     needless = droppable.filter(run => {
@@ -316,7 +327,7 @@ fn Draft.best_move(self, room: Room) -> Move? {
 
     var changed = copy emptied
     changed.exchange([], option.fruit)
-    @try_dropping(edit best, at, changed, needless)
+    @try_dropping(edit best, edit debts, room, at, changed, needless)
     if changed.keeps_promises() {
       alone = Move { option: at, gain: changed.gain_until(@last_day) }
       if could_win and alone.beats(best) { best = alone }
@@ -325,7 +336,7 @@ fn Draft.best_move(self, room: Room) -> Move? {
       if alone.gain > 0 { continue }
     }
 
-    @try_adding(edit best, room, at, changed, openings, head_starts)
+    @try_adding(edit best, edit debts, room, at, changed, openings, head_starts)
   }
 
   if best.option == room.chosen { none } else { best }
@@ -364,7 +375,15 @@ fn Draft.head_starts_for(self, room: Room, option: Size) -> List<Size> {
 
 // Tries an option without each of these runs. `changed` has the option's fruit. If that breaks a
 // promise, waiting fruit that moves to a later run may still make up for it.
-fn Draft.try_dropping(self, edit best: Move, option: Size, changed: Coverage, runs: [Size]) {
+fn Draft.try_dropping(
+  self,
+  edit best: Move,
+  edit debts: Debts,
+  room: Room,
+  option: Size,
+  changed: Coverage,
+  runs: [Size],
+) {
   if runs.is_empty() { return }
   (gain, is_owing) = (max(changed.gain_until(@last_day), 0), not changed.keeps_promises())
   for run in runs {
@@ -372,7 +391,12 @@ fn Draft.try_dropping(self, edit best: Move, option: Size, changed: Coverage, ru
     if is_owing and revision.added.is_empty() { continue }
     var move = Move { option, gain, runs: :revise(revision) }
     if not move.beats(best) { return }
-    trial = changed.after(revising.fruit_of(revision, changed)) else continue
+    changes = revising.fruit_of(revision, changed)
+    if not revision.added.is_empty() and not debts.could_pay(changes, room.options[option].fruit) {
+      continue
+    }
+
+    trial = changed.after(changes) else continue
     move.gain = trial.gain_until(@last_day)
     if move.beats(best) { best = move }
   }
@@ -383,6 +407,7 @@ fn Draft.try_dropping(self, edit best: Move, option: Size, changed: Coverage, ru
 fn Draft.try_adding(
   self,
   edit best: Move,
+  edit debts: Debts,
   room: Room,
   option: Size,
   changed: Coverage,
@@ -407,14 +432,21 @@ fn Draft.try_adding(
     if @try_move(edit best, move, changed, changes) { has_gained = true }
   }
 
+  var losses = Debts { covered: copy changed }  // which each new run's fruit would have to pay
   for at in head_starts {
     HeadStart { revision, fruit, changes, .. } = @head_starts[at]
     Fruit { kind, boxes } = fruit
     if not kinds.has(kind) or (has_gained and not @gaps.kinds.has(kind)) { continue }
     if boxes < owed or boxes <= (tried.get(kind) else 0) { continue }
-    if changes.all(each => each.boxes >= 0) { tried[kind] = boxes }
-
     move = Move { option, gain: @most_gain(room, option, changes), runs: :revise(revision) }
+    if changes.first_where(each => each.boxes < 0) is some(loss) {
+      if not move.beats(best) { continue }
+      if not losses.could_pay([loss], changes.filter(each => each.boxes > 0)) { continue }
+      if not debts.could_pay(changes, room.options[option].fruit) { continue }
+    } else {
+      tried[kind] = boxes
+    }
+
     if @try_move(edit best, move, changed, changes) { has_gained = true }
   }
 }

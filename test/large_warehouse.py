@@ -49,13 +49,17 @@ def wait_for_server():
     raise SystemExit("the server didn't start")
 
 
-def start_room(number):
+def load_room(number):
     room = call("POST", "/rooms", {"name": f"Room {number}", "capacity": 24})["id"]
     lot = {"reference": f"Lot {number}", "pallets": 200, "boxes_per_pallet": 48, "green_days": 60}
     lot = call("POST", "/lots", lot)["id"]
     for _ in range(BATCHES_PER_ROOM):
         call("POST", f"/rooms/{room}/load", {"lot_id": lot, "pallets": 2})
-    call("POST", f"/rooms/{room}/start", {"days": 4 + number % 5, "target_color": 2 + number % 4})
+    return room, {"days": 4 + number % 5, "target_color": 2 + number % 4}
+
+
+def start_rooms(loaded):
+    together(lambda each: call("POST", f"/rooms/{each[0]}/start", each[1]), loaded)
 
 
 def random_order(today):
@@ -92,6 +96,16 @@ def check_plan_in_time():
     assert rooms and rooms == sorted(set(rooms))
 
 
+# Each loaded room has 20 pallets waiting, which have to go in its earliest run and in no other.
+def check_plan_for_loaded_rooms(loaded, days):
+    plan = timed(f"a plan for {days} days with {len(loaded)} rooms loaded", lambda: call("GET", f"/plan?days={days}"))
+    waiting = {room: 20 for room, _ in loaded}
+    for proposal in plan["proposals"]:
+        pallets = waiting.pop(proposal["room_id"], 0) + sum(load["pallets"] for load in proposal["loads"])
+        assert pallets <= 24 and proposal["boxes"] == pallets * 48 and proposal["order_ids"]
+    assert len(waiting) < len(loaded)
+
+
 def check_plan():
     plan = timed("a plan for 60 days", lambda: call("GET", "/plan?days=60"))
     filled = sum(gap["short"] - gap["short_after_plan"] for gap in plan["gaps"])
@@ -120,15 +134,22 @@ def check_largest_start_taken_back():
 
 def run():
     wait_for_server()
-    timed("starting 30 rooms", lambda: together(start_room, range(30)))
+    loaded = timed("loading 30 rooms", lambda: together(load_room, range(30)))
     today = datetime.date.fromisoformat(call("GET", "/projection")["days"][0]["date"])
     orders = [random_order(today) for _ in range(ORDERS)]
     timed("entering the orders", lambda: together(lambda o: call("POST", "/orders", o), orders))
+    start_rooms(loaded[:15])
+    began = time.monotonic()
+    check_plan_for_loaded_rooms(loaded[15:], days=14)
+    assert time.monotonic() - began <= 2
+    start_rooms(loaded[15:])
     timed("40 color checks", lambda: together(
         lambda batch: call("POST", f"/batches/{batch}/checks", {"color": 2.5}),
         [batch["id"] for batch in call("GET", "/batches?limit=40")["items"]]))
     check_plan_in_time()
-    timed("starting the other rooms", lambda: together(start_room, range(30, ROOMS)))
+    loaded = timed("loading the other rooms", lambda: together(load_room, range(30, ROOMS)))
+    check_plan_for_loaded_rooms(loaded, days=60)
+    start_rooms(loaded)
     timed("one order", lambda: call("GET", "/orders?limit=1"))
     projection = timed("a projection for 60 days", lambda: call("GET", "/projection?days=60"))
     assert sum(projection["days"][0]["boxes"].values()) == ROOMS * 200 * 48
