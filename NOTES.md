@@ -1,8 +1,5 @@
 # Notes
 
-## Open questions
-- **If a check is entered for a day before another check of the batch, which one does the batch go on from?** The one for the later day, since it's the last that was seen of the fruit, and going on from the other could break rule 1. The late one is saved and moves nothing, unless the later one is withdrawn. If it's riper than the later one, it gets 409 `greener_than_before`, since the fruit would have got greener.
-
 ## What must always hold
 1. Projected fruit never gets greener from one day to the next, or than a check found it.
 2. Nothing is added to a room in the middle of its program, and its fruit isn't assigned for any day before that ends, wherever the end is moved to.
@@ -24,6 +21,7 @@
 18. A plan leaves no gap that one more run would shrink, at no cost to another order, if one proposal had a shorter program with the same end day and color. That's so with any number of rooms.
 19. No proposal takes a pallet while one that turns sooner, and is green on its start day, is left unused, unless taking that one would cost an order boxes. That includes fruit in a loaded room that the plan leaves idle, if the run could be moved there without leaving its own room's waiting fruit behind.
 20. A proposal's program is as near six days as its room and its fruit allow, for the same end day and color.
+21. A batch goes on from the check for its latest day, and a late check that's riper than a later day's is refused.
 
 ## Other rules
 - Everything but a color check is recorded as of today. If a start is entered late, a color check puts the projection right.
