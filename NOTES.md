@@ -1,5 +1,8 @@
 # Notes
 
+## Open questions
+- **Should a loaded room be run just to clear it, if its fruit can't serve its later run?** That's when the fruit would have turned even on an 8-day program, or has too few boxes for the space that it takes. A plan never adds such a run, but keeps one whose orders have found other fruit, since the later run's orders would go short without it. It's the only kind of proposal with no `order_ids`.
+
 ## What must always hold
 1. Projected fruit never gets greener from one day to the next, or than a check found it.
 2. Nothing is added to a room in the middle of its program, and its fruit isn't assigned for any day before that ends, wherever the end is moved to.
@@ -44,9 +47,9 @@
 - The projection counts assigned boxes up to and including their delivery day. It leaves out proposals.
 - Fruit that's past its `green_until` counts as green and may be loaded, and a check puts its color right. It's never proposed, and is listed as at risk.
 - In choosing which rooms to start, a plan may go by the total of boxes, and so leave an earlier order shorter to fill a later one.
-- A plan never unloads a room that hasn't been started. Fruit that's waiting there goes in the room's earliest run, so if that will have turned by the day that the room is needed, the room isn't used until someone unloads it. A proposal has no `order_ids` only if it clears its room for a later one that the waiting fruit can't serve, because it will have turned or has too few boxes.
+- A plan never unloads a room that hasn't been started. Fruit that's waiting there goes in the room's earliest run, so if that will have turned by the day that the room is needed, and no order wants it sooner, the room isn't used until someone unloads it.
 - A plan only proposes runs and changes for the orders that are due within its days, even if a later order's room would have to start by then. The exception is a run that replaces what a change takes from a later order. Once the change is made, only a plan whose days reach that order proposes the run again.
-- A proposal loads whole pallets, of the fruit that will turn soonest, and prefers a room that's already loaded. A run that goes with a change takes another room, or fuller pallets, if it would otherwise be too small. Fruit comes out as near its delivery day as it can, unless finishing early fills more boxes.
+- A proposal loads whole pallets, of the fruit that will turn soonest, and prefers a room that's already loaded. A run that goes with a change takes another room if it would otherwise be too small, and any run may take fuller pallets where older ones would cost an order boxes. Fruit comes out as near its delivery day as it can, unless finishing early fills more boxes.
 - A proposal may be for an order that already has fruit, to free that fruit for an order that no run could reach in time.
 - Of changes that do equally well, a plan takes the one that moves the end day least, and then the pace least. It only changes a room to shrink a gap or to do without a whole run, and not just to keep fruit from spoiling.
 - Fruit is at risk if no order takes it, even after the proposals, and it's unsellable within the plan's days. That includes a proposal's spare boxes, which are counted against the last pallets to go into its room.
