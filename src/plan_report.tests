@@ -464,3 +464,13 @@ test "a program isn't hurried if its room is free for six days" {
     expect follow(plan) == 0
   })
 }
+
+test "a program doesn't start in the past, though its room has been free for days" {
+  with_server(() => {
+    _ = add_lot(pallets: 100, boxes_per_pallet: 48)
+    add_started_room("A", 10, pallets: 1, days: 4, target_color: 5)
+    pass_days(7)
+    enter_orders([(11, 3, 3, 48)])
+    expect current_plan().proposals.map(each => (each.start_on.day, each.program.days)) == [(8, 4)]
+  })
+}
