@@ -64,7 +64,7 @@ fn check_random_plan(edit rng: random.Rng) {
   for _ in 0..rng.below(4) {
     fruit = Waiting { pallets: 2, boxes: 15, green_until: rng.below(12) }
     waiting = if rng.below(3) == 0 { some(fruit) } else { none }
-    rooms.push(Room { capacity: 2 + rng.below(4), free_on: rng.below(4), waiting })
+    rooms.push(Room { capacity: 2 + rng.below(4), free_on: rng.below(6) - 2, waiting })
   }
 
   for _ in 0..rng.below(4) {
@@ -94,7 +94,7 @@ fn check_busy_plan(edit rng: random.Rng) {
   for _ in 0..=rng.below(2) {
     fruit = Waiting { pallets: 2, boxes: 15, green_until: 4 + rng.below(8) }
     waiting = if rng.below(4) == 0 { some(fruit) } else { none }
-    rooms.push(Room { capacity: 4 + rng.below(12), free_on: rng.below(3), waiting })
+    rooms.push(Room { capacity: 4 + rng.below(12), free_on: rng.below(5) - 2, waiting })
   }
 
   for _ in 0..2 + rng.below(4) {
@@ -326,8 +326,8 @@ fn can_be_done(rooms: [Room], lots: [Lot], runs: [Run]) -> Bool {
 }
 
 // Walks through the days as the operators would, and returns the runs with the boxes that they turn
-// out to have, if that's any. It's none if a room is busy or overfull, or if pallets aren't there
-// or have turned.
+// out to have, if that's any. It's none if a day has gone, if a room is busy or overfull, or if
+// pallets aren't there or have turned.
 fn carried_out(take rooms: List<Room>, take lots: List<Lot>, runs: [Run]) -> List<Run>? {
   var done = List<Run>()
   for run in runs.sorted_by(run => run.start_on) {
@@ -348,7 +348,7 @@ fn carried_out(take rooms: List<Room>, take lots: List<Lot>, runs: [Run]) -> Lis
       boxes += load.pallets * lot.boxes_per_pallet
     }
 
-    if run.start_on < room.free_on or pallets > room.capacity { return none }
+    if run.start_on < max(room.free_on, 0) or pallets > room.capacity { return none }
     if boxes > 0 { done.push(Run { ..run, boxes }) }
     room.free_on = run.start_on + run.program.days
   }
