@@ -58,7 +58,7 @@ pub fn propose(
   loop {
     runs = revising.improve(copy planned, paced.covered_with(planned.runs), last_day, best_first)
       else paced.improve(planned.runs, course => style.cost(course))
-      else planned.nearer_usual_length()
+      else planned.nearer_usual_length(today)
       else break
     changed = programs.applied(paced.changes, supplies)
     planned = schedule_in(style, today, last_day, due, changed, paced, runs)

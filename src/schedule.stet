@@ -8,6 +8,7 @@ import ./ripening { Course, Program, ProgramDays }
 // Fruit that's in a room which hasn't been started. It's part of that room's earliest run.
 pub data Waiting { pallets: Size, boxes: Size, green_until: DayNumber }
 
+// `free_on` is before today if its program has already ended.
 pub data Room { capacity: Size, free_on: DayNumber, waiting: Waiting? = none }
 
 // `boxes` counts those that were waiting in the room, as well as the loads.
@@ -280,9 +281,9 @@ fn Schedule.free_before(self, run: Run) -> Int {
 
 // The runs with each program as near the usual length as its room and its fruit allow, for the same
 // end day and color. It's none if they all are already.
-pub fn Schedule.nearer_usual_length(self) -> List<Run>? {
+pub fn Schedule.nearer_usual_length(self, today: DayNumber) -> List<Run>? {
   runs = @runs.map(run => {
-    var start_on = max(run.ready_on() - ripening.usual_days, @free_before(run))
+    var start_on = max(run.ready_on() - ripening.usual_days, max(@free_before(run), today))
     for load in run.loads { start_on = min(start_on, @stock.lots[load.lot].green_until) }
     if @waiting_on(run.room, run.start_on) is some(fruit) {
       start_on = min(start_on, fruit.green_until)
