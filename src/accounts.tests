@@ -47,3 +47,16 @@ test "accounts come 100 at a time, in order of id" {
     expect not rest.contains("next")
   })
 }
+
+test "each token that's issued is new, even under one key, and revoking it leaves ADMIN_TOKEN" {
+  with_server(() => {
+    client = admin().with_header("idempotency-key", "k")
+    tokens = List.filled_by(2, _ => client.post("/accounts/1/token", "").text_at("token"))
+    expect tokens[0] != tokens[1]
+    holders = tokens.map(token => scenes.with_token("holder", token))
+    expect holders.map(holder => holder.get("/accounts").status()) == [401, 200]
+
+    expect admin().delete("/accounts/1/token").status() == 204
+    expect holders[1].get("/accounts").status() == 401 and admin().get("/accounts").status() == 200
+  })
+}

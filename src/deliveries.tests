@@ -57,6 +57,26 @@ test "a delivery with one bad pick takes nothing" {
   })
 }
 
+test "a delivery may take another order's fruit, and a canceled order lacks nothing" {
+  with_server(() => {
+    lot = scenes.add_lot(pallets: 2, boxes_per_pallet: 48)
+    batch = scenes.load_room(scenes.add_room("A", 2), lot, 2).int_at("batch_id")
+    expect scenes.start_room(1, 4, 4).status() == 200
+    first = order_for(5, 4, 4, boxes: 96).int_at("id")
+    second = order_for(5, 4, 4, boxes: 60).int_at("id")
+    pass_days(4)
+    _ = unload_room(1)
+    expect short_of(first) == 0 and short_of(second) == 60
+
+    expect send(second, [(batch, 60)]).status() == 204
+    expect admin().get("/orders/{first}").int_at("fruit.0.boxes") == 36 and short_of(first) == 60
+
+    expect admin().post("/orders/{first}/cancel", "").status() == 204
+    expect admin().get("/orders/{first}").json_at("fruit") == "[]" and short_of(first) == 0
+    expect boxes_left(batch) == 36 and admin().get("/batches/{batch}").int_at("assigned") == 0
+  })
+}
+
 test "deliveries that race each other can't send the same boxes, or fill an order twice" {
   with_server(() => {
     batch = start_batch("A", pallets: 2, days: 4, target_color: 4)

@@ -474,3 +474,79 @@ test "a program doesn't start in the past, though its room has been free for day
     expect current_plan().proposals.map(each => (each.start_on.day, each.program.days)) == [(8, 4)]
   })
 }
+
+// ## What a plan leaves to the operators
+
+// Each proposal's start day in March, its program and its pallets.
+fn Report.runs(self) -> List<(Int, Program, Int)> {
+  @proposals.map(each => (Int(each.start_on.day), each.program, each.pallets()))
+}
+
+test "a room whose waiting fruit would turn too soon isn't used until someone unloads it" {
+  with_server(() => {
+    fresh = add_lot(pallets: 100, boxes_per_pallet: 48)
+    turning = add_lot(pallets: 1, green_days: 0, boxes_per_pallet: 48)
+    expect load_room(add_room("A", 10), turning, 1).status() == 201
+    _ = order_for(14, 2, 2, boxes: 480)
+    expect current_plan().proposals == [] and current_plan().gap_sizes() == [(480, 480)]
+    expect risks(days: 14) == ["48 of lot 2 green_too_long on 2027-03-02"]
+
+    expect unload_room(1).status() == 200
+    plan = current_plan()
+    expect plan.runs() == [(8, Program { days: 6, target_color: 2 }, 10)]
+    expect plan.proposals[0].loads == [rooms.Load { lot_id: fresh, pallets: 10 }]
+    expect plan.gap_sizes() == [(480, 0)]
+  })
+}
+
+test "a room whose boxes are all discarded is busy until someone unloads it" {
+  with_server(() => {
+    _ = add_lot(pallets: 100, boxes_per_pallet: 48)
+    add_started_room("A", 10, pallets: 5, days: 8, target_color: 4)
+    _ = order_for(6, 4, 4, boxes: 480)
+    pass_days(1)
+    expect admin().post("/batches/1/discard", `{"boxes":240}`).status() == 200
+    expect admin().get("/batches").int_at("items.size") == 0
+    expect admin().get("/batches/1").int_at("boxes_left") == 0
+    plan = current_plan()
+    expect plan.pace_changes == [] and plan.proposals == [] and plan.gap_sizes() == [(480, 480)]
+
+    expect unload_room(1).status() == 200
+    expect current_plan().runs() == [(2, Program { days: 4, target_color: 4 }, 10)]
+    expect current_plan().gap_sizes() == [(480, 0)]
+  })
+}
+
+test "fruit that's past its green days is never proposed, but can still be loaded" {
+  with_server(() => {
+    (room, lot) = (add_room("A", 10), add_lot(pallets: 5, green_days: 0, boxes_per_pallet: 48))
+    _ = order_for(8, 4, 4, boxes: 96)
+    pass_days(1)
+    expect admin().get("/projection").int_at("days.0.boxes.1") == 240
+    expect current_plan().proposals == []
+    expect risks(days: 14) == ["240 of lot 1 green_too_long on 2027-03-02"]
+
+    expect load_room(room, lot, 2).status() == 201 and scenes.start_room(room, 6, 4).status() == 200
+    expect admin().get("/orders/1").json_at("fruit") == `[{"batch_id":1,"boxes":96,"color":4.0}]`
+  })
+}
+
+// ## The limits
+
+test "the largest room, lot and order are planned for and delivered, and larger ones are refused" {
+  with_server(() => {
+    expect admin().post("/rooms", `{"name":"A","capacity":1001}`).status() == 400
+    expect admin().post("/rooms", `{"name":"A","capacity":1000}`).status() == 201
+    for (pallets, green_days, boxes) in [(1001, 365, 1000), (1000, 366, 1000), (1000, 365, 1001)] {
+      expect admin().post("/lots", scenes.lot_body(pallets, green_days, boxes)).status() == 400
+    }
+
+    expect admin().post("/lots", scenes.lot_body(1000, 365, 1000)).status() == 201
+    expect order_for(8, 4, 4, boxes: 1_000_001).status() == 400
+    expect order_for(8, 4, 4, boxes: 1_000_000).status() == 201
+
+    plan = current_plan()
+    expect plan.runs() == [(2, Program { days: 6, target_color: 4 }, 1000)]
+    expect follow(plan) == 0 and admin().get("/orders/1").text_at("status") == "delivered"
+  })
+}

@@ -18,7 +18,7 @@ pub fn fake_keys() -> FakeKeys {
 
 pub fn with_server(scene: fn()) { test_db.run(main.main, database.Migrations.steps, scene) }
 
-fn with_token(name: Str, token: Str) -> TestClient {
+pub fn with_token(name: Str, token: Str) -> TestClient {
   as_user(name).with_header("authorization", "Bearer {token}")
 }
 
@@ -32,12 +32,16 @@ pub fn hire(name: Str, role: Str) -> TestClient {
 
 // Receives a lot, and returns its id.
 pub fn add_lot(pallets: Int, green_days: Int = 21, boxes_per_pallet: Int = 50) -> Int {
-  body = json.object()
+  admin().post("/lots", lot_body(pallets, green_days, boxes_per_pallet)).int_at("id")
+}
+
+pub fn lot_body(pallets: Int, green_days: Int, boxes_per_pallet: Int) -> Text {
+  json.object()
     .put("reference", "Ecuador")
     .put("pallets", pallets)
     .put("boxes_per_pallet", boxes_per_pallet)
     .put("green_days", green_days)
-  admin().post("/lots", body.finish()).int_at("id")
+    .finish()
 }
 
 pub fn add_room(name: Str, capacity: Int) -> Int {
