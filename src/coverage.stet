@@ -16,6 +16,9 @@ pub type Kind = Node
 
 pub data Fruit { kind: Kind, boxes: Int }
 
+// Fruit that's added, or taken away where its boxes are negative.
+pub type Delta = List<Fruit>
+
 // The stages on each day that fruit could be sold, from `first_day` on.
 data ShelfLife { first_day: Int, stages: List<Stage> }
 
@@ -143,6 +146,8 @@ pub fn Coverage.gaps_until(self, last_day: DayNumber) -> List<Gap> {
     .map(window => Gap { window: @graph.queue(window).window, boxes: @unpaired(window) })
 }
 
+// ## Bottlenecks
+
 // Some windows lack that many boxes between them, and only fruit of these kinds can get to them,
 // directly or by freeing other fruit.
 pub data Bottleneck { kinds: BitSet, lacking: Int }
@@ -151,18 +156,27 @@ pub fn Bottleneck.share_of(self, fruit: [Fruit]) -> Int {
   fruit.sum(each => if @kinds.has(each.kind) { each.boxes } else { 0 })
 }
 
-// The demands up to that day can gain no more than is added to this bottleneck's share.
-pub fn Coverage.shortage_until(self, last_day: DayNumber) -> Bottleneck {
+// If it's false, those windows certainly still lack some boxes once this fruit is added.
+pub fn Bottleneck.could_be_cleared_by(self, fruit: [Fruit]) -> Bool { @share_of(fruit) >= @lacking }
+
+// The bottleneck of the gaps up to that day. They can gain no more than is added to its share.
+pub fn Coverage.gap_bottleneck(self, last_day: DayNumber) -> Bottleneck {
   short = @short_until(last_day)
   Bottleneck { lacking: short.sum(window => @unpaired(window)), kinds: @search(short).taken }
 }
 
 // What would have to be made up, at the least, for no demand to be worse off without this fruit.
-pub fn Coverage.need_for(self, fruit: Fruit) -> Bottleneck {
+pub fn Coverage.bottleneck_without(self, fruit: Fruit) -> Bottleneck {
   var without = copy self
   lacking = fruit.boxes - without.withdraw(fruit)
   kinds = if lacking > 0 { without.search_to_free(fruit.kind).taken } else { BitSet.new() }
   Bottleneck { lacking, kinds }
+}
+
+// What would have to be added after the delta, at the least, to keep every promise.
+pub fn Coverage.bottleneck_with(self, delta: Delta) -> Bottleneck {
+  trial = @with_delta(delta)
+  Bottleneck { lacking: trial.owed(), kinds: trial.search(trial.broken()).taken }
 }
 
 // The kinds of fruit that could both make up every broken promise and bring a gain up to that day.
@@ -212,23 +226,16 @@ pub fn Coverage.exchange(edit self, removed: [Fruit], added: [Fruit]) {
   for fruit in removed { _ = @take_away(fruit, keeps_promises: false) }
 }
 
-// The coverage with this fruit, or without it where the boxes are negative, if that keeps every
-// promise.
-pub fn Coverage.after(self, changes: [Fruit]) -> Coverage? {
-  trial = @with_changes(changes)
+// The coverage with the delta, if that keeps every promise.
+pub fn Coverage.try_delta(self, delta: Delta) -> Coverage? {
+  trial = @with_delta(delta)
   if trial.keeps_promises() { trial } else { none }
 }
 
-// What would have to be added after those changes, at the least, to keep every promise.
-pub fn Coverage.debt_after(self, changes: [Fruit]) -> Bottleneck {
-  trial = @with_changes(changes)
-  Bottleneck { lacking: trial.owed(), kinds: trial.search(trial.broken()).taken }
-}
-
-fn Coverage.with_changes(self, changes: [Fruit]) -> Coverage {
+fn Coverage.with_delta(self, delta: Delta) -> Coverage {
   var trial = copy self
-  removed = changes.filter(each => each.boxes < 0).map(each => Fruit { ..each, boxes: -each.boxes })
-  trial.exchange(removed, changes.filter(each => each.boxes > 0))
+  removed = delta.filter(each => each.boxes < 0).map(each => Fruit { ..each, boxes: -each.boxes })
+  trial.exchange(removed, delta.filter(each => each.boxes > 0))
   trial
 }
 

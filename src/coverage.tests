@@ -83,7 +83,7 @@ test "an exchange gives what `assign` would, and gains no more than it brings to
     removed = covered.fruit_of(courses[from], rng.below(boxes[from] + 1))
     added = covered.fruit_of(courses[to], rng.below(30))
     covered.promise_until(9)
-    gaps = covered.shortage_until(last_day)
+    bottleneck = covered.gap_bottleneck(last_day)
     covered.exchange([removed], [added])
     boxes[from] -= removed.boxes
     boxes[to] += added.boxes
@@ -91,12 +91,12 @@ test "an exchange gives what `assign` would, and gains no more than it brings to
     assigned = covered.as_assigned(demands, courses, boxes)
     expect covered.boxes_by_window() == assigned
     expect covered.keeps_promises() == is_at_least(assigned, covered.promised)
-    brought = gaps.share_of([added]) - gaps.share_of([removed])
-    expect covered.gain_until(last_day) <= min(brought, gaps.lacking)
+    brought = bottleneck.share_of([added]) - bottleneck.share_of([removed])
+    expect covered.gain_until(last_day) <= min(brought, bottleneck.lacking)
   }
 }
 
-test "changes keep the promises just if `assign` would, and never unless their debt is paid" (
+test "a delta keeps the promises just if `assign` would, and only if its bottleneck is cleared" (
   seed: u64,
 ) {
   var rng = random.new(seed), demands = List<Demand>(), courses = List<Course>()
@@ -111,17 +111,16 @@ test "changes keep the promises just if `assign` would, and never unless their d
 
   covered.promise_until(rng.below(9))
   for _ in 0..40 {
-    var changed = copy boxes, changes = List<Fruit>()
+    var changed = copy boxes, delta = List<Fruit>()
     for is_loss in [true, false, false] {
       at = rng.below(courses.size)
-      change = if is_loss { -rng.below(changed[at] + 1) } else { rng.below(20) }
-      changes.push(covered.fruit_of(courses[at], change))
-      changed[at] += change
+      more = if is_loss { -rng.below(changed[at] + 1) } else { rng.below(20) }
+      delta.push(covered.fruit_of(courses[at], more))
+      changed[at] += more
     }
 
     is_kept = is_at_least(covered.as_assigned(demands, courses, changed), covered.promised)
-    expect (covered.after(changes) is not none) == is_kept
-    debt = covered.debt_after(changes[..2])
-    expect not is_kept or debt.share_of(changes[2..]) >= debt.lacking
+    expect (covered.try_delta(delta) is not none) == is_kept
+    expect not is_kept or covered.bottleneck_with(delta[..2]).could_be_cleared_by(delta[2..])
   }
 }

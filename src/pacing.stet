@@ -3,7 +3,7 @@
 // Rooms are known by their positions.
 import time { DayNumber }
 import ./allocation { Demand, Supply, positions }
-import ./coverage { Bottleneck, Coverage, Fruit, Kind }
+import ./coverage { Bottleneck, Coverage, Delta, Fruit, Kind }
 import ./revising { Opening }
 import ./ripening { Course, PaceChange, Tenths }
 import ./schedule { Revision, Run, Schedule }
@@ -28,11 +28,11 @@ pub fn Programs.applied(self, changes: [PaceChange?], supplies: [Supply]) -> Lis
 
   List.filled_by(supplies.size, at => {
     change = @room_of[at].map(room => changes[room]) else none
-    Supply { boxes: supplies[at].boxes, course: after(change, supplies[at].course) }
+    Supply { boxes: supplies[at].boxes, course: changed_by(change, supplies[at].course) }
   })
 }
 
-fn after(change: PaceChange?, course: Course) -> Course {
+fn changed_by(change: PaceChange?, course: Course) -> Course {
   if change is some(made) { course.with_change(made) } else { course }
 }
 
@@ -97,7 +97,7 @@ pub fn Pacing.new(
   var courses = supplies.map(supply => supply.course) + run_courses
   for at, running in programs.running {
     for change in options_for(running else continue) {
-      for course, _ in inside[at] { courses.push(after(change, course)) }
+      for course, _ in inside[at] { courses.push(changed_by(change, course)) }
     }
   }
 
@@ -111,7 +111,7 @@ pub fn Pacing.new(
     options = options_for(now).map(change => Option {
       change,
       ends_on: today - now.day + (change else now).days,
-      fruit: inside[at].map((course, boxes) => covered.fruit_of(after(change, course), boxes)),
+      fruit: inside[at].map((course, boxes) => covered.fruit_of(changed_by(change, course), boxes)),
     })
 
     rooms.push(Room { at, options })
@@ -176,21 +176,21 @@ pub fn Pacing.improve(edit self, runs: [Run], cost: fn(Course) -> (Int, Int)) ->
 // ## The search in one room
 
 // A run, and what a change would have to bring for the plan to do without it.
-data Booking { run: Run, need: Bottleneck }
+data Booking { run: Run, bottleneck: Bottleneck }
 
-// A new run ahead of a loaded room's first. `fruit` is its own, `changes` are all that it adds and
-// takes away, and `need` is what an option would have to bring to make up for those.
-data HeadStart { revision: Revision, fruit: Fruit, changes: List<Fruit>, need: Bottleneck }
+// A new run ahead of a loaded room's first. `fruit` is its own, `delta` is all that it adds and
+// takes away, and `bottleneck` is what an option would have to bring to make up for that.
+data HeadStart { revision: Revision, fruit: Fruit, delta: Delta, bottleneck: Bottleneck }
 
 // The plan as it stands.
 data Draft {
   last_day: DayNumber,
   planned: Schedule,
   covered: Coverage,
-  gaps: Bottleneck,
+  gap_bottleneck: Bottleneck,
   openings: List<Opening>,
 
-  // A move can put the needs in these out of date, but then there's another round.
+  // A move can put the bottlenecks in these out of date, but then there's another round.
   bookings: List<Booking>,  // one for each run that the round began with
   head_starts: List<HeadStart> = [],
 }
@@ -201,37 +201,45 @@ fn Draft.new(
   take covered: Coverage,
   courses: [Course],
 ) -> Draft {
-  var needs = Map<Fruit, Bottleneck>()  // Many runs are alike.
+  var by_fruit = Map<Fruit, Bottleneck>()  // Many runs are alike.
   bookings = planned.runs.filter_map(run => {
-    changes = revising.fruit_of(try planned.without(run), covered)
+    delta = revising.delta_of(try planned.without(run), covered)
     fruit = covered.fruit_of(run.course(), run.boxes)
-    need = needs.get_or_insert_by(fruit, () => covered.need_for(fruit))
-    Booking { run, need: need_after(changes, run, need) }
+    bottleneck = by_fruit.get_or_insert_by(fruit, () => covered.bottleneck_without(fruit))
+    Booking { run, bottleneck: bottleneck_left_by(delta, run, bottleneck) }
   })
 
   openings = courses.map(course => Opening { course, kind: covered.kind_of(course) })
-  gaps = covered.shortage_until(last_day)
-  var draft = Draft { last_day, planned, gaps, covered, openings, bookings }
+  gap_bottleneck = covered.gap_bottleneck(last_day)
+  var draft = Draft { last_day, planned, gap_bottleneck, covered, openings, bookings }
   draft.head_starts = draft.find_head_starts()
   draft
 }
 
-// What would have to be made up after these changes of fruit, given the need for all of a run's.
-fn need_after(changes: [Fruit], run: Run, need: Bottleneck) -> Bottleneck {
-  Bottleneck { ..copy need, lacking: need.lacking - run.boxes - need.share_of(changes) }
+// What would have to be made up after a delta, given the bottleneck without all of a run's fruit.
+fn bottleneck_left_by(delta: Delta, run: Run, bottleneck: Bottleneck) -> Bottleneck {
+  Bottleneck {
+    ..copy bottleneck,
+    lacking: bottleneck.lacking - run.boxes - bottleneck.share_of(delta),
+  }
 }
 
 fn Draft.find_head_starts(self) -> List<HeadStart> {
-  if @gaps.lacking == 0 { return [] }
-  var found = List<HeadStart>(), seen = Set<List<Fruit>>()  // Many of them come to the same.
+  if @gap_bottleneck.lacking == 0 { return [] }
+  var found = List<HeadStart>(), seen = Set<Delta>()  // Many of them come to the same.
   for first in @planned.first_in_loaded_rooms() {
-    need = @covered.need_for(@covered.fruit_of(first.course(), first.boxes))
+    bottleneck = @covered.bottleneck_without(@covered.fruit_of(first.course(), first.boxes))
     for Opening { course, kind } in @openings {
       for revision in @planned.ways_to_precede(first, course) {
-        changes = revising.fruit_of(revision, @covered)
-        if not seen.add(changes) { continue }
-        fruit = changes.first_where(each => each.kind == kind) else panic("it has the new run")
-        found.push(HeadStart { revision, fruit, changes, need: need_after(changes, first, need) })
+        delta = revising.delta_of(revision, @covered)
+        if not seen.add(delta) { continue }
+        fruit = delta.first_where(each => each.kind == kind) else panic("it has the new run")
+        found.push(HeadStart {
+          revision,
+          fruit,
+          delta,
+          bottleneck: bottleneck_left_by(delta, first, bottleneck),
+        })
       }
     }
   }
@@ -239,14 +247,14 @@ fn Draft.find_head_starts(self) -> List<HeadStart> {
   found
 }
 
-// A coverage, and what each list of changes that has been asked about would leave it owing. Many
+// A coverage, and the bottleneck that each delta that has been asked about would leave in it. Many
 // trials share a part, which this lets them try just once.
-type Debts { covered: Coverage, after: Map<List<Fruit>, Bottleneck> = Map() }
+type Bottlenecks { covered: Coverage, by_delta: Map<Delta, Bottleneck> = Map() }
 
-// If it's false, the changes break a promise even with the added fruit.
-fn Debts.could_pay(edit self, changes: [Fruit], added: [Fruit]) -> Bool {
-  debt = @after.get_or_insert_by(changes, () => @covered.debt_after(changes))
-  debt.share_of(added) >= debt.lacking
+// If it's false, the delta breaks a promise even with the added fruit.
+fn Bottlenecks.could_clear(edit self, delta: Delta, added: [Fruit]) -> Bool {
+  bottleneck = @by_delta.get_or_insert_by(delta, () => @covered.bottleneck_with(delta))
+  bottleneck.could_be_cleared_by(added)
 }
 
 // What becomes of the plan's runs. One that's added is as large as it could be, until it's booked.
@@ -277,14 +285,15 @@ fn Draft.make(edit self, room: Room, move: Move) {
     :same => {}
     :add(largest) => @book_part_of(largest)
     :revise(revision) => {
-      @covered = @covered.after(revising.fruit_of(revision, @covered)) else panic("it was tried")
+      @covered =
+        @covered.try_delta(revising.delta_of(revision, @covered)) else panic("it was tried")
       @planned.revise(revision)
       @bookings.retain(booking => not revision.removed.has(booking.run))
     }
   }
 
   @covered.promise_until(@last_day)
-  @gaps = @covered.shortage_until(@last_day)
+  @gap_bottleneck = @covered.gap_bottleneck(@last_day)
   if move.runs is not :same { @head_starts = @find_head_starts() }
 }
 
@@ -307,15 +316,17 @@ fn Draft.book_part_of(edit self, largest: Run) {
 fn Draft.best_move(self, room: Room) -> Move? {
   current = room.options[room.chosen]
   booked = @planned.runs.filter(run => run.room == room.at)
-  droppable = @runs_replaceable_by(current.fruit)
+  droppable = @bookings_replaceable_by(current.fruit)
   var best = Move { option: room.chosen }, emptied = copy @covered
   emptied.exchange(current.fruit, [])
-  var debts = Debts { covered: copy emptied }  // which each option's fruit would have to pay
+
+  // which each option's fruit would have to clear
+  var bottlenecks = Bottlenecks { covered: copy emptied }
   for at, option in room.options {
     in_the_way = booked.filter(run => run.start_on < option.ends_on)
-    needless = droppable.filter(run => {
-      in_the_way.all(other => other == @bookings[run].run)
-        and room.brings(at, @bookings[run].need) >= @bookings[run].need.lacking
+    needless = droppable.filter(booking => {
+      in_the_way.all(other => other == @bookings[booking].run)
+        and room.brings(at, @bookings[booking].bottleneck) >= @bookings[booking].bottleneck.lacking
     })
 
     openings = if in_the_way.is_empty() { @openings_for(room, at) } else { [] }
@@ -327,7 +338,7 @@ fn Draft.best_move(self, room: Room) -> Move? {
 
     var changed = copy emptied
     changed.exchange([], option.fruit)
-    @try_dropping(edit best, edit debts, room, at, changed, needless)
+    @try_dropping(edit best, edit bottlenecks, room, at, changed, needless)
     if changed.keeps_promises() {
       alone = Move { option: at, gain: changed.gain_until(@last_day) }
       if could_win and alone.beats(best) { best = alone }
@@ -336,24 +347,27 @@ fn Draft.best_move(self, room: Room) -> Move? {
       if alone.gain > 0 { continue }
     }
 
-    @try_adding(edit best, edit debts, room, at, changed, openings, head_starts)
+    @try_adding(edit best, edit bottlenecks, room, at, changed, openings, head_starts)
   }
 
   if best.option == room.chosen { none } else { best }
 }
 
 // The runs that this fruit has enough boxes to stand in for, if it ripened at another pace.
-fn Draft.runs_replaceable_by(self, fruit: [Fruit]) -> List<Size> {
+fn Draft.bookings_replaceable_by(self, fruit: [Fruit]) -> List<Size> {
   boxes = fruit.sum(each => each.boxes)
-  positions(@bookings.size).filter(run => {
-    need = @bookings[run].need
-    boxes - need.share_of(fruit) >= need.lacking
+  positions(@bookings.size).filter(booking => {
+    bottleneck = @bookings[booking].bottleneck
+    boxes - bottleneck.share_of(fruit) >= bottleneck.lacking
   })
 }
 
 // A bound on what an option could gain, with this other fruit.
 fn Draft.most_gain(self, room: Room, option: Size, added: [Fruit] = []) -> Int {
-  min(room.brings(option, @gaps) + @gaps.share_of(added), @gaps.lacking)
+  min(
+    room.brings(option, @gap_bottleneck) + @gap_bottleneck.share_of(added),
+    @gap_bottleneck.lacking,
+  )
 }
 
 // No run that could be booked as things are would help a gap. So unless the option's own fruit gets
@@ -361,15 +375,18 @@ fn Draft.most_gain(self, room: Room, option: Size, added: [Fruit] = []) -> Int {
 fn Draft.openings_for(self, room: Room, option: Size) -> List<Opening> {
   if @most_gain(room, option) > 0 { return @openings }
   (sooner, later) = (room.options[option].ends_on, room.options[room.chosen].ends_on)
-  @openings.filter(each => sooner <= each.course.started_on < later and @gaps.kinds.has(each.kind))
+  @openings.filter(
+    each => sooner <= each.course.started_on < later and @gap_bottleneck.kinds.has(each.kind)
+  )
 }
 
 // The head starts that an option could make up for, and that could then gain something.
 fn Draft.head_starts_for(self, room: Room, option: Size) -> List<Size> {
-  to_gaps = room.brings(option, @gaps)
+  to_gaps = room.brings(option, @gap_bottleneck)
   positions(@head_starts.size).filter(at => {
-    HeadStart { changes, need, .. } = @head_starts[at]
-    to_gaps + @gaps.share_of(changes) > 0 and room.brings(option, need) >= need.lacking
+    HeadStart { delta, bottleneck, .. } = @head_starts[at]
+    to_gaps + @gap_bottleneck.share_of(delta) > 0
+      and room.brings(option, bottleneck) >= bottleneck.lacking
   })
 }
 
@@ -378,25 +395,26 @@ fn Draft.head_starts_for(self, room: Room, option: Size) -> List<Size> {
 fn Draft.try_dropping(
   self,
   edit best: Move,
-  edit debts: Debts,
+  edit bottlenecks: Bottlenecks,
   room: Room,
   option: Size,
   changed: Coverage,
-  runs: [Size],
+  bookings: [Size],
 ) {
-  if runs.is_empty() { return }
+  if bookings.is_empty() { return }
   (gain, is_owing) = (max(changed.gain_until(@last_day), 0), not changed.keeps_promises())
-  for run in runs {
-    revision = @planned.without(@bookings[run].run) else continue
+  for booking in bookings {
+    revision = @planned.without(@bookings[booking].run) else continue
     if is_owing and revision.added.is_empty() { continue }
     var move = Move { option, gain, runs: :revise(revision) }
     if not move.beats(best) { return }
-    changes = revising.fruit_of(revision, changed)
-    if not revision.added.is_empty() and not debts.could_pay(changes, room.options[option].fruit) {
+    delta = revising.delta_of(revision, changed)
+    if not revision.added.is_empty()
+        and not bottlenecks.could_clear(delta, room.options[option].fruit) {
       continue
     }
 
-    trial = changed.after(changes) else continue
+    trial = changed.try_delta(delta) else continue
     move.gain = trial.gain_until(@last_day)
     if move.beats(best) { best = move }
   }
@@ -407,7 +425,7 @@ fn Draft.try_dropping(
 fn Draft.try_adding(
   self,
   edit best: Move,
-  edit debts: Debts,
+  edit bottlenecks: Bottlenecks,
   room: Room,
   option: Size,
   changed: Coverage,
@@ -422,46 +440,41 @@ fn Draft.try_adding(
   moved.move_end(room.at, room.options[option].ends_on)
   for Opening { course, kind } in openings {
     // A run that can't get to a gap only makes up for what the option takes, so one is enough.
-    if not kinds.has(kind) or (has_gained and not @gaps.kinds.has(kind)) { continue }
+    if not kinds.has(kind) or (has_gained and not @gap_bottleneck.kinds.has(kind)) { continue }
     run = moved.largest_run(course) else continue
     if run.boxes < owed or run.boxes <= (tried.get(kind) else 0) { continue }
     tried[kind] = run.boxes
 
-    changes = [Fruit { kind, boxes: run.boxes }]
-    move = Move { option, gain: @most_gain(room, option, changes), runs: :add(run) }
-    if @try_move(edit best, move, changed, changes) { has_gained = true }
+    delta = [Fruit { kind, boxes: run.boxes }]
+    move = Move { option, gain: @most_gain(room, option, delta), runs: :add(run) }
+    if @try_move(edit best, move, changed, delta) { has_gained = true }
   }
 
-  var losses = Debts { covered: copy changed }  // which each new run's fruit would have to pay
+  // which each new run's fruit would have to clear
+  var losses = Bottlenecks { covered: copy changed }
   for at in head_starts {
-    HeadStart { revision, fruit, changes, .. } = @head_starts[at]
+    HeadStart { revision, fruit, delta, .. } = @head_starts[at]
     Fruit { kind, boxes } = fruit
-    if not kinds.has(kind) or (has_gained and not @gaps.kinds.has(kind)) { continue }
+    if not kinds.has(kind) or (has_gained and not @gap_bottleneck.kinds.has(kind)) { continue }
     if boxes < owed or boxes <= (tried.get(kind) else 0) { continue }
-    move = Move { option, gain: @most_gain(room, option, changes), runs: :revise(revision) }
-    if changes.first_where(each => each.boxes < 0) is some(loss) {
+    move = Move { option, gain: @most_gain(room, option, delta), runs: :revise(revision) }
+    if delta.first_where(each => each.boxes < 0) is some(loss) {
       if not move.beats(best) { continue }
-      if not losses.could_pay([loss], changes.filter(each => each.boxes > 0)) { continue }
-      if not debts.could_pay(changes, room.options[option].fruit) { continue }
+      if not losses.could_clear([loss], delta.filter(each => each.boxes > 0)) { continue }
+      if not bottlenecks.could_clear(delta, room.options[option].fruit) { continue }
     } else {
       tried[kind] = boxes
     }
 
-    if @try_move(edit best, move, changed, changes) { has_gained = true }
+    if @try_move(edit best, move, changed, delta) { has_gained = true }
   }
 }
 
 // Tries a move that adds a run, if the most that it could gain would make it the best. `changed`
-// has its option's fruit, and `changes` are the rest. Returns whether it was found to gain.
-fn Draft.try_move(
-  self,
-  edit best: Move,
-  take move: Move,
-  changed: Coverage,
-  changes: [Fruit],
-) -> Bool {
+// has its option's fruit, and `delta` is the rest. Returns whether it was found to gain.
+fn Draft.try_move(self, edit best: Move, take move: Move, changed: Coverage, delta: Delta) -> Bool {
   if not move.beats(best) { return false }
-  trial = changed.after(changes) else return false
+  trial = changed.try_delta(delta) else return false
   move.gain = trial.gain_until(@last_day)
   if move.gain == 0 { return false }
   if move.beats(best) { best = move }

@@ -109,10 +109,10 @@ fn schedule_in(
     if free.runs.size > runs_before { continue }
 
     // The other two ways are slow, so they're only tried if their fruit could get to a gap.
-    shortage = covered.shortage_until(last_day)
+    bottleneck = covered.gap_bottleneck(last_day)
     supplies = with_runs(real, free)
     helpful =
-      Set.of(paced.run_courses.filter(course => shortage.kinds.has(covered.kind_of(course))))
+      Set.of(paced.run_courses.filter(course => bottleneck.kinds.has(covered.kind_of(course))))
     if helpful.any(course => free.draft(course, 1) is not none) {
       fill_gaps(edit free, style, today, gaps_in_reach(free, today, last_day, due, supplies))
       if free.runs.size > runs_before { continue }

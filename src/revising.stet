@@ -1,7 +1,7 @@
 // Improves a plan by altering runs that are already booked. An alteration can take fruit from an
 // order, so each is tried on the coverage first, and is only made if it breaks no promise.
 import time { DayNumber }
-import ./coverage { Coverage, Fruit, Kind }
+import ./coverage { Coverage, Delta, Fruit, Kind }
 import ./ripening { Course }
 import ./schedule { Revision, Run, Schedule }
 
@@ -24,7 +24,7 @@ pub fn improve(
 }
 
 // The boxes of each kind that a revision adds, which are negative if it takes some away.
-pub fn fruit_of(revision: Revision, covered: Coverage) -> List<Fruit> {
+pub fn delta_of(revision: Revision, covered: Coverage) -> Delta {
   var boxes = Map<Kind, Int>()
   for run in revision.added {
     boxes.get_or_insert(covered.kind_of(run.course()), 0) += run.boxes
@@ -39,7 +39,7 @@ pub fn fruit_of(revision: Revision, covered: Coverage) -> List<Fruit> {
 
 // Makes the revision if it costs no demand anything, and returns whether it did.
 fn try_revision(edit planned: Schedule, edit covered: Coverage, revision: Revision) -> Bool {
-  covered = covered.after(fruit_of(revision, covered)) else return false
+  covered = covered.try_delta(delta_of(revision, covered)) else return false
   planned.revise(revision)
   true
 }
@@ -64,22 +64,22 @@ fn squeeze_in_runs(
   courses: [Course],
 ) -> Bool {
   openings = courses.map(course => Opening { course, kind: covered.kind_of(course) })
-  var gaps = covered.shortage_until(last_day), is_altered = false
+  var bottleneck = covered.gap_bottleneck(last_day), is_altered = false
   for next in copy planned.runs {
     var best: Revision? = none, best_gain = 0
     for Opening { course, kind } in openings {
-      if not gaps.kinds.has(kind) { continue }
+      if not bottleneck.kinds.has(kind) { continue }
       for revision in planned.ways_to_precede(next, course) {
-        fruit = fruit_of(revision, covered)
-        if min(gaps.share_of(fruit), gaps.lacking) <= best_gain { continue }
-        gain = (covered.after(fruit) else continue).gain_until(last_day)
+        delta = delta_of(revision, covered)
+        if min(bottleneck.share_of(delta), bottleneck.lacking) <= best_gain { continue }
+        gain = (covered.try_delta(delta) else continue).gain_until(last_day)
         if gain > best_gain { (best, best_gain) = (revision, gain) }
       }
     }
 
     if not try_revision(edit planned, edit covered, best else continue) { continue }
     covered.promise_until(last_day)
-    gaps = covered.shortage_until(last_day)
+    bottleneck = covered.gap_bottleneck(last_day)
     is_altered = true
   }
 
