@@ -2,171 +2,52 @@
 // length in one room after another, and takes any that's better for the plan at no order's cost.
 // Rooms are known by their positions.
 import time { DayNumber }
-import ./allocation { Demand, Supply, positions }
+import ./allocation { Supply, positions }
+import ./baseline { Baseline, Opening }
 import ./coverage { Bottleneck, Coverage, Delta, Fruit, Kind }
-import ./revising { Opening }
-import ./ripening { Course, PaceChange, Tenths }
+import ./pace_options { Programs, RipeningRoom }
+import ./revising
+import ./ripening { PaceChange }
 import ./schedule { Revision, Run, Schedule }
-
-// The programs that a change could alter, and the fruit that's in them.
-pub data Programs {
-  running: List<PaceChange?> = [],  // for each room that's ripening, how it stands today
-  room_of: List<Size?> = [],        // for each supply that hasn't been unloaded
-}
-
-// The supplies once the changes are made. There's one, or none, for each room.
-pub fn Programs.applied(self, changes: [PaceChange?], supplies: [Supply]) -> List<Supply> {
-  claim result.size == supplies.size
-  claim every at, supply in supplies {
-    result[at].boxes == supply.boxes
-      and if @room_of.get(at) is some(some(room)) and changes.get(room) is some(some(change)) {
-        result[at].course == supply.course.with_change(change)
-      } else {
-        result[at].course == supply.course
-      }
-  }
-
-  List.filled_by(supplies.size, at => {
-    change = @room_of[at].map(room => changes[room]) else none
-    Supply { boxes: supplies[at].boxes, course: changed_by(change, supplies[at].course) }
-  })
-}
-
-fn changed_by(change: PaceChange?, course: Course) -> Course {
-  if change is some(made) { course.with_change(made) } else { course }
-}
-
-// What could be done with a room today, from doing nothing to the most that would be altered.
-fn options_for(now: PaceChange) -> List<PaceChange?> {
-  var changes = List<PaceChange>()
-  for days in max(ripening.fewest_days, now.day + 1)..=ripening.most_days {
-    for tenths in ripening.slowest.units..=ripening.fastest.units {
-      changes.push(PaceChange { day: now.day, pace: Tenths.units(tenths), days })
-    }
-  }
-
-  changes.sort_by(each => ((each.days - now.days).abs(), (each.pace.units - now.pace.units).abs()))
-  [none] + changes.map(each => some(each))
-}
-
-// What would come of one of those.
-data Option { change: PaceChange?, ends_on: DayNumber, fruit: List<Fruit> }
-
-data Room { at: Size, options: List<Option>, chosen: Size = 0 }
-
-// How many more boxes an option would bring to a bottleneck than the chosen one does.
-fn Room.brings(self, option: Size, to: Bottleneck) -> Int {
-  to.share_of(@options[option].fruit) - to.share_of(@options[@chosen].fruit)
-}
 
 // With more rooms ripening, later rounds only go back to those that have a change, to see that it's
 // still needed.
 const most_rooms_for_full_search = 30
 
 pub type Pacing {
-  last_day: DayNumber,
-  rooms: List<Room>,  // those that are ripening
+  pub readonly changes: List<PaceChange?>,  // for each room, the one that's chosen
+  rooms: List<RipeningRoom>,
   has_searched: Bool = false,
-  pub readonly run_courses: List<Course>,  // those that a run could be of use on
-
-  // These have the changes that are chosen, and no runs.
-  pub readonly changes: List<PaceChange?>,
-  pub readonly unbooked: Schedule,
-  pub readonly covered: Coverage,
 }
 
-// Starts with no changes. Every demand is promised what the supplies give it.
-pub fn Pacing.new(
-  today: DayNumber,
-  last_day: DayNumber,
-  demands: [Demand],
-  supplies: [Supply],
-  programs: Programs,
-  unbooked: Schedule,
-) -> Pacing {
-  var inside = List.filled(programs.running.size, Map<Course, Int>())
-  for at, supply in supplies {
-    room = programs.room_of[at] else continue
-    inside[room].get_or_insert(supply.course, 0) += supply.boxes
-  }
-
-  // A demand that's due after all of this fruit has spoiled has nothing to lose.
-  spoiled_on = supplies.map(supply => supply.course.unsellable_on()).max() else today
-  horizon = max(last_day, spoiled_on)
-  run_courses = courses_until(today, horizon)
-  var courses = supplies.map(supply => supply.course) + run_courses
-  for at, running in programs.running {
-    for change in options_for(running else continue) {
-      for course, _ in inside[at] { courses.push(changed_by(change, course)) }
-    }
-  }
-
-  var covered = Coverage.new(today, demands.filter(each => each.window.day <= horizon), courses)
-  covered.add_all(supplies)
-  covered.promise_until(horizon)
-
-  var rooms = List<Room>()
-  for at, running in programs.running {
-    now = running else continue
-    options = options_for(now).map(change => Option {
-      change,
-      ends_on: today - now.day + (change else now).days,
-      fruit: inside[at].map((course, boxes) => covered.fruit_of(changed_by(change, course), boxes)),
-    })
-
-    rooms.push(Room { at, options })
-  }
-
+// Starts with no changes, as the baseline does.
+pub fn Pacing.new(base: Baseline, supplies: [Supply], programs: Programs) -> Pacing {
   Pacing {
-    last_day,
-    rooms,
-    run_courses,
     changes: List.filled(programs.running.size, none),
-    unbooked,
-    covered,
+    rooms: programs.ripening_rooms(base.today, supplies, base.covered),
   }
 }
 
-// Every program and start day, from today on, whose fruit is out by `last_day`.
-fn courses_until(today: DayNumber, last_day: DayNumber) -> List<Course> {
-  var courses = List<Course>()
-  for days in ripening.fewest_days..=ripening.most_days {
-    for target_color in ripening.lowest_target..=ripening.highest_target {
-      for started_on in today..(last_day - days + 1) {
-        courses.push(Course { started_on, program: ripening.Program { days, target_color } })
-      }
-    }
-  }
-
-  courses
-}
-
-// The coverage with these runs. A demand that's due is promised what it then gets, and a later one
-// only what it had without the plan.
-pub fn Pacing.covered_with(self, runs: [Run]) -> Coverage {
-  var covered = copy @covered
-  covered.add_all(runs.map(run => run.supply()))
-  covered.promise_until(@last_day)
-  covered
-}
-
-// Goes through the rooms once, and returns the runs that the plan then has, or none if it's
-// unaltered. Of new runs that do equally well, it takes the one with the least `cost`.
-pub fn Pacing.improve(edit self, runs: [Run], cost: fn(Course) -> (Int, Int)) -> List<Run>? {
+// Goes through the rooms once, and makes its changes in the baseline. Returns the runs that the
+// plan then has, or none if it's unaltered. Of new runs that do equally well, it takes the first of
+// `best_first`, but prefers one that ends within the plan's days.
+pub fn Pacing.improve(
+  edit self,
+  edit base: Baseline,
+  runs: [Run],
+  best_first: [Opening],
+) -> List<Run>? {
   if @rooms.is_empty() { return none }
   is_hasty = replace(edit @has_searched, true) and @rooms.size > most_rooms_for_full_search
-  courses = @run_courses.sorted_by(course => (course.ready_on() > @last_day, cost(course)))
-  var draft = Draft.new(@last_day, @unbooked.with_runs(runs), @covered_with(runs), courses)
-  var is_altered = false
+  openings = best_first.sorted_by(opening => opening.course.ready_on() > base.last_day)
+  var draft = Draft.new(base, runs, openings), is_altered = false
   for edit room in @rooms {
-    if is_hasty and room.chosen == 0 { continue }
+    if is_hasty and room.current().change is none { continue }
     move = draft.best_move(room) else continue
-    (was, now) = (room.options[room.chosen], room.options[move.option])
-    @covered.exchange(was.fruit, now.fruit)
-    @unbooked.move_end(room.at, now.ends_on)
-    @changes[room.at] = now.change
+    base.switch(room, move.option)
     draft.make(room, move)
     room.chosen = move.option
+    @changes[room.at] = room.current().change
     is_altered = true
   }
 
@@ -195,12 +76,8 @@ data Draft {
   head_starts: List<HeadStart> = [],
 }
 
-fn Draft.new(
-  last_day: DayNumber,
-  take planned: Schedule,
-  take covered: Coverage,
-  courses: [Course],
-) -> Draft {
+fn Draft.new(base: Baseline, runs: [Run], take openings: List<Opening>) -> Draft {
+  (last_day, planned, covered) = (base.last_day, base.booked_with(runs), base.covered_with(runs))
   var by_fruit = Map<Fruit, Bottleneck>()  // Many runs are alike.
   bookings = planned.runs.filter_map(run => {
     delta = revising.delta_of(try planned.without(run), covered)
@@ -209,7 +86,6 @@ fn Draft.new(
     Booking { run, bottleneck: bottleneck_left_by(delta, run, bottleneck) }
   })
 
-  openings = courses.map(course => Opening { course, kind: covered.kind_of(course) })
   gap_bottleneck = covered.gap_bottleneck(last_day)
   var draft = Draft { last_day, planned, gap_bottleneck, covered, openings, bookings }
   draft.head_starts = draft.find_head_starts()
@@ -277,9 +153,9 @@ fn Move.rank(self) -> (Int, Int, Size) {
 
 fn Move.beats(self, other: Move) -> Bool { @rank() < other.rank() }
 
-fn Draft.make(edit self, room: Room, move: Move) {
+fn Draft.make(edit self, room: RipeningRoom, move: Move) {
   option = room.options[move.option]
-  @covered.exchange(room.options[room.chosen].fruit, option.fruit)
+  @covered.exchange(room.current().fruit, option.fruit)
   @planned.move_end(room.at, option.ends_on)
   match move.runs {
     :same => {}
@@ -313,8 +189,8 @@ fn Draft.book_part_of(edit self, largest: Run) {
 
 // The best move, if any is better than leaving the room as the plan has it. A trial takes far
 // longer than a bound on what it could gain, so most are ruled out by those.
-fn Draft.best_move(self, room: Room) -> Move? {
-  current = room.options[room.chosen]
+fn Draft.best_move(self, room: RipeningRoom) -> Move? {
+  current = room.current()
   booked = @planned.runs.filter(run => run.room == room.at)
   droppable = @bookings_replaceable_by(current.fruit)
   var best = Move { option: room.chosen }, emptied = copy @covered
@@ -363,7 +239,7 @@ fn Draft.bookings_replaceable_by(self, fruit: [Fruit]) -> List<Size> {
 }
 
 // A bound on what an option could gain, with this other fruit.
-fn Draft.most_gain(self, room: Room, option: Size, added: [Fruit] = []) -> Int {
+fn Draft.most_gain(self, room: RipeningRoom, option: Size, added: [Fruit] = []) -> Int {
   min(
     room.brings(option, @gap_bottleneck) + @gap_bottleneck.share_of(added),
     @gap_bottleneck.lacking,
@@ -372,16 +248,16 @@ fn Draft.most_gain(self, room: Room, option: Size, added: [Fruit] = []) -> Int {
 
 // No run that could be booked as things are would help a gap. So unless the option's own fruit gets
 // further, a gap can only gain from a run in the days that it frees the room.
-fn Draft.openings_for(self, room: Room, option: Size) -> List<Opening> {
+fn Draft.openings_for(self, room: RipeningRoom, option: Size) -> List<Opening> {
   if @most_gain(room, option) > 0 { return @openings }
-  (sooner, later) = (room.options[option].ends_on, room.options[room.chosen].ends_on)
+  (sooner, later) = (room.options[option].ends_on, room.current().ends_on)
   @openings.filter(
     each => sooner <= each.course.started_on < later and @gap_bottleneck.kinds.has(each.kind)
   )
 }
 
 // The head starts that an option could make up for, and that could then gain something.
-fn Draft.head_starts_for(self, room: Room, option: Size) -> List<Size> {
+fn Draft.head_starts_for(self, room: RipeningRoom, option: Size) -> List<Size> {
   to_gaps = room.brings(option, @gap_bottleneck)
   positions(@head_starts.size).filter(at => {
     HeadStart { delta, bottleneck, .. } = @head_starts[at]
@@ -396,7 +272,7 @@ fn Draft.try_dropping(
   self,
   edit best: Move,
   edit bottlenecks: Bottlenecks,
-  room: Room,
+  room: RipeningRoom,
   option: Size,
   changed: Coverage,
   bookings: [Size],
@@ -426,7 +302,7 @@ fn Draft.try_adding(
   self,
   edit best: Move,
   edit bottlenecks: Bottlenecks,
-  room: Room,
+  room: RipeningRoom,
   option: Size,
   changed: Coverage,
   openings: [Opening],

@@ -8,7 +8,7 @@ import ./batches { Batch }
 import ./green_stock
 import ./lots { Lot }
 import ./orders { Terms }
-import ./pacing { Programs }
+import ./pace_options { Programs }
 import ./planning { Plan }
 import ./projection
 import ./ripening { Course, Pace, Program, ProgramDays }

@@ -5,8 +5,10 @@
 // cool, and they all take turns until none can do better.
 import time { DayNumber }
 import ./allocation { Assignment, Demand, Supply, Window }
+import ./baseline { Baseline }
 import ./coverage { Coverage, Fruit, Gap }
-import ./pacing { Pacing, Programs }
+import ./pace_options { Programs }
+import ./pacing { Pacing }
 import ./revising
 import ./ripening { Course, PaceChange, Program }
 import ./schedule { Run, Schedule }
@@ -44,9 +46,9 @@ pub fn propose(
   claim result.adds_runs_to(programs.applied(result.changes, supplies))
 
   due = demands.filter(demand => demand.window.day <= last_day)
-  var paced = Pacing.new(today, last_day, demands, supplies, programs, free)
-  gentle = schedule_in(:gentle, today, last_day, due, supplies, paced, [])
-  hurried = schedule_in(:hurried, today, last_day, due, supplies, paced, [])
+  var base = Baseline.new(today, last_day, demands, supplies, programs, free)
+  gentle = schedule_in(:gentle, base, due, supplies, [])
+  hurried = schedule_in(:hurried, base, due, supplies, [])
   is_hurried =
     boxes_assigned(demands, supplies, hurried) > boxes_assigned(demands, supplies, gentle)
   style: Style = if is_hurried { :hurried } else { :gentle }
@@ -54,14 +56,15 @@ pub fn propose(
   // Starting from the runs means that a change can't crowd out a run that would have filled more.
   // For the same reason, programs only take up their rooms' idle days once nothing else wants them.
   var planned = if is_hurried { hurried } else { gentle }
-  best_first = paced.run_courses.sorted_by(course => style.cost(course))
+  var paced = Pacing.new(base, supplies, programs)
+  best_first = base.openings.sorted_by(opening => style.cost(opening.course))
   loop {
-    runs = revising.improve(copy planned, paced.covered_with(planned.runs), last_day, best_first)
-      else paced.improve(planned.runs, course => style.cost(course))
+    runs = revising.improve(base, planned.runs, best_first)
+      else paced.improve(edit base, planned.runs, best_first)
       else planned.nearer_usual_length(today)
       else break
     changed = programs.applied(paced.changes, supplies)
-    planned = schedule_in(style, today, last_day, due, changed, paced, runs)
+    planned = schedule_in(style, base, due, changed, runs)
   }
 
   all = with_runs(programs.applied(paced.changes, supplies), planned)
@@ -93,17 +96,16 @@ fn Style.cost(self, course: Course) -> (Int, Int) {
 // a round fills no more boxes.
 fn schedule_in(
   style: Style,
-  today: DayNumber,
-  last_day: DayNumber,
+  base: Baseline,
   due: [Demand],
   real: [Supply],
-  paced: Pacing,
   first_runs: [Run],
 ) -> Schedule {
-  var free = paced.unbooked.with_runs(first_runs)
+  (today, last_day) = (base.today, base.last_day)
+  var free = base.booked_with(first_runs)
   loop {
-    var covered = paced.covered_with(free.runs)
-    free = paced.unbooked.with_runs(needed_runs(free, edit covered))
+    var covered = base.covered_with(free.runs)
+    free = base.booked_with(needed_runs(free, edit covered))
     runs_before = free.runs.size
     fill_gaps(edit free, style, today, covered.gaps_until(last_day))
     if free.runs.size > runs_before { continue }
@@ -112,7 +114,7 @@ fn schedule_in(
     bottleneck = covered.gap_bottleneck(last_day)
     supplies = with_runs(real, free)
     helpful =
-      Set.of(paced.run_courses.filter(course => bottleneck.kinds.has(covered.kind_of(course))))
+      Set.of(base.openings.filter(each => bottleneck.kinds.has(each.kind)).map(each => each.course))
     if helpful.any(course => free.draft(course, 1) is not none) {
       fill_gaps(edit free, style, today, gaps_in_reach(free, today, last_day, due, supplies))
       if free.runs.size > runs_before { continue }

@@ -1,23 +1,16 @@
 // Improves a plan by altering runs that are already booked. An alteration can take fruit from an
 // order, so each is tried on the coverage first, and is only made if it breaks no promise.
 import time { DayNumber }
+import ./baseline { Baseline, Opening }
 import ./coverage { Coverage, Delta, Fruit, Kind }
-import ./ripening { Course }
 import ./schedule { Revision, Run, Schedule }
 
-// A course that a new run could take, if there's a room and fruit for it.
-pub data Opening { course: Course, kind: Kind }
-
 // Returns the runs that the plan has after one round of alterations, or none if none would help.
-// `covered` has the runs. Of new runs that do equally well, it takes the first of `courses`.
-pub fn improve(
-  take planned: Schedule,
-  take covered: Coverage,
-  last_day: DayNumber,
-  courses: [Course],
-) -> List<Run>? {
+// Of new runs that do equally well, it takes the first of `best_first`.
+pub fn improve(base: Baseline, runs: [Run], best_first: [Opening]) -> List<Run>? {
+  var planned = base.booked_with(runs), covered = base.covered_with(runs)
   is_altered = drop_first_runs(edit planned, edit covered)
-    or squeeze_in_runs(edit planned, edit covered, last_day, courses)
+    or squeeze_in_runs(edit planned, edit covered, base.last_day, best_first)
     or use_older_pallets(edit planned, edit covered)
     or use_older_waiting_fruit(edit planned, edit covered)
   if is_altered { planned.runs } else { none }
@@ -61,9 +54,8 @@ fn squeeze_in_runs(
   edit planned: Schedule,
   edit covered: Coverage,
   last_day: DayNumber,
-  courses: [Course],
+  openings: [Opening],
 ) -> Bool {
-  openings = courses.map(course => Opening { course, kind: covered.kind_of(course) })
   var bottleneck = covered.gap_bottleneck(last_day), is_altered = false
   for next in copy planned.runs {
     var best: Revision? = none, best_gain = 0

@@ -43,13 +43,6 @@ pub fn Schedule.move_end(edit self, room: Size, ends_on: DayNumber) {
   @rooms[room].free_on = ends_on
 }
 
-// Books runs that are known to fit.
-pub fn Schedule.with_runs(self, runs: [Run]) -> Schedule {
-  var planned = copy self
-  for run in runs { planned.book(run) }
-  planned
-}
-
 // The fruit that's waiting in the room, unless a run that starts before that day takes it.
 fn Schedule.waiting_on(self, room: Size, day: DayNumber) -> Waiting? {
   fruit = try @rooms[room].waiting
