@@ -45,7 +45,7 @@ pub type Draft {
 
   // A move can put the bottlenecks in these out of date, but then there's another round.
   pub readonly bookings: List<Booking>,  // for the runs that the round began with
-  pub readonly head_starts: List<HeadStart> = [],
+  pub readonly head_starts: List<Frozen<HeadStart>> = [],
 }
 
 pub fn Draft.new(base: Baseline, runs: [Run], take openings: List<Opening>) -> Draft {
@@ -67,9 +67,9 @@ fn find_bookings(planned: Schedule, covered: Coverage) -> List<Booking> {
   })
 }
 
-fn Draft.find_head_starts(self) -> List<HeadStart> {
+fn Draft.find_head_starts(self) -> List<Frozen<HeadStart>> {
   if @gap_bottleneck.lacking == 0 { return [] }
-  var found = List<HeadStart>(), seen = Set<Delta>()  // Many of them come to the same.
+  var found = List<Frozen<HeadStart>>(), seen = Set<Delta>()  // Many of them come to the same.
   for first in @planned.first_in_loaded_rooms() {
     bottleneck = @covered.bottleneck_without(@covered.fruit_of(first.course(), first.boxes))
     for Opening { course, kind } in @openings {
@@ -77,10 +77,10 @@ fn Draft.find_head_starts(self) -> List<HeadStart> {
         delta = revising.delta_of(revision, @covered)
         if not seen.add(delta) { continue }
         fruit = delta.first_where(each => each.kind == kind) else panic("it has the new run")
-        found.push(HeadStart {
+        found.push(Frozen.of(HeadStart {
           bottleneck: bottleneck_left_by(delta, first, bottleneck),
           addition: Addition { runs: :revise(revision), fruit, delta },
-        })
+        }))
       }
     }
   }
@@ -92,6 +92,34 @@ fn Draft.find_head_starts(self) -> List<HeadStart> {
 fn bottleneck_left_by(delta: Delta, run: Run, bottleneck: Bottleneck) -> Bottleneck {
   lacking = bottleneck.lacking - run.boxes - bottleneck.share_of(delta)
   Bottleneck { ..copy bottleneck, lacking }
+}
+
+// ## Trying a move
+
+// The draft's coverage with one of a room's options, and the runs as they are.
+pub data Trial {
+  last_day: DayNumber,
+  option: Size,
+  covered: Coverage,
+  gain: Int,
+  keeps_promises: Bool,
+}
+
+// `covered` is the draft's coverage with none of the room's fruit.
+pub fn Trial.new(
+  last_day: DayNumber,
+  take covered: Coverage,
+  room: RipeningRoom,
+  option: Size,
+) -> Trial {
+  covered.exchange([], room.options[option].fruit)
+  (gain, keeps_promises) = (covered.gain_until(last_day), covered.keeps_promises())
+  Trial { last_day, option, covered, gain, keeps_promises }
+}
+
+// What the option gains with this delta too, or none if that breaks a promise.
+pub fn Trial.gain_with(self, delta: Delta) -> Int? {
+  (try @covered.try_delta(delta)).gain_until(@last_day)
 }
 
 // ## Making a move
