@@ -1,21 +1,15 @@
 import random
-import ./allocation { Boxes, RipeStage }
 import ./green_stock { Load, Lot }
-import ./schedule { Room, Waiting }
-
-fn wanted(day: DayNumber, min_color: RipeStage, max_color: RipeStage, boxes: Boxes) -> Demand {
-  Demand { boxes, window: Window { day, min_color, max_color } }
-}
-
-fn none_ripening(rooms: [Room], supplies: [Supply]) -> Programs {
-  Programs { running: List.filled(rooms.size, none), room_of: List.filled(supplies.size, none) }
-}
+import ./plan_worlds { World, busy_world, loaded_world, ripening_world, sparse_world, wanted }
+import ./schedule { Room }
 
 // Plans on day 0, with empty rooms of these sizes and plenty of fruit, at 10 boxes a pallet.
 fn plan_for(demands: [Demand], capacities: [Size], supplies: [Supply] = []) -> List<Text> {
-  rooms = capacities.map(capacity => Room { capacity, free_on: 0 })
-  free = Schedule.new(rooms, [Lot { pallets: 100, boxes_per_pallet: 10, green_until: 30 }])
-  propose(0, 13, demands, supplies, none_ripening(rooms, supplies), free).schedule.runs.map(run => {
+  plenty = Lot { pallets: 100, boxes_per_pallet: 10, green_until: 30 }
+  var world = World { last_day: 13, demands, lots: [plenty] }
+  for capacity in capacities { world.add_room(Room { capacity, free_on: 0 }) }
+  for supply in supplies { world.add_supply(supply) }
+  world.plan().schedule.runs.map(run => {
     "{run.boxes} in room {run.room}, days {run.start_on}-{run.course().ready_on()}, to {run.program.target_color}"
   })
 }
@@ -55,95 +49,17 @@ test "a plan can be carried out, wastes no pallet, and leaves no gap that a run 
   seed: u64,
 ) {
   var rng = random.new(seed)
-  for _ in 0..20 { check_random_plan(edit rng) }
-  for _ in 0..20 { check_busy_plan(edit rng) }
+  for _ in 0..20 { sparse_world(edit rng).check_plan() }
+  for _ in 0..20 { busy_world(edit rng).check_plan() }
 }
 
-fn check_random_plan(edit rng: random.Rng) {
-  var rooms = List<Room>(), lots = List<Lot>(), demands = List<Demand>()
-  for _ in 0..rng.below(4) {
-    fruit = Waiting { pallets: 2, boxes: 15, green_until: rng.below(12) }
-    waiting = if rng.below(3) == 0 { some(fruit) } else { none }
-    rooms.push(Room { capacity: 2 + rng.below(4), free_on: rng.below(6) - 2, waiting })
-  }
-
-  for _ in 0..rng.below(4) {
-    lots.push(Lot {
-      pallets: 1 + rng.below(9),
-      boxes_per_pallet: 5 + rng.below(6),
-      green_until: rng.below(16),
-    })
-  }
-
-  for _ in 0..rng.below(7) {
-    low = 2 + rng.below(6)
-    demands.push(wanted(rng.below(21), low, low + rng.below(8 - low), 1 + rng.below(50)))
-  }
-
-  var ripening_now = List<Supply>()
-  for _ in 0..rng.below(5) { ripening_now.push(random_supply(edit rng)) }
-
-  last_day = if rng.below(3) == 0 { rng.below(21) } else { 20 }
-  check_plan(last_day, demands, ripening_now, rooms, lots)
+fn World.check_plan(self) {
+  check_runs(self, @plan(), before: lacking(@demands, @supplies))
 }
 
-// Orders that are due close together compete for one or two large rooms. So a gap often moves to a
-// run that's already booked, when there's no time left for another.
-fn check_busy_plan(edit rng: random.Rng) {
-  var rooms = List<Room>(), lots = List<Lot>(), demands = List<Demand>()
-  for _ in 0..=rng.below(2) {
-    fruit = Waiting { pallets: 2, boxes: 15, green_until: 4 + rng.below(8) }
-    waiting = if rng.below(4) == 0 { some(fruit) } else { none }
-    rooms.push(Room { capacity: 4 + rng.below(12), free_on: rng.below(5) - 2, waiting })
-  }
-
-  for _ in 0..2 + rng.below(4) {
-    lots.push(Lot {
-      pallets: 1 + rng.below(25),
-      boxes_per_pallet: 1 + rng.below(15),
-      green_until: rng.below(16),
-    })
-  }
-
-  for _ in 0..4 + rng.below(8) {
-    low = 2 + rng.below(6)
-    demands.push(wanted(7 + rng.below(7), low, low + rng.below(8 - low), 1 + rng.below(70)))
-  }
-
-  var ripening_now = List<Supply>()
-  for _ in 0..rng.below(3) { ripening_now.push(random_supply(edit rng)) }
-  check_plan(11 + rng.below(4), demands, ripening_now, rooms, lots)
-}
-
-// Fruit that was started by day 0. It may have been unloaded, or found to be ahead or behind.
-fn random_supply(edit rng: random.Rng) -> Supply {
-  age = rng.below(9)
-  program = Program { days: 4 + rng.below(5), target_color: 2 + rng.below(4) }
-  var course = Course { started_on: -age, program }
-  if rng.below(3) == 0 { course.unloaded_on = -rng.below(age + 1) }
-  if rng.below(3) == 0 {
-    color = ripening.Tenths.units(10 + rng.below(50))
-    course.last_check = ripening.Check { day: -rng.below(age + 1), color }
-  }
-
-  Supply { boxes: 1 + rng.below(60), course }
-}
-
-fn check_plan(last_day: DayNumber, demands: [Demand], real: [Supply], rooms: [Room], lots: [Lot]) {
-  plan = propose(0, last_day, demands, real, none_ripening(rooms, real), Schedule.new(rooms, lots))
-  check_runs(plan, last_day, demands, real, rooms, lots, before: lacking(demands, real))
-}
-
-// `real` and `rooms` have the plan's changes. `before` is what each demand lacks without the plan.
-fn check_runs(
-  plan: Plan,
-  last_day: DayNumber,
-  demands: [Demand],
-  real: [Supply],
-  rooms: [Room],
-  lots: [Lot],
-  before: [Int],
-) {
+// The world has the plan's changes. `before` is what each demand lacks without the plan.
+fn check_runs(world: World, plan: Plan, before: [Int]) {
+  World { last_day, demands, supplies: real, rooms, lots, .. } = world
   runs = plan.schedule.runs
   expect can_be_done(rooms, lots, runs)
   expect plan.supplies == real + runs.map(run => run.supply())
@@ -154,7 +70,6 @@ fn check_runs(
 
   // If the operators could do any less, an order would be the worse for it. One that's due later
   // only counts if it would get less than without the plan.
-  world = World { last_day, demands, real, rooms, lots }
   owed = List.filled_by(demands.size, at => {
     if demands[at].window.day <= last_day { after[at] } else { before[at] }
   })
@@ -389,77 +304,6 @@ fn could_add_run(rooms: [Room], lots: [Lot], runs: [Run], course: Course) -> Boo
 
 // ## Changes of pace, against a search that tries everything
 
-// A warehouse on day 0.
-data World {
-  last_day: DayNumber,
-  demands: List<Demand> = [],
-  real: List<Supply> = [],
-  programs: Programs = Programs {},
-  rooms: List<Room> = [],
-  lots: List<Lot> = [],
-}
-
-// Adds a room in the middle of its program. It may have been changed before, or even today, and its
-// batches may have been checked or all thrown away.
-fn World.add_ripening_room(edit self, edit rng: random.Rng) {
-  program = Program { days: 4 + rng.below(5), target_color: 2 + rng.below(4) }
-  day = rng.below(program.days)
-  var now = PaceChange { day, pace: program.average_pace(), days: program.days }
-  var course = Course { started_on: -day, program }
-  if rng.below(4) == 0 {
-    now.pace = ripening.Tenths.units(1 + rng.below(10))
-    now.days = max(4 + rng.below(5), day + 1)
-    course.changes.push(PaceChange { ..now, day: rng.below(day + 1) })
-  }
-
-  for _ in 0..[0, 1, 1, 1, 2, 2, 3][rng.below(7)] {
-    if rng.below(2) == 0 {
-      course.last_check = ripening.Check {
-        day: 0,
-        color: ripening.Tenths.units(10 + rng.below(40)),
-      }
-    }
-
-    @real.push(Supply { boxes: 5 + rng.below(40), course })
-    @programs.room_of.push(@rooms.size)
-  }
-
-  @programs.running.push(now)
-  @rooms.push(Room { capacity: 2 + rng.below(5), free_on: now.days - day })
-}
-
-fn random_world(edit rng: random.Rng, ripening_rooms: Int, most_demands: Int) -> World {
-  var world = World { last_day: 4 + rng.below(10) }
-  for _ in 0..ripening_rooms { world.add_ripening_room(edit rng) }
-  for _ in 0..rng.below(3) {
-    fruit = Waiting { pallets: 2, boxes: 15, green_until: rng.below(12) }
-    waiting = if rng.below(4) == 0 { some(fruit) } else { none }
-    world.rooms.push(Room { capacity: 2 + rng.below(5), free_on: 0, waiting })
-    world.programs.running.push(none)
-  }
-
-  if rng.below(3) == 0 {
-    world.real.push(random_supply(edit rng))
-    world.programs.room_of.push(none)
-  }
-
-  for _ in 0..rng.below(4) {
-    world.lots.push(Lot {
-      pallets: 1 + rng.below(12),
-      boxes_per_pallet: 3 + rng.below(10),
-      green_until: rng.below(14),
-    })
-  }
-
-  for _ in 0..2 + rng.below(most_demands - 1) {
-    low = 2 + rng.below(5)
-    high = min(low + rng.below(3), 7)
-    world.demands.push(wanted(1 + rng.below(12), low, high, 1 + rng.below(50)))
-  }
-
-  world
-}
-
 // Every change that the room would accept today.
 fn World.possible_changes(self, room: Size) -> List<PaceChange> {
   now = @programs.running[room] else return []
@@ -480,7 +324,7 @@ fn World.changed(self, changes: [PaceChange?]) -> World {
   for room, made in changes {
     change = made else continue
     world.rooms[room].free_on = change.days - change.day
-    for at, edit supply in world.real {
+    for at, edit supply in world.supplies {
       if @programs.room_of[at] != room { continue }
       supply.course.changes.retain(earlier => earlier.day != change.day)
       supply.course.changes.push(change)
@@ -499,7 +343,7 @@ fn World.with_one_change(self, plan: Plan, room: Size, change: PaceChange?) -> W
 // What each demand lacks after these runs, if they can be done and cost no demand anything.
 fn World.at_no_cost(self, runs: [Run], short: [Int]) -> List<Int>? {
   done = try carried_out(@rooms, @lots, runs)
-  after = lacking(@demands, @real + done.map(run => run.supply()))
+  after = lacking(@demands, @supplies + done.map(run => run.supply()))
   if is_no_worse(after, than: short) { after } else { none }
 }
 
@@ -511,15 +355,15 @@ fn World.due_short(self, short: [Int]) -> Int {
 
 // The rules that hold even if the search for changes stops early.
 fn World.checked_plan(self) -> Plan {
-  var plan = propose(0, @last_day, @demands, @real, @programs, Schedule.new(@rooms, @lots))
+  var plan = @plan()
   (runs, short) = (copy plan.schedule.runs, shortfalls(@demands, plan.assignments))
   changed = @changed(plan.changes)
 
   // A second change on one day is the same as a replacement, so go on with the replaced courses.
-  expect lacking(@demands, changed.real + runs.map(run => run.supply())) == short
-  for at, supply in changed.real { plan.supplies[at] = supply }
-  before = lacking(@demands, @real)
-  check_runs(plan, @last_day, @demands, changed.real, changed.rooms, @lots, before)
+  expect lacking(@demands, changed.supplies + runs.map(run => run.supply())) == short
+  for at, supply in changed.supplies { plan.supplies[at] = supply }
+  before = lacking(@demands, @supplies)
+  check_runs(changed, plan, before)
 
   for room, chosen in plan.changes {
     if chosen is some(change) { @check_change(plan, room, change) }
@@ -660,43 +504,14 @@ fn World.check_change(self, plan: Plan, room: Size, change: PaceChange) {
 test "a plan keeps its rules with its changes, has none to spare, and misses none" (seed: u64) {
   var rng = random.new(seed)
   for ripening_rooms in 1..=3 {
-    world = random_world(edit rng, ripening_rooms, most_demands: 8)
+    world = ripening_world(edit rng, ripening_rooms, most_orders: 8)
     world.check_nothing_is_missed(world.checked_plan())
   }
 }
 
 test "a plan that stops looking for changes early keeps its other rules" (seed: u64) {
   var rng = random.new(seed)
-  _ = random_world(edit rng, ripening_rooms: 31, most_demands: 60).checked_plan()
-}
-
-// A small warehouse on the morning after some of its rooms were loaded. Its orders are about as
-// large as its rooms, so a room often has to run twice.
-fn loaded_world(edit rng: random.Rng, ripening_rooms: Int) -> World {
-  var world = World { last_day: 13 }
-  for _ in 0..ripening_rooms { world.add_ripening_room(edit rng) }
-  for _ in 0..=rng.below(2) {
-    (capacity, green_until) = (2 + rng.below(5), [21, 21, rng.below(10)][rng.below(3)])
-    pallets = 1 + rng.below(capacity)
-    waiting = Waiting { pallets, boxes: pallets * [10, 10, 6, 14][rng.below(4)], green_until }
-    world.rooms.push(Room { capacity, free_on: 0, waiting })
-    world.programs.running.push(none)
-  }
-
-  for _ in 0..=rng.below(3) {
-    world.lots.push(Lot {
-      pallets: [50, 1 + rng.below(8)][rng.below(2)],
-      boxes_per_pallet: [10, 10, 6, 14][rng.below(4)],
-      green_until: [21, rng.below(10)][rng.below(2)],
-    })
-  }
-
-  for _ in 0..2 + rng.below(5) {
-    low = 2 + rng.below(5)
-    world.demands.push(wanted(4 + rng.below(10), low, low + rng.below(2), 1 + rng.below(60)))
-  }
-
-  world
+  _ = ripening_world(edit rng, ripening_rooms: 31, most_orders: 60).checked_plan()
 }
 
 test "a plan keeps its rules when rooms are loaded but not started" (seed: u64) {
