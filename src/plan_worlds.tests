@@ -4,36 +4,9 @@ import random { Rng }
 import time { DayNumber }
 import ./allocation { Boxes, Demand, RipeStage, Supply, Window }
 import ./green_stock { Lot }
-import ./pace_options { Programs }
-import ./planning { Plan }
+import ./plan_model { World }
 import ./ripening { Check, Course, PaceChange, Program, Tenths }
-import ./schedule { Room, Schedule, Waiting }
-
-// A warehouse on day 0.
-pub data World {
-  last_day: DayNumber,
-  demands: List<Demand> = [],
-  supplies: List<Supply> = [],
-  programs: Programs = Programs {},
-  rooms: List<Room> = [],
-  lots: List<Lot> = [],
-}
-
-pub fn World.plan(self) -> Plan {
-  planning.propose(0, @last_day, @demands, @supplies, @programs, Schedule.new(@rooms, @lots))
-}
-
-// `running` is how its program stands, if it's ripening.
-pub fn World.add_room(edit self, room: Room, running: PaceChange? = none) {
-  @rooms.push(room)
-  @programs.running.push(running)
-}
-
-// `room` is the one whose change of pace would alter it.
-pub fn World.add_supply(edit self, supply: Supply, room: Size? = none) {
-  @supplies.push(supply)
-  @programs.room_of.push(room)
-}
+import ./schedule { Room, Waiting }
 
 pub fn wanted(day: DayNumber, min_color: RipeStage, max_color: RipeStage, boxes: Boxes) -> Demand {
   Demand { boxes, window: Window { day, min_color, max_color } }
