@@ -4,8 +4,11 @@ import time { DayNumber }
 import ./allocation { positions }
 
 pub data Lot { pallets: Size, boxes_per_pallet: Size, green_until: DayNumber }
-pub data Load { lot: Size, pallets: Size }
+pub data Load { lot: Size, pallets: Size, boxes_per_pallet: Size }
 
+pub fn Load.boxes(self) -> Int { @pallets * @boxes_per_pallet }
+
+pub fn boxes_in(loads: [Load]) -> Int { loads.sum(load => load.boxes()) }
 pub fn pallets_in(loads: [Load]) -> Int { loads.sum(load => load.pallets) }
 
 // Which pallets to take first: those that will turn soonest, or those with the most boxes.
@@ -48,7 +51,7 @@ pub fn GreenStock.pick(
     if older_than is some(fresh) and lot.green_until >= fresh.green_until { continue }
 
     pallets = min(min(lot.pallets, space), boxes_wanted.ceil_div(lot.boxes_per_pallet))
-    loads.push(Load { lot: at, pallets })
+    loads.push(Load { lot: at, pallets, boxes_per_pallet: lot.boxes_per_pallet })
     boxes_wanted -= pallets * lot.boxes_per_pallet
     space -= pallets
   }
@@ -66,21 +69,20 @@ pub fn GreenStock.pick_older(
 ) -> List<Load>? {
   for preference in Preference.all {
     loads = @pick(preference, start_on, boxes, space, older_than: than)
-    if @boxes_in(loads) >= boxes { return loads }
+    if boxes_in(loads) >= boxes { return loads }
   }
 
   none
 }
 
-pub fn GreenStock.boxes_in(self, loads: [Load]) -> Int {
-  loads.sum(load => load.pallets * @lots[load.lot].boxes_per_pallet)
-}
-
 // The same pallets in one load for each lot, oldest first.
 pub fn GreenStock.merged(self, loads: [Load]) -> List<Load> {
-  var by_lot = Map<Size, Int>()
-  for load in loads { by_lot.get_or_insert(load.lot, 0) += load.pallets }
-  by_lot.map((lot, pallets) => Load { lot, pallets }).sorted_by(load => @lots[load.lot].green_until)
+  var by_lot = Map<Size, Load>()
+  for load in loads {
+    by_lot.get_or_insert(load.lot, Load { ..load, pallets: 0 }).pallets += load.pallets
+  }
+
+  by_lot.values().sorted_by(load => @lots[load.lot].green_until)
 }
 
 // Of these pallets, the fullest that fit in `space`.

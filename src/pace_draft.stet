@@ -61,7 +61,7 @@ fn find_bookings(planned: Schedule, covered: Coverage) -> List<Booking> {
   var by_fruit = Map<Fruit, Bottleneck>()  // Many runs are alike.
   planned.runs.filter_map(run => {
     delta = revising.delta_of(try planned.without(run), covered)
-    fruit = covered.fruit_of(run.course(), run.boxes)
+    fruit = covered.fruit_of(run.course(), run.boxes())
     bottleneck = by_fruit.get_or_insert_by(fruit, () => covered.bottleneck_without(fruit))
     Booking { run, bottleneck: bottleneck_left_by(delta, run, bottleneck) }
   })
@@ -71,7 +71,7 @@ fn Draft.find_head_starts(self) -> List<Frozen<HeadStart>> {
   if @gap_bottleneck.lacking == 0 { return [] }
   var found = List<Frozen<HeadStart>>(), seen = Set<Delta>()  // Many of them come to the same.
   for first in @planned.first_in_loaded_rooms() {
-    bottleneck = @covered.bottleneck_without(@covered.fruit_of(first.course(), first.boxes))
+    bottleneck = @covered.bottleneck_without(@covered.fruit_of(first.course(), first.boxes()))
     for Opening { course, kind } in @openings {
       for revision in @planned.ways_to_precede(first, course) {
         delta = revising.delta_of(revision, @covered)
@@ -90,7 +90,7 @@ fn Draft.find_head_starts(self) -> List<Frozen<HeadStart>> {
 
 // The bottleneck after a delta that revises the run, given the one without any of the run's fruit.
 fn bottleneck_left_by(delta: Delta, run: Run, bottleneck: Bottleneck) -> Bottleneck {
-  lacking = bottleneck.lacking - run.boxes - bottleneck.share_of(delta)
+  lacking = bottleneck.lacking - run.boxes() - bottleneck.share_of(delta)
   Bottleneck { ..copy bottleneck, lacking }
 }
 
@@ -147,14 +147,14 @@ fn Draft.revise(edit self, revision: Revision) {
 
 // Books as much of a run as is of use.
 fn Draft.book_part_of(edit self, largest: Run) {
-  fruit = @covered.fruit_of(largest.course(), largest.boxes)
+  fruit = @covered.fruit_of(largest.course(), largest.boxes())
   var trial = copy @covered
   trial.add(fruit)
   trial.promise_until(@last_day)
-  needed = largest.boxes - trial.withdraw(fruit)
+  needed = largest.boxes() - trial.withdraw(fruit)
   if needed == 0 { return }
 
   run = @planned.cut_to(largest, needed)
-  @covered.add(Fruit { ..fruit, boxes: run.boxes })
+  @covered.add(Fruit { ..fruit, boxes: run.boxes() })
   @planned.book(run)
 }

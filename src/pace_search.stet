@@ -95,7 +95,7 @@ fn Search.try_adding(edit self, trial: Trial, shortlist: Shortlist) {
     for Opening { course, kind } in shortlist.openings {
       if not sieve.wants(kind) { continue }
       run = planned.largest_run(course) else continue
-      fruit = Fruit { kind, boxes: run.boxes }
+      fruit = Fruit { kind, boxes: run.boxes() }
       @try_addition(edit sieve, trial, Addition { runs: :add(run), fruit, delta: [fruit] })
     }
   }

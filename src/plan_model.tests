@@ -43,7 +43,7 @@ pub data Run { room: Size, start_on: DayNumber, program: Program, loads: List<Lo
 pub fn runs_of(plan: Plan) -> List<Run> {
   plan.schedule.runs.map(run => {
     loads = run.loads.map(load => Load { lot: load.lot, pallets: load.pallets })
-    Run { room: run.room, start_on: run.start_on, program: run.program, loads, boxes: run.boxes }
+    Run { room: run.room, start_on: run.start_on, program: run.program, loads, boxes: run.boxes() }
   })
 }
 

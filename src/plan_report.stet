@@ -183,7 +183,7 @@ fn Warehouse.proposals(self, plan: Plan, unassigned: [Int]) -> List<Proposal> {
         lot_id: @lots[load.lot].id.value,
         pallets: load.pallets,
       }),
-      boxes: run.boxes,
+      boxes: run.boxes(),
       spare_boxes: unassigned[supply],
       order_ids: served[supply].sorted(),
     })
@@ -281,20 +281,13 @@ fn Warehouse.spare_risks(self, planned: Schedule, unassigned: [Int]) -> List<Ris
 }
 
 // Boxes of one lot in a proposed run. They have a batch if they're in the room already.
-data Part { lot_id: Int, batch_id: Int?, boxes: Int }
+data Part { lot_id: Int, batch_id: Int? = none, boxes: Int }
 
 // In the order that they go into the room.
 fn Warehouse.parts_of(self, run: schedule.Run) -> List<Part> {
-  loaded = run.loads.map(load => {
-    lot = @lots[load.lot]
-    Part { lot_id: lot.id.value, batch_id: none, boxes: load.pallets * lot.boxes_per_pallet }
-  })
-
-  // Only a room's first run has the fruit that was waiting in it.
-  if loaded.sum(part => part.boxes) == run.boxes { return loaded }
-  @waiting_in(@rooms[run.room])
-      .map(batch => Part { lot_id: batch.lot_id, batch_id: batch.id, boxes: batch.boxes_left })
-    + loaded
+  inside = if run.waiting is none { [] } else { @waiting_in(@rooms[run.room]) }
+  inside.map(batch => Part { lot_id: batch.lot_id, batch_id: batch.id, boxes: batch.boxes_left })
+    + run.loads.map(load => Part { lot_id: @lots[load.lot].id.value, boxes: load.boxes() })
 }
 
 // Green fruit that no run uses, whether it's in its lot or waiting in a room.

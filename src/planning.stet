@@ -28,7 +28,7 @@ pub spec fn Plan.adds_runs_to(self, real: [Supply]) -> Bool {
 
 pub spec fn Plan.ends_with_runs(self, real_count: Size) -> Bool {
   @supplies.size == real_count + @schedule.runs.size and every at, run in @schedule.runs {
-    @supplies[real_count + at].boxes == run.boxes
+    @supplies[real_count + at].boxes == run.boxes()
       and @supplies[real_count + at].course == run.course()
   }
 }
@@ -153,13 +153,13 @@ fn boxes_by_course(supplies: [Supply]) -> Map<Course, Int> {
 fn needed_runs(planned: Schedule, edit covered: Coverage) -> List<Run> {
   var needed = List<Run>()
   for run in reverse planned.runs {
-    fruit = covered.fruit_of(run.course(), run.boxes)
+    fruit = covered.fruit_of(run.course(), run.boxes())
     spare = covered.can_spare(fruit)
-    lighter = planned.lighten(run, spare)
-    if spare == run.boxes and planned.can_drop(run) {
+    lighter = run.lightened(spare)
+    if spare == run.boxes() and planned.can_drop(run) {
       _ = covered.withdraw(fruit)
     } else {
-      _ = covered.withdraw(Fruit { ..fruit, boxes: run.boxes - lighter.boxes })
+      _ = covered.withdraw(Fruit { ..fruit, boxes: run.boxes() - lighter.boxes() })
       needed.push(lighter)
     }
   }
@@ -218,7 +218,7 @@ fn fill_gaps(edit free: Schedule, style: Style, today: DayNumber, take gaps: Lis
   for first in 0..gaps.size {
     while gaps[first].boxes > 0 {
       run = best_run(free, style, today, gaps[first..]) else break
-      var boxes: Int = run.boxes
+      var boxes = run.boxes()
       for edit gap in gaps[first..] {
         if not gap.window.accepts(run.course()) { continue }
         used = min(boxes, gap.boxes)
@@ -241,7 +241,7 @@ fn best_run(free: Schedule, style: Style, today: DayNumber, gaps: [Gap]) -> Run?
     wanted =
       in_time.sum(gap => if gap.boxes > 0 and gap.window.accepts(course) { gap.boxes } else { 0 })
     run = try free.draft(course, wanted)
-    Choice { fills: min(wanted, run.boxes), run }
+    Choice { fills: min(wanted, run.boxes()), run }
   })
 
   (try choices.min_by(choice => (-choice.fills, style.cost(choice.run.course())))).run

@@ -11,7 +11,7 @@ fn plan_for(demands: [Demand], capacities: [Size], supplies: [Supply] = []) -> L
   for capacity in capacities { world.add_room(Room { capacity, free_on: 0 }) }
   for supply in supplies { world.add_supply(supply) }
   world.plan().schedule.runs.map(run => {
-    "{run.boxes} in room {run.room}, days {run.start_on}-{run.course().ready_on()}, to {run.program.target_color}"
+    "{run.boxes()} in room {run.room}, days {run.start_on}-{run.course().ready_on()}, to {run.program.target_color}"
   })
 }
 

@@ -20,11 +20,11 @@ pub fn improve(base: Baseline, runs: [Run], best_first: [Opening]) -> List<Run>?
 pub fn delta_of(revision: Revision, covered: Coverage) -> Delta {
   var boxes = Map<Kind, Int>()
   for run in revision.added {
-    boxes.get_or_insert(covered.kind_of(run.course()), 0) += run.boxes
+    boxes.get_or_insert(covered.kind_of(run.course()), 0) += run.boxes()
   }
 
   for run in revision.removed {
-    boxes.get_or_insert(covered.kind_of(run.course()), 0) -= run.boxes
+    boxes.get_or_insert(covered.kind_of(run.course()), 0) -= run.boxes()
   }
 
   boxes.map((kind, count) => Fruit { kind, boxes: count })
@@ -84,7 +84,7 @@ fn use_older_pallets(edit planned: Schedule, edit covered: Coverage) -> Bool {
   var is_altered = false
   for run in planned.runs.sorted_by(run => run.start_on) {
     if not planned.has_older_for(run) { continue }
-    spare = covered.can_spare(covered.fruit_of(run.course(), run.boxes))
+    spare = covered.can_spare(covered.fruit_of(run.course(), run.boxes()))
     revision = planned.with_older_pallets(run, spare) else continue
     if try_revision(edit planned, edit covered, revision) { is_altered = true }
   }

@@ -2,7 +2,7 @@
 // Rooms and lots are known by their positions.
 import time { DayNumber }
 import ./allocation { Supply }
-import ./green_stock { GreenStock, Load, Lot, Preference, pallets_in }
+import ./green_stock { GreenStock, Load, Lot, Preference, boxes_in, pallets_in }
 import ./ripening { Course, Program, ProgramDays }
 
 // Fruit that's in a room which hasn't been started. It's part of that room's earliest run.
@@ -11,17 +11,67 @@ pub data Waiting { pallets: Size, boxes: Size, green_until: DayNumber }
 // `free_on` is before today if its program has already ended.
 pub data Room { capacity: Size, free_on: DayNumber, waiting: Waiting? = none }
 
-// `boxes` counts those that were waiting in the room, as well as the loads.
-pub data Run { room: Size, start_on: DayNumber, program: Program, loads: List<Load>, boxes: Size }
+// Its fruit is what was waiting in the room, if it's the room's earliest run, and its loads.
+pub data Run {
+  room: Size,
+  start_on: DayNumber,
+  program: Program,
+  waiting: Waiting?,
+  loads: List<Load>,
+}
 
+// A run with nothing loaded yet.
+fn Run.new(room: Size, course: Course, waiting: Waiting?) -> Run {
+  Run { room, start_on: course.started_on, program: course.program, waiting, loads: [] }
+}
+
+pub fn Run.boxes(self) -> Int { (@waiting?.boxes else 0) + boxes_in(@loads) }
 pub fn Run.course(self) -> Course { Course { started_on: @start_on, program: @program } }
 pub fn Run.ready_on(self) -> Int { @start_on + @program.days }
-pub fn Run.supply(self) -> Supply { Supply { boxes: @boxes, course: @course() } }
+pub fn Run.supply(self) -> Supply { Supply { boxes: @boxes(), course: @course() } }
 
 // The run with the same end day and color, if a program could take that long.
 fn Run.started_on(self, day: DayNumber) -> Run? {
   program = Program { ..@program, days: try ProgramDays.of(@ready_on() - day) }
   Run { ..copy self, start_on: day, program }
+}
+
+// The run without as many of its last pallets as `spare` boxes cover.
+pub fn Run.lightened(self, take spare: Int) -> Run {
+  var run = copy self
+  while run.loads.pop() is some(load) {
+    fewer = min(load.pallets, spare / load.boxes_per_pallet)
+    spare -= fewer * load.boxes_per_pallet
+    if fewer < load.pallets {
+      run.loads.push(Load { ..load, pallets: load.pallets - fewer })
+      break
+    }
+  }
+
+  run
+}
+
+// How many more pallets the room would hold with this run in it.
+fn Room.space_beside(self, run: Run) -> Int {
+  @capacity - (run.waiting?.pallets else 0) - pallets_in(run.loads)
+}
+
+// Whole pallets for up to `boxes` that could be added to the run, as far as its room has space.
+fn Run.more_loads(
+  self,
+  room: Room,
+  stock: GreenStock,
+  preference: Preference,
+  boxes: Int,
+) -> List<Load> {
+  stock.pick(preference, @start_on, boxes, room.space_beside(self))
+}
+
+// Moves those pallets from the stock to the run. Its loads stay one for each lot, and oldest first.
+fn Run.top_up(edit self, room: Room, edit stock: GreenStock, preference: Preference, boxes: Int) {
+  added = @more_loads(room, stock, preference, boxes)
+  stock.take_out(added)
+  @loads = stock.merged(@loads + added)
 }
 
 // The days that a run has its room.
@@ -43,12 +93,6 @@ pub fn Schedule.move_end(edit self, room: Size, ends_on: DayNumber) {
   @rooms[room].free_on = ends_on
 }
 
-// The fruit that's waiting in the room, unless a run that starts before that day takes it.
-fn Schedule.waiting_on(self, room: Size, day: DayNumber) -> Waiting? {
-  fruit = try @rooms[room].waiting
-  if @booked[room].any(other => other.start_on < day) { none } else { fruit }
-}
-
 // The fruit that's waiting in the room, if no run takes it.
 pub fn Schedule.left_waiting(self, room: Size) -> Waiting? {
   if @booked[room].is_empty() { @rooms[room].waiting } else { none }
@@ -56,20 +100,16 @@ pub fn Schedule.left_waiting(self, room: Size) -> Waiting? {
 
 // The runs that have a room's waiting fruit.
 pub fn Schedule.first_in_loaded_rooms(self) -> List<Run> {
-  @runs.filter(run => @waiting_on(run.room, run.start_on) is not none)
-}
-
-// How many more pallets a booked run's room would hold.
-fn Schedule.space_in(self, run: Run) -> Int {
-  inside = @waiting_on(run.room, run.start_on)?.pallets else 0
-  @rooms[run.room].capacity - inside - pallets_in(run.loads)
+  @runs.filter(run => run.waiting is not none)
 }
 
 // Whether a run fits as the others stand. One that would take waiting fruit from another doesn't,
 // and is left to `ways_to_precede`. A room can be unloaded and started again on the same day.
 fn Schedule.can_run(self, room: Size, course: Course) -> Bool {
-  if @waiting_on(room, course.started_on) is some(fruit) {
-    if fruit.green_until < course.started_on or not @booked[room].is_empty() { return false }
+  if @rooms[room].waiting is some(fruit) {
+    can_take_it = @booked[room].is_empty() and course.started_on <= fruit.green_until
+    comes_after_it = @booked[room].any(other => other.start_on < course.started_on)
+    if not can_take_it and not comes_after_it { return false }
   }
 
   @rooms[room].free_on <= course.started_on and @booked[room].all(other => {
@@ -96,14 +136,9 @@ fn Schedule.rooms_for(self, course: Course) -> List<Size> {
 }
 
 fn Schedule.draft_in(self, at: Size, course: Course, boxes: Int, preference: Preference) -> Run? {
-  room = @rooms[at]
-  (pallets_inside, boxes_inside) =
-    @left_waiting(at).map(fruit => (fruit.pallets, fruit.boxes)) else (0, 0)
-  loads =
-    @stock.pick(preference, course.started_on, boxes - boxes_inside, room.capacity - pallets_inside)
-  total = boxes_inside + @stock.boxes_in(loads)
-  if total == 0 { return none }
-  Run { room: at, start_on: course.started_on, program: course.program, loads, boxes: total }
+  var run = Run.new(at, course, @left_waiting(at))
+  run.loads = run.more_loads(@rooms[at], @stock, preference, boxes - run.boxes())
+  if run.boxes() == 0 { none } else { run }
 }
 
 // The run on this course that has the most boxes, whichever room and lots that takes.
@@ -113,7 +148,7 @@ pub fn Schedule.largest_run(self, course: Course) -> Run? {
   free
     .filter(at => at == largest_empty or @left_waiting(at) is not none)
     .filter_map(at => @draft_in(at, course, Int.max_value(), :fullest))
-    .max_by(run => run.boxes)
+    .max_by(run => run.boxes())
 }
 
 // A run on the same course as `largest` with at least that many of its boxes. It only passes over
@@ -126,7 +161,7 @@ pub fn Schedule.cut_to(self, largest: Run, boxes: Int) -> Run {
     @draft_in(largest.room, course, boxes, :fullest),
   ]
 
-  var run = drafts.filter_map(each => each).first_where(each => each.boxes >= boxes)
+  var run = drafts.filter_map(each => each).first_where(each => each.boxes() >= boxes)
     else panic("the largest run has enough")
   run.loads = @stock.merged(run.loads)
   run
@@ -135,23 +170,7 @@ pub fn Schedule.cut_to(self, largest: Run, boxes: Int) -> Run {
 // Whether a run can be left out with no effect on another. Fruit that's waiting in a room has to go
 // through it before any other can.
 pub fn Schedule.can_drop(self, run: Run) -> Bool {
-  run.boxes == @stock.boxes_in(run.loads) or @booked[run.room].size == 1
-}
-
-// The run without as many of its last pallets as `spare` boxes cover.
-pub fn Schedule.lighten(self, take run: Run, take spare: Int) -> Run {
-  while run.loads.pop() is some(load) {
-    boxes_per_pallet = @stock.lots[load.lot].boxes_per_pallet
-    fewer = min(load.pallets, spare / boxes_per_pallet)
-    spare -= fewer * boxes_per_pallet
-    run.boxes -= fewer * boxes_per_pallet
-    if fewer < load.pallets {
-      run.loads.push(Load { ..load, pallets: load.pallets - fewer })
-      break
-    }
-  }
-
-  run
+  run.waiting is none or @booked[run.room].size == 1
 }
 
 // `run` has to fit the schedule as it is now, as one that has just been drafted does.
@@ -163,17 +182,14 @@ pub fn Schedule.book(edit self, take run: Run) {
 
 // The most boxes that `top_up` could add to a run that's booked.
 pub fn Schedule.could_add(self, at: Size) -> Int {
-  @stock.boxes_in(@stock.pick(:oldest, @runs[at].start_on, Int.max_value(), @space_in(@runs[at])))
+  run = @runs[at]
+  boxes_in(run.more_loads(@rooms[run.room], @stock, :oldest, Int.max_value()))
 }
 
-// Adds whole pallets for up to `boxes` to a run that's booked. Its loads stay one for each lot, and
-// oldest first.
+// Adds the oldest pallets, for up to `boxes`, to a run that's booked.
 pub fn Schedule.top_up(edit self, at: Size, boxes: Int) {
-  added = @stock.pick(:oldest, @runs[at].start_on, boxes, @space_in(@runs[at]))
-  @stock.take_out(added)
-  @runs[at].boxes += @stock.boxes_in(added)
-  @runs[at].loads.extend(added)
-  @runs[at].loads = @stock.merged(@runs[at].loads)
+  room = @rooms[@runs[at].room]
+  @runs[at].top_up(room, edit @stock, :oldest, boxes)
 }
 
 // ## Revisions
@@ -195,7 +211,7 @@ pub fn Schedule.revise(edit self, revision: Revision) {
 // own pallets, and starts in time for it. It's none if that run can't.
 pub fn Schedule.without(self, run: Run) -> Revision? {
   if @can_drop(run) { return Revision { removed: [run], added: [] } }
-  waiting = @rooms[run.room].waiting else panic("it has the waiting fruit")
+  waiting = run.waiting else panic("it has the waiting fruit")
   next = @runs.filter(each => each.room == run.room and each != run).min_by(each => each.start_on)
     else panic("the room has another run")
 
@@ -206,7 +222,7 @@ pub fn Schedule.without(self, run: Run) -> Revision? {
 // The run with its room's waiting fruit, and the fullest of its own pallets that still fit.
 fn Schedule.with_waiting(self, run: Run, waiting: Waiting) -> Run {
   loads = @stock.fullest_of(run.loads, @rooms[run.room].capacity - waiting.pallets)
-  Run { ..copy run, boxes: waiting.boxes + @stock.boxes_in(loads), loads }
+  Run { ..copy run, waiting, loads }
 }
 
 // Whether the stock has a pallet that the run could take, and that turns sooner than one of its
@@ -219,7 +235,7 @@ pub fn Schedule.has_older_for(self, run: Run) -> Bool {
 // Exchanges a run's pallets for older ones, freshest first, as far as that loses no more than
 // `spare` boxes. It may take several small pallets for one. It's none if none can be exchanged.
 pub fn Schedule.with_older_pallets(self, run: Run, take spare: Int) -> Revision? {
-  var stock = copy @stock, space: Int = @space_in(run), loads = List<Load>()
+  var stock = copy @stock, space = @rooms[run.room].space_beside(run), loads = List<Load>()
   for load in reverse run.loads {
     var kept = load.pallets
     fresh = stock.lots[load.lot]
@@ -227,7 +243,7 @@ pub fn Schedule.with_older_pallets(self, run: Run, take spare: Int) -> Revision?
       needed = max(fresh.boxes_per_pallet - spare, 1)
       older = stock.pick_older(fresh, run.start_on, needed, space + 1) else break
       stock.take_out(older)
-      spare += stock.boxes_in(older) - fresh.boxes_per_pallet
+      spare += boxes_in(older) - fresh.boxes_per_pallet
       space += 1 - pallets_in(older)
       kept -= 1
       loads.extend(older)
@@ -237,8 +253,7 @@ pub fn Schedule.with_older_pallets(self, run: Run, take spare: Int) -> Revision?
   }
 
   if stock.lots == @stock.lots { return none }
-  boxes = run.boxes - stock.boxes_in(run.loads) + stock.boxes_in(loads)
-  Revision { removed: [run], added: [Run { ..copy run, loads: stock.merged(loads), boxes }] }
+  Revision { removed: [run], added: [Run { ..copy run, loads: stock.merged(loads) }] }
 }
 
 // Moves a run to a loaded room that has none, where the waiting fruit replaces its freshest pallet.
@@ -247,19 +262,10 @@ pub fn Schedule.moved_to(self, room: Size, run: Run) -> Revision? {
   waiting = try @left_waiting(room)
   freshest = @stock.lots[(try run.loads.last()).lot]
   if freshest.green_until <= waiting.green_until or not @can_run(room, run.course()) { return none }
-  if @waiting_on(run.room, run.start_on) is not none { return none }
+  if run.waiting is not none { return none }
 
-  lighter = @lighten(run, spare: freshest.boxes_per_pallet)
+  lighter = run.lightened(spare: freshest.boxes_per_pallet)
   Revision { removed: [run], added: [@with_waiting(Run { ..lighter, room }, waiting)] }
-}
-
-// Adds the fullest pallets that fit in `space`, until the run has that many boxes.
-fn Run.fill_to(edit self, boxes: Int, space: Int, edit stock: GreenStock) {
-  added = stock.pick(:fullest, @start_on, boxes - @boxes, space)
-  stock.take_out(added)
-  @boxes += stock.boxes_in(added)
-  @loads.extend(added)
-  @loads = stock.merged(@loads)
 }
 
 // The day that a booked run's room is free for it.
@@ -278,9 +284,7 @@ pub fn Schedule.nearer_usual_length(self, today: DayNumber) -> List<Run>? {
   runs = @runs.map(run => {
     var start_on = max(run.ready_on() - ripening.usual_days, max(@free_before(run), today))
     for load in run.loads { start_on = min(start_on, @stock.lots[load.lot].green_until) }
-    if @waiting_on(run.room, run.start_on) is some(fruit) {
-      start_on = min(start_on, fruit.green_until)
-    }
+    if run.waiting is some(fruit) { start_on = min(start_on, fruit.green_until) }
 
     run.started_on(start_on) else panic("its length is between its own and the usual one")
   })
@@ -294,40 +298,30 @@ pub fn Schedule.nearer_usual_length(self, today: DayNumber) -> List<Run>? {
 pub fn Schedule.ways_to_precede(self, next: Run, course: Course) -> List<Revision> {
   if next.ready_on() - course.ready_on() < ripening.fewest_days { return [] }
   if course.started_on < @free_before(next) { return [] }
-  waiting = @waiting_on(next.room, next.start_on)
-  if waiting is none and course.ready_on() <= next.start_on { return [] }
+  if next.waiting is none and course.ready_on() <= next.start_on { return [] }
 
   // Pallets that would turn by its new start go back to stock, where the new run can have them.
   var shorter = next.started_on(max(next.start_on, course.ready_on())) else panic("it has time")
   turned = next.loads.filter(load => @stock.lots[load.lot].green_until < shorter.start_on)
   shorter.loads.retain(load => not turned.has(load))
-  shorter.boxes = @stock.boxes_in(shorter.loads)
+  shorter.waiting = none
 
-  capacity = @rooms[next.room].capacity
-  space = capacity - (waiting?.pallets else 0)
+  (room, lost) = (@rooms[next.room], next.boxes() - shorter.boxes())
   var ways = List<Revision>()
   for next_has_first_call in [false, true] {
-    var stock = copy @stock, later = copy shorter
-    var run = Run {
-      room: next.room,
-      start_on: course.started_on,
-      program: course.program,
-      loads: [],
-      boxes: waiting?.boxes else 0,
-    }
-
+    var stock = copy @stock, later = copy shorter, run = Run.new(next.room, course, next.waiting)
     stock.put_back(turned)
-    if not next_has_first_call { run.fill_to(Int.max_value(), space, edit stock) }
-    later.fill_to(next.boxes, capacity - pallets_in(later.loads), edit stock)
-    if next_has_first_call { run.fill_to(Int.max_value(), space, edit stock) }
-    if run.boxes == 0 { break }
+    if not next_has_first_call { run.top_up(room, edit stock, :fullest, Int.max_value()) }
+    later.top_up(room, edit stock, :fullest, lost)
+    if next_has_first_call { run.top_up(room, edit stock, :fullest, Int.max_value()) }
+    if run.boxes() == 0 { break }
 
     ways.push_unique(Revision {
       removed: [next],
-      added: [later, run].filter(each => each.boxes > 0),
+      added: [later, run].filter(each => each.boxes() > 0),
     })
 
-    if later.boxes >= next.boxes { break }
+    if later.boxes() >= next.boxes() { break }
   }
 
   ways

@@ -8,16 +8,20 @@ fn lot(pallets: Size, green_until: DayNumber) -> Lot {
   Lot { pallets, boxes_per_pallet: 10, green_until }
 }
 
+fn load(lot: Size, pallets: Size) -> Load { Load { lot, pallets, boxes_per_pallet: 10 } }
+
+fn Run.room_and_boxes(self) -> (Size, Int) { (@room, @boxes()) }
+
 test "a run takes the smallest room that will do, or else the largest" {
   schedule = Schedule.new([empty(8), empty(2), empty(4)], [lot(20, green_until: 9)])
-  expect schedule.draft(four_days_from(0), 21) is some(Run { room: 2, boxes: 30, .. })
-  expect schedule.draft(four_days_from(0), 500) is some(Run { room: 0, boxes: 80, .. })
+  expect schedule.draft(four_days_from(0), 21)?.room_and_boxes() == some((2, 30))
+  expect schedule.draft(four_days_from(0), 500)?.room_and_boxes() == some((0, 80))
 }
 
 test "a run takes the oldest fruit that's still green" {
   schedule = Schedule.new([empty(8)], [lot(9, green_until: 9), lot(2, 3), lot(9, 2)])
   expect schedule.draft(four_days_from(3), 50)?.loads
-    == some([Load { lot: 1, pallets: 2 }, Load { lot: 0, pallets: 3 }])
+    == some([load(lot: 1, pallets: 2), load(lot: 0, pallets: 3)])
   expect schedule.draft(four_days_from(10), 50) is none
 }
 
@@ -34,7 +38,7 @@ test "a room that's already loaded is topped up and goes first" {
   expect schedule.draft(four_days_from(7), 80)?.room == some(0)
 
   run = schedule.draft(four_days_from(6), 80) else panic("both rooms are free")
-  expect run is Run { room: 1, boxes: 40, .. } and run.loads == [Load { lot: 0, pallets: 1 }]
+  expect run.room_and_boxes() == (1, 40) and run.loads == [load(lot: 0, pallets: 1)]
   schedule.book(run)
   expect schedule.draft(four_days_from(0), 10)?.room == some(0)
 }
@@ -42,13 +46,13 @@ test "a room that's already loaded is topped up and goes first" {
 test "a booked run is topped up with the oldest green fruit, as far as its room has space" {
   loaded = Room { ..empty(8), waiting: Waiting { pallets: 1, boxes: 10, green_until: 6 } }
   var schedule = Schedule.new([loaded], [lot(9, green_until: 9), lot(2, 5), lot(9, 2)])
-  loads: List<Load> = [Load { lot: 0, pallets: 2 }]
-  schedule.book(Run { room: 0, start_on: 3, program: four_days_from(3).program, loads, boxes: 30 })
+  loads: List<Load> = [load(lot: 0, pallets: 2)]
+  schedule.book(Run { ..Run.new(0, four_days_from(3), loaded.waiting), loads })
   expect schedule.could_add(0) == 50
 
   schedule.top_up(0, 21)
-  expect schedule.runs[0].loads == [Load { lot: 1, pallets: 2 }, Load { lot: 0, pallets: 3 }]
-  expect schedule.runs[0].boxes == 60 and schedule.could_add(0) == 20
+  expect schedule.runs[0].loads == [load(lot: 1, pallets: 2), load(lot: 0, pallets: 3)]
+  expect schedule.runs[0].boxes() == 60 and schedule.could_add(0) == 20
   expect schedule.stock.lots.map(each => each.pallets) == [6, 0, 9]
 }
 
@@ -57,10 +61,10 @@ test "a run only passes over the usual room or the oldest fruit if it needs more
   fuller = Lot { pallets: 9, boxes_per_pallet: 20, green_until: 9 }
   schedule = Schedule.new([empty(4), loaded], [fuller, lot(9, green_until: 5)])
   largest = schedule.largest_run(four_days_from(0)) else panic("both rooms are free")
-  expect largest is Run { room: 0, boxes: 80, .. }
+  expect largest.room_and_boxes() == (0, 80)
 
   runs = [20, 21, 41].map(boxes => schedule.cut_to(largest, boxes))
-  expect runs.map(run => (run.room, run.loads[0].lot, run.boxes))
+  expect runs.map(run => (run.room, run.loads[0].lot, run.boxes()))
     == [(1, 1, 20), (0, 1, 30), (0, 0, 60)]
 }
 
@@ -73,7 +77,7 @@ test "a run that goes ahead of a loaded room's first gets the waiting fruit" {
 
   // The three pallets that are left can't both fill the new run and make up the other.
   ways = schedule.ways_to_precede(next, four_days_from(1))
-  expect ways.map(way => way.added.map(run => (run.start_on, run.boxes)))
+  expect ways.map(way => way.added.map(run => (run.start_on, run.boxes())))
     == [[(5, 30), (1, 40)], [(5, 40), (1, 30)]]
 
   schedule.revise(ways[0])
@@ -90,7 +94,7 @@ test "without a loaded room's first run, the next takes the waiting fruit if it 
   }
 
   left = schedule.without(schedule.runs[0]).map(revision => {
-    revision.added.map(run => (run.start_on, run.ready_on(), run.boxes))
+    revision.added.map(run => (run.start_on, run.ready_on(), run.boxes()))
   })
 
   expect left == if green_until == 4 { none } else { some([(green_until, 13, 40)]) }
@@ -104,7 +108,7 @@ test "a run is shortened for one before it, which gets the pallets that would th
   expect schedule.ways_to_precede(next, four_days_from(2)) == []
 
   [way] = schedule.ways_to_precede(next, four_days_from(0)) else panic("there's plenty of fruit")
-  expect way.added.map(run => (run.start_on, run.ready_on(), run.program.target_color, run.boxes))
+  expect way.added.map(run => (run.start_on, run.ready_on(), run.program.target_color, run.boxes()))
     == [(4, 9, 3, 30), (0, 4, 4, 40)]
   expect way.added.map(run => run.loads.map(load => (load.lot, load.pallets)))
     == [[(1, 3)], [(0, 2), (1, 2)]]
@@ -113,13 +117,13 @@ test "a run is shortened for one before it, which gets the pallets that would th
 test "a pallet is exchanged for older ones, if its room has space for enough or it has boxes to spare" {
   small = Lot { pallets: 9, boxes_per_pallet: 6, green_until: 3 }
   var schedule = Schedule.new([empty(3)], [lot(9, green_until: 9), small, lot(9, green_until: 2)])
-  loads: List<Load> = [Load { lot: 0, pallets: 2 }]
-  run = Run { room: 0, start_on: 3, program: four_days_from(3).program, loads, boxes: 20 }
+  loads: List<Load> = [load(lot: 0, pallets: 2)]
+  run = Run { ..Run.new(0, four_days_from(3), waiting: none), loads }
   schedule.book(run)
 
   exchanged = [0, 2].map(spare => {
     older = (schedule.with_older_pallets(run, spare) else panic("there's space for one")).added[0]
-    (older.boxes, older.loads.map(load => (load.lot, load.pallets)))
+    (older.boxes(), older.loads.map(load => (load.lot, load.pallets)))
   })
 
   expect exchanged == [(22, [(1, 2), (0, 1)]), (18, [(1, 3)])]
