@@ -33,57 +33,29 @@ pub fn Window.accepts(self, course: Course) -> Bool {
   course.ready_on() <= @day and @min_color <= course.stage_on(@day) <= @max_color
 }
 
-// Serves the demands by their day, and then in the order given, except that those with a window in
-// `put_last` wait for all the others. Each gets all that it can without one before it getting less,
-// and takes the fruit that will spoil soonest.
-pub fn assign(
-  demands: [Demand],
-  supplies: [Supply],
-  put_last: Set<Window> = Set(),
-) -> List<Assignment> {
+// Serves the demands by their day, and then in the order given. Each gets all that it can without
+// one before it getting less, and takes the fruit that will spoil soonest.
+pub fn assign(demands: [Demand], supplies: [Supply]) -> List<Assignment> {
   claim is_sound(demands, supplies, result)
 
-  assignments = search(demands, supplies, put_last)
+  assignments = search(demands, supplies)
   if not passes_check(demands, supplies, assignments) { panic("an assignment broke a rule") }
   assignments
 }
 
-fn search(demands: [Demand], supplies: [Supply], put_last: Set<Window>) -> List<Assignment> {
+fn search(demands: [Demand], supplies: [Supply]) -> List<Assignment> {
   courses = supplies.map(supply => supply.course)
-  (matched, grants) =
-    match_up(demands, courses, supplies.map(supply => Int(supply.boxes)), put_last)
+  (matched, grants) = match_up(demands, courses, supplies.map(supply => Int(supply.boxes)))
   var assignments = List<Assignment>()
   for group, granted in grants { assignments.append(deal(matched.shares_of(group), granted)) }
   assignments
 }
 
-// A matching from the fruit's side: each course is a group, which has asked for demands to fill
-// with its boxes. So a further request says how many more boxes on that course would be of use.
-pub fn outlets_of(demands: [Demand], boxes: Map<Course, Int>) -> Matching {
-  var wanted = Map<Window, Int>()
-  for demand in demands { wanted.get_or_insert(demand.window, 0) += demand.boxes }
-
-  windows = wanted.keys()
-  choices = boxes.map((course, _) => {
-    positions(windows.size).filter(at => windows[at].accepts(course))
-  })
-
-  var matched = Matching.new(choices, wanted.values())
-  for group, count in boxes.values() { _ = matched.request(group, count) }
-  matched
-}
-
 // Each stock has a course and a count of boxes. This also returns each group's grants.
-fn match_up(
-  demands: [Demand],
-  courses: [Course],
-  boxes: [Int],
-  put_last: Set<Window>,
-) -> (Matching, List<List<Grant>>) {
+fn match_up(demands: [Demand], courses: [Course], boxes: [Int]) -> (Matching, List<List<Grant>>) {
   spoils_on = courses.map(course => course.unsellable_on())
   ripest_first = positions(courses.size).sorted_by(at => spoils_on[at])
-  ranks = demands.map(demand => (put_last.has(demand.window), demand.window.day))
-  in_turn = positions(demands.size).sorted_by(at => ranks[at])
+  in_turn = positions(demands.size).sorted_by(at => demands[at].window.day)
 
   // Demands with the same window accept the same fruit, so they're matched as one group.
   var groups = Map<Window, Size>(), choices = List<List<Size>>()

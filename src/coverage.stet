@@ -139,11 +139,41 @@ fn Coverage.short_until(self, last_day: DayNumber) -> List<Node> {
   @windows_until(last_day).filter(window => @unpaired(window) > 0)
 }
 
-// The gaps up to that day, by the turn of the first demand that's short.
 pub fn Coverage.gaps_until(self, last_day: DayNumber) -> List<Gap> {
-  @short_until(last_day)
+  @gaps_of(@short_until(last_day))
+}
+
+// They come by the turn of the first demand that's short.
+fn Coverage.gaps_of(self, windows: [Node]) -> List<Gap> {
+  windows
     .sorted_by(window => @place_of(window, @paired[window]).turn)
     .map(window => Gap { window: @graph.queue(window).window, boxes: @unpaired(window) })
+}
+
+// A gap that fruit of these kinds doesn't suit may still be filled by fruit that another window
+// holds, if they suit that one. So this moves all the shortage that it can to the windows that they
+// suit, as if those were served last, and returns the gaps that those then have.
+pub fn Coverage.gaps_in_reach(self, kinds: [Kind], last_day: DayNumber) -> List<Gap> {
+  if kinds.is_empty() { return [] }
+  var in_reach = BitSet.new(), trial = copy self
+  for kind in kinds { in_reach.add_all(@graph.neighbors[kind]) }
+  for window in @short_until(last_day) {
+    if not in_reach.has(window) { trial.serve_ahead_of(window, in_reach) }
+  }
+
+  trial.gaps_of(trial.short_until(last_day).filter(window => in_reach.has(window)))
+}
+
+// Fills a window that's short with what the others have, starting from their last demand in turn.
+fn Coverage.serve_ahead_of(edit self, window: Node, others: BitSet) {
+  while @unpaired(window) > 0 {
+    reach = @search([window])
+    var givers = copy others
+    givers.retain_all(reach.takers)
+    giver = @last_served(givers) else return
+    boxes = min(@space_along(reach, giver), @could_give(giver, keeps_promises: false))
+    @pass_along(reach, giver, min(boxes, @unpaired(window)))
+  }
 }
 
 // ## Bottlenecks

@@ -1,4 +1,5 @@
 import random { Rng }
+import ./matching { Matching }
 import ./ripening { Check, Program }
 
 fn random_course(edit rng: Rng) -> Course {
@@ -122,5 +123,41 @@ test "a delta keeps the promises just if `assign` would, and only if its bottlen
     is_kept = is_at_least(covered.as_assigned(demands, courses, changed), covered.promised)
     expect (covered.try_delta(delta) is not none) == is_kept
     expect not is_kept or covered.bottleneck_with(delta[..2]).could_be_cleared_by(delta[2..])
+  }
+}
+
+// The gaps in the windows that accept one of these courses, if their demands are served last.
+fn gaps_if_served_last(demands: [Demand], supplies: [Supply], courses: [Course]) -> List<Gap> {
+  in_reach = demands.map(demand => courses.any(course => demand.window.accepts(course)))
+  choices = demands.map(demand => {
+    allocation.positions(supplies.size).filter(at => demand.window.accepts(supplies[at].course))
+  })
+
+  var matched = Matching.new(choices, supplies.map(supply => Int(supply.boxes)))
+  var lacking = Map<Window, Int>()
+  in_turn =
+    allocation.positions(demands.size).sorted_by(at => (in_reach[at], demands[at].window.day))
+  for at in in_turn {
+    short = demands[at].boxes - matched.request(at, demands[at].boxes)
+    if in_reach[at] and short > 0 { lacking.get_or_insert(demands[at].window, 0) += short }
+  }
+
+  lacking.map((window, boxes) => Gap { window, boxes })
+}
+
+test "the gaps in reach of some fruit are those that its windows would have if they came last" (
+  seed: u64,
+) {
+  var rng = random.new(seed)
+  demands = List.filled_by(rng.below(25), _ => random_demand(edit rng))
+  courses = List.filled_by(8, _ => random_course(edit rng))
+  supplies = courses.map(course => Supply { boxes: 1 + rng.below(30), course })
+  var covered = Coverage.new(0, demands, courses)
+  covered.add_all(supplies)
+  for _ in 0..20 {
+    (offered, last_day) = (rng.sample(courses, rng.below(4)), rng.below(9))
+    due = demands.filter(demand => demand.window.day <= last_day)
+    expect covered.gaps_in_reach(offered.map(course => covered.kind_of(course)), last_day)
+      == gaps_if_served_last(due, supplies, offered)
   }
 }

@@ -3,6 +3,9 @@
 // stops when no further run or pallet could help any gap, and it keeps no run that it could do
 // without. Then src/revising alters the runs that are booked, src/pacing looks for rooms to warm or
 // cool, and they all take turns until none can do better.
+//
+// The search asks src/coverage what's short. src/allocation only assigns the fruit of whole plans.
+import bitset { BitSet }
 import time { DayNumber }
 import ./allocation { Assignment, Demand, Supply, Window }
 import ./baseline { Baseline }
@@ -40,15 +43,14 @@ pub fn propose(
   demands: [Demand],
   supplies: [Supply],
   programs: Programs,
-  free: Schedule,
+  unbooked: Schedule,
 ) -> Plan {
   claim allocation.is_sound(demands, result.supplies, result.assignments)
   claim result.adds_runs_to(programs.applied(result.changes, supplies))
 
-  due = demands.filter(demand => demand.window.day <= last_day)
-  var base = Baseline.new(today, last_day, demands, supplies, programs, free)
-  gentle = schedule_in(:gentle, base, due, supplies, [])
-  hurried = schedule_in(:hurried, base, due, supplies, [])
+  var base = Baseline.new(today, last_day, demands, supplies, programs, unbooked)
+  gentle = schedule_in(:gentle, base, [])
+  hurried = schedule_in(:hurried, base, [])
   is_hurried =
     boxes_assigned(demands, supplies, hurried) > boxes_assigned(demands, supplies, gentle)
   style: Style = if is_hurried { :hurried } else { :gentle }
@@ -63,21 +65,21 @@ pub fn propose(
       else paced.improve(edit base, planned.runs, best_first)
       else planned.nearer_usual_length(today)
       else break
-    changed = programs.applied(paced.changes, supplies)
-    planned = schedule_in(style, base, due, changed, runs)
+    planned = schedule_in(style, base, runs)
   }
 
-  all = with_runs(programs.applied(paced.changes, supplies), planned)
+  all = supplies_with(programs.applied(paced.changes, supplies), planned)
   assignments = allocation.assign(demands, all)
   Plan { changes: paced.changes, schedule: planned, supplies: all, assignments }
 }
 
-fn with_runs(real: [Supply], planned: Schedule) -> List<Supply> {
+fn supplies_with(real: [Supply], planned: Schedule) -> List<Supply> {
   real + planned.runs.map(run => run.supply())
 }
 
+// This counts every demand, where the coverage leaves out those that are due long after the plan.
 fn boxes_assigned(demands: [Demand], real: [Supply], planned: Schedule) -> Int {
-  allocation.assign(demands, with_runs(real, planned)).sum(each => Int(each.boxes))
+  allocation.assign(demands, supplies_with(real, planned)).sum(each => Int(each.boxes))
 }
 
 // How to choose among runs that fill as much as each other.
@@ -94,58 +96,50 @@ fn Style.cost(self, course: Course) -> (Int, Int) {
 
 // New fruit can free other fruit, and so move a gap to another order. So it goes round again, until
 // a round fills no more boxes.
-fn schedule_in(
-  style: Style,
-  base: Baseline,
-  due: [Demand],
-  real: [Supply],
-  first_runs: [Run],
-) -> Schedule {
-  (today, last_day) = (base.today, base.last_day)
-  var free = base.booked_with(first_runs)
+fn schedule_in(style: Style, base: Baseline, first_runs: [Run]) -> Schedule {
+  var planned = base.booked_with(first_runs)
   loop {
-    var covered = base.covered_with(free.runs)
-    free = base.booked_with(needed_runs(free, edit covered))
-    runs_before = free.runs.size
-    fill_gaps(edit free, style, today, covered.gaps_until(last_day))
-    if free.runs.size > runs_before { continue }
-
-    // The other two ways are slow, so they're only tried if their fruit could get to a gap.
-    bottleneck = covered.gap_bottleneck(last_day)
-    supplies = with_runs(real, free)
-    helpful =
-      Set.of(base.openings.filter(each => bottleneck.kinds.has(each.kind)).map(each => each.course))
-    if helpful.any(course => free.draft(course, 1) is not none) {
-      fill_gaps(edit free, style, today, gaps_in_reach(free, today, last_day, due, supplies))
-      if free.runs.size > runs_before { continue }
-    }
-
-    with_space = List.filled_by(runs_before, at => at).filter(at => free.could_add(at) > 0)
-    if not with_space.any(at => helpful.has(free.runs[at].course())) { return free }
-    free = topped_up(free, due, supplies) else return free
+    var covered = base.covered_with(planned.runs)
+    planned = base.booked_with(needed_runs(planned, edit covered))
+    if not fill_more(edit planned, style, base, covered) { return planned }
   }
+}
+
+// Adds runs for the gaps, or else runs that free fruit for them, or else pallets to the runs that
+// are booked. `covered` has those runs. Returns whether it added anything.
+fn fill_more(edit planned: Schedule, style: Style, base: Baseline, take covered: Coverage) -> Bool {
+  if fill_gaps(edit planned, style, base.today, covered.gaps_until(base.last_day)) { return true }
+
+  helpful = covered.gap_bottleneck(base.last_day).kinds
+  kinds = base.openings
+    .filter(opening => helpful.has(opening.kind) and planned.draft(opening.course, 1) is not none)
+    .map(opening => opening.kind)
+  fill_gaps(edit planned, style, base.today, covered.gaps_in_reach(kinds, base.last_day))
+    or top_up_runs(edit planned, covered, helpful, base.last_day)
 }
 
 // A run is sized for the gaps that there are when it's booked, and others can come within its reach
-// later. So this adds the pallets that would be of use to each, or returns none if there are none.
-fn topped_up(planned: Schedule, due: [Demand], supplies: [Supply]) -> Schedule? {
-  boxes = boxes_by_course(supplies)
-  courses = boxes.keys()
-  var outlets = allocation.outlets_of(due, boxes), fuller = copy planned
-  for at, run in planned.runs {
-    group = courses.find(run.course()) else panic("every run was counted")
-    useful = outlets.request(group, fuller.could_add(at))
-    if useful > 0 { fuller.top_up(at, useful) }
+// later. So this adds the pallets that would be of use to each, and returns whether there were any.
+// Only fruit of the `helpful` kinds can get to a gap.
+fn top_up_runs(
+  edit planned: Schedule,
+  take covered: Coverage,
+  helpful: BitSet,
+  last_day: DayNumber,
+) -> Bool {
+  var is_fuller = false
+  for at in 0..planned.runs.size {
+    fruit = covered.fruit_of(planned.runs[at].course(), planned.could_add(at))
+    if not helpful.has(fruit.kind) { continue }
+    covered.add(fruit)
+    useful = covered.gain_until(last_day)
+    if useful == 0 { continue }
+    covered.promise_until(last_day)
+    planned.top_up(at, useful)
+    is_fuller = true
   }
 
-  if fuller.runs == planned.runs { none } else { fuller }
-}
-
-// Fruit on one course is all alike, and it's much faster to match it as one stock.
-fn boxes_by_course(supplies: [Supply]) -> Map<Course, Int> {
-  var boxes = Map<Course, Int>()
-  for supply in supplies { boxes.get_or_insert(supply.course, 0) += supply.boxes }
-  boxes
+  is_fuller
 }
 
 // One run's spare boxes can do another's job. So this cuts back each run, from the last that was
@@ -179,45 +173,14 @@ pub fn shortfalls(demands: [Demand], assignments: [Assignment]) -> List<Int> {
   short
 }
 
-// The gaps, soonest first.
-fn gaps_until(last_day: DayNumber, demands: [Demand], assignments: [Assignment]) -> List<Gap> {
-  var lacking = Map<Window, Int>()
-  for at, short in shortfalls(demands, assignments) {
-    window = demands[at].window
-    if short > 0 and window.day <= last_day { lacking.get_or_insert(window, 0) += short }
-  }
+// Books runs for the gaps, soonest first, and returns whether it booked any.
+fn fill_gaps(edit planned: Schedule, style: Style, today: DayNumber, take gaps: List<Gap>) -> Bool {
+  claim (old planned).runs.is_prefix_of(planned.runs)
 
-  lacking.map((window, boxes) => Gap { window, boxes }).sorted_by(gap => gap.window.day)
-}
-
-// A gap that no run can reach may still be filled by fruit that another order holds, if a run can
-// take over that order. So this moves all the shortage that it can to the windows that a run can
-// reach, by serving those last, and returns the gaps that they then have.
-fn gaps_in_reach(
-  free: Schedule,
-  today: DayNumber,
-  last_day: DayNumber,
-  due: [Demand],
-  supplies: [Supply],
-) -> List<Gap> {
-  var in_reach = Set.of(due.map(demand => demand.window))
-  var can_draft = Map<Course, Bool>()  // Many windows accept the same course.
-  in_reach.retain(window => {
-    courses_for(window, today).any(course => {
-      can_draft.get_or_insert_by(course, () => free.draft(course, 1) is not none)
-    })
-  })
-
-  gaps_until(last_day, due, allocation.assign(due, supplies, put_last: in_reach))
-    .filter(gap => in_reach.has(gap.window))
-}
-
-fn fill_gaps(edit free: Schedule, style: Style, today: DayNumber, take gaps: List<Gap>) {
-  claim (old free).runs.is_prefix_of(free.runs)
-
+  runs_before = planned.runs.size
   for first in 0..gaps.size {
     while gaps[first].boxes > 0 {
-      run = best_run(free, style, today, gaps[first..]) else break
+      run = best_run(planned, style, today, gaps[first..]) else break
       var boxes = run.boxes()
       for edit gap in gaps[first..] {
         if not gap.window.accepts(run.course()) { continue }
@@ -226,21 +189,23 @@ fn fill_gaps(edit free: Schedule, style: Style, today: DayNumber, take gaps: Lis
         boxes -= used
       }
 
-      free.book(run)
+      planned.book(run)
     }
   }
+
+  planned.runs.size > runs_before
 }
 
 data Choice { run: Run, fills: Int }
 
 // Of the runs that suit the first gap, the one that fills the most of all the gaps.
-fn best_run(free: Schedule, style: Style, today: DayNumber, gaps: [Gap]) -> Run? {
+fn best_run(planned: Schedule, style: Style, today: DayNumber, gaps: [Gap]) -> Run? {
   choices = courses_for(gaps[0].window, today).filter_map(course => {
     spoils_on = course.unsellable_on()
     in_time = gaps[..gaps.partition_point(gap => gap.window.day < spoils_on)]
     wanted =
       in_time.sum(gap => if gap.boxes > 0 and gap.window.accepts(course) { gap.boxes } else { 0 })
-    run = try free.draft(course, wanted)
+    run = try planned.draft(course, wanted)
     Choice { fills: min(wanted, run.boxes()), run }
   })
 
