@@ -132,8 +132,8 @@ pub fn Coverage.gain_until(self, last_day: DayNumber) -> Int {
   @windows_until(last_day).sum(window => @paired[window] - @promised[window])
 }
 
-// What all the demands with one window lack.
-pub data Gap { window: Window, boxes: Int }
+// What all the demands with one window lack, and the kinds of fruit that suit it.
+pub data Gap { window: Window, kinds: BitSet, boxes: Int }
 
 fn Coverage.short_until(self, last_day: DayNumber) -> List<Node> {
   @windows_until(last_day).filter(window => @unpaired(window) > 0)
@@ -145,9 +145,11 @@ pub fn Coverage.gaps_until(self, last_day: DayNumber) -> List<Gap> {
 
 // They come by the turn of the first demand that's short.
 fn Coverage.gaps_of(self, windows: [Node]) -> List<Gap> {
-  windows
-    .sorted_by(window => @place_of(window, @paired[window]).turn)
-    .map(window => Gap { window: @graph.queue(window).window, boxes: @unpaired(window) })
+  windows.sorted_by(window => @place_of(window, @paired[window]).turn).map(window => Gap {
+    window: @graph.queue(window).window,
+    kinds: @graph.neighbors[window],
+    boxes: @unpaired(window),
+  })
 }
 
 // A gap that fruit of these kinds doesn't suit may still be filled by fruit that another window

@@ -127,7 +127,11 @@ test "a delta keeps the promises just if `assign` would, and only if its bottlen
 }
 
 // The gaps in the windows that accept one of these courses, if their demands are served last.
-fn gaps_if_served_last(demands: [Demand], supplies: [Supply], courses: [Course]) -> List<Gap> {
+fn gaps_if_served_last(
+  demands: [Demand],
+  supplies: [Supply],
+  courses: [Course],
+) -> List<(Window, Int)> {
   in_reach = demands.map(demand => courses.any(course => demand.window.accepts(course)))
   choices = demands.map(demand => {
     allocation.positions(supplies.size).filter(at => demand.window.accepts(supplies[at].course))
@@ -142,7 +146,7 @@ fn gaps_if_served_last(demands: [Demand], supplies: [Supply], courses: [Course])
     if in_reach[at] and short > 0 { lacking.get_or_insert(demands[at].window, 0) += short }
   }
 
-  lacking.map((window, boxes) => Gap { window, boxes })
+  lacking.map((window, boxes) => (window, boxes))
 }
 
 test "the gaps in reach of some fruit are those that its windows would have if they came last" (
@@ -157,7 +161,7 @@ test "the gaps in reach of some fruit are those that its windows would have if t
   for _ in 0..20 {
     (offered, last_day) = (rng.sample(courses, rng.below(4)), rng.below(9))
     due = demands.filter(demand => demand.window.day <= last_day)
-    expect covered.gaps_in_reach(offered.map(course => covered.kind_of(course)), last_day)
-      == gaps_if_served_last(due, supplies, offered)
+    gaps = covered.gaps_in_reach(offered.map(course => covered.kind_of(course)), last_day)
+    expect gaps.map(gap => (gap.window, gap.boxes)) == gaps_if_served_last(due, supplies, offered)
   }
 }

@@ -7,13 +7,13 @@
 // The search asks src/coverage what's short. src/allocation only assigns the fruit of whole plans.
 import bitset { BitSet }
 import time { DayNumber }
-import ./allocation { Assignment, Demand, Supply, Window }
-import ./baseline { Baseline }
+import ./allocation { Assignment, Demand, Supply }
+import ./baseline { Baseline, Opening }
 import ./coverage { Coverage, Fruit, Gap }
 import ./pace_options { Programs }
 import ./pacing { Pacing }
 import ./revising
-import ./ripening { Course, PaceChange, Program }
+import ./ripening { Course, PaceChange }
 import ./schedule { Run, Schedule }
 
 // What would come of the runs in `schedule`, once each room's change, if it has one, is made.
@@ -108,13 +108,13 @@ fn schedule_in(style: Style, base: Baseline, first_runs: [Run]) -> Schedule {
 // Adds runs for the gaps, or else runs that free fruit for them, or else pallets to the runs that
 // are booked. `covered` has those runs. Returns whether it added anything.
 fn fill_more(edit planned: Schedule, style: Style, base: Baseline, take covered: Coverage) -> Bool {
-  if fill_gaps(edit planned, style, base.today, covered.gaps_until(base.last_day)) { return true }
+  if fill_gaps(edit planned, style, base, covered.gaps_until(base.last_day)) { return true }
 
   helpful = covered.gap_bottleneck(base.last_day).kinds
   kinds = base.openings
     .filter(opening => helpful.has(opening.kind) and planned.draft(opening.course, 1) is not none)
     .map(opening => opening.kind)
-  fill_gaps(edit planned, style, base.today, covered.gaps_in_reach(kinds, base.last_day))
+  fill_gaps(edit planned, style, base, covered.gaps_in_reach(kinds, base.last_day))
     or top_up_runs(edit planned, covered, helpful, base.last_day)
 }
 
@@ -174,13 +174,15 @@ pub fn shortfalls(demands: [Demand], assignments: [Assignment]) -> List<Int> {
 }
 
 // Books runs for the gaps, soonest first, and returns whether it booked any.
-fn fill_gaps(edit planned: Schedule, style: Style, today: DayNumber, take gaps: List<Gap>) -> Bool {
+fn fill_gaps(edit planned: Schedule, style: Style, base: Baseline, take gaps: List<Gap>) -> Bool {
   claim (old planned).runs.is_prefix_of(planned.runs)
 
   runs_before = planned.runs.size
   for first in 0..gaps.size {
+    if gaps[first].boxes == 0 { continue }
+    openings = base.openings.filter(opening => gaps[first].kinds.has(opening.kind))
     while gaps[first].boxes > 0 {
-      run = best_run(planned, style, today, gaps[first..]) else break
+      run = best_run(planned, style, openings, gaps[first..]) else break
       var boxes = run.boxes()
       for edit gap in gaps[first..] {
         if not gap.window.accepts(run.course()) { continue }
@@ -198,32 +200,16 @@ fn fill_gaps(edit planned: Schedule, style: Style, today: DayNumber, take gaps: 
 
 data Choice { run: Run, fills: Int }
 
-// Of the runs that suit the first gap, the one that fills the most of all the gaps.
-fn best_run(planned: Schedule, style: Style, today: DayNumber, gaps: [Gap]) -> Run? {
-  choices = courses_for(gaps[0].window, today).filter_map(course => {
+// Of the runs for these openings, the one that fills the most of all the gaps.
+fn best_run(planned: Schedule, style: Style, openings: [Opening], gaps: [Gap]) -> Run? {
+  choices = openings.filter_map(opening => {
+    Opening { course, kind } = opening
     spoils_on = course.unsellable_on()
     in_time = gaps[..gaps.partition_point(gap => gap.window.day < spoils_on)]
-    wanted =
-      in_time.sum(gap => if gap.boxes > 0 and gap.window.accepts(course) { gap.boxes } else { 0 })
+    wanted = in_time.sum(gap => if gap.kinds.has(kind) { gap.boxes } else { 0 })
     run = try planned.draft(course, wanted)
     Choice { fills: min(wanted, run.boxes()), run }
   })
 
   (try choices.min_by(choice => (-choice.fills, style.cost(choice.run.course())))).run
-}
-
-// Every program and start day, from today on, whose fruit the window accepts.
-fn courses_for(window: Window, today: DayNumber) -> List<Course> {
-  var courses = List<Course>()
-  for days in ripening.fewest_days..=ripening.most_days {
-    for target_color in ripening.lowest_target..=ripening.highest_target {
-      for started_on in reverse today..(window.day - days + 1) {
-        course = Course { started_on, program: Program { days, target_color } }
-        if course.stage_on(window.day) > window.max_color { break }
-        if window.accepts(course) { courses.push(course) }
-      }
-    }
-  }
-
-  courses
 }

@@ -2,6 +2,7 @@
 import ./green_stock { Lot }
 import ./plan_model { World }
 import ./plan_worlds { wanted }
+import ./ripening { Program }
 import ./schedule { Room }
 
 // Plans on day 0, with empty rooms of these sizes and plenty of fruit, at 10 boxes a pallet.
