@@ -44,17 +44,8 @@ pub fn assign(demands: [Demand], supplies: [Supply]) -> List<Assignment> {
 }
 
 fn search(demands: [Demand], supplies: [Supply]) -> List<Assignment> {
-  courses = supplies.map(supply => supply.course)
-  (matched, grants) = match_up(demands, courses, supplies.map(supply => Int(supply.boxes)))
-  var assignments = List<Assignment>()
-  for group, granted in grants { assignments.append(deal(matched.shares_of(group), granted)) }
-  assignments
-}
-
-// Each stock has a course and a count of boxes. This also returns each group's grants.
-fn match_up(demands: [Demand], courses: [Course], boxes: [Int]) -> (Matching, List<List<Grant>>) {
-  spoils_on = courses.map(course => course.unsellable_on())
-  ripest_first = positions(courses.size).sorted_by(at => spoils_on[at])
+  spoils_on = supplies.map(supply => supply.course.unsellable_on())
+  ripest_first = positions(supplies.size).sorted_by(at => spoils_on[at])
   in_turn = positions(demands.size).sorted_by(at => demands[at].window.day)
 
   // Demands with the same window accept the same fruit, so they're matched as one group.
@@ -62,17 +53,19 @@ fn match_up(demands: [Demand], courses: [Course], boxes: [Int]) -> (Matching, Li
   for demand in demands {
     if groups.has(demand.window) { continue }
     groups[demand.window] = choices.size
-    choices.push(ripest_first.filter(at => demand.window.accepts(courses[at])))
+    choices.push(ripest_first.filter(at => demand.window.accepts(supplies[at].course)))
   }
 
   var grants = List.filled(choices.size, List<Grant>())
-  var matched = Matching.new(choices, boxes)
+  var matched = Matching.new(choices, supplies.map(supply => Int(supply.boxes)))
   for at in in_turn {
     group = groups.get(demands[at].window) else panic("every window has a group")
     grants[group].push(Grant { demand: at, boxes: matched.request(group, demands[at].boxes) })
   }
 
-  (matched, grants)
+  var assignments = List<Assignment>()
+  for group, granted in grants { assignments.append(deal(matched.shares_of(group), granted)) }
+  assignments
 }
 
 pub fn positions(count: Size) -> List<Size> { List.filled_by(count, at => at) }
