@@ -2,8 +2,8 @@ import keys
 import tasks
 import server/scenarios
 import ./scenes {
-  add_lot, add_room, admin, check_color, check_color_on, refusal_of, load_room, order_for,
-  pass_days, short_of, start_batch, with_server,
+  add_loaded_room, add_started_room, admin, check_color, check_color_on, order_for, pass_days,
+  refusal_of, short_of, with_server,
 }
 
 with scenarios, Keys, keys.KeyChecks = scenes.fake_keys()
@@ -12,7 +12,7 @@ fn color_of(batch: Int) -> Text { admin().get("/batches/{batch}").json_at("color
 
 test "a check moves the projection, ahead or behind" {
   with_server(() => {
-    batch = start_batch("A", pallets: 2, days: 6, target_color: 4)
+    batch = add_started_room("A", pallets: 2, days: 6, target_color: 4).batch
     pass_days(2)
     expect color_of(batch) == "2.0"
     expect admin().get("/batches").text_at("items.0.unsellable_on") == "2027-03-15"
@@ -29,7 +29,7 @@ test "a check moves the projection, ahead or behind" {
 
 test "a check can't be greener than an earlier one, unless that's withdrawn" {
   with_server(() => {
-    batch = start_batch("A", pallets: 2, days: 6, target_color: 4)
+    batch = add_started_room("A", pallets: 2, days: 6, target_color: 4).batch
     _ = check_color(batch, "2")
     typo = check_color(batch, "7").int_at("id")
     expect check_color(batch, "4").text_at("code") == "greener_than_before"
@@ -45,7 +45,7 @@ test "a check can't be greener than an earlier one, unless that's withdrawn" {
 
 test "of checks that race each other, the ripest stands" {
   with_server(() => {
-    batch = start_batch("A", pallets: 2, days: 6, target_color: 4)
+    batch = add_started_room("A", pallets: 2, days: 6, target_color: 4).batch
     statuses = tasks.map_index(4, i => check_color(batch, "{5 - i}").status())
     expect statuses.all(status => status is 201 | 409) and color_of(batch) == "5.0"
   })
@@ -53,7 +53,7 @@ test "of checks that race each other, the ripest stands" {
 
 test "a batch is green until it's started, and can't be checked or thrown away" {
   with_server(() => {
-    batch = load_room(add_room("A", 2), add_lot(2), 2).int_at("batch_id")
+    batch = add_loaded_room("A", pallets: 2).batch
     pass_days(3)
     expect color_of(batch) == "1.0"
     expect check_color(batch, "2").text_at("code") == "not_started"
@@ -63,7 +63,7 @@ test "a batch is green until it's started, and can't be checked or thrown away" 
 
 test "only the boxes that are left can be thrown away" {
   with_server(() => {
-    path = "/batches/{start_batch("A", pallets: 2, days: 6, target_color: 4)}/discard"
+    path = "/batches/{add_started_room("A", pallets: 2, days: 6, target_color: 4).batch}/discard"
     expect admin().post(path, `{"boxes":60}`).int_at("boxes_left") == 40
     expect admin().post(path, `{"boxes":41}`).text_at("code") == "too_few_boxes"
     expect refusal_of(["update batch set boxes_left = -1"]) == "batch_check"
@@ -74,8 +74,8 @@ test "only the boxes that are left can be thrown away" {
 
 test "fruit that runs ahead moves to an earlier order, and the check says so" {
   with_server(() => {
-    fast = start_batch("A", pallets: 2, days: 4, target_color: 3)
-    steady = start_batch("B", pallets: 2, days: 4, target_color: 3)
+    fast = add_started_room("A", pallets: 2, days: 4, target_color: 3).batch
+    steady = add_started_room("B", pallets: 2, days: 4, target_color: 3).batch
     saturday = order_for(6, 5, 5, boxes: 80).int_at("id")
     monday = order_for(8, 4, 4, boxes: 100).int_at("id")
     expect short_of(saturday) == 80 and admin().get("/batches").int_at("items.0.assigned") == 100
@@ -93,7 +93,7 @@ test "fruit that runs ahead moves to an earlier order, and the check says so" {
 
 test "a check that's sent again isn't blamed for what a later check reassigned" {
   with_server(() => {
-    batch = start_batch("A", pallets: 2, days: 6, target_color: 4)
+    batch = add_started_room("A", pallets: 2, days: 6, target_color: 4).batch
     _ = order_for(7, 4, 4, boxes: 100)
     (client, path) = (admin().with_header("idempotency-key", "k"), "/batches/{batch}/checks")
     expect client.post(path, `{"color":1}`).json_at("reassigned") == "[]"
@@ -109,7 +109,7 @@ test "a check that's sent again isn't blamed for what a later check reassigned" 
 
 test "boxes that are thrown away are no longer assigned" {
   with_server(() => {
-    batch = start_batch("A", pallets: 2, days: 4, target_color: 4)
+    batch = add_started_room("A", pallets: 2, days: 4, target_color: 4).batch
     order = order_for(5, 4, 4, boxes: 100).int_at("id")
     _ = admin().post("/batches/{batch}/discard", `{"boxes":30}`)
     expect short_of(order) == 30 and admin().get("/batches/{batch}").int_at("assigned") == 70
@@ -118,7 +118,7 @@ test "boxes that are thrown away are no longer assigned" {
 
 test "fruit that's ripe early can be assigned once its room is unloaded" {
   with_server(() => {
-    batch = start_batch("A", pallets: 2, days: 8, target_color: 4)
+    batch = add_started_room("A", pallets: 2, days: 8, target_color: 4).batch
     order = order_for(6, 4, 4, boxes: 100).int_at("id")
     pass_days(4)
     expect check_color(batch, "4").status() == 201 and short_of(order) == 100
@@ -127,15 +127,6 @@ test "fruit that's ripe early can be assigned once its room is unloaded" {
 }
 
 // ## Checks that are entered late
-
-// Batch 1 has 20 pallets of 48, and is started on March 1 for six days to color 4.
-fn with_started_batch(scene: fn()) {
-  with_server(() => {
-    _ = load_room(add_room("A", 20), add_lot(20, boxes_per_pallet: 48), 20)
-    expect scenes.start_room(1, 6, 4).status() == 200
-    scene()
-  })
-}
 
 // The color that's projected for that day of March, as an order for any color shows it.
 fn color_on(march: Int) -> Text {
@@ -146,7 +137,8 @@ fn color_on(march: Int) -> Text {
 }
 
 test "a late check counts from its own day, and can be withdrawn" {
-  with_started_batch(() => {
+  with_server(() => {
+    add_started_room("A", pallets: 20, days: 6, target_color: 4)
     at_four = order_for(7, 4, 4, boxes: 100).int_at("id")
     at_five = order_for(7, 5, 5, boxes: 100).int_at("id")
     pass_days(4)
@@ -165,7 +157,8 @@ test "a late check counts from its own day, and can be withdrawn" {
 }
 
 test "a weekend's checks are entered one after the other" {
-  with_started_batch(() => {
+  with_server(() => {
+    add_started_room("A", pallets: 20, days: 6, target_color: 4)
     pass_days(4)
     expect check_color_on(march: 3, batch: 1, "2.2").status() == 201 and color_of(1) == "3.2"
     expect check_color_on(march: 4, batch: 1, "2.4").status() == 201 and color_of(1) == "2.9"
@@ -174,7 +167,8 @@ test "a weekend's checks are entered one after the other" {
 }
 
 test "a late check goes on at the paces that the room has had since" {
-  with_started_batch(() => {
+  with_server(() => {
+    add_started_room("A", pallets: 20, days: 6, target_color: 4)
     pass_days(3)
     expect scenes.set_pace(1, "0.2").status() == 200
     pass_days(2)
@@ -184,7 +178,8 @@ test "a late check goes on at the paces that the room has had since" {
 }
 
 test "a late check of an unloaded batch decides where it may be delivered" {
-  with_started_batch(() => {
+  with_server(() => {
+    add_started_room("A", pallets: 20, days: 6, target_color: 4)
     pass_days(6)
     expect scenes.unload_room(1).status() == 200
     pass_days(1)
@@ -201,7 +196,8 @@ test "a late check of an unloaded batch decides where it may be delivered" {
 }
 
 test "a check's day has to be a date from the room's start up to today" {
-  with_started_batch(() => {
+  with_server(() => {
+    add_started_room("A", pallets: 20, days: 6, target_color: 4)
     pass_days(2)
     path = "/batches/1/checks"
     for day in [`"2027-03-04"`, `"9999-12-31"`, `"Saturday"`, `"2027-02-30"`, `""`, "3", "null"] {
@@ -220,7 +216,8 @@ test "a check's day has to be a date from the room's start up to today" {
 
 test "a check with no day is today's" {
   body = each(`{"color":3.2}`, `{"color":3.2,"checked_on":"2027-03-05"}`)
-  with_started_batch(() => {
+  with_server(() => {
+    add_started_room("A", pallets: 20, days: 6, target_color: 4)
     pass_days(4)
     expect admin().post("/batches/1/checks", body).status() == 201
     expect color_of(1) == "3.2" and color_on(march: 7) == "4.2"
@@ -230,7 +227,8 @@ test "a check with no day is today's" {
 
 test "a check for a day before another moves nothing, until that one is withdrawn" {
   (color, color_today) = each(("3.0", "4.0"), ("3.2", "4.2"))
-  with_started_batch(() => {
+  with_server(() => {
+    add_started_room("A", pallets: 20, days: 6, target_color: 4)
     order = order_for(7, 4, 4, boxes: 100).int_at("id")
     pass_days(4)
     todays = check_color(1, "3.2").int_at("id")
@@ -244,7 +242,8 @@ test "a check for a day before another moves nothing, until that one is withdraw
 }
 
 test "a late check has to lie between the checks on either side of its day" {
-  with_started_batch(() => {
+  with_server(() => {
+    add_started_room("A", pallets: 20, days: 6, target_color: 4)
     pass_days(4)
     _ = [check_color_on(march: 2, batch: 1, "2.0"), check_color(1, "3.2")]
     for color in ["1.9", "3.3"] {
@@ -257,7 +256,8 @@ test "a late check has to lie between the checks on either side of its day" {
 }
 
 test "of late checks that race and contradict each other, just one is saved" {
-  with_started_batch(() => {
+  with_server(() => {
+    add_started_room("A", pallets: 20, days: 6, target_color: 4)
     pass_days(4)
     statuses = tasks.map_index(3, i => check_color_on(march: 2 + i, batch: 1, "{4 - i}").status())
     expect statuses.sorted() == [201, 409, 409]
@@ -277,7 +277,7 @@ test "a late check gives the same colors as one that was entered on its day" (
   unloaded_after: Age,
 ) {
   with_server(() => {
-    scenes.start_full_room()
+    add_started_room("A", pallets: 20, days: 6, target_color: 4, batches: 2)
     for day in 0..=seen + delay + 3 {
       if day == seen { expect check_color(1, color.text()).status() == 201 }
       if day == change.day { _ = scenes.set_pace(1, change.pace.text(), change.days) }

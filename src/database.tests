@@ -5,8 +5,8 @@ import server/scenarios
 import server/test_db
 import ./main
 import ./scenes {
-  add_lot, add_room, admin, load_room, order_for, pass_days, refusal_of, start_batch, start_room,
-  unload_room, with_server,
+  add_loaded_room, add_lot, add_room, add_started_room, admin, order_for, pass_days, refusal_of,
+  start_room, unload_room, with_server,
 }
 
 with scenarios, Keys, keys.KeyChecks = scenes.fake_keys()
@@ -14,7 +14,7 @@ with scenarios, Keys, keys.KeyChecks = scenes.fake_keys()
 // Batch 1 has 100 boxes, which are at color 4 in their sealed room. Order 1 wants 400 today.
 fn with_ripe_batch(scene: fn()) {
   with_server(() => {
-    _ = start_batch("A", pallets: 2, days: 4, target_color: 4)
+    add_started_room("A", pallets: 2, days: 4, target_color: 4)
     _ = order_for(5, 4, 4, boxes: 400)
     pass_days(4)
     scene()
@@ -118,7 +118,7 @@ test "a delivery closes its order, and then neither can change" {
 // Lot 1 had 10 pallets. Two are waiting in room 1 as batch 1, and three were discarded.
 fn with_loaded_room(scene: fn()) {
   with_server(() => {
-    _ = load_room(add_room("A", 4), add_lot(pallets: 10), 2)
+    add_loaded_room("A", pallets: 2, capacity: 4, lot: add_lot(pallets: 10))
     expect admin().post("/lots/1/discard", `{"pallets":3}`).int_at("pallets_left") == 5
     scene()
   })

@@ -2,7 +2,7 @@ import keys
 import tasks
 import server/scenarios { Reply }
 import ./scenes {
-  admin, refusal_of, order_for, pass_days, short_of, start_batch, unload_room, with_server,
+  add_started_room, admin, order_for, pass_days, refusal_of, short_of, unload_room, with_server,
 }
 
 with scenarios, Keys, keys.KeyChecks = scenes.fake_keys()
@@ -16,7 +16,7 @@ fn boxes_left(batch: Int) -> Int { admin().get("/batches/{batch}").int_at("boxes
 
 test "a delivery takes unloaded fruit on the day, and closes the order even if it's short" {
   with_server(() => {
-    batch = start_batch("A", pallets: 2, days: 4, target_color: 4)
+    batch = add_started_room("A", pallets: 2, days: 4, target_color: 4).batch
     order = order_for(5, 4, 4, boxes: 80).int_at("id")
     expect send(order, [(batch, 80)]).text_at("code") == "not_due"
     pass_days(4)
@@ -38,8 +38,8 @@ test "a delivery takes unloaded fruit on the day, and closes the order even if i
 
 test "a delivery with one bad pick takes nothing" {
   with_server(() => {
-    right = start_batch("A", pallets: 2, days: 4, target_color: 4)
-    too_green = start_batch("B", pallets: 2, days: 4, target_color: 3)
+    right = add_started_room("A", pallets: 2, days: 4, target_color: 4).batch
+    too_green = add_started_room("B", pallets: 2, days: 4, target_color: 3).batch
     order = order_for(5, 4, 4, boxes: 150).int_at("id")
     pass_days(4)
     for room in [1, 2] { _ = unload_room(room) }
@@ -60,8 +60,7 @@ test "a delivery with one bad pick takes nothing" {
 test "a delivery may take another order's fruit, and a canceled order lacks nothing" {
   with_server(() => {
     lot = scenes.add_lot(pallets: 2, boxes_per_pallet: 48)
-    batch = scenes.load_room(scenes.add_room("A", 2), lot, 2).int_at("batch_id")
-    expect scenes.start_room(1, 4, 4).status() == 200
+    batch = add_started_room("A", pallets: 2, days: 4, target_color: 4, lot: lot).batch
     first = order_for(5, 4, 4, boxes: 96).int_at("id")
     second = order_for(5, 4, 4, boxes: 60).int_at("id")
     pass_days(4)
@@ -79,7 +78,7 @@ test "a delivery may take another order's fruit, and a canceled order lacks noth
 
 test "deliveries that race each other can't send the same boxes, or fill an order twice" {
   with_server(() => {
-    batch = start_batch("A", pallets: 2, days: 4, target_color: 4)
+    batch = add_started_room("A", pallets: 2, days: 4, target_color: 4).batch
     ids = [60, 60, 20].map(boxes => order_for(5, 4, 4, boxes).int_at("id"))
     pass_days(4)
     _ = unload_room(1)
@@ -92,7 +91,7 @@ test "deliveries that race each other can't send the same boxes, or fill an orde
 
 test "a delivery and a discard that race each other can't take the same boxes" {
   with_server(() => {
-    batch = start_batch("A", pallets: 2, days: 4, target_color: 4)
+    batch = add_started_room("A", pallets: 2, days: 4, target_color: 4).batch
     order = order_for(5, 4, 4, boxes: 60).int_at("id")
     pass_days(4)
     _ = unload_room(1)

@@ -1,7 +1,7 @@
 import keys
 import tasks
 import server/scenarios
-import ./scenes { admin, order_body, order_for, pass_days, short_of, start_batch, with_server }
+import ./scenes { add_started_room, admin, order_body, order_for, pass_days, short_of, with_server }
 
 with scenarios, Keys, keys.KeyChecks = scenes.fake_keys()
 
@@ -10,8 +10,8 @@ test "an order gets the fruit that will be its color on its day" {
     thursday = order_for(march: 11, min_color: 4, max_color: 5, boxes: 120)
     expect thursday.status() == 201 and thursday.int_at("short") == 120
 
-    _ = start_batch("overripe by then", pallets: 2, days: 4, target_color: 5)
-    _ = start_batch("right", pallets: 2, days: 8, target_color: 4)
+    add_started_room("overripe by then", pallets: 2, days: 4, target_color: 5)
+    add_started_room("right", pallets: 2, days: 8, target_color: 4)
     shown = admin().get("/orders/{thursday.int_at("id")}")
     expect shown.json_at("fruit") == `[{"batch_id":2,"boxes":100,"color":5.0}]`
     expect shown.int_at("short") == 20 and shown.text_at("customer") == "Corner Market"
@@ -20,7 +20,7 @@ test "an order gets the fruit that will be its color on its day" {
 
 test "changing or canceling an order frees its fruit for another" {
   with_server(() => {
-    _ = start_batch("A", pallets: 2, days: 4, target_color: 4)
+    add_started_room("A", pallets: 2, days: 4, target_color: 4)
     first = order_for(5, 4, 4, boxes: 100).int_at("id")
     second = order_for(6, 4, 4, boxes: 100).int_at("id")
     expect short_of(second) == 100
@@ -38,7 +38,7 @@ test "changing or canceling an order frees its fruit for another" {
 
 test "a late order keeps its fruit only while that's still the right color" {
   with_server(() => {
-    _ = start_batch("A", pallets: 2, days: 4, target_color: 4)
+    add_started_room("A", pallets: 2, days: 4, target_color: 4)
     order = order_for(5, 4, 4, boxes: 100).int_at("id")
     pass_days(5)
     expect short_of(order) == 0
@@ -64,7 +64,7 @@ test "an order needs a day that hasn't passed, and a range of ripe colors" {
 
 test "orders that are entered at once don't get the same boxes" {
   with_server(() => {
-    _ = start_batch("A", pallets: 2, days: 4, target_color: 4)
+    add_started_room("A", pallets: 2, days: 4, target_color: 4)
     ids = tasks.map_index(4, _ => order_for(5, 4, 4, boxes: 40).int_at("id"))
     expect ids.sorted().map(id => short_of(id)) == [0, 0, 20, 40]
   })

@@ -1,13 +1,13 @@
 import keys
 import server/scenarios
-import ./scenes { add_lot, add_room, admin, load_room, order_for, start_batch, with_server }
+import ./scenes { add_loaded_room, add_lot, add_started_room, admin, order_for, with_server }
 
 with scenarios, Keys, keys.KeyChecks = scenes.fake_keys()
 
 test "the projection follows each box until it's delivered" {
   with_server(() => {
-    _ = start_batch("A", pallets: 2, days: 4, target_color: 5)
-    _ = load_room(add_room("B", 5), add_lot(pallets: 3), 1)
+    add_started_room("A", pallets: 2, days: 4, target_color: 5)
+    add_loaded_room("B", pallets: 1, capacity: 5, lot: add_lot(pallets: 3))
     _ = order_for(6, 5, 5, boxes: 70)
 
     shown = admin().get("/projection")

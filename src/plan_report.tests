@@ -1,8 +1,8 @@
 import keys
 import server/scenarios
 import ./scenes {
-  add_lot, add_room, admin, check_color, load_room, order_for, pass_days, short_of, start_batch,
-  start_full_room, unload_room, with_server,
+  add_loaded_room, add_lot, add_room, add_started_room, admin, check_color, load_room, order_for,
+  pass_days, short_of, unload_room, with_server,
 }
 
 with scenarios, Keys, keys.KeyChecks = scenes.fake_keys()
@@ -63,7 +63,7 @@ fn deliver_as_assigned(order: Int) {
 
 test "a busy room is proposed from the day that its program ends" {
   with_server(() => {
-    _ = start_batch("A", pallets: 2, days: 5, target_color: 5)
+    add_started_room("A", pallets: 2, days: 5, target_color: 5)
     lot = add_lot(pallets: 5)
     _ = order_for(9, 3, 3, boxes: 40)
     later = order_for(10, 3, 3, boxes: 40).int_at("id")
@@ -82,7 +82,7 @@ test "a busy room is proposed from the day that its program ends" {
 
 test "a proposal for one order frees its fruit for another, which no run could reach in time" {
   with_server(() => {
-    _ = start_batch("A", pallets: 2, days: 5, target_color: 5)
+    add_started_room("A", pallets: 2, days: 5, target_color: 5)
     _ = [add_room("B", 2), add_lot(pallets: 2)]
     pass_days(2)
     any_color = order_for(9, 4, 7, boxes: 100).int_at("id")
@@ -100,9 +100,9 @@ test "a proposal for one order frees its fruit for another, which no run could r
 
 test "a room isn't proposed if another proposal's spare boxes would do its job" {
   with_server(() => {
-    _ = start_batch("A", pallets: 8, days: 5, target_color: 5)
-    lot = add_lot(pallets: 20)
-    _ = [load_room(add_room("B", 10), lot, 10).status(), add_room("C", 10)]
+    add_started_room("A", pallets: 8, days: 5, target_color: 5)
+    add_loaded_room("B", pallets: 10, lot: add_lot(pallets: 20))
+    _ = add_room("C", 10)
     pass_days(2)
 
     // B has to be started for the first. Its other boxes suit the second, which frees A's for the
@@ -121,7 +121,7 @@ test "a room isn't proposed if another proposal's spare boxes would do its job" 
 
 test "a room that's already loaded is only topped up to its capacity" {
   with_server(() => {
-    _ = load_room(add_room("A", 4), add_lot(pallets: 9), 3)
+    add_loaded_room("A", pallets: 3, capacity: 4, lot: add_lot(pallets: 9))
     _ = order_for(5, 4, 4, boxes: 400)
     proposal = current_plan().proposals[0]
     expect proposal.loads == [rooms.Load { lot_id: 1, pallets: 1 }] and proposal.boxes == 200
@@ -162,7 +162,7 @@ fn risks(days: Int) -> List<Text> {
 
 test "fruit that nobody takes is at risk, and sooner if it runs ahead" {
   with_server(() => {
-    batch = start_batch("A", pallets: 2, days: 4, target_color: 4)
+    batch = add_started_room("A", pallets: 2, days: 4, target_color: 4).batch
     _ = order_for(5, 4, 7, boxes: 70)
     expect risks(days: 12) == [] and risks(days: 13) == ["30 of lot 1 overripe on 2027-03-13"]
 
@@ -174,7 +174,7 @@ test "fruit that nobody takes is at risk, and sooner if it runs ahead" {
 
 test "green fruit is at risk unless a proposal starts it in time" {
   with_server(() => {
-    _ = load_room(add_room("A", 2), add_lot(pallets: 3, green_days: 2), 1)
+    add_loaded_room("A", pallets: 1, capacity: 2, lot: add_lot(pallets: 3, green_days: 2))
     expect risks(days: 14)
       == ["100 of lot 1 green_too_long on 2027-03-04", "50 of lot 1 green_too_long on 2027-03-04"]
 
@@ -186,7 +186,7 @@ test "green fruit is at risk unless a proposal starts it in time" {
 
 test "fruit that a proposal would ripen for no order is at risk" {
   with_server(() => {
-    _ = load_room(add_room("A", 4), add_lot(pallets: 3), 3)
+    add_loaded_room("A", pallets: 3, capacity: 4, lot: add_lot(pallets: 3))
     _ = [add_room("B", 4), add_lot(pallets: 4)]
     order = order_for(5, 4, 4, boxes: 10).int_at("id")
     expect risks(days: 12) == [] and risks(days: 13) == ["140 of lot 1 overripe on 2027-03-13"]
@@ -214,7 +214,8 @@ fn Report.gap_sizes(self) -> List<(Int, Int)> {
 // Order 1 wants all of room 1 at 4 on day 6. It's day 3, and the fruit has been found behind.
 fn with_fruit_behind(scene: fn()) {
   with_server(() => {
-    start_full_room()
+    _ = add_lot(pallets: 20, boxes_per_pallet: 48)
+    add_started_room("A", pallets: 20, days: 6, target_color: 4, batches: 2, lot: 1)
     _ = order_for(7, 4, 4, boxes: 960)
     pass_days(3)
     check_both("2.0")
@@ -268,7 +269,8 @@ test "a run replaces the fruit that a change takes from a later order, even one 
 
 test "fruit that's running ahead is cooled, and no other room is started in its place" {
   with_server(() => {
-    start_full_room(lot_pallets: 40)
+    _ = add_lot(pallets: 40, boxes_per_pallet: 48)
+    add_started_room("A", pallets: 20, days: 6, target_color: 4, batches: 2, lot: 1)
     _ = add_room("B", 20)
     _ = order_for(8, 4, 4, boxes: 960)
     pass_days(2)
@@ -281,7 +283,8 @@ test "fruit that's running ahead is cooled, and no other room is started in its 
 
 test "a program is shortened to fit in another run" {
   with_server(() => {
-    start_full_room(days: 8, lot_pallets: 40)
+    _ = add_lot(pallets: 40, boxes_per_pallet: 48)
+    add_started_room("A", pallets: 20, days: 8, target_color: 4, batches: 2, lot: 1)
     _ = [order_for(10, 4, 6, boxes: 960), order_for(10, 3, 4, boxes: 960)]
     pass_days(1)
     plan = current_plan()
@@ -299,7 +302,7 @@ test "a program is shortened to fit in another run" {
 
 test "a change leaves alone the fruit that came out of its room earlier" {
   with_server(() => {
-    _ = start_batch("A", pallets: 1, days: 4, target_color: 4)
+    add_started_room("A", pallets: 1, days: 4, target_color: 4)
     pass_days(4)
     _ = [unload_room(1), load_room(1, add_lot(pallets: 1), 1), scenes.start_room(1, 8, 2)]
     _ = [order_for(9, 6, 6, boxes: 50), order_for(9, 4, 4, boxes: 50)]
@@ -310,18 +313,6 @@ test "a change leaves alone the fruit that came out of its room earlier" {
 }
 
 // ## Whole plans, followed up to the deliveries. Pallets have 48 boxes.
-
-// Adds a room, and loads it from lot 1.
-fn add_loaded_room(name: Str, capacity: Int, pallets: Int) -> ignorable Int {
-  room = add_room(name, capacity)
-  expect load_room(room, 1, pallets).status() == 201
-  room
-}
-
-fn add_started_room(name: Str, capacity: Int, pallets: Int, days: Int, target_color: Int) {
-  room = add_loaded_room(name, capacity, pallets)
-  expect scenes.start_room(room, days, target_color).status() == 200
-}
 
 // Each order is its day, counted from 0, its colors and its boxes.
 fn enter_orders(wanted: [(Int, Int, Int, Int)]) {
@@ -358,8 +349,8 @@ fn follow(plan: Report) -> Int {
 test "a loaded room is started early if one more run would help an order" {
   with_server(() => {
     _ = add_lot(pallets: 100, boxes_per_pallet: 48)
-    add_loaded_room("A", 10, pallets: 2)
-    add_started_room("B", 20, pallets: 2, days: 4, target_color: 3)
+    add_loaded_room("A", pallets: 2, capacity: 10, lot: 1)
+    add_started_room("B", pallets: 2, days: 4, target_color: 3, capacity: 20, lot: 1)
     enter_orders([(11, 6, 6, 960), (10, 5, 5, 240), (13, 3, 4, 48), (13, 6, 7, 960), (8, 5, 5, 96)])
     expect follow(current_plan()) <= 336
   })
@@ -368,8 +359,8 @@ test "a loaded room is started early if one more run would help an order" {
 test "a loaded room is started early if that and a change would help an order" {
   with_server(() => {
     _ = add_lot(pallets: 100, boxes_per_pallet: 48)
-    add_loaded_room("A", 10, pallets: 5)
-    add_started_room("B", 10, pallets: 2, days: 5, target_color: 2)
+    add_loaded_room("A", pallets: 5, capacity: 10, lot: 1)
+    add_started_room("B", pallets: 2, days: 5, target_color: 2, capacity: 10, lot: 1)
     enter_orders([(13, 6, 6, 960), (5, 6, 6, 96)])
     expect follow(current_plan()) == 0
   })
@@ -378,8 +369,8 @@ test "a loaded room is started early if that and a change would help an order" {
 test "a loaded room isn't started for no order, and its fruit goes in its later run" {
   with_server(() => {
     _ = add_lot(pallets: 100, boxes_per_pallet: 48)
-    add_loaded_room("A", 10, pallets: 5)
-    add_started_room("B", 20, pallets: 10, days: 7, target_color: 5)
+    add_loaded_room("A", pallets: 5, capacity: 10, lot: 1)
+    add_started_room("B", pallets: 10, days: 7, target_color: 5, capacity: 20, lot: 1)
     enter_orders([(8, 2, 2, 48), (7, 3, 4, 96), (9, 3, 3, 720)])
     plan = current_plan()
     expect plan.proposals.filter(each => each.room_id == 1).map(each => each.pallets()) == [0]
@@ -390,8 +381,8 @@ test "a loaded room isn't started for no order, and its fruit goes in its later 
 test "a loaded room isn't started where a change would do" {
   with_server(() => {
     _ = add_lot(pallets: 60, boxes_per_pallet: 48)
-    add_started_room("A", 20, pallets: 20, days: 8, target_color: 5)
-    add_loaded_room("B", 20, pallets: 20)
+    add_started_room("A", pallets: 20, days: 8, target_color: 5, capacity: 20, lot: 1)
+    add_loaded_room("B", pallets: 20, capacity: 20, lot: 1)
     enter_orders([(4, 4, 4, 960), (13, 3, 3, 960)])
     plan = current_plan(days: 21)
     expect plan.pace_changes == [Change { room_id: 1, pace: 0.8, days: 4 }]
@@ -403,8 +394,8 @@ test "a loaded room isn't started where a change would do" {
 test "a partly loaded room isn't started where a change would do" {
   with_server(() => {
     _ = add_lot(pallets: 100, boxes_per_pallet: 48)
-    add_loaded_room("A", 20, pallets: 5)
-    add_started_room("B", 20, pallets: 2, days: 6, target_color: 3)
+    add_loaded_room("A", pallets: 5, capacity: 20, lot: 1)
+    add_started_room("B", pallets: 2, days: 6, target_color: 3, capacity: 20, lot: 1)
     enter_orders([(12, 3, 4, 480), (4, 4, 4, 96)])
     plan = current_plan()
     expect plan.pace_changes == [Change { room_id: 2, pace: 0.8, days: 4 }]
@@ -425,7 +416,7 @@ test "a program is shorter if that leaves time for another run, whichever order 
 test "making a plan's change doesn't leave the next plan with an idle room and an order short" {
   with_server(() => {
     _ = add_lot(pallets: 100, boxes_per_pallet: 48)
-    add_started_room("A", 20, pallets: 5, days: 8, target_color: 3)
+    add_started_room("A", pallets: 5, days: 8, target_color: 3, capacity: 20, lot: 1)
     enter_orders([(13, 3, 4, 480), (13, 6, 7, 960)])
     plan = current_plan()
     expect plan.gaps.all(gap => gap.short_after_plan == 0)
@@ -440,7 +431,7 @@ test "a run loads the fruit that's about to turn, which leaves the fresh lot for
   with_server(() => {
     _ = add_lot(pallets: 20, green_days: 1, boxes_per_pallet: 48)
     _ = add_lot(pallets: 10, green_days: 21, boxes_per_pallet: 48)
-    add_started_room("A", 10, pallets: 10, days: 5, target_color: 3)
+    add_started_room("A", pallets: 10, days: 5, target_color: 3, capacity: 10, lot: 1)
     _ = [add_room("B", 10), add_room("C", 10)]
     enter_orders([(4, 5, 5, 720), (11, 2, 2, 240), (4, 4, 5, 240)])
     plan = current_plan()
@@ -454,7 +445,7 @@ test "a run loads the fruit that's about to turn, which leaves the fresh lot for
 test "a program isn't hurried if its room is free for six days" {
   with_server(() => {
     _ = add_lot(pallets: 100, boxes_per_pallet: 48)
-    add_started_room("A", 10, pallets: 5, days: 7, target_color: 5)
+    add_started_room("A", pallets: 5, days: 7, target_color: 5, capacity: 10, lot: 1)
     _ = add_room("B", 20)
     enter_orders([(5, 5, 5, 240), (9, 5, 5, 480)])
     plan = current_plan()
@@ -468,7 +459,7 @@ test "a program isn't hurried if its room is free for six days" {
 test "a program doesn't start in the past, though its room has been free for days" {
   with_server(() => {
     _ = add_lot(pallets: 100, boxes_per_pallet: 48)
-    add_started_room("A", 10, pallets: 1, days: 4, target_color: 5)
+    add_started_room("A", pallets: 1, days: 4, target_color: 5, capacity: 10, lot: 1)
     pass_days(7)
     enter_orders([(11, 3, 3, 48)])
     expect current_plan().proposals.map(each => (each.start_on.day, each.program.days)) == [(8, 4)]
@@ -486,7 +477,7 @@ test "a room whose waiting fruit would turn too soon isn't used until someone un
   with_server(() => {
     fresh = add_lot(pallets: 100, boxes_per_pallet: 48)
     turning = add_lot(pallets: 1, green_days: 0, boxes_per_pallet: 48)
-    expect load_room(add_room("A", 10), turning, 1).status() == 201
+    add_loaded_room("A", pallets: 1, capacity: 10, lot: turning)
     _ = order_for(14, 2, 2, boxes: 480)
     expect current_plan().proposals == [] and current_plan().gap_sizes() == [(480, 480)]
     expect risks(days: 14) == ["48 of lot 2 green_too_long on 2027-03-02"]
@@ -502,7 +493,7 @@ test "a room whose waiting fruit would turn too soon isn't used until someone un
 test "a room whose boxes are all discarded is busy until someone unloads it" {
   with_server(() => {
     _ = add_lot(pallets: 100, boxes_per_pallet: 48)
-    add_started_room("A", 10, pallets: 5, days: 8, target_color: 4)
+    add_started_room("A", pallets: 5, days: 8, target_color: 4, capacity: 10, lot: 1)
     _ = order_for(6, 4, 4, boxes: 480)
     pass_days(1)
     expect admin().post("/batches/1/discard", `{"boxes":240}`).status() == 200

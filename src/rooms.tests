@@ -3,7 +3,7 @@ import keys
 import tasks
 import server/scenarios
 import ./scenes {
-  add_lot, admin, set_pace, check_color, start_full_room, refusal_of, load_room, pass_days,
+  add_lot, add_started_room, admin, check_color, load_room, pass_days, refusal_of, set_pace,
   short_of, start_room, unload_room, with_server,
 }
 
@@ -58,10 +58,9 @@ test "pallets that were never started go back to their lot" {
 // due in six days.
 fn with_mistaken_start(scene: fn()) {
   with_server(() => {
-    (room, lot) = (scenes.add_room("A", 24), add_lot(pallets: 20, boxes_per_pallet: 48))
+    lot = add_lot(pallets: 20, boxes_per_pallet: 48)
+    add_started_room("A", pallets: 20, days: 8, target_color: 2, batches: 2, capacity: 24, lot)
     _ = scenes.order_for(7, 4, 4, boxes: 900)
-    for _ in 0..2 { expect load_room(room, lot, 10).status() == 201 }
-    expect start_room(room, 8, 2).status() == 200
     scene()
   })
 }
@@ -135,10 +134,8 @@ test "fruit that has been in a started room overnight goes on ripening" {
 
 test "a start that's taken back returns each lot's pallets, whatever the room held before" {
   with_server(() => {
-    _ = [
-      check_color(scenes.start_batch("A", pallets: 5, days: 4, target_color: 4), "2"),
-      unload_room(1),
-    ]
+    add_started_room("A", pallets: 5, days: 4, target_color: 4)
+    _ = [check_color(1, "2"), unload_room(1)]
     for pallets in [2, 3] { _ = load_room(1, add_lot(pallets: 4 + pallets), pallets) }
     _ = [start_room(1, 4, 4), unload_room(1)]
 
@@ -248,7 +245,7 @@ fn projected_stages(days: Int) -> List<Int> {
 
 test "a room is cooled and kept longer, and its fruit and orders follow" {
   with_server(() => {
-    start_full_room()
+    add_started_room("A", pallets: 20, days: 6, target_color: 4, batches: 2)
     expect scenes.order_for(8, 3, 4, boxes: 100).json_at("fruit.0.color") == "4.5"
     pass_days(2)
     changed = set_pace(1, "0.3", days: 8)
@@ -275,7 +272,7 @@ test "a room is cooled and kept longer, and its fruit and orders follow" {
 
 test "a day's last change stands, and a check shifts its batch without changing the pace" {
   with_server(() => {
-    start_full_room(days: 7)
+    add_started_room("A", pallets: 20, days: 7, target_color: 4, batches: 2)
     pass_days(3)
     check = check_color(2, "3.0").int_at("id")
     for pace in ["0.9", "0.2"] { expect set_pace(1, pace).json_at("pace") == pace }
@@ -298,7 +295,7 @@ test "a day's last change stands, and a check shifts its batch without changing 
 
 test "a change without days keeps the end that the last one set" {
   with_server(() => {
-    start_full_room()
+    add_started_room("A", pallets: 20, days: 6, target_color: 4, batches: 2)
     expect set_pace(1, "0.3", days: 8).int_at("days") == 8
     pass_days(each(0, 7))
     expect set_pace(1, "0.4").int_at("days") == 8
@@ -317,7 +314,7 @@ fn expect_refused(room: Int, pace: Str, days: Int?, status: Int, code: Str? = no
 
 test "a change is refused if its values are bad, or its room isn't ripening" {
   with_server(() => {
-    start_full_room()
+    add_started_room("A", pallets: 20, days: 6, target_color: 4, batches: 2)
     _ = [scenes.add_room("Empty", 1), scenes.add_room("Loading", 1)]
     _ = load_room(3, add_lot(pallets: 1), 1)
     pass_days(4)
@@ -340,7 +337,7 @@ test "a change is refused if its values are bad, or its room isn't ripening" {
 
 test "a change goes with a start that's taken back, and unloading still ends a program" {
   with_server(() => {
-    start_full_room()
+    add_started_room("A", pallets: 20, days: 6, target_color: 4, batches: 2)
     expect set_pace(1, "1.0").status() == 200
     expect unload_room(1).status() == 200 and pallets_in_stock() == 20
 
@@ -359,7 +356,7 @@ test "a change goes with a start that's taken back, and unloading still ends a p
 
 test "of changes that race each other, one stands whole" {
   with_server(() => {
-    start_full_room()
+    add_started_room("A", pallets: 20, days: 6, target_color: 4, batches: 2)
     statuses = tasks.map_index(3, i => set_pace(1, "0.{4 + i}", days: 4 + i).status())
     expect statuses == [200, 200, 200]
     expect admin().get("/rooms").json_at("items.0.pace") == "0.{first_room("days")}"
@@ -368,7 +365,7 @@ test "of changes that race each other, one stands whole" {
 
 test "a change that races the unloading either comes first, or is refused" {
   with_server(() => {
-    start_full_room()
+    add_started_room("A", pallets: 20, days: 6, target_color: 4, batches: 2)
     days = each(0, 2)
     pass_days(days)
     (changed, unloaded) = simulate(only: [], () => {

@@ -64,11 +64,38 @@ pub fn set_pace(room: Int, pace: Str, days: Int? = none) -> Reply {
   admin().post("/rooms/{room}/pace", "\{\"pace\":{pace}{length}}")
 }
 
-// Starts a new room of 20 today, to color 4, with two batches of 10 pallets of 48 from a new lot.
-pub fn start_full_room(days: Int = 6, lot_pallets: Int = 20) {
-  (room, lot) = (add_room("A", 20), add_lot(lot_pallets, boxes_per_pallet: 48))
-  for _ in 0..2 { expect load_room(room, lot, 10).status() == 201 }
-  expect start_room(room, days, 4).status() == 200
+// The ids of a room and of the first batch in it.
+pub data Loaded { room: Int, batch: Int }
+
+// Adds a room, and loads the pallets in equal batches. Unless they're given, the room is just large
+// enough, and the lot is a new one of just those pallets.
+pub fn add_loaded_room(
+  name: Str,
+  pallets: Int,
+  batches: Size = 1,
+  capacity: Int? = none,
+  lot: Int? = none,
+) -> ignorable Loaded {
+  room = add_room(name, capacity else pallets)
+  source = lot else add_lot(pallets)
+  replies = List.filled_by(batches, _ => load_room(room, source, pallets / batches))
+  expect replies.all(reply => reply.status() == 201)
+  Loaded { room, batch: replies[0].int_at("batch_id") }
+}
+
+// Does the same, and starts the room today.
+pub fn add_started_room(
+  name: Str,
+  pallets: Int,
+  days: Int,
+  target_color: Int,
+  batches: Size = 1,
+  capacity: Int? = none,
+  lot: Int? = none,
+) -> ignorable Loaded {
+  loaded = add_loaded_room(name, pallets, batches, capacity, lot)
+  expect start_room(loaded.room, days, target_color).status() == 200
+  loaded
 }
 
 pub fn unload_room(room: Int) -> Reply { admin().post("/rooms/{room}/unload", "") }
@@ -91,14 +118,6 @@ pub fn refusal_of(statements: [Sql]) -> Text? {
   }
 
   none
-}
-
-// Starts a new room today, with 50 boxes on each pallet, and returns the batch's id.
-pub fn start_batch(room_name: Str, pallets: Int, days: Int, target_color: Int) -> Int {
-  room = add_room(room_name, pallets)
-  batch = load_room(room, add_lot(pallets), pallets).int_at("batch_id")
-  expect start_room(room, days, target_color).status() == 200
-  batch
 }
 
 pub fn check_color(batch: Int, color: Str) -> Reply {
