@@ -2,7 +2,7 @@ import keys
 import tasks
 import server/scenarios
 import ./scenes {
-  add_loaded_room, add_started_room, admin, check_color, check_color_on, order_for, pass_days,
+  add_loaded_room, add_order, add_started_room, admin, check_color, check_color_on, pass_days,
   refusal_of, short_of, with_server,
 }
 
@@ -76,8 +76,8 @@ test "fruit that runs ahead moves to an earlier order, and the check says so" {
   with_server(() => {
     fast = add_started_room("A", pallets: 2, days: 4, target_color: 3).batch
     steady = add_started_room("B", pallets: 2, days: 4, target_color: 3).batch
-    saturday = order_for(6, 5, 5, boxes: 80).int_at("id")
-    monday = order_for(8, 4, 4, boxes: 100).int_at("id")
+    saturday = add_order(march: 6, 5, 5, boxes: 80)
+    monday = add_order(march: 8, 4, 4, boxes: 100)
     expect short_of(saturday) == 80 and admin().get("/batches").int_at("items.0.assigned") == 100
 
     pass_days(2)
@@ -94,7 +94,7 @@ test "fruit that runs ahead moves to an earlier order, and the check says so" {
 test "a check that's sent again isn't blamed for what a later check reassigned" {
   with_server(() => {
     batch = add_started_room("A", pallets: 2, days: 6, target_color: 4).batch
-    _ = order_for(7, 4, 4, boxes: 100)
+    add_order(march: 7, 4, 4, boxes: 100)
     (client, path) = (admin().with_header("idempotency-key", "k"), "/batches/{batch}/checks")
     expect client.post(path, `{"color":1}`).json_at("reassigned") == "[]"
     expect check_color(batch, "3.5").int_at("reassigned.0.boxes_after") == 0
@@ -110,7 +110,7 @@ test "a check that's sent again isn't blamed for what a later check reassigned" 
 test "boxes that are thrown away are no longer assigned" {
   with_server(() => {
     batch = add_started_room("A", pallets: 2, days: 4, target_color: 4).batch
-    order = order_for(5, 4, 4, boxes: 100).int_at("id")
+    order = add_order(march: 5, 4, 4, boxes: 100)
     _ = admin().post("/batches/{batch}/discard", `{"boxes":30}`)
     expect short_of(order) == 30 and admin().get("/batches/{batch}").int_at("assigned") == 70
   })
@@ -119,7 +119,7 @@ test "boxes that are thrown away are no longer assigned" {
 test "fruit that's ripe early can be assigned once its room is unloaded" {
   with_server(() => {
     batch = add_started_room("A", pallets: 2, days: 8, target_color: 4).batch
-    order = order_for(6, 4, 4, boxes: 100).int_at("id")
+    order = add_order(march: 6, 4, 4, boxes: 100)
     pass_days(4)
     expect check_color(batch, "4").status() == 201 and short_of(order) == 100
     expect scenes.unload_room(1).status() == 200 and short_of(order) == 0
@@ -130,7 +130,7 @@ test "fruit that's ripe early can be assigned once its room is unloaded" {
 
 // The color that's projected for that day of March, as an order for any color shows it.
 fn color_on(march: Int) -> Text {
-  order = order_for(march, 2, 7, boxes: 1).int_at("id")
+  order = add_order(march, 2, 7, boxes: 1)
   color = admin().get("/orders/{order}").json_at("fruit.0.color")
   expect admin().post("/orders/{order}/cancel", "").status() == 204
   color
@@ -139,8 +139,8 @@ fn color_on(march: Int) -> Text {
 test "a late check counts from its own day, and can be withdrawn" {
   with_server(() => {
     add_started_room("A", pallets: 20, days: 6, target_color: 4)
-    at_four = order_for(7, 4, 4, boxes: 100).int_at("id")
-    at_five = order_for(7, 5, 5, boxes: 100).int_at("id")
+    at_four = add_order(march: 7, 4, 4, boxes: 100)
+    at_five = add_order(march: 7, 5, 5, boxes: 100)
     pass_days(4)
     reply = check_color_on(march: 3, batch: 1, "3.0")
     expect reply.json_at("reassigned") == json.encode([
@@ -183,7 +183,7 @@ test "a late check of an unloaded batch decides where it may be delivered" {
     pass_days(6)
     expect scenes.unload_room(1).status() == 200
     pass_days(1)
-    for stage in [4, 5] { _ = order_for(8, stage, stage, boxes: 100) }
+    for stage in [4, 5] { add_order(march: 8, stage, stage, boxes: 100) }
     fruit = `{"fruit":[{"batch_id":1,"boxes":100}]}`
     expect admin().post("/orders/1/deliver", fruit).status() == 204
     expect admin().post("/orders/2/deliver", fruit).text_at("code") == "wrong_color"
@@ -229,7 +229,7 @@ test "a check for a day before another moves nothing, until that one is withdraw
   (color, color_today) = each(("3.0", "4.0"), ("3.2", "4.2"))
   with_server(() => {
     add_started_room("A", pallets: 20, days: 6, target_color: 4)
-    order = order_for(7, 4, 4, boxes: 100).int_at("id")
+    order = add_order(march: 7, 4, 4, boxes: 100)
     pass_days(4)
     todays = check_color(1, "3.2").int_at("id")
     expect check_color_on(march: 3, batch: 1, color).json_at("reassigned") == "[]"

@@ -5,7 +5,7 @@ import server/scenarios
 import server/test_db
 import ./main
 import ./scenes {
-  add_loaded_room, add_lot, add_room, add_started_room, admin, order_for, pass_days, refusal_of,
+  add_loaded_room, add_lot, add_order, add_room, add_started_room, admin, pass_days, refusal_of,
   start_room, unload_room, with_server,
 }
 
@@ -15,7 +15,7 @@ with scenarios, Keys, keys.KeyChecks = scenes.fake_keys()
 fn with_ripe_batch(scene: fn()) {
   with_server(() => {
     add_started_room("A", pallets: 2, days: 4, target_color: 4)
-    _ = order_for(5, 4, 4, boxes: 400)
+    add_order(march: 5, 4, 4, boxes: 400)
     pass_days(4)
     scene()
   })

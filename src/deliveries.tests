@@ -2,7 +2,7 @@ import keys
 import tasks
 import server/scenarios { Reply }
 import ./scenes {
-  add_started_room, admin, order_for, pass_days, refusal_of, short_of, unload_room, with_server,
+  add_order, add_started_room, admin, pass_days, refusal_of, short_of, unload_room, with_server,
 }
 
 with scenarios, Keys, keys.KeyChecks = scenes.fake_keys()
@@ -17,7 +17,7 @@ fn boxes_left(batch: Int) -> Int { admin().get("/batches/{batch}").int_at("boxes
 test "a delivery takes unloaded fruit on the day, and closes the order even if it's short" {
   with_server(() => {
     batch = add_started_room("A", pallets: 2, days: 4, target_color: 4).batch
-    order = order_for(5, 4, 4, boxes: 80).int_at("id")
+    order = add_order(march: 5, 4, 4, boxes: 80)
     expect send(order, [(batch, 80)]).text_at("code") == "not_due"
     pass_days(4)
     expect send(order, [(batch, 80)]).text_at("code") == "not_unloaded"
@@ -40,7 +40,7 @@ test "a delivery with one bad pick takes nothing" {
   with_server(() => {
     right = add_started_room("A", pallets: 2, days: 4, target_color: 4).batch
     too_green = add_started_room("B", pallets: 2, days: 4, target_color: 3).batch
-    order = order_for(5, 4, 4, boxes: 150).int_at("id")
+    order = add_order(march: 5, 4, 4, boxes: 150)
     pass_days(4)
     for room in [1, 2] { _ = unload_room(room) }
 
@@ -61,8 +61,8 @@ test "a delivery may take another order's fruit, and a canceled order lacks noth
   with_server(() => {
     lot = scenes.add_lot(pallets: 2, boxes_per_pallet: 48)
     batch = add_started_room("A", pallets: 2, days: 4, target_color: 4, lot: lot).batch
-    first = order_for(5, 4, 4, boxes: 96).int_at("id")
-    second = order_for(5, 4, 4, boxes: 60).int_at("id")
+    first = add_order(march: 5, 4, 4, boxes: 96)
+    second = add_order(march: 5, 4, 4, boxes: 60)
     pass_days(4)
     _ = unload_room(1)
     expect short_of(first) == 0 and short_of(second) == 60
@@ -79,7 +79,7 @@ test "a delivery may take another order's fruit, and a canceled order lacks noth
 test "deliveries that race each other can't send the same boxes, or fill an order twice" {
   with_server(() => {
     batch = add_started_room("A", pallets: 2, days: 4, target_color: 4).batch
-    ids = [60, 60, 20].map(boxes => order_for(5, 4, 4, boxes).int_at("id"))
+    ids = [60, 60, 20].map(boxes => add_order(march: 5, 4, 4, boxes))
     pass_days(4)
     _ = unload_room(1)
 
@@ -92,7 +92,7 @@ test "deliveries that race each other can't send the same boxes, or fill an orde
 test "a delivery and a discard that race each other can't take the same boxes" {
   with_server(() => {
     batch = add_started_room("A", pallets: 2, days: 4, target_color: 4).batch
-    order = order_for(5, 4, 4, boxes: 60).int_at("id")
+    order = add_order(march: 5, 4, 4, boxes: 60)
     pass_days(4)
     _ = unload_room(1)
 

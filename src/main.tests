@@ -127,10 +127,10 @@ fn set_up_warehouse(name: Str) -> Customer {
   _ = scenes.check_color_on(march: 1, batch, "3")
   _ = scenes.check_color(batch, "4")
   _ = scenes.unload_room(room)
-  order = scenes.order_for(1, 4, 5, boxes: 10).int_at("id")
+  order = scenes.add_order(march: 1, 4, 5, boxes: 10)
   _ = admin().post("/orders/{order}/deliver", "\{\"fruit\":[\{\"batch_id\":{batch},\"boxes\":5}]}")
   _ = scenes.load_room(room, lot, 1)
-  for march in [1, 8] { _ = scenes.order_for(march, 4, 5, boxes: 80) }
+  for march in [1, 8] { scenes.add_order(march, 4, 5, boxes: 80) }
   Customer { people: [admin()] }
 }
 

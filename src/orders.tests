@@ -1,7 +1,9 @@
 import keys
 import tasks
 import server/scenarios
-import ./scenes { add_started_room, admin, order_body, order_for, pass_days, short_of, with_server }
+import ./scenes {
+  add_order, add_started_room, admin, order_body, order_for, pass_days, short_of, with_server,
+}
 
 with scenarios, Keys, keys.KeyChecks = scenes.fake_keys()
 
@@ -21,8 +23,8 @@ test "an order gets the fruit that will be its color on its day" {
 test "changing or canceling an order frees its fruit for another" {
   with_server(() => {
     add_started_room("A", pallets: 2, days: 4, target_color: 4)
-    first = order_for(5, 4, 4, boxes: 100).int_at("id")
-    second = order_for(6, 4, 4, boxes: 100).int_at("id")
+    first = add_order(march: 5, 4, 4, boxes: 100)
+    second = add_order(march: 6, 4, 4, boxes: 100)
     expect short_of(second) == 100
 
     expect admin().patch("/orders/{first}", `{"boxes":70}`).int_at("short") == 0
@@ -39,7 +41,7 @@ test "changing or canceling an order frees its fruit for another" {
 test "a late order keeps its fruit only while that's still the right color" {
   with_server(() => {
     add_started_room("A", pallets: 2, days: 4, target_color: 4)
-    order = order_for(5, 4, 4, boxes: 100).int_at("id")
+    order = add_order(march: 5, 4, 4, boxes: 100)
     pass_days(5)
     expect short_of(order) == 0
     pass_days(1)
@@ -55,7 +57,7 @@ test "an order needs a day that hasn't passed, and a range of ripe colors" {
     expect order_for(9, 5, 4, 1).text_at("code") == "empty_color_range"
     expect order_for(9, 1, 4, 1).status() == 400 and order_for(9, 4, 8, 1).status() == 400
 
-    path = "/orders/{order_for(2, 4, 4, 1).int_at("id")}"
+    path = "/orders/{add_order(march: 2, 4, 4, 1)}"
     expect admin().patch(path, `{"min_color":5}`).text_at("code") == "empty_color_range"
     expect admin().patch(path, `{"delivery_on":"2027-03-01"}`).text_at("code") == "day_has_passed"
     expect admin().patch(path, `{"delivery_on":"9999-12-31"}`).int_at("short") == 1
@@ -65,7 +67,7 @@ test "an order needs a day that hasn't passed, and a range of ripe colors" {
 test "orders that are entered at once don't get the same boxes" {
   with_server(() => {
     add_started_room("A", pallets: 2, days: 4, target_color: 4)
-    ids = tasks.map_index(4, _ => order_for(5, 4, 4, boxes: 40).int_at("id"))
+    ids = tasks.map_index(4, _ => add_order(march: 5, 4, 4, boxes: 40))
     expect ids.sorted().map(id => short_of(id)) == [0, 0, 20, 40]
   })
 }

@@ -1,6 +1,6 @@
 import keys
 import server/scenarios
-import ./scenes { add_loaded_room, add_lot, add_started_room, admin, order_for, with_server }
+import ./scenes { add_loaded_room, add_lot, add_order, add_started_room, admin, with_server }
 
 with scenarios, Keys, keys.KeyChecks = scenes.fake_keys()
 
@@ -8,7 +8,7 @@ test "the projection follows each box until it's delivered" {
   with_server(() => {
     add_started_room("A", pallets: 2, days: 4, target_color: 5)
     add_loaded_room("B", pallets: 1, capacity: 5, lot: add_lot(pallets: 3))
-    _ = order_for(6, 5, 5, boxes: 70)
+    add_order(march: 6, 5, 5, boxes: 70)
 
     shown = admin().get("/projection")
     expect shown.int_at("days.size") == 14 and shown.text_at("days.5.date") == "2027-03-06"

@@ -1,8 +1,8 @@
 import keys
 import server/scenarios
 import ./scenes {
-  add_loaded_room, add_lot, add_room, add_started_room, admin, check_color, load_room, order_for,
-  pass_days, short_of, unload_room, with_server,
+  add_loaded_room, add_lot, add_order, add_room, add_started_room, admin, check_color, load_room,
+  order_for, pass_days, short_of, unload_room, with_server,
 }
 
 with scenarios, Keys, keys.KeyChecks = scenes.fake_keys()
@@ -14,9 +14,11 @@ fn current_plan(days: Int = 14) -> Report {
 test "following the proposals each day fills the orders" {
   with_server(() => {
     _ = [add_room("A", 4), add_room("B", 2), add_lot(pallets: 3), add_lot(pallets: 20)]
-    ids = [(5, 4, 4, 280), (9, 3, 4, 90), (11, 5, 6, 200)].map(((day, low, high, boxes)) => {
-      order_for(day, low, high, boxes).int_at("id")
-    })
+    ids = [
+      add_order(march: 5, 4, 4, boxes: 280),
+      add_order(march: 9, 3, 4, boxes: 90),
+      add_order(march: 11, 5, 6, boxes: 200),
+    ]
 
     expect current_plan().gaps.map(gap => (gap.short, gap.short_after_plan))
       == [(280, 0), (90, 0), (200, 0)]
@@ -65,8 +67,8 @@ test "a busy room is proposed from the day that its program ends" {
   with_server(() => {
     add_started_room("A", pallets: 2, days: 5, target_color: 5)
     lot = add_lot(pallets: 5)
-    _ = order_for(9, 3, 3, boxes: 40)
-    later = order_for(10, 3, 3, boxes: 40).int_at("id")
+    add_order(march: 9, 3, 3, boxes: 40)
+    later = add_order(march: 10, 3, 3, boxes: 40)
     pass_days(4)  // Until then, a change of pace could fill both.
 
     expect admin().get("/plan").json_at("proposals")
@@ -85,8 +87,8 @@ test "a proposal for one order frees its fruit for another, which no run could r
     add_started_room("A", pallets: 2, days: 5, target_color: 5)
     _ = [add_room("B", 2), add_lot(pallets: 2)]
     pass_days(2)
-    any_color = order_for(9, 4, 7, boxes: 100).int_at("id")
-    flecked = order_for(10, 7, 7, boxes: 100).int_at("id")
+    any_color = add_order(march: 9, 4, 7, boxes: 100)
+    flecked = add_order(march: 10, 7, 7, boxes: 100)
 
     plan = current_plan()
     expect plan.gaps.map(gap => (gap.order_id, gap.short, gap.short_after_plan))
@@ -107,7 +109,9 @@ test "a room isn't proposed if another proposal's spare boxes would do its job" 
 
     // B has to be started for the first. Its other boxes suit the second, which frees A's for the
     // third.
-    _ = [order_for(7, 4, 4, boxes: 50), order_for(9, 4, 7, 400), order_for(11, 7, 7, 400)]
+    add_order(march: 7, 4, 4, boxes: 50)
+    add_order(march: 9, 4, 7, boxes: 400)
+    add_order(march: 11, 7, 7, boxes: 400)
     plan = current_plan()
     expect plan.gaps.all(gap => gap.short_after_plan == 0)
     expect plan.proposals.map(each => (each.room_id, each.boxes, each.spare_boxes))
@@ -122,25 +126,22 @@ test "a room isn't proposed if another proposal's spare boxes would do its job" 
 test "a room that's already loaded is only topped up to its capacity" {
   with_server(() => {
     add_loaded_room("A", pallets: 3, capacity: 4, lot: add_lot(pallets: 9))
-    _ = order_for(5, 4, 4, boxes: 400)
+    add_order(march: 5, 4, 4, boxes: 400)
     proposal = current_plan().proposals[0]
     expect proposal.loads == [rooms.Load { lot_id: 1, pallets: 1 }] and proposal.boxes == 200
   })
-}
-
-// Plans for one room and 100 pallets of 48. Each order is its day of March, its colors and its
-// boxes.
-fn plan_one_room(capacity: Int, wanted: [(Int, Int, Int, Int)]) -> Report {
-  _ = [add_room("A", capacity), add_lot(pallets: 100, boxes_per_pallet: 48)]
-  for (day, low, high, boxes) in wanted { _ = order_for(day, low, high, boxes) }
-  current_plan()
 }
 
 fn Proposal.pallets(self) -> Int { @loads.sum(load => Int(load.pallets)) }
 
 test "no order is left short while a room that could fill it is nearly empty" {
   with_server(() => {
-    plan = plan_one_room(20, [(10, 4, 6, 768), (13, 4, 6, 576), (11, 2, 4, 624), (13, 6, 7, 192)])
+    _ = [add_room("A", 20), add_lot(pallets: 100, boxes_per_pallet: 48)]
+    add_order(march: 10, 4, 6, boxes: 768)
+    add_order(march: 13, 4, 6, boxes: 576)
+    add_order(march: 11, 2, 4, boxes: 624)
+    add_order(march: 13, 6, 7, boxes: 192)
+    plan = current_plan()
     expect plan.gaps.map(gap => gap.short_after_plan) == [0, 0, 0, 0]
     expect plan.proposals.map(each => each.pallets()) == [20, 20, 5]
   })
@@ -148,7 +149,11 @@ test "no order is left short while a room that could fill it is nearly empty" {
 
 test "a room is filled up if that frees other fruit for an order that's short" {
   with_server(() => {
-    plan = plan_one_room(10, [(10, 3, 3, 384), (10, 5, 6, 576), (9, 3, 5, 144)])
+    _ = [add_room("A", 10), add_lot(pallets: 100, boxes_per_pallet: 48)]
+    add_order(march: 10, 3, 3, boxes: 384)
+    add_order(march: 10, 5, 6, boxes: 576)
+    add_order(march: 9, 3, 5, boxes: 144)
+    plan = current_plan()
     expect plan.proposals.map(each => each.pallets()) == [10, 10]
     expect plan.gaps.sum(gap => gap.short_after_plan) == 144
   })
@@ -163,7 +168,7 @@ fn risks(days: Int) -> List<Text> {
 test "fruit that nobody takes is at risk, and sooner if it runs ahead" {
   with_server(() => {
     batch = add_started_room("A", pallets: 2, days: 4, target_color: 4).batch
-    _ = order_for(5, 4, 7, boxes: 70)
+    add_order(march: 5, 4, 7, boxes: 70)
     expect risks(days: 12) == [] and risks(days: 13) == ["30 of lot 1 overripe on 2027-03-13"]
 
     pass_days(2)
@@ -178,7 +183,7 @@ test "green fruit is at risk unless a proposal starts it in time" {
     expect risks(days: 14)
       == ["100 of lot 1 green_too_long on 2027-03-04", "50 of lot 1 green_too_long on 2027-03-04"]
 
-    _ = order_for(12, 4, 4, boxes: 100)
+    add_order(march: 12, 4, 4, boxes: 100)
     expect risks(days: 14) == ["50 of lot 1 green_too_long on 2027-03-04"]
     expect current_plan().proposals.map(each => (each.start_on.day, each.boxes)) == [(3, 100)]
   })
@@ -188,7 +193,7 @@ test "fruit that a proposal would ripen for no order is at risk" {
   with_server(() => {
     add_loaded_room("A", pallets: 3, capacity: 4, lot: add_lot(pallets: 3))
     _ = [add_room("B", 4), add_lot(pallets: 4)]
-    order = order_for(5, 4, 4, boxes: 10).int_at("id")
+    order = add_order(march: 5, 4, 4, boxes: 10)
     expect risks(days: 12) == [] and risks(days: 13) == ["140 of lot 1 overripe on 2027-03-13"]
     expect current_plan().at_risk.map(risk => risk.batch_id) == [some(1)]
 
@@ -201,7 +206,7 @@ test "fruit that a proposal would ripen for no order is at risk" {
   })
 }
 
-// ## Changes of pace. Day 0 is March 1.
+// ## Changes of pace
 
 fn check_both(color: Str) {
   for batch in [1, 2] { expect check_color(batch, color).status() == 201 }
@@ -211,12 +216,12 @@ fn Report.gap_sizes(self) -> List<(Int, Int)> {
   @gaps.map(gap => (gap.short, gap.short_after_plan))
 }
 
-// Order 1 wants all of room 1 at 4 on day 6. It's day 3, and the fruit has been found behind.
+// Order 1 wants all of room 1 at 4 on March 7. It's March 4, and the fruit has been found behind.
 fn with_fruit_behind(scene: fn()) {
   with_server(() => {
     _ = add_lot(pallets: 20, boxes_per_pallet: 48)
     add_started_room("A", pallets: 20, days: 6, target_color: 4, batches: 2, lot: 1)
-    _ = order_for(7, 4, 4, boxes: 960)
+    add_order(march: 7, 4, 4, boxes: 960)
     pass_days(3)
     check_both("2.0")
     scene()
@@ -252,7 +257,7 @@ test "no room is changed at the cost of a later order, even one after the plan's
 
 test "a run replaces the fruit that a change takes from a later order, even one after the plan's days" {
   with_fruit_behind(() => {
-    _ = order_for(10, 4, 5, boxes: 960)
+    add_order(march: 10, 4, 5, boxes: 960)
     _ = [add_room("B", 20), add_lot(pallets: 20, boxes_per_pallet: 48)]
     plan = current_plan(days: each(4, 14))
     expect plan.pace_changes == [Change { room_id: 1, pace: 0.7, days: 6 }]
@@ -272,7 +277,7 @@ test "fruit that's running ahead is cooled, and no other room is started in its 
     _ = add_lot(pallets: 40, boxes_per_pallet: 48)
     add_started_room("A", pallets: 20, days: 6, target_color: 4, batches: 2, lot: 1)
     _ = add_room("B", 20)
-    _ = order_for(8, 4, 4, boxes: 960)
+    add_order(march: 8, 4, 4, boxes: 960)
     pass_days(2)
     check_both("3.0")
     plan = current_plan()
@@ -285,7 +290,8 @@ test "a program is shortened to fit in another run" {
   with_server(() => {
     _ = add_lot(pallets: 40, boxes_per_pallet: 48)
     add_started_room("A", pallets: 20, days: 8, target_color: 4, batches: 2, lot: 1)
-    _ = [order_for(10, 4, 6, boxes: 960), order_for(10, 3, 4, boxes: 960)]
+    add_order(march: 10, 4, 6, boxes: 960)
+    add_order(march: 10, 3, 4, boxes: 960)
     pass_days(1)
     plan = current_plan()
     [change] = plan.pace_changes else panic("there's one change")
@@ -305,7 +311,8 @@ test "a change leaves alone the fruit that came out of its room earlier" {
     add_started_room("A", pallets: 1, days: 4, target_color: 4)
     pass_days(4)
     _ = [unload_room(1), load_room(1, add_lot(pallets: 1), 1), scenes.start_room(1, 8, 2)]
-    _ = [order_for(9, 6, 6, boxes: 50), order_for(9, 4, 4, boxes: 50)]
+    add_order(march: 9, 6, 6, boxes: 50)
+    add_order(march: 9, 4, 4, boxes: 50)
     plan = current_plan()
     expect plan.pace_changes == [Change { room_id: 1, pace: 0.8, days: 4 }]
     expect plan.gap_sizes() == [(50, 0)]
@@ -313,13 +320,6 @@ test "a change leaves alone the fruit that came out of its room earlier" {
 }
 
 // ## Whole plans, followed up to the deliveries. Pallets have 48 boxes.
-
-// Each order is its day, counted from 0, its colors and its boxes.
-fn enter_orders(wanted: [(Int, Int, Int, Int)]) {
-  for (day, low, high, boxes) in wanted {
-    expect order_for(1 + day, low, high, boxes).status() == 201
-  }
-}
 
 // Does just what the plan says for two weeks, and returns how many boxes the deliveries lacked.
 // That has to be what the plan said.
@@ -351,7 +351,11 @@ test "a loaded room is started early if one more run would help an order" {
     _ = add_lot(pallets: 100, boxes_per_pallet: 48)
     add_loaded_room("A", pallets: 2, capacity: 10, lot: 1)
     add_started_room("B", pallets: 2, days: 4, target_color: 3, capacity: 20, lot: 1)
-    enter_orders([(11, 6, 6, 960), (10, 5, 5, 240), (13, 3, 4, 48), (13, 6, 7, 960), (8, 5, 5, 96)])
+    add_order(march: 12, 6, 6, boxes: 960)
+    add_order(march: 11, 5, 5, boxes: 240)
+    add_order(march: 14, 3, 4, boxes: 48)
+    add_order(march: 14, 6, 7, boxes: 960)
+    add_order(march: 9, 5, 5, boxes: 96)
     expect follow(current_plan()) <= 336
   })
 }
@@ -361,7 +365,8 @@ test "a loaded room is started early if that and a change would help an order" {
     _ = add_lot(pallets: 100, boxes_per_pallet: 48)
     add_loaded_room("A", pallets: 5, capacity: 10, lot: 1)
     add_started_room("B", pallets: 2, days: 5, target_color: 2, capacity: 10, lot: 1)
-    enter_orders([(13, 6, 6, 960), (5, 6, 6, 96)])
+    add_order(march: 14, 6, 6, boxes: 960)
+    add_order(march: 6, 6, 6, boxes: 96)
     expect follow(current_plan()) == 0
   })
 }
@@ -371,7 +376,9 @@ test "a loaded room isn't started for no order, and its fruit goes in its later 
     _ = add_lot(pallets: 100, boxes_per_pallet: 48)
     add_loaded_room("A", pallets: 5, capacity: 10, lot: 1)
     add_started_room("B", pallets: 10, days: 7, target_color: 5, capacity: 20, lot: 1)
-    enter_orders([(8, 2, 2, 48), (7, 3, 4, 96), (9, 3, 3, 720)])
+    add_order(march: 9, 2, 2, boxes: 48)
+    add_order(march: 8, 3, 4, boxes: 96)
+    add_order(march: 10, 3, 3, boxes: 720)
     plan = current_plan()
     expect plan.proposals.filter(each => each.room_id == 1).map(each => each.pallets()) == [0]
     expect plan.proposals.all(each => not each.order_ids.is_empty()) and follow(plan) == 0
@@ -383,7 +390,8 @@ test "a loaded room isn't started where a change would do" {
     _ = add_lot(pallets: 60, boxes_per_pallet: 48)
     add_started_room("A", pallets: 20, days: 8, target_color: 5, capacity: 20, lot: 1)
     add_loaded_room("B", pallets: 20, capacity: 20, lot: 1)
-    enter_orders([(4, 4, 4, 960), (13, 3, 3, 960)])
+    add_order(march: 5, 4, 4, boxes: 960)
+    add_order(march: 14, 3, 3, boxes: 960)
     plan = current_plan(days: 21)
     expect plan.pace_changes == [Change { room_id: 1, pace: 0.8, days: 4 }]
     expect plan.proposals.map(each => (each.room_id, each.pallets())) == [(2, 0)]
@@ -396,7 +404,8 @@ test "a partly loaded room isn't started where a change would do" {
     _ = add_lot(pallets: 100, boxes_per_pallet: 48)
     add_loaded_room("A", pallets: 5, capacity: 20, lot: 1)
     add_started_room("B", pallets: 2, days: 6, target_color: 3, capacity: 20, lot: 1)
-    enter_orders([(12, 3, 4, 480), (4, 4, 4, 96)])
+    add_order(march: 13, 3, 4, boxes: 480)
+    add_order(march: 5, 4, 4, boxes: 96)
     plan = current_plan()
     expect plan.pace_changes == [Change { room_id: 2, pace: 0.8, days: 4 }]
     expect plan.proposals.map(each => (each.room_id, each.pallets())) == [(1, 5)]
@@ -407,8 +416,10 @@ test "a partly loaded room isn't started where a change would do" {
 test "a program is shorter if that leaves time for another run, whichever order came first" {
   with_server(() => {
     _ = [add_lot(pallets: 100, boxes_per_pallet: 48), add_room("A", 20)]
-    wanted: List<(Int, Int, Int, Int)> = [(9, 3, 4, 480), (9, 6, 7, 720)]
-    enter_orders(if each(true, false) { wanted } else { wanted.reversed() })
+    is_riper_first = each(false, true)
+    if is_riper_first { add_order(march: 10, 6, 7, boxes: 720) }
+    add_order(march: 10, 3, 4, boxes: 480)
+    if not is_riper_first { add_order(march: 10, 6, 7, boxes: 720) }
     expect follow(current_plan()) == 0
   })
 }
@@ -417,7 +428,8 @@ test "making a plan's change doesn't leave the next plan with an idle room and a
   with_server(() => {
     _ = add_lot(pallets: 100, boxes_per_pallet: 48)
     add_started_room("A", pallets: 5, days: 8, target_color: 3, capacity: 20, lot: 1)
-    enter_orders([(13, 3, 4, 480), (13, 6, 7, 960)])
+    add_order(march: 14, 3, 4, boxes: 480)
+    add_order(march: 14, 6, 7, boxes: 960)
     plan = current_plan()
     expect plan.gaps.all(gap => gap.short_after_plan == 0)
     expect plan.pace_changes == [Change { room_id: 1, pace: 0.2, days: 4 }]
@@ -433,7 +445,9 @@ test "a run loads the fruit that's about to turn, which leaves the fresh lot for
     _ = add_lot(pallets: 10, green_days: 21, boxes_per_pallet: 48)
     add_started_room("A", pallets: 10, days: 5, target_color: 3, capacity: 10, lot: 1)
     _ = [add_room("B", 10), add_room("C", 10)]
-    enter_orders([(4, 5, 5, 720), (11, 2, 2, 240), (4, 4, 5, 240)])
+    add_order(march: 5, 5, 5, boxes: 720)
+    add_order(march: 12, 2, 2, boxes: 240)
+    add_order(march: 5, 4, 5, boxes: 240)
     plan = current_plan()
     expect plan.pace_changes == [Change { room_id: 1, pace: 1.0, days: 4 }]
     expect plan.proposals.map(each => each.loads.map(load => (load.lot_id, Int(load.pallets))))
@@ -447,7 +461,8 @@ test "a program isn't hurried if its room is free for six days" {
     _ = add_lot(pallets: 100, boxes_per_pallet: 48)
     add_started_room("A", pallets: 5, days: 7, target_color: 5, capacity: 10, lot: 1)
     _ = add_room("B", 20)
-    enter_orders([(5, 5, 5, 240), (9, 5, 5, 480)])
+    add_order(march: 6, 5, 5, boxes: 240)
+    add_order(march: 10, 5, 5, boxes: 480)
     plan = current_plan()
     expect plan.pace_changes == [Change { room_id: 1, pace: 0.8, days: 5 }]
     expect plan.proposals.map(each => (each.room_id, each.start_on.day, each.program))
@@ -461,7 +476,7 @@ test "a program doesn't start in the past, though its room has been free for day
     _ = add_lot(pallets: 100, boxes_per_pallet: 48)
     add_started_room("A", pallets: 1, days: 4, target_color: 5, capacity: 10, lot: 1)
     pass_days(7)
-    enter_orders([(11, 3, 3, 48)])
+    add_order(march: 12, 3, 3, boxes: 48)
     expect current_plan().proposals.map(each => (each.start_on.day, each.program.days)) == [(8, 4)]
   })
 }
@@ -478,7 +493,7 @@ test "a room whose waiting fruit would turn too soon isn't used until someone un
     fresh = add_lot(pallets: 100, boxes_per_pallet: 48)
     turning = add_lot(pallets: 1, green_days: 0, boxes_per_pallet: 48)
     add_loaded_room("A", pallets: 1, capacity: 10, lot: turning)
-    _ = order_for(14, 2, 2, boxes: 480)
+    add_order(march: 14, 2, 2, boxes: 480)
     expect current_plan().proposals == [] and current_plan().gap_sizes() == [(480, 480)]
     expect risks(days: 14) == ["48 of lot 2 green_too_long on 2027-03-02"]
 
@@ -494,7 +509,7 @@ test "a room whose boxes are all discarded is busy until someone unloads it" {
   with_server(() => {
     _ = add_lot(pallets: 100, boxes_per_pallet: 48)
     add_started_room("A", pallets: 5, days: 8, target_color: 4, capacity: 10, lot: 1)
-    _ = order_for(6, 4, 4, boxes: 480)
+    add_order(march: 6, 4, 4, boxes: 480)
     pass_days(1)
     expect admin().post("/batches/1/discard", `{"boxes":240}`).status() == 200
     expect admin().get("/batches").int_at("items.size") == 0
@@ -511,7 +526,7 @@ test "a room whose boxes are all discarded is busy until someone unloads it" {
 test "fruit that's past its green days is never proposed, but can still be loaded" {
   with_server(() => {
     (room, lot) = (add_room("A", 10), add_lot(pallets: 5, green_days: 0, boxes_per_pallet: 48))
-    _ = order_for(8, 4, 4, boxes: 96)
+    add_order(march: 8, 4, 4, boxes: 96)
     pass_days(1)
     expect admin().get("/projection").int_at("days.0.boxes.1") == 240
     expect current_plan().proposals == []

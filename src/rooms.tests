@@ -60,7 +60,7 @@ fn with_mistaken_start(scene: fn()) {
   with_server(() => {
     lot = add_lot(pallets: 20, boxes_per_pallet: 48)
     add_started_room("A", pallets: 20, days: 8, target_color: 2, batches: 2, capacity: 24, lot)
-    _ = scenes.order_for(7, 4, 4, boxes: 900)
+    scenes.add_order(march: 7, 4, 4, boxes: 900)
     scene()
   })
 }
@@ -228,7 +228,7 @@ test "the database itself keeps a started room sealed" {
   })
 }
 
-// ## Changes of pace. Day 0 is March 1.
+// ## Changes of pace
 
 // The stages that the projection has fruit at, on each of its first days.
 fn projected_stages(days: Int) -> List<Int> {

@@ -133,7 +133,14 @@ pub fn check_body(march: Int, color: Str) -> Text {
   "\{\"color\":{color},\"checked_on\":\"2027-03-{march.zero_pad(2)}\"}"
 }
 
-// Enters an order for that day of March.
+// Enters an order for that day of March, and returns its id.
+pub fn add_order(march: Int, min_color: Int, max_color: Int, boxes: Int) -> ignorable Int {
+  reply = order_for(march, min_color, max_color, boxes)
+  expect reply.status() == 201
+  reply.int_at("id")
+}
+
+// Sends the same request, which may be refused.
 pub fn order_for(march: Int, min_color: Int, max_color: Int, boxes: Int) -> Reply {
   admin().post("/orders", order_body(march, min_color, max_color, boxes))
 }
