@@ -13,6 +13,7 @@ import ./access { Login, Role }
 import ./accounts
 import ./batches
 import ./calendar
+import ./checks
 import ./database
 import ./deliveries
 import ./lots
@@ -29,6 +30,7 @@ fn add_routes(edit router: http.Router<Login>) {
   rooms.add_routes(edit router)
   lots.add_routes(edit router)
   batches.add_routes(edit router)
+  checks.add_routes(edit router)
   orders.add_routes(edit router)
   deliveries.add_routes(edit router)
   outlook.add_routes(edit router)

@@ -156,3 +156,4 @@ pub fn order_body(march: Int, min_color: Int, max_color: Int, boxes: Int) -> Tex
 }
 
 pub fn short_of(order: Int) -> Int { admin().get("/orders/{order}").int_at("short") }
+pub fn color_of(batch: Int) -> Text { admin().get("/batches/{batch}").json_at("color") }
