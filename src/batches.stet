@@ -67,8 +67,13 @@ pub fn in_stock() -> sql.Rows<Batch> { with_courses().where("boxes_left > 0") }
 
 pub fn find(edit tx: Tx, id: Int) -> Batch { error.found(tx.find<Batch>(with_courses(), id)) }
 
-fn Batch.last_check(self) -> Check? {
+pub fn Batch.last_check(self) -> Check? {
   Check { day: (try @checked_on).day_number(), color: try @checked_color }
+}
+
+pub fn Batch.with_last_check(self, seen: Check?) -> Batch {
+  checked_on = seen.map(each => Date.from_day_number(each.day))
+  Batch { ..copy self, checked_on, checked_color: seen?.color }
 }
 
 spec fn is_same_day(day: DayNumber?, saved: Date?) -> Bool {

@@ -11,7 +11,7 @@ import server/verbs { Verbs }
 import ./access { Login, Operator }
 import ./batches { Batch }
 import ./calendar
-import ./ripening { Color }
+import ./ripening { Check, Color }
 import ./stock { Move, Share, Stock }
 
 pub fn add_routes(edit router: http.Router<Login>) {
@@ -27,7 +27,27 @@ data SavedCheck is Json, Row { id: Int, checked_on: Date, color: Color }
 data Checked is Json { id: Int, reassigned: List<Move> }
 
 // A new check, and the one that stood before it.
-data Added is Json { id: Int, batch_id: Int, previous_on: Date?, previous_color: Color? }
+data Added { id: Int, batch_id: Int, previous: Check? }
+Added is Json { is_saved = true }
+
+// How that's kept under an idempotency key. One build may repeat a key that another saved, so these
+// fields can't change.
+data KeptAdded { id: Int, batch_id: Int, previous_on: Date?, previous_color: Color? }
+
+fn KeptAdded.previous(self) -> Check? {
+  Check { day: (try @previous_on).day_number(), color: try @previous_color }
+}
+
+Added is StandIn {
+  fn stand_in(self) -> KeptAdded {
+    previous_on = @previous.map(seen => Date.from_day_number(seen.day))
+    KeptAdded { id: @id, batch_id: @batch_id, previous_on, previous_color: @previous?.color }
+  }
+
+  fn from_stand_in(take kept: KeptAdded) -> Added? {
+    Added { id: kept.id, batch_id: kept.batch_id, previous: kept.previous() }
+  }
+}
 
 // Returns the day of a new check. It's today unless `wanted` says otherwise.
 fn day_of_check(batch: Batch, today: Date, wanted: Date?) -> Date {
@@ -86,8 +106,8 @@ fn add_check(
     values ({id}, {checked_on}, {new.color})
     returning id
     """))
-  (previous_on, previous_color) = (batch.checked_on, batch.checked_color)
-  http.Noted { note: (), reply: Added { id: check_id, batch_id: id, previous_on, previous_color } }
+  added = Added { id: check_id, batch_id: id, previous: batch.last_check() }
+  http.Noted { note: (), reply: added }
 }
 
 // Compares the assignments under this check with those under the one before it. That's done once
@@ -95,22 +115,23 @@ fn add_check(
 // By then it may have been withdrawn, or no longer be the batch's last.
 fn show_reassigned(_: Operator, edit tx: Tx, added: Added) -> Created<Checked>? {
   saved = try tx.find<SavedCheck>(access.checks(), added.id)
+  seen = Check { day: saved.checked_on.day_number(), color: saved.color }
 
   // If there was already a check for a later day, the batch still went on from that one.
-  if added.previous_on is some(previous) and saved.checked_on < previous {
+  if added.previous is some(previous) and seen.day < previous.day {
     return Created(Checked { id: added.id, reassigned: [] })
   }
 
   now = stock.load(edit tx)
-  before = shares_if_checked(now, added.batch_id, added.previous_on, added.previous_color)
-  after = shares_if_checked(now, added.batch_id, saved.checked_on, saved.color)
+  before = shares_if_checked(now, added.batch_id, added.previous)
+  after = shares_if_checked(now, added.batch_id, seen)
   Created(Checked { id: added.id, reassigned: stock.moves(before, after) })
 }
 
 // What would be assigned if this were the batch's last check.
-fn shares_if_checked(now: Stock, id: Int, checked_on: Date?, checked_color: Color?) -> List<Share> {
+fn shares_if_checked(now: Stock, id: Int, seen: Check?) -> List<Share> {
   started = now.started.map(batch => {
-    if batch.id == id { Batch { ..batch, checked_on, checked_color } } else { batch }
+    if batch.id == id { batch.with_last_check(seen) } else { batch }
   })
 
   if started == now.started { return now.shares() }

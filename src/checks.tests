@@ -85,6 +85,18 @@ test "a check that's sent again isn't blamed for what a later check reassigned" 
   })
 }
 
+test "what's kept under a check's key is written and read as earlier builds had it" {
+  march_3 = Date { year: 2027, month: 3, day: 3 }.day_number()
+  first = Added { id: 1, batch_id: 7, previous: none }
+  second = Added { id: 2, batch_id: 7, previous: Check { day: march_3, color: 2.5 } }
+  (added, kept) = each(
+    (first, `{"id":1,"batch_id":7}`),
+    (second, `{"id":2,"batch_id":7,"previous_on":"2027-03-03","previous_color":2.5}`),
+  )
+
+  expect json.encode(added) == kept and json.decode<Added>(kept) == added
+}
+
 // ## Checks that are entered late
 
 // The color that's projected for that day of March, as an order for any color shows it.
