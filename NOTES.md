@@ -64,7 +64,4 @@
 - A proposal's fruit comes out as near its delivery day as it can, unless finishing early fills more boxes.
 - A proposal may be for an order that already has fruit, to free that fruit for an order that no run could reach in time.
 - A plan only changes a room to shrink a gap or to do without a whole run, and not just to keep fruit from spoiling.
-- Fruit is at risk if no order takes it, even after the proposals, and it's unsellable within the plan's days. That includes a proposal's spare boxes, which are counted against the last pallets to go into its room.
-
-### Accounts
-- `ADMIN_TOKEN` signs in as account 1, and only changing the setting ends it. A token that's issued to account 1 is a second one, and outlasts that change.
+- In `at_risk`, a proposal's spare boxes are counted against the last pallets to go into its room.
